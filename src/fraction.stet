@@ -1,0 +1,113 @@
+// Exact fractions of any size.
+import big { Integer }
+
+// Always in lowest terms, so `==` compares values.
+pub type Fraction { pub readonly numerator: Integer, pub readonly denominator: Integer }
+  claim @denominator.value() > 0
+
+pub spec fn Fraction.top(self) -> Int { @numerator.value() }
+pub spec fn Fraction.bottom(self) -> Int { @denominator.value() }
+
+// Whether this fraction's value is `top / bottom`.
+pub spec fn Fraction.is_ratio(self, top: Int, bottom: Int) -> Bool {
+  bottom != 0 and @top() * bottom == top * @bottom()
+}
+
+pub fn Fraction.whole(number: Int) -> Fraction {
+  claim result.top() == number and result.bottom() == 1
+
+  Fraction { numerator: Integer.from_int(number), denominator: Integer.from_int(1) }
+}
+
+pub fn Fraction.ratio(top: Integer, bottom: Integer) -> Fraction {
+  require not bottom.is_zero()
+  claim result.is_ratio(top.value(), bottom.value())
+
+  common = Integer.from_sign_and_magnitude(bottom.negative, top.magnitude.gcd(bottom.magnitude))
+  Fraction { numerator: divide_evenly(top, common), denominator: divide_evenly(bottom, common) }
+}
+
+// The library's `gcd` isn't proved, so this checks that it really gave a divisor.
+fn divide_evenly(number: Integer, divisor: Integer) -> Integer {
+  claim result.value() * divisor.value() == number.value() and divisor.value() != 0
+
+  division = number.div_rem_floor(divisor) else panic("a greatest common divisor was 0")
+  if not division.remainder.is_zero() { panic("a greatest common divisor left a remainder") }
+  division.quotient
+}
+
+pub fn Fraction.negated(self) -> Fraction {
+  claim result.top() == -@top() and result.bottom() == @bottom()
+
+  Fraction { numerator: @numerator.neg(), denominator: @denominator }
+}
+
+pub fn Fraction.abs(self) -> Fraction {
+  claim result.top() == max(@top(), -@top()) and result.bottom() == @bottom()
+
+  Fraction { numerator: @numerator.abs(), denominator: @denominator }
+}
+
+pub fn Fraction.add(self, other: Fraction) -> Fraction {
+  claim result.is_ratio(
+    @top() * other.bottom() + other.top() * @bottom(),
+    @bottom() * other.bottom(),
+  )
+
+  top = @numerator.mul(other.denominator).add(other.numerator.mul(@denominator))
+  Fraction.ratio(top, @denominator.mul(other.denominator))
+}
+
+pub fn Fraction.multiply(self, other: Fraction) -> Fraction {
+  claim result.is_ratio(@top() * other.top(), @bottom() * other.bottom())
+
+  Fraction.ratio(@numerator.mul(other.numerator), @denominator.mul(other.denominator))
+}
+
+// Returns none if `other` is 0.
+pub fn Fraction.divide(self, other: Fraction) -> Fraction? {
+  claim (result is none) == (other.top() == 0)
+  claim if result is some(quotient) {
+    quotient.is_ratio(@top() * other.bottom(), @bottom() * other.top())
+  }
+
+  if other.numerator.is_zero() { return none }
+  Fraction.ratio(@numerator.mul(other.denominator), @denominator.mul(other.numerator))
+}
+
+// Returns none unless this is the square of a fraction.
+pub fn Fraction.sqrt(self) -> Fraction? {
+  claim if result is some(root) {
+    root.top() >= 0 and @is_ratio(root.top() * root.top(), root.bottom() * root.bottom())
+  }
+
+  Fraction { numerator: try whole_root(@numerator), denominator: try whole_root(@denominator) }
+}
+
+fn whole_root(number: Integer) -> Integer? {
+  claim if result is some(root) {
+    root.value() >= 0 and root.value() * root.value() == number.value()
+  }
+
+  root = number.magnitude.sqrt().to_integer()
+  if root.mul(root).compare(number) == 0 { root } else { none }
+}
+
+// Returns -1, 0 or 1, as this is less than, equal to or greater than `other`.
+pub fn Fraction.compare(self, other: Fraction) -> Int {
+  claim result == (@top() * other.bottom() - other.top() * @bottom()).sign()
+
+  @numerator.mul(other.denominator).compare(other.numerator.mul(@denominator))
+}
+
+pub fn Fraction.floor(self) -> Integer {
+  claim result.value() * @bottom() <= @top() < (result.value() + 1) * @bottom()
+
+  (@numerator.div_rem_floor(@denominator) else panic("a denominator was 0")).quotient
+}
+
+pub Fraction is Shown {
+  fn text(self) -> Text {
+    if @denominator.to_int() == 1 { "{@numerator}" } else { "{@numerator}/{@denominator}" }
+  }
+}

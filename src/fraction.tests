@@ -1,0 +1,30 @@
+fn ratio(top: Int, bottom: Int) -> Fraction {
+  Fraction.ratio(Integer.from_int(top), Integer.from_int(bottom))
+}
+
+test "a fraction is kept in lowest terms, with its sign on top" {
+  expect "{ratio(6, -4)}" == "-3/2"
+  expect "{ratio(0, -4)}" == "0"
+  expect "{ratio(1, 6).add(ratio(1, 3))}" == "1/2"
+  expect "{ratio(2, 3).multiply(ratio(9, 2))}" == "3"
+}
+
+test "dividing by zero has no result" {
+  expect ratio(1, 2).divide(ratio(-3, 4)) == ratio(-2, 3)
+  expect ratio(1, 2).divide(Fraction.whole(0)) is none
+}
+
+test "every square has its root" (top: i32, bottom: u16) {
+  root = ratio(top, Int(bottom) + 1)
+  expect root.multiply(root).sqrt() == root.abs()
+}
+
+test "other fractions have no root" {
+  expect each(ratio(2, 1), ratio(4, 3), ratio(-4, 9)).sqrt() is none
+}
+
+test "floor and compare know about signs" {
+  expect ratio(-1, 3).floor().to_int() == -1
+  expect ratio(7, 2).floor().to_int() == 3
+  expect ratio(-1, 3).compare(ratio(-1, 4)) == -1
+}
