@@ -102,3 +102,50 @@ fn add_lower(high: Scaled, low: Scaled, format: Format) -> Rounding {
 
   sum
 }
+
+// Returns none for a negative number.
+pub fn sqrt(number: Scaled, format: Format) -> Rounding? {
+  claim (result is none) == (number.coefficient.value() < 0)
+
+  if number.coefficient.sign() < 0 { return none }
+
+  // The root gets 20 spare digits, which are enough to measure the rounding's error.
+  zeros = 2 * (format.digits + 20) + number.exponent.floor_mod(2)
+  square = append_zeros(number.coefficient, zeros)
+  root = square.magnitude.sqrt().to_integer()
+
+  // No rule's boundary lies between root and root + 1, so any value there rounds as the true root.
+  halves = root.mul_int(2).add_int(if root.mul(root) == square { 0 } else { 1 })
+  round(halves, Integer.from_int(2), (number.exponent - zeros) / 2, format)
+}
+
+// Returns -1, 0 or 1, as `a` is less than, equal to or greater than `b`.
+pub fn compare(a: Scaled, b: Scaled) -> Int {
+  claim result == exact_order(a, b)
+
+  // Rounding never changes a sign, so one digit of the difference will do.
+  add(a, negated(b), Format { digits: 1, rule: :down }).number.coefficient.sign()
+}
+
+pub spec fn exact_order(a: Scaled, b: Scaled) -> Int {
+  low = min(a.exponent, b.exponent)
+  (coefficient_at(a, low) - coefficient_at(b, low)).sign()
+}
+
+// Returns none if the result doesn't fit in an Int.
+pub fn floor(number: Scaled) -> Int? {
+  if number.coefficient.is_zero() { return 0 }
+  if number.exponent > 18 { return none }
+  if number.exponent >= 0 {
+    return append_zeros(number.coefficient, number.exponent).to_int()
+  }
+
+  // Once every digit is after the point, moving the point further makes no difference.
+  places = min(-number.exponent, number.coefficient.magnitude.bit_length())
+  unit = append_zeros(Integer.from_int(1), places)
+  (number.coefficient.div_rounded(unit, :floor) else panic("a power of ten was 0")).to_int()
+}
+
+pub fn whole(number: Int) -> Scaled {
+  Scaled { coefficient: Integer.from_int(number), exponent: 0 }
+}

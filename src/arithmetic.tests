@@ -35,3 +35,42 @@ test "a far sum and its error match the sum written out in full" (
   expect add(scaled(high, 400), scaled(low, 0), format)
     == convert(Scaled { coefficient: in_full, exponent: 0 }, format)
 }
+
+test "a square root is rounded once" {
+  expect spelled(sqrt(scaled(2, 0), three_digits)) == "141e-2"
+  expect spelled(sqrt(scaled(2, -1), three_digits)) == "447e-3"
+  expect spelled(sqrt(scaled(0, 0), three_digits)) == "0e0"
+  expect spelled(sqrt(scaled(-1, 0), three_digits)) == "none"
+
+  // The root of 1.5625 is exactly 1.25, which is a tie.
+  expect spelled(sqrt(scaled(15_625, -4), Format { digits: 2, rule: :half_even })) == "12e-1"
+  expect spelled(sqrt(scaled(15_626, -4), Format { digits: 2, rule: :half_even })) == "13e-1"
+}
+
+test "a root rounded down and up brackets the true one" (coefficient: u32, exponent: i8) {
+  number = scaled(coefficient, exponent)
+  below = (sqrt(number, Format { digits: 3, rule: :down }) else panic("no root")).number
+  above = (sqrt(number, Format { digits: 3, rule: :up }) else panic("no root")).number
+  expect compare(squared(below), number) <= 0
+  expect compare(squared(above), number) == -compare(squared(below), number)
+  expect above.coefficient.sub(below.coefficient).to_int() == compare(squared(above), number)
+}
+
+fn squared(number: Scaled) -> Scaled {
+  Scaled { coefficient: number.coefficient.pow(2), exponent: 2 * number.exponent }
+}
+
+test "numbers are compared by value" {
+  expect compare(scaled(1000, 0), scaled(100, 1)) == 0
+  expect compare(scaled(-1, 999_999), scaled(1, -999_999)) == -1
+  expect compare(scaled(1, -999_999), scaled(0, 0)) == 1
+}
+
+test "floor goes down, and knows what doesn't fit" {
+  expect floor(scaled(-25, -1)) == -3
+  expect floor(scaled(25, 2)) == 2500
+  expect floor(scaled(999, -999_999)) == 0
+  expect floor(scaled(-1, -999_999)) == -1
+  expect floor(scaled(9, 18)) == 9_000_000_000_000_000_000
+  expect floor(scaled(1, each(19, 999_999))) is none
+}
