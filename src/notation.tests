@@ -1,0 +1,36 @@
+fn respelled(literal: Str) -> Text { show(parse(literal) else return "none") }
+
+fn expansion(top: Int, bottom: Int, max_digits: Size) -> Text {
+  show_fraction(Fraction.ratio(Integer.from_int(top), Integer.from_int(bottom)), max_digits)
+}
+
+test "everyday sizes are written plainly, and others with an exponent" {
+  expect respelled("00.000") == "0"
+  expect respelled("12.50") == "12.5"
+  expect respelled("1.2E3") == "1200"
+  expect respelled("1e-5") == "0.00001"
+  expect respelled("0.0000012") == "1.2e-6"
+  expect respelled("1e+12") == "1e12"
+}
+
+test "a malformed literal is refused" {
+  expect parse(each("", ".", "1e", "1.2.3", "1e1.5", "12abc", "1e9999999999")) is none
+}
+
+test "what's written reads back as the same number" (digits: u32, exponent: i8) {
+  number = Scaled { coefficient: Integer.from_int(digits), exponent }
+  back = parse(show(number)) else panic("it doesn't read back")
+  low = min(number.exponent, back.exponent)
+  expect append_zeros(back.coefficient, back.exponent - low)
+    == append_zeros(number.coefficient, number.exponent - low)
+}
+
+test "a fraction that's cut short says so" {
+  expect expansion(-1, 8, 3) == "-0.125"
+  expect expansion(1, 8, 2) == "0.12…"
+  expect expansion(2, 3, 4) == "0.6666…"
+  expect expansion(1_000_000_001, 1_000_000_000, 4) == "1.000…"
+  expect expansion(123_456, 1, 4) == "1.234…e5"
+  expect expansion(120_000, 1, 4) == "120000"
+  expect expansion(1, 3_000_000_000, 2) == "3.3…e-10"
+}
