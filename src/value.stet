@@ -1,0 +1,128 @@
+// A value is a rounded number beside its shadow. The claims here say that whatever a program can
+// observe, which is a rounded number or a fault, comes from the rounded operands alone.
+import big { power }
+import ./arithmetic { Operator }
+import ./fraction { Fraction }
+import ./rounding { Format, Rounding, Scaled, append_zeros, estimate_exponent, relative_error }
+import ./shadow { Limit, Shadow }
+
+pub data Setup { format: Format, limit: Limit }
+
+// `error` is the rounded number's relative error, or none if the shadow is lost.
+pub type Value { pub readonly rounded: Scaled, shadow: Shadow, error: F64? }
+  claim (@error is none) == (@shadow is :lost(_))
+  claim if @error == 0.0 {
+    @shadow is :exact(fraction) and are_equal(@rounded, fraction)
+  }
+
+// What an operation gave, and the relative error of its own rounding.
+pub data Step { value: Value, rounding_error: F64 }
+
+pub table Fault    | message: Str {
+  division_by_zero | "division by zero"
+  negative_root    | "the square root of a negative number"
+  out_of_range     | "a number's exponent went beyond a billion"
+}
+
+const max_exponent = 1_000_000_000
+
+pub spec fn are_equal(number: Scaled, fraction: Fraction) -> Bool {
+  fraction.is_ratio(
+    number.coefficient.value() * power(10, number.exponent),
+    power(10, -number.exponent),
+  )
+}
+
+// package.stet keeps this and `error` from the interpreter.
+pub fn Value.shadow(self) -> read Shadow { @shadow }
+
+pub fn Value.error(self) -> F64? { @error }
+
+// Makes a value of a literal or an int.
+pub fn convert(number: Scaled, setup: Setup, line: Int) -> Step {
+  claim fails == not is_in_range(arithmetic.convert(number, setup.format))
+  claim if succeeds {
+    result.value.rounded == arithmetic.convert(number, setup.format).number
+  }
+
+  claim if succeeds {
+    result.value.shadow == shadow.of_scaled(number, setup.limit, line)
+  }
+
+  finish(arithmetic.convert(number, setup.format), shadow.of_scaled(number, setup.limit, line))
+}
+
+pub fn apply(operator: Operator, a: Value, b: Value, setup: Setup, line: Int) -> Step {
+  claim match arithmetic.apply(operator, a.rounded, b.rounded, setup.format) {
+    some(alone) if is_in_range(alone) => succeeds and result.value.rounded == alone.number
+    else => fails
+  }
+
+  claim if succeeds {
+    result.value.shadow == shadow.apply(operator, a.shadow, b.shadow, setup.limit, line)
+  }
+
+  outcome =
+    arithmetic.apply(operator, a.rounded, b.rounded, setup.format) else fail Fault.division_by_zero
+  finish(outcome, shadow.apply(operator, a.shadow, b.shadow, setup.limit, line))
+}
+
+pub fn Value.sqrt(self, setup: Setup, line: Int) -> Step {
+  claim match arithmetic.sqrt(@rounded, setup.format) {
+    some(alone) if is_in_range(alone) => succeeds and result.value.rounded == alone.number
+    else => fails
+  }
+
+  claim if succeeds { result.value.shadow == @shadow.sqrt(line) }
+
+  outcome = arithmetic.sqrt(@rounded, setup.format) else fail Fault.negative_root
+  finish(outcome, @shadow.sqrt(line))
+}
+
+pub fn Value.negated(self) -> Value {
+  claim result.rounded == arithmetic.negated(@rounded) and result.shadow == @shadow.negated()
+
+  pair(arithmetic.negated(@rounded), @shadow.negated())
+}
+
+pub fn Value.abs(self) -> Value {
+  claim result.rounded == Scaled { ..@rounded, coefficient: @rounded.coefficient.abs() }
+  claim result.shadow == @shadow.abs()
+
+  pair(
+    Scaled { coefficient: @rounded.coefficient.abs(), exponent: @rounded.exponent },
+    @shadow.abs(),
+  )
+}
+
+fn is_in_range(outcome: Rounding) -> Bool {
+  -max_exponent <= outcome.number.exponent <= max_exponent
+}
+
+fn finish(take outcome: Rounding, take exact: Shadow) -> Step {
+  if not is_in_range(outcome) { fail Fault.out_of_range }
+  Step { rounding_error: outcome.error, value: pair(take outcome.number, exact) }
+}
+
+fn pair(take rounded: Scaled, take exact: Shadow) -> Value {
+  error: F64? = if exact is :exact(fraction) { error_of(rounded, fraction) } else { none }
+  Value { rounded, shadow: exact, error }
+}
+
+fn error_of(number: Scaled, exact: Fraction) -> F64 {
+  claim if result == 0.0 { are_equal(number, exact) }
+
+  if number.coefficient.is_zero() {
+    return if exact.numerator.is_zero() { 0.0 } else { 1.0 }
+  }
+
+  // Numbers this far apart share no digits, and one of them may be too long to write out.
+  size = number.exponent + estimate_exponent(number.coefficient)
+  exact_size = estimate_exponent(exact.numerator) - estimate_exponent(exact.denominator)
+  if (size - exact_size).abs() > 25 { return 1.0 }
+
+  relative_error(
+    append_zeros(number.coefficient.mul(exact.denominator), max(number.exponent, 0)),
+    append_zeros(exact.numerator, max(-number.exponent, 0)),
+  )
+}
