@@ -89,6 +89,8 @@ pub fn Tokens.skip_separators(edit self) {
   while @peek().kind == :separator { @position += 1 }
 }
 
+pub fn Tokens.line_at(self, position: Size) -> Int { @tokens[position].line }
+
 // Returns the source of the tokens from position `start` to here, on one line and without comments.
 pub fn Tokens.text_since(self, start: Size) -> Text {
   var text = "", end = @tokens[start].offset

@@ -1,0 +1,27 @@
+fn mistake(source: Str) -> Text {
+  _ = parse(source) catch e { return "{e.line}:{e.column}: {e.message}" }
+  "none"
+}
+
+test "a printed expression is quoted, with its line" {
+  statements = parse("x = 1\n\nprint x, (x +\n  2) * x").main.body
+  expect statements[2] is :print_number(Site { line: 3, text: "(x + 2) * x", .. }, _)
+}
+
+test "a mistake is reported where it stands" {
+  expect mistake("") == "none"
+  expect mistake("x = 1 +\n2") == "1:8: expected a value, but found the end of the line"
+  expect mistake("x = (1") == "1:7: expected `)`, but found the end of the program"
+  expect mistake("x = 1 2") == "1:7: expected the end of the line, but found `2`"
+  expect mistake("x = 2x") == "1:5: this isn't a valid number"
+  expect mistake("sqrt = 1") == "1:1: expected a name, but found `sqrt`"
+}
+
+test "a variable has to be set before it's read" {
+  expect mistake("x = x") == "1:5: `x` isn't defined here"
+  expect mistake("x += 1") == "1:1: `x` isn't defined here"
+}
+
+test "deep nesting is refused" {
+  expect mistake("x = " + each("(", "-").repeat(5000)) == "1:105: this is nested too deeply"
+}

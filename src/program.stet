@@ -1,0 +1,27 @@
+// A parsed program. Its names have been resolved to slots, and its types have been checked.
+import ./arithmetic { Operator }
+import ./rounding { Scaled }
+
+pub data Program { main: Routine }
+
+pub data Routine { body: List<Statement>, slot_count: Size }
+
+// A variable's position among those of its routine.
+pub type Slot = Size
+
+// A piece of source that a report may quote. No two have the same `id`.
+pub data Site { id: Int, line: Int, text: Text }
+
+pub type Statement = set_number(Slot, Expr) | print_number(Site, Expr)
+
+// An expression whose result is a rounded number with a shadow.
+pub type Expr =
+  | constant(Constant)
+  | variable(Slot)
+  | negate(Expr)
+  | abs(Expr)
+  | sqrt(Expr, line: Int)
+  | chain(Expr, List<Link>)  // It's worked from left to right, so a long sum isn't a deep tree.
+
+pub data Constant { id: Int, number: Scaled, line: Int }
+pub data Link { operator: Operator, operand: Expr, line: Int }
