@@ -1,16 +1,16 @@
 // Runs a program. This module passes shadows along inside their values, and can't read them.
 import ./arithmetic { Operator }
+import ./blame { Blame }
+import ./operation { Operation }
 import ./program { Constant, Expr, Program, Site, Slot, Statement }
-import ./value { Setup, Step, Value }
+import ./rounding { Scaled }
+import ./value { Number, Setup, Step }
 
 // `stop` is none if the program ran to its end.
-pub data Run { printed: List<Printed>, stop: Stop? }
+pub data Run { printed: List<Printed>, blame: Blame, stop: Stop? }
 
 pub data Printed { site: Site, number: Number }
 pub data Stop { line: Int, message: Text }
-
-// Values are shared, since reading a variable would otherwise copy a long fraction.
-pub type Number = Frozen<Value>
 
 type Cell = unset | number(Number)
 
@@ -19,12 +19,13 @@ type Machine {
   cells: List<Cell>,
   constants: Map<Int, Number> = Map(),  // Each is converted once, and kept by its id.
   printed: List<Printed> = [],
+  blame: Blame = Blame.new(),
 }
 
 pub fn run(program: Program, setup: Setup) -> Run {
   var machine = Machine { setup, cells: List.filled(program.main.slot_count, Cell.unset) }
   stop = machine.run_to_end(program.main.body)
-  Run { printed: take machine.printed, stop }
+  Run { printed: take machine.printed, blame: take machine.blame, stop }
 }
 
 fn Machine.run_to_end(edit self, body: [Statement]) -> Stop? {
@@ -74,20 +75,39 @@ fn Machine.evaluate(edit self, expr: Expr) -> Number {
 fn Machine.constant(edit self, constant: Constant) -> Number {
   if @constants.get(constant.id) is some(number) { return number }
 
-  step = at_line(constant.line, () => value.convert(constant.number, @setup, constant.line))
-  number = Frozen.of(take step.value)
+  number = @convert(constant.number, constant.line)
   @constants[constant.id] = number
   number
 }
 
-fn Machine.apply(self, operator: Operator, a: Number, b: Number, line: Int) -> Number {
-  Frozen.of(at_line(line, () => value.apply(operator, a.value, b.value, @setup, line)).value)
+fn Machine.convert(edit self, number: Scaled, line: Int) -> Number {
+  step = at_line(line, () => value.convert(number, @setup, line))
+  @record(:conversion, step, line)
 }
 
-fn Machine.sqrt(self, operand: Number, line: Int) -> Number {
-  Frozen.of(at_line(line, () => operand.value.sqrt(@setup, line)).value)
+fn Machine.apply(
+  edit self,
+  operator: Operator,
+  take a: Number,
+  take b: Number,
+  line: Int,
+) -> Number {
+  step = at_line(line, () => value.apply(operator, a.value, b.value, @setup, line))
+  @record(:binary(operator, a, b), step, line)
 }
 
-fn at_line(line: Int, operation: fn() -> Step fails value.Fault) -> Step {
-  operation() catch fault { fail Stop { line, message: fault.message } }
+fn Machine.sqrt(edit self, take operand: Number, line: Int) -> Number {
+  step = at_line(line, () => operand.value.sqrt(@setup, line))
+  @record(:sqrt(operand), step, line)
+}
+
+fn Machine.record(edit self, take kind: operation.Kind, take step: Step, line: Int) -> Number {
+  Step { value: computed, rounding_error } = take step
+  done = Operation { kind, result: Frozen.of(computed), rounding_error, line }
+  @blame.note(done)
+  done.result
+}
+
+fn at_line(line: Int, compute: fn() -> Step fails value.Fault) -> Step {
+  compute() catch fault { fail Stop { line, message: fault.message } }
 }

@@ -15,6 +15,9 @@ pub type Value { pub readonly rounded: Scaled, shadow: Shadow, error: F64? }
     @shadow is :exact(fraction) and are_equal(@rounded, fraction)
   }
 
+// Values are shared, since reading a variable would otherwise copy a long fraction.
+pub type Number = Frozen<Value>
+
 // What an operation gave, and the relative error of its own rounding.
 pub data Step { value: Value, rounding_error: F64 }
 

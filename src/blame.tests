@@ -1,0 +1,42 @@
+import ./machine
+import ./parser
+import ./samples { setup }
+
+fn ranking(lines: [Str]) -> List<Culprit> {
+  machine.run(parser.parse(lines.join("\n")), setup()).blame.ranking()
+}
+
+test "a cancellation is blamed for magnifying what an earlier line introduced" {
+  [cancelled, rounded] = ranking(["x = 1 + 0.014", "y = x - 1"]) else panic("expected two lines")
+  expect (rounded.line, rounded.introduced, rounded.magnified) == (1, 4.0 / 1014.0, 0.0)
+  expect (cancelled.line, cancelled.introduced) == (2, 0.0)
+  expect cancelled.magnified == 4.0 / 14.0 - 4.0 / 1014.0
+}
+
+test "a cancellation of exact numbers is harmless" {
+  expect ranking(["x = 1.01", "y = x - 1"]).is_empty()
+}
+
+test "a line that only passes error on isn't blamed" {
+  expect ranking(["x = 1 / 3", "y = -abs(x) * 2", "z = x + x"]).map(culprit => culprit.line) == [1]
+}
+
+test "scaling and adding positive numbers never magnifies" (a: u16, b: u16, scale: u8) {
+  lines = ["a = {a} / 7", "b = {b} / 13", "c = (a + b) * {scale} / 3"]
+  expect ranking(lines.map(line => line[..])).all(culprit => culprit.magnified == 0.0)
+}
+
+test "a line's errors add up, and ties are in the order of the source" {
+  culprits = ranking(["a = 1 / 3", "b = 1 / 3; c = 1 / 3", "d = 1 / 3"])
+  expect culprits.map(culprit => (culprit.line, culprit.introduced))
+    == [(2, 0.002), (1, 0.001), (3, 0.001)]
+}
+
+test "a line keeps its worst operation" {
+  culprits = ranking(["a = 1 / 3; b = 1 + 0.004; c = 2 / 3"])
+  expect culprits[0].worst.kind is :binary(:add, _, _)
+}
+
+test "a rounding is measured even without a shadow" {
+  expect ranking(["x = 1e30 / 3"])[0].introduced == 0.001
+}
