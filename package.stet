@@ -6,4 +6,4 @@ limits src/main.stet
   // The interpreter isn't among these, so it can't steer by a shadow.
   only src/accuracy, src/report may use src/value.Value.shadow
   only src/accuracy, src/blame, src/operation may use src/value.Value.error
-  only src/blame may use src/operation.Operation.incoming_error
+  only src/accuracy, src/blame may use src/operation.Operation.incoming_error

@@ -1,4 +1,5 @@
 // Turns a value's error into a count of correct digits.
+import ./operation { Operation }
 import ./rounding { Digits }
 import ./value { Value, are_equal }
 
@@ -10,7 +11,16 @@ pub fn of(number: Value, digits: Digits) -> Accuracy {
     number.shadow() is :exact(fraction) and are_equal(number.rounded, fraction)
   }
 
-  error = number.error() else return :unknown
+  of_error(number.error(), digits)
+}
+
+// The accuracy of an operation's worse operand.
+pub fn of_operands(operation: Operation, digits: Digits) -> Accuracy {
+  of_error(operation.incoming_error(), digits)
+}
+
+fn of_error(measured: F64?, digits: Digits) -> Accuracy {
+  error = measured else return :unknown
   if error == 0.0 { return :exact }
 
   // This rounds down, so as never to flatter, and a number can't have more right than it has.

@@ -18,15 +18,20 @@ data RunOptions {
   digits: Digits = 7,                 // significant decimal digits
   rounding: Round = :half_even,       // half_even, half_up, half_down, up, down, ceiling or floor
   shadow_limit: ShadowDigits = 1000,  // most digits in a shadow's numerator or denominator
+  top: Top = 10,                      // how many lines to rank
   fractions: Bool,                    // show shadows as fractions, in full
 }
 
+type Top = Size where it >= 1, "has to be at least 1"
 type ShadowDigits = Int where 0 <= it <= 1_000_000, "has to be from 0 to 1,000,000"
 
 Command is cli.Cli
 
 RunOptions is cli.Cli {
-  digits as "-d --digits N", rounding as "-r --rounding RULE", shadow_limit as "--shadow-limit N"
+  digits as "-d --digits N",
+  rounding as "-r --rounding RULE",
+  shadow_limit as "--shadow-limit N",
+  top as "--top N"
 }
 
 // Each case holds the message for the user.
@@ -41,7 +46,15 @@ fn run_once(file: cli.FileOrDash, options: RunOptions) {
   }
 
   run = machine.run(program, setup)
-  write(Report { run, setup, shows_fractions: options.fractions }.text())
+  write(
+    Report {
+      run,
+      setup,
+      source_lines: source.lines(),
+      top: options.top,
+      shows_fractions: options.fractions,
+    }.text()
+  )
   if run.stop is some(stop) {
     fail Failure.in_program("{file.text()}:{stop.line}: {stop.message}")
   }

@@ -46,3 +46,21 @@ test "a wrong option or a missing file exits with 2" with scenarios {
     }
   })
 }
+
+test "lines are ranked, each with its worst operation" with scenarios {
+  with_program("a = 1.014  # too many digits\nb = a  - 1\nc = 1 / 3", () => {
+    expect run_command("run p -d 3 --top 2").stdout == """
+      3 digits, rounding half_even, shadows of up to 1,000 digits
+
+      Lines that added relative error, worst first
+        line  introduced  magnified  source
+           2  0           0.28       b = a - 1
+                worst: 1.01 - 1 = 0.01, shadow 0.014, correct digits 2.4 → 0.5
+           1  0.0039      0          a = 1.014
+                worst: stored as 1.01, shadow 1.014, correct digits exact → 2.4
+        and 1 more, which --top shows
+
+      """
+    expect run_command("run -", input: "x = 1 / 4").stdout.ends_with("No operation had to round.\n")
+  })
+}

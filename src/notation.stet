@@ -1,5 +1,6 @@
 // Reads and writes numbers in decimal.
 import big { Integer, Nat }
+import printf
 import system
 import ./fraction { Fraction }
 import ./rounding { Scaled, append_zeros, estimate_exponent }
@@ -64,4 +65,9 @@ fn lay_out(is_negative: Bool, digits: Str, exponent: Int, ellipsis: Str) -> Text
 
   point = if digits.size > 1 { "." } else { "" }
   "{sign}{digits[..1]}{point}{digits[1..]}{ellipsis}e{exponent}"
+}
+
+// Writes a measure of error to two digits.
+pub fn show_error(error: F64) -> Text {
+  show(parse(printf.format_double(error, 'e', 1)) else panic("an error was negative or infinite"))
 }

@@ -34,3 +34,7 @@ test "a fraction that's cut short says so" {
   expect expansion(120_000, 1, 4) == "120000"
   expect expansion(1, 3_000_000_000, 2) == "3.3…e-10"
 }
+
+test "an error is written to two digits" {
+  expect [0.0, 0.996, 0.01234, 1e-300].map(show_error).join(" ") == "0 1 0.012 1e-300"
+}

@@ -2,12 +2,15 @@
 import unicode
 import ./accuracy
 import ./machine { Printed, Run }
-import ./notation
+import ./notation { show, show_error, show_fraction }
+import ./operation { Operation }
 import ./value { Setup, Value }
 
 pub data Report {
   run: read Run,
   setup: read Setup,
+  source_lines: List<Str>,
+  top: Size,              // The ranking is cut off after this many lines.
   shows_fractions: Bool,  // Shadows are written in full, and not as decimals that are cut short.
 }
 
@@ -15,7 +18,7 @@ pub data Report {
 const extra_digits = 4
 
 pub fn Report.text(self) -> Text {
-  [@heading(), @values()].filter(section => not section.is_empty()).join("\n")
+  [@heading(), @values(), @ranking()].filter(section => not section.is_empty()).join("\n")
 }
 
 fn Report.heading(self) -> Text {
@@ -39,21 +42,68 @@ fn Report.values(self) -> Text {
 fn Report.value_row(self, printed: Printed) -> List<Text> {
   number = printed.number.value
   correct = accuracy.of(number, @setup.format.digits)
-  [
-    "{printed.site.line}",
-    printed.site.text,
-    notation.show(number.rounded),
-    @shadow(number),
-    "{correct}",
-  ]
+  ["{printed.site.line}", printed.site.text, show(number.rounded), @shadow(number), "{correct}"]
+}
+
+fn Report.ranking(self) -> Text {
+  culprits = @run.blame.ranking()
+  if culprits.is_empty() { return "No operation had to round.\n" }
+
+  shown = culprits.first_items(@top)
+  var rows: List<List<Text>> = [["line", "introduced", "magnified", "source"]]
+  for culprit in shown {
+    (introduced, magnified) = (show_error(culprit.introduced), show_error(culprit.magnified))
+    rows.push(["{culprit.line}", introduced, magnified, @code_on(culprit.line)])
+  }
+
+  examples = shown.map(culprit => "worst: {@describe(culprit.worst)}")
+  var text = "Lines that added relative error, worst first\n" + table_with_notes(rows, examples)
+  if culprits.size > shown.size {
+    text.add("  and {culprits.size - shown.size} more, which --top shows\n")
+  }
+
+  text
+}
+
+fn Report.code_on(self, line: Int) -> Text {
+  @source_lines[line - 1].cut('#').0.words().list().join(" ")
+}
+
+fn Report.describe(self, operation: Operation) -> Text {
+  digits = @setup.format.digits
+  (before, after) =
+    (accuracy.of_operands(operation, digits), accuracy.of(operation.result.value, digits))
+  "{equation(operation)}, shadow {@shadow(operation.result.value)}, correct digits {before} → {after}"
+}
+
+// Writes an operation with its rounded operands and result.
+fn equation(operation: Operation) -> Text {
+  outcome = show(operation.result.rounded)
+  match operation.kind {
+    :conversion => "stored as {outcome}"
+    :sqrt(operand) => "sqrt({show(operand.rounded)}) = {outcome}"
+    :binary(operator, a, b) => "{show(a.rounded)} {operator.symbol} {show(b.rounded)} = {outcome}"
+  }
 }
 
 fn Report.shadow(self, number: Value) -> Text {
   match number.shadow() {
     :exact(fraction) if @shows_fractions => "{fraction}"
-    :exact(fraction) => notation.show_fraction(fraction, @setup.format.digits + extra_digits)
+    :exact(fraction) => show_fraction(fraction, @setup.format.digits + extra_digits)
     :lost(loss) => "lost ({loss.cause.description} at line {loss.line})"
   }
+}
+
+// Lays out a table whose first row is its heading, with a note under each of the others.
+fn table_with_notes(rows: [List<Text>], notes: [Text]) -> Text {
+  layout = unicode.format_table(rows, [:right])
+  var text = ""
+  for index, line in layout.lines() {
+    text.add("  {line}\n")
+    if index > 0 { text.add("          {notes[index - 1]}\n") }
+  }
+
+  text
 }
 
 fn indented(text: Str) -> Text { text.lines().map(line => "  {line}\n").join("") }
