@@ -25,3 +25,17 @@ pub type Expr =
 
 pub data Constant { id: Int, number: Scaled, line: Int }
 pub data Link { operator: Operator, operand: Expr, line: Int }
+
+pub table Relation | symbol: Str | if_less: Bool | if_equal: Bool | if_greater: Bool {
+  less             | "<"         | true          | false          | false
+  at_most          | "<="        | true          | true           | false
+  greater          | ">"         | false         | false          | true
+  at_least         | ">="        | false         | true           | true
+  equal            | "=="        | false         | true           | false
+  unequal          | "!="        | true          | false          | true
+}
+
+// `order` has the sign of the left side minus the right.
+pub fn Relation.accepts(self, order: Int) -> Bool {
+  if order < 0 { @if_less } else if order == 0 { @if_equal } else { @if_greater }
+}

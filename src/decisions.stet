@@ -1,0 +1,99 @@
+// Makes each decision by the rounded numbers, and keeps a tally of what their shadows would say.
+import ./arithmetic { exact_order }
+import ./program { Relation, Site }
+import ./value { Number }
+
+pub type Decisions { tallies: Map<Int, Tally> = Map() }
+
+pub data Tally { site: Site, counts: Counts, first_disagreement: Disagreement? }
+
+// A decision is unchecked if a shadow that it needed was lost.
+pub data Counts { agreed: Int = 0, disagreed: Int = 0, unchecked: Int = 0 }
+
+// `occasion` is 1 for the first time that the site was reached.
+pub data Disagreement { occasion: Int, question: Question }
+
+pub type Question = | comparison(Number, Relation, Number, answer: Bool)
+
+type Verdict = agreed | disagreed | unchecked
+
+pub fn Decisions.new() -> Decisions { Decisions {} }
+
+pub fn Counts.total(self) -> Int { @agreed + @disagreed + @unchecked }
+
+pub spec fn Decisions.counts_at(self, site: Site) -> Counts {
+  if @tallies.get(site.id) is some(tally) { tally.counts } else { Counts {} }
+}
+
+// Whether `after` is `before` with one more decision, counted under the right heading.
+pub spec fn counts_one(before: Counts, after: Counts, is_checked: Bool, agrees: Bool) -> Bool {
+  after.agreed == before.agreed + (if is_checked and agrees { 1 } else { 0 })
+    and after.disagreed == before.disagreed + (if is_checked and not agrees { 1 } else { 0 })
+    and after.unchecked == before.unchecked + (if is_checked { 0 } else { 1 })
+}
+
+pub spec fn is_true(left: Int, relation: Relation, right: Int) -> Bool {
+  match relation {
+    :less => left < right
+    :at_most => left <= right
+    :greater => left > right
+    :at_least => left >= right
+    :equal => left == right
+    :unequal => left != right
+  }
+}
+
+pub fn Decisions.compare(edit self, site: Site, a: Number, relation: Relation, b: Number) -> Bool {
+  claim result == is_true(exact_order(a.rounded, b.rounded), relation, 0)
+  claim if a.value.shadow() is :exact(x) and b.value.shadow() is :exact(y) {
+    exact_answer = is_true(x.top() * y.bottom(), relation, y.top() * x.bottom())
+    counts_one((old self).counts_at(site), @counts_at(site), true, result == exact_answer)
+  } else {
+    counts_one((old self).counts_at(site), @counts_at(site), false, false)
+  }
+
+  answer = relation.accepts(arithmetic.compare(a.rounded, b.rounded))
+  verdict: Verdict = match (a.value.shadow(), b.value.shadow()) {
+    (:exact(x), :exact(y)) => if relation.accepts(x.compare(y)) == answer {
+      :agreed
+    } else {
+      :disagreed
+    }
+    else => :unchecked
+  }
+
+  @count(site, verdict, :comparison(a, relation, b, answer))
+  answer
+}
+
+fn Decisions.count(edit self, site: Site, verdict: Verdict, question: Question) {
+  edit tally = @tallies.get_or_insert_by(site.id, () => Tally {
+    site,
+    counts: Counts {},
+    first_disagreement: none,
+  })
+
+  match verdict {
+    :agreed => tally.counts.agreed += 1
+    :disagreed => tally.counts.disagreed += 1
+    :unchecked => tally.counts.unchecked += 1
+  }
+
+  if verdict == :disagreed and tally.first_disagreement is none {
+    tally.first_disagreement = Disagreement { occasion: tally.counts.total(), question }
+  }
+}
+
+// These are in the order of the source.
+pub fn Decisions.by_site(self) -> List<Tally> {
+  @tallies.values().sorted_by(tally => (tally.site.line, tally.site.id))
+}
+
+pub fn Decisions.totals(self) -> Counts {
+  all = @tallies.values().map(tally => tally.counts)
+  Counts {
+    agreed: all.sum(counts => counts.agreed),
+    disagreed: all.sum(counts => counts.disagreed),
+    unchecked: all.sum(counts => counts.unchecked),
+  }
+}
