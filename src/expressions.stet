@@ -32,7 +32,7 @@ fn Parser.eat_operator(edit self, choices: [Operator]) -> (Operator, Int)? {
 }
 
 fn Parser.factor(edit self) -> Expr {
-  max_depth 100
+  max_depth max_nesting
 
   // A literal's sign is rounded with it, which matters to the rules floor and ceiling.
   if @tokens.eat("-") {

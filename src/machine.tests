@@ -4,7 +4,7 @@ import ./samples { setup }
 
 // Returns the rounded numbers that a program prints, and then why it stopped.
 fn output(source: Str, chosen: Setup = setup()) -> Text {
-  outcome = run(parser.parse(source), chosen)
+  outcome = run(parser.parse(source), chosen, max_passes: 1000)
   var parts = outcome.printed.map(printed => notation.show(printed.number.rounded))
   if outcome.stop is some(stop) { parts.push("line {stop.line}: {stop.message}") }
   parts.join(", ")
@@ -34,4 +34,34 @@ test "a fault stops the program at its operator's line, and keeps what was print
 
 test "a long sum doesn't overflow the stack" {
   expect output("print 0" + " + 1".repeat(50_000), setup(digits: 6)) == "50000"
+}
+
+test "the first branch whose condition holds is taken" {
+  x = each(1..=3)
+  expect output("x = {x}; " + `if x < 2 { print 1 } else if x < 3 { print 2 } else { print 3 }`)
+    == "{x}"
+}
+
+test "and binds tighter than or, and each stops as soon as it knows" {
+  expect output(`if 1 < 2 or 1 < 2 and 1 / 0 < 1 { print 1 }`) == "1"
+  expect output(`if (1 < 2 or 1 < 2) and (1 + 1) * 2 < 1 { print 1 }`) == ""
+  expect output(`if not (2 < 1 and 1 / 0 < 1) { print 1 }`) == "1"
+}
+
+test "the shadow follows the rounded path" {
+  source = `x = 1 / 3 * 3; if x == 1 { y = 1 } else { x += 10 }; print x`
+  outcome = run(parser.parse(source), setup())
+  expect outcome.printed[0].number.value.shadow() is :exact(fraction) and "{fraction}" == "11"
+  expect outcome.decisions.totals() == decisions.Counts { disagreed: 1 }
+}
+
+test "break leaves only the nearest loop" {
+  expect output(`x = 0; while x < 2 { x += 1; while 0 < 1 { if 0 < 1 { break } }; print x }`)
+    == "1, 2"
+}
+
+test "a loop that stalls is stopped, but not one that takes exactly the limit" {
+  expect output(`x = 0; while x < 1000 { x += 1 }; print x`) == "1000"
+  expect output(`x = 0; while x < 2000 { x += 1 }`)
+    == "line 1: this loop didn't end in 1,000 passes"
 }

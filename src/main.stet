@@ -15,11 +15,12 @@ type Command =
   | run(file: cli.FileOrDash, RunOptions)  // run it once, and show where its digits went
 
 data RunOptions {
-  digits: Digits = 7,                 // significant decimal digits
-  rounding: Round = :half_even,       // half_even, half_up, half_down, up, down, ceiling or floor
+  digits: Digits = 7,  // significant decimal digits
+  rounding: Round = :half_even,  // half_even, half_up, half_down, up, down, ceiling or floor
   shadow_limit: ShadowDigits = 1000,  // most digits in a shadow's numerator or denominator
-  top: Top = 10,                      // how many lines to rank
-  fractions: Bool,                    // show shadows as fractions, in full
+  max_passes: Size = machine.default_max_passes,  // most times that a while loop may go around
+  top: Top = 10,  // how many lines to rank
+  fractions: Bool,  // show shadows as fractions, in full
 }
 
 type Top = Size where it >= 1, "has to be at least 1"
@@ -31,6 +32,7 @@ RunOptions is cli.Cli {
   digits as "-d --digits N",
   rounding as "-r --rounding RULE",
   shadow_limit as "--shadow-limit N",
+  max_passes as "--max-passes N",
   top as "--top N"
 }
 
@@ -45,7 +47,7 @@ fn run_once(file: cli.FileOrDash, options: RunOptions) {
     limit: Limit.new(options.shadow_limit),
   }
 
-  run = machine.run(program, setup)
+  run = machine.run(program, setup, options.max_passes)
   write(
     Report {
       run,

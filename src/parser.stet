@@ -1,10 +1,12 @@
 // Turns source into a Program, or fails with a ParseError for its first mistake.
 import ./arithmetic { Operator }
 import ./notation
-import ./program { Constant, Expr, Link, Program, Routine, Site, Slot, Statement }
+import ./program {
+  Branch, Condition, Constant, Expr, Link, Program, Relation, Routine, Site, Slot, Statement,
+}
 import ./tokens { Token, Tokens }
 
-part expressions
+part conditions, expressions
 
 // `variables` are those that are in scope.
 type Parser {
@@ -12,9 +14,13 @@ type Parser {
   variables: Map<Text, Slot> = Map(),
   slot_count: Size = 0,
   last_id: Int = 0,
+  open_loops: Size = 0,
 }
 
-const reserved_words: List<Text> = ["print", "abs", "sqrt"]
+const reserved_words = "abs and break else if not or print sqrt while"
+
+// This keeps the parser and the interpreter within the stack.
+const max_nesting = 100
 
 pub fn parse(source: Str) -> Program {
   var parser = Parser { tokens: Tokens(source) }
@@ -34,6 +40,24 @@ fn Parser.program(edit self) -> Program {
   Program { main: Routine { body, slot_count: @slot_count } }
 }
 
+// The variables that a block introduces end with it, so none can be read before it's set.
+fn Parser.block(edit self) -> List<Statement> {
+  max_depth max_nesting
+
+  first_slot = @slot_count
+  var body = List<Statement>()
+  @tokens.expect_text("\{")
+  @tokens.skip_separators()
+  while not @tokens.eat("}") {
+    if @tokens.peek().kind == :end { fail @tokens.unexpected("`}`") }
+    @statement(edit body)
+    if @tokens.peek().text != "}" { @end_statement() }
+  }
+
+  @variables.retain((_, slot) => slot < first_slot)
+  body
+}
+
 fn Parser.end_statement(edit self) {
   if @tokens.peek().kind is not :separator | :end { fail @tokens.unexpected("the end of the line") }
   @tokens.skip_separators()
@@ -41,12 +65,38 @@ fn Parser.end_statement(edit self) {
 
 // Adds the next statement to `body`.
 fn Parser.statement(edit self, edit body: List<Statement>) {
+  first = @tokens.peek()
   if @tokens.eat("print") {
     body.push(@printed_item())
     while @tokens.eat(",") { body.push(@printed_item()) }
+  } else if @tokens.eat("if") {
+    body.push(@choice())
+  } else if @tokens.eat("while") {
+    condition = @condition()
+    body.push(:while_loop(Branch { condition, body: @loop_body() }, first.line))
+  } else if @tokens.eat("break") {
+    if @open_loops == 0 { fail @tokens.error_at(first, "`break` has to be in a loop") }
+    body.push(:leave_loop)
   } else {
     body.push(@assignment())
   }
+}
+
+fn Parser.choice(edit self) -> Statement {
+  var branches = List<Branch>()
+  loop {
+    condition = @condition()
+    branches.push(Branch { condition, body: @block() })
+    if not @tokens.eat("else") { return :choose(branches, []) }
+    if not @tokens.eat("if") { return :choose(branches, @block()) }
+  }
+}
+
+fn Parser.loop_body(edit self) -> List<Statement> {
+  @open_loops += 1
+  body = @block()
+  @open_loops -= 1
+  body
 }
 
 fn Parser.printed_item(edit self) -> Statement {
@@ -84,7 +134,10 @@ fn updated(take target: Expr, operator: Operator?, take operand: Expr, line: Int
 
 fn Parser.name(edit self) -> Token {
   token = @tokens.peek()
-  if token.kind != :word or reserved_words.has(token.text) { fail @tokens.unexpected("a name") }
+  if token.kind != :word or reserved_words.words().has(token.text) {
+    fail @tokens.unexpected("a name")
+  }
+
   @tokens.next()
 }
 

@@ -25,3 +25,16 @@ test "a variable has to be set before it's read" {
 test "deep nesting is refused" {
   expect mistake("x = " + each("(", "-").repeat(5000)) == "1:105: this is nested too deeply"
 }
+
+test "a variable ends with its block" {
+  expect mistake("if 1 < 2 \{ x = 1 }; print x") == "1:27: `x` isn't defined here"
+}
+
+test "mistakes in conditions and blocks" {
+  expect mistake("if (1) \{}") == "1:8: expected a comparison, such as `<` or `==`, but found `\{`"
+  expect mistake("if 1 < 2 < 3 \{}") == "1:10: expected `\{`, but found `<`"
+  expect mistake("while 1 < 2 \{\n") == "2:1: expected `}`, but found the end of the program"
+  expect mistake("while 1 < 2 \{}; break") == "1:17: `break` has to be in a loop"
+  expect mistake(each("if 1 < 2 \{".repeat(500), "if " + "not ".repeat(500)))
+    .ends_with("too deeply")
+}

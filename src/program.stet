@@ -12,7 +12,20 @@ pub type Slot = Size
 // A piece of source that a report may quote. No two have the same `id`.
 pub data Site { id: Int, line: Int, text: Text }
 
-pub type Statement = set_number(Slot, Expr) | print_number(Site, Expr)
+pub type Statement =
+  | set_number(Slot, Expr)
+  | print_number(Site, Expr)
+  | choose(List<Branch>, otherwise: List<Statement>)
+  | while_loop(Branch, line: Int)
+  | leave_loop
+
+pub data Branch { condition: Condition, body: List<Statement> }
+
+pub type Condition =
+  | compare_numbers(Site, Expr, Relation, Expr)
+  | opposite(Condition)
+  | all_of(List<Condition>)
+  | any_of(List<Condition>)
 
 // An expression whose result is a rounded number with a shadow.
 pub type Expr =
