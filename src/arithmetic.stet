@@ -146,6 +146,12 @@ pub fn floor(number: Scaled) -> Int? {
   (number.coefficient.div_rounded(unit, :floor) else panic("a power of ten was 0")).to_int()
 }
 
+// Returns none if the number isn't whole, or doesn't fit in an Int.
+pub fn to_int(number: Scaled) -> Int? {
+  below = try floor(number)
+  if compare(number, whole(below)) == 0 { below } else { none }
+}
+
 pub fn whole(number: Int) -> Scaled {
   Scaled { coefficient: Integer.from_int(number), exponent: 0 }
 }

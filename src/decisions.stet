@@ -1,5 +1,6 @@
 // Makes each decision by the rounded numbers, and keeps a tally of what their shadows would say.
 import ./arithmetic { exact_order }
+import ./fraction { Fraction }
 import ./program { Relation, Site }
 import ./value { Number }
 
@@ -13,7 +14,10 @@ pub data Counts { agreed: Int = 0, disagreed: Int = 0, unchecked: Int = 0 }
 // `occasion` is 1 for the first time that the site was reached.
 pub data Disagreement { occasion: Int, question: Question }
 
-pub type Question = | comparison(Number, Relation, Number, answer: Bool)
+pub type Question =
+  | comparison(Number, Relation, Number, answer: Bool)
+  | floor(Number, answer: Int)
+  | whole(Number, answer: Int)
 
 type Verdict = agreed | disagreed | unchecked
 
@@ -64,6 +68,31 @@ pub fn Decisions.compare(edit self, site: Site, a: Number, relation: Relation, b
 
   @count(site, verdict, :comparison(a, relation, b, answer))
   answer
+}
+
+// Returns none if the rounded number's floor doesn't fit in an Int.
+pub fn Decisions.floor(edit self, site: Site, number: Number) -> Int? {
+  claim result == arithmetic.floor(number.rounded)
+
+  answer = try arithmetic.floor(number.rounded)
+  verdict = verdict_on(number, exact => exact.floor().to_int() == answer)
+  @count(site, verdict, :floor(number, answer))
+  answer
+}
+
+// Makes an int of a number that's used as one. Returns none unless the rounded number is whole.
+pub fn Decisions.whole(edit self, site: Site, number: Number) -> Int? {
+  claim result == arithmetic.to_int(number.rounded)
+
+  answer = try arithmetic.to_int(number.rounded)
+  verdict = verdict_on(number, exact => exact == Fraction.whole(answer))
+  @count(site, verdict, :whole(number, answer))
+  answer
+}
+
+fn verdict_on(number: Number, agrees: fn(Fraction) -> Bool) -> Verdict {
+  :exact(exact) = number.value.shadow() else return :unchecked
+  if agrees(exact) { :agreed } else { :disagreed }
 }
 
 fn Decisions.count(edit self, site: Site, verdict: Verdict, question: Question) {

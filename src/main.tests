@@ -64,3 +64,17 @@ test "lines are ranked, each with its worst operation" with scenarios {
     expect run_command("run -", input: "x = 1 / 4").stdout.ends_with("No operation had to round.\n")
   })
 }
+
+test "comparisons that disagreed or couldn't be checked are shown" with scenarios {
+  with_program(`x = 0; while x < 1 { x += 1 / 3 }; if x < 1e9 or x > 0 {}; if x > 0 {}`, () => {
+    expect run_command("run p -d 3 --shadow-limit 5").stdout.ends_with("""
+      Decisions: 5 agreed with the shadow, 1 disagreed, 1 unchecked
+        line  disagreed  unchecked  of  decision
+           1  1          0          5   x < 1
+                first on visit 4: 0.999 < 1 was true, but 1 < 1 is false
+           1  0          1          1   x < 1e9
+                a shadow that it needed was lost
+
+      """)
+  })
+}

@@ -1,6 +1,7 @@
 // Writes the report on one run.
 import unicode
 import ./accuracy
+import ./decisions { Disagreement }
 import ./machine { Printed, Run }
 import ./notation { show, show_error, show_fraction }
 import ./operation { Operation }
@@ -18,7 +19,9 @@ pub data Report {
 const extra_digits = 4
 
 pub fn Report.text(self) -> Text {
-  [@heading(), @values(), @ranking()].filter(section => not section.is_empty()).join("\n")
+  [@heading(), @values(), @ranking(), @decisions()]
+    .filter(section => not section.is_empty())
+    .join("\n")
 }
 
 fn Report.heading(self) -> Text {
@@ -84,6 +87,46 @@ fn equation(operation: Operation) -> Text {
     :sqrt(operand) => "sqrt({show(operand.rounded)}) = {outcome}"
     :binary(operator, a, b) => "{show(a.rounded)} {operator.symbol} {show(b.rounded)} = {outcome}"
   }
+}
+
+fn Report.decisions(self) -> Text {
+  totals = @run.decisions.totals()
+  if totals.total() == 0 { return "" }
+
+  summary = "Decisions: {totals.agreed} agreed with the shadow, {totals.disagreed} disagreed, {totals.unchecked} unchecked\n"
+  var rows: List<List<Text>> = [["line", "disagreed", "unchecked", "of", "decision"]]
+  var notes = List<Text>()
+  for tally in @run.decisions.by_site() {
+    counts = tally.counts
+    if counts.agreed == counts.total() { continue }
+
+    numbers = [tally.site.line, counts.disagreed, counts.unchecked, counts.total()]
+    rows.push(numbers.map(count => "{count}") + [tally.site.text])
+    notes.push(
+      if tally.first_disagreement is some(first) {
+        @explain(first)
+      } else {
+        "a shadow that it needed was lost"
+      }
+    )
+  }
+
+  if notes.is_empty() { summary } else { summary + table_with_notes(rows, notes) }
+}
+
+fn Report.explain(self, disagreement: Disagreement) -> Text {
+  contrast = match disagreement.question {
+    :comparison(a, relation, b, answer) => {
+      rounded = "{show(a.rounded)} {relation.symbol} {show(b.rounded)} was {answer}"
+      "{rounded}, but {@shadow(a.value)} {relation.symbol} {@shadow(b.value)} is {not answer}"
+    }
+    :floor(number, answer) =>
+      "floor({show(number.rounded)}) was {answer}, but the shadow is {@shadow(number.value)}"
+    :whole(number, answer) =>
+      "{answer} was used as an int, but the shadow is {@shadow(number.value)}"
+  }
+
+  "first on visit {disagreement.occasion}: {contrast}"
 }
 
 fn Report.shadow(self, number: Value) -> Text {
