@@ -49,5 +49,10 @@ fn Parser.comparison(edit self) -> Condition {
     else fail @tokens.unexpected("a comparison, such as `<` or `==`")
   _ = @tokens.next()
   right = @expression()
+  has_int = left is :from_int(_, _) or right is :from_int(_, _)
+  if has_int and ints.form_of(left) is some(a) and ints.form_of(right) is some(b) {
+    return :compare_ints(a, relation, b)
+  }
+
   :compare_numbers(@site_since(start), left, relation, right)
 }

@@ -8,7 +8,7 @@ fn Parser.expression(edit self) -> Expr {
     links.push(Link { operator, operand: @product(), line })
   }
 
-  if links.is_empty() { first } else { :chain(first, links) }
+  ints.chain(first, links)
 }
 
 fn Parser.product(edit self) -> Expr {
@@ -18,7 +18,7 @@ fn Parser.product(edit self) -> Expr {
     links.push(Link { operator, operand: @factor(), line })
   }
 
-  if links.is_empty() { first } else { :chain(first, links) }
+  ints.chain(first, links)
 }
 
 // Returns the operator with its line.
@@ -34,31 +34,71 @@ fn Parser.eat_operator(edit self, choices: [Operator]) -> (Operator, Int)? {
 fn Parser.factor(edit self) -> Expr {
   max_depth max_nesting
 
-  // A literal's sign is rounded with it, which matters to the rules floor and ceiling.
-  if @tokens.eat("-") {
-    return if @tokens.peek().kind == :number {
-      @constant(is_negative: true)
-    } else {
-      :negate(@factor())
-    }
-  }
-
+  start = @tokens.position
   token = @tokens.peek()
   if token.kind == :number { return @constant(is_negative: false) }
   if token.text == "(" { return @parenthesized() }
-  if @tokens.eat("abs") { return :abs(@parenthesized()) }
-  if @tokens.eat("sqrt") { return :sqrt(@parenthesized(), token.line) }
-  if token.kind != :word { fail @tokens.unexpected("a value") }
+  if token.kind != :word and token.text != "-" { fail @tokens.unexpected("a value") }
 
-  name = @name()
-  :variable(@variable(name))
+  line = token.line
+  _ = @tokens.next()
+  match token.text {
+    // A literal's sign is rounded with it, which matters to the rules floor and ceiling.
+    "-" if @tokens.peek().kind == :number => @constant(is_negative: true)
+    "-" => ints.negate(@factor(), line)
+    "abs" => ints.abs(@parenthesized(), line)
+    "sqrt" => :sqrt(@parenthesized(), line)
+    "div" => @int_division(:div, line)
+    "mod" => @int_division(:mod, line)
+    "floor" => {
+      operand = @parenthesized()
+      :from_int(
+        if operand is :from_int(int, _) { int } else { :floor(@site_since(start), operand) },
+        line,
+      )
+    }
+    else => @variable(token).as_expr(line)
+  }
+}
+
+fn Variable.as_expr(self, line: Int) -> Expr {
+  match @kind {
+    :number => :variable(@slot)
+    :int => :from_int(:variable(@slot), line)
+  }
 }
 
 fn Parser.constant(edit self, is_negative: Bool) -> Expr {
   token = @tokens.next()
   size = notation.parse(token.text) else fail @tokens.error_at(token, "this isn't a valid number")
   number = if is_negative { arithmetic.negated(size) } else { size }
-  :constant(Constant { id: @new_id(), number, line: token.line })
+  as_int = if token.text.bytes.all(byte => byte.is_digit()) {
+    number.coefficient.to_int()
+  } else {
+    none
+  }
+
+  :constant(Constant { id: @new_id(), number, as_int, line: token.line })
+}
+
+fn Parser.int_division(edit self, operator: IntOperator, line: Int) -> Expr {
+  @tokens.expect_text("(")
+  dividend = @int_expression()
+  @tokens.expect_text(",")
+  operand = @int_expression()
+  @tokens.expect_text(")")
+  :from_int(:chain(dividend, [IntLink { operator, operand, line }]), line)
+}
+
+fn Parser.int_expression(edit self) -> IntExpr {
+  start = @tokens.position
+  expr = @expression()
+  @to_int(expr, start)
+}
+
+// Where an int is needed, a number will do if it turns out to be whole.
+fn Parser.to_int(edit self, take expr: Expr, start: Size) -> IntExpr {
+  ints.form_of(expr) else :from_number(@site_since(start), expr)
 }
 
 fn Parser.parenthesized(edit self) -> Expr {

@@ -2,20 +2,25 @@
 import ./arithmetic { Operator }
 import ./blame { Blame }
 import ./decisions { Decisions }
+import ./ints
+import ./notation
 import ./operation { Operation }
-import ./program { Branch, Condition, Constant, Expr, Program, Site, Slot, Statement }
+import ./program {
+  Branch, Condition, Constant, Expr, IntExpr, IntOperator, Program, Site, Slot, Statement,
+}
 import ./rounding { Scaled }
 import ./value { Number, Setup, Step }
 
 // `stop` is none if the program ran to its end.
 pub data Run { printed: List<Printed>, blame: Blame, decisions: Decisions, stop: Stop? }
 
-pub data Printed { site: Site, number: Number }
+pub data Printed { site: Site, item: Item }
+pub type Item = number(Number) | int(Int)
 pub data Stop { line: Int, message: Text }
 
 pub const default_max_passes = 1_000_000
 
-type Cell = unset | number(Number)
+type Cell = unset | number(Number) | int(Int)
 
 // How a statement ended.
 type Flow = carry_on | leave_loop
@@ -61,10 +66,9 @@ fn Machine.execute_block(edit self, body: [Statement]) -> Flow {
 fn Machine.execute(edit self, statement: Statement) -> Flow {
   match statement {
     :set_number(slot, expr) => @set(slot, :number(@evaluate(expr)))
-    :print_number(site, expr) => {
-      number = @evaluate(expr)
-      @printed.push(Printed { site, number })
-    }
+    :set_int(slot, expr) => @set(slot, :int(@evaluate_int(expr)))
+    :print_number(site, expr) => @print(site, :number(@evaluate(expr)))
+    :print_int(site, expr) => @print(site, :int(@evaluate_int(expr)))
     :choose(branches, otherwise) => return @choose(branches, otherwise)
     :while_loop(branch, line) => return @while_loop(branch, line)
     :leave_loop => return :leave_loop
@@ -72,6 +76,8 @@ fn Machine.execute(edit self, statement: Statement) -> Flow {
 
   :carry_on
 }
+
+fn Machine.print(edit self, site: Site, take item: Item) { @printed.push(Printed { site, item }) }
 
 fn Machine.choose(edit self, branches: [Branch], otherwise: [Statement]) -> Flow {
   for branch in branches {
@@ -101,6 +107,10 @@ fn Machine.holds(edit self, condition: Condition) -> Bool {
       (a, b) = (@evaluate(left), @evaluate(right))
       @decisions.compare(site, a, relation, b)
     }
+    :compare_ints(left, relation, right) => {
+      (a, b) = (@evaluate_int(left), @evaluate_int(right))
+      relation.accepts(if a < b { -1 } else if a == b { 0 } else { 1 })
+    }
     :opposite(inner) => not @holds(inner)
     :all_of(parts) => parts.all(part => @holds(part))
     :any_of(choices) => choices.any(choice => @holds(choice))
@@ -114,12 +124,18 @@ fn Machine.number_in(self, slot: Slot) -> Number {
   number
 }
 
+fn Machine.int_in(self, slot: Slot) -> Int {
+  :int(int) = @cells[slot] else panic("the parser let an unset int be read")
+  int
+}
+
 fn Machine.evaluate(edit self, expr: Expr) -> Number {
   match expr {
     :constant(constant) => @constant(constant)
     :variable(slot) => @number_in(slot)
-    :negate(operand) => Frozen.of(@evaluate(operand).value.negated())
-    :abs(operand) => Frozen.of(@evaluate(operand).value.abs())
+    :from_int(int, line) => @convert(arithmetic.whole(@evaluate_int(int)), line)
+    :negate(operand, _) => Frozen.of(@evaluate(operand).value.negated())
+    :abs(operand, _) => Frozen.of(@evaluate(operand).value.abs())
     :sqrt(operand, line) => @sqrt(@evaluate(operand), line)
     :chain(first, links) => {
       var total = @evaluate(first)
@@ -129,6 +145,45 @@ fn Machine.evaluate(edit self, expr: Expr) -> Number {
 
       total
     }
+  }
+}
+
+fn Machine.evaluate_int(edit self, expr: IntExpr) -> Int {
+  match expr {
+    :constant(int) => int
+    :variable(slot) => @int_in(slot)
+    :floor(site, operand) => {
+      number = @evaluate(operand)
+      @decisions.floor(site, number) else fail not_an_int(number, site)
+    }
+    :from_number(site, operand) => {
+      number = @evaluate(operand)
+      @decisions.whole(site, number) else fail not_an_int(number, site)
+    }
+    :negate(operand, line) => apply_to_ints(:subtract, 0, @evaluate_int(operand), line)
+    :abs(operand, line) => {
+      int = @evaluate_int(operand)
+      if int < 0 { apply_to_ints(:subtract, 0, int, line) } else { int }
+    }
+    :chain(first, links) => {
+      var total = @evaluate_int(first)
+      for link in links {
+        total = apply_to_ints(link.operator, total, @evaluate_int(link.operand), link.line)
+      }
+
+      total
+    }
+  }
+}
+
+fn not_an_int(number: Number, site: Site) -> Stop {
+  Stop { line: site.line, message: "{notation.show(number.rounded)} can't be made an int" }
+}
+
+fn apply_to_ints(operator: IntOperator, a: Int, b: Int, line: Int) -> Int {
+  ints.apply(operator, a, b) else fail Stop {
+    line,
+    message: if b == 0 { "division by zero" } else { "an int outgrew 64 bits" },
   }
 }
 

@@ -1,11 +1,15 @@
-import ./notation
+import ./fraction { Fraction }
 import ./parser
 import ./samples { setup }
 
 // Returns the rounded numbers that a program prints, and then why it stopped.
 fn output(source: Str, chosen: Setup = setup()) -> Text {
   outcome = run(parser.parse(source), chosen, max_passes: 1000)
-  var parts = outcome.printed.map(printed => notation.show(printed.number.rounded))
+  var parts = outcome.printed.map(printed => match printed.item {
+    :number(number) => notation.show(number.rounded)
+    :int(int) => "int {int}"
+  })
+
   if outcome.stop is some(stop) { parts.push("line {stop.line}: {stop.message}") }
   parts.join(", ")
 }
@@ -51,7 +55,7 @@ test "and binds tighter than or, and each stops as soon as it knows" {
 test "the shadow follows the rounded path" {
   source = `x = 1 / 3 * 3; if x == 1 { y = 1 } else { x += 10 }; print x`
   outcome = run(parser.parse(source), setup())
-  expect outcome.printed[0].number.value.shadow() is :exact(fraction) and "{fraction}" == "11"
+  expect outcome.printed[0].item is :number(x) and x.value.shadow() == :exact(Fraction.whole(11))
   expect outcome.decisions.totals() == decisions.Counts { disagreed: 1 }
 }
 
@@ -64,4 +68,30 @@ test "a loop that stalls is stopped, but not one that takes exactly the limit" {
   expect output(`x = 0; while x < 1000 { x += 1 }; print x`) == "1000"
   expect output(`x = 0; while x < 2000 { x += 1 }`)
     == "line 1: this loop didn't end in 1,000 passes"
+}
+
+test "ints are exact until they meet a number" {
+  expect output("int n = 1234; print n + 1, 2 * 3 * -n, abs(1 - n)")
+    == "int 1235, int -7404, int 1233"
+  expect output("int n = 1234; print n + 1.0, n / 2, (n - 1230) / 8, n - 1230 + 0.5")
+    == "1230, 615, 0.5, 4.5"
+  expect output(`int n = 1234; n += 1; if n > 1234 { x = n; print x }`) == "1240"
+}
+
+test "div, mod and floor round down" {
+  expect output("print div(-7, 2), mod(-7, 2), floor(-7 / 2)") == "int -4, int 1, int -4"
+  expect output("print mod(-9223372036854775808, -1), floor(div(12345, 1))") == "int 0, int 12345"
+}
+
+test "a number can stand for an int only if it's whole" {
+  expect output("x = 1234; int n = x; n /= 82; print n; n /= 2")
+    == "int 15, line 1: 7.5 can't be made an int"
+  expect output("print floor(1e19)") == "line 1: 1e19 can't be made an int"
+}
+
+test "an int never wraps" {
+  overflow = each("n - 1", "-n", "abs(n)", "n * 2", "n + n", "div(n, -1)")
+  expect output("int n = -9223372036854775808; print {overflow}")
+    == "line 1: an int outgrew 64 bits"
+  expect output("print {each("div", "mod")}(1, 0)") == "line 1: division by zero"
 }

@@ -1,8 +1,10 @@
 // Turns source into a Program, or fails with a ParseError for its first mistake.
 import ./arithmetic { Operator }
+import ./ints
 import ./notation
 import ./program {
-  Branch, Condition, Constant, Expr, Link, Program, Relation, Routine, Site, Slot, Statement,
+  Branch, Condition, Constant, Expr, IntExpr, IntLink, IntOperator, Link, Program, Relation,
+  Routine, Site, Slot, Statement,
 }
 import ./tokens { Token, Tokens }
 
@@ -11,13 +13,16 @@ part conditions, expressions
 // `variables` are those that are in scope.
 type Parser {
   tokens: Tokens,
-  variables: Map<Text, Slot> = Map(),
+  variables: Map<Text, Variable> = Map(),
   slot_count: Size = 0,
   last_id: Int = 0,
   open_loops: Size = 0,
 }
 
-const reserved_words = "abs and break else if not or print sqrt while"
+type Variable { slot: Slot, kind: Kind }
+type Kind = number | int
+
+const reserved_words = "abs and break div else floor if int mod not or print sqrt while"
 
 // This keeps the parser and the interpreter within the stack.
 const max_nesting = 100
@@ -54,7 +59,7 @@ fn Parser.block(edit self) -> List<Statement> {
     if @tokens.peek().text != "}" { @end_statement() }
   }
 
-  @variables.retain((_, slot) => slot < first_slot)
+  @variables.retain((_, variable) => variable.slot < first_slot)
   body
 }
 
@@ -69,6 +74,8 @@ fn Parser.statement(edit self, edit body: List<Statement>) {
   if @tokens.eat("print") {
     body.push(@printed_item())
     while @tokens.eat(",") { body.push(@printed_item()) }
+  } else if @tokens.eat("int") {
+    body.push(@int_declaration())
   } else if @tokens.eat("if") {
     body.push(@choice())
   } else if @tokens.eat("while") {
@@ -102,20 +109,32 @@ fn Parser.loop_body(edit self) -> List<Statement> {
 fn Parser.printed_item(edit self) -> Statement {
   start = @tokens.position
   expr = @expression()
-  :print_number(@site_since(start), expr)
+  site = @site_since(start)
+  if expr is :from_int(int, _) { :print_int(site, int) } else { :print_number(site, expr) }
+}
+
+fn Parser.int_declaration(edit self) -> Statement {
+  name = @name()
+  @tokens.expect_text("=")
+  int = @int_expression()
+  :set_int(@declare(name, :int), int)
 }
 
 fn Parser.assignment(edit self) -> Statement {
+  start = @tokens.position
   name = @name()
   if not @variables.has(name.text) and @tokens.eat("=") {
     expr = @expression()
-    return :set_number(@declare(name), expr)
+    return :set_number(@declare(name, :number), expr)
   }
 
-  slot = @variable(name)
+  variable = @variable(name)
   operator = @assignment_operator()
-  expr = @expression()
-  :set_number(slot, updated(:variable(slot), operator, expr, name.line))
+  expr = updated(variable.as_expr(name.line), operator, @expression(), name.line)
+  match variable.kind {
+    :number => :set_number(variable.slot, expr)
+    :int => :set_int(variable.slot, @to_int(expr, start))
+  }
 }
 
 // Reads `=`, which has no operator, or a symbol such as `+=`.
@@ -129,7 +148,7 @@ fn Parser.assignment_operator(edit self) -> Operator? {
 }
 
 fn updated(take target: Expr, operator: Operator?, take operand: Expr, line: Int) -> Expr {
-  :chain(target, [Link { operator: operator else return operand, operand, line }])
+  ints.chain(target, [Link { operator: operator else return operand, operand, line }])
 }
 
 fn Parser.name(edit self) -> Token {
@@ -141,14 +160,18 @@ fn Parser.name(edit self) -> Token {
   @tokens.next()
 }
 
-fn Parser.declare(edit self, name: Token) -> Slot {
+fn Parser.declare(edit self, name: Token, kind: Kind) -> Slot {
+  if @variables.has(name.text) {
+    fail @tokens.error_at(name, "`{name.text}` is already defined")
+  }
+
   slot = @slot_count
-  @variables[name.text] = slot
+  @variables[name.text] = Variable { slot, kind }
   @slot_count += 1
   slot
 }
 
-fn Parser.variable(self, name: Token) -> Slot {
+fn Parser.variable(self, name: Token) -> Variable {
   @variables.get(name.text) else fail @tokens.error_at(name, "`{name.text}` isn't defined here")
 }
 

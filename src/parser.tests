@@ -22,6 +22,10 @@ test "a variable has to be set before it's read" {
   expect mistake("x += 1") == "1:1: `x` isn't defined here"
 }
 
+test "a name can't be declared twice" {
+  expect mistake("x = 1; int x = 2") == "1:12: `x` is already defined"
+}
+
 test "deep nesting is refused" {
   expect mistake("x = " + each("(", "-").repeat(5000)) == "1:105: this is nested too deeply"
 }

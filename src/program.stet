@@ -14,7 +14,9 @@ pub data Site { id: Int, line: Int, text: Text }
 
 pub type Statement =
   | set_number(Slot, Expr)
+  | set_int(Slot, IntExpr)
   | print_number(Site, Expr)
+  | print_int(Site, IntExpr)
   | choose(List<Branch>, otherwise: List<Statement>)
   | while_loop(Branch, line: Int)
   | leave_loop
@@ -23,6 +25,7 @@ pub data Branch { condition: Condition, body: List<Statement> }
 
 pub type Condition =
   | compare_numbers(Site, Expr, Relation, Expr)
+  | compare_ints(IntExpr, Relation, IntExpr)
   | opposite(Condition)
   | all_of(List<Condition>)
   | any_of(List<Condition>)
@@ -31,13 +34,27 @@ pub type Condition =
 pub type Expr =
   | constant(Constant)
   | variable(Slot)
-  | negate(Expr)
-  | abs(Expr)
+  | from_int(IntExpr, line: Int)
+  | negate(Expr, line: Int)
+  | abs(Expr, line: Int)
   | sqrt(Expr, line: Int)
   | chain(Expr, List<Link>)  // It's worked from left to right, so a long sum isn't a deep tree.
 
-pub data Constant { id: Int, number: Scaled, line: Int }
+pub data Constant { id: Int, number: Scaled, as_int: Int?, line: Int }
 pub data Link { operator: Operator, operand: Expr, line: Int }
+
+// An expression whose result is an int, which is never rounded and so needs no shadow.
+pub type IntExpr =
+  | constant(Int)
+  | variable(Slot)
+  | floor(Site, Expr)
+  | from_number(Site, Expr)
+  | negate(IntExpr, line: Int)
+  | abs(IntExpr, line: Int)
+  | chain(IntExpr, List<IntLink>)
+
+pub data IntLink { operator: IntOperator, operand: IntExpr, line: Int }
+pub type IntOperator = add | subtract | multiply | div | mod
 
 pub table Relation | symbol: Str | if_less: Bool | if_equal: Bool | if_greater: Bool {
   less             | "<"         | true          | false          | false

@@ -43,9 +43,14 @@ fn Report.values(self) -> Text {
 }
 
 fn Report.value_row(self, printed: Printed) -> List<Text> {
-  number = printed.number.value
-  correct = accuracy.of(number, @setup.format.digits)
-  ["{printed.site.line}", printed.site.text, show(number.rounded), @shadow(number), "{correct}"]
+  place: List<Text> = ["{printed.site.line}", printed.site.text]
+  match printed.item {
+    :int(int) => place + ["{int}"]
+    :number(number) => {
+      correct = accuracy.of(number.value, @setup.format.digits)
+      place + [show(number.rounded), @shadow(number.value), "{correct}"]
+    }
+  }
 }
 
 fn Report.ranking(self) -> Text {
