@@ -64,7 +64,7 @@ fn Parser.factor(edit self) -> Expr {
 fn Variable.as_expr(self, line: Int) -> Expr {
   match @kind {
     :number => :variable(@slot)
-    :int => :from_int(:variable(@slot), line)
+    :int | :counter => :from_int(:variable(@slot), line)
   }
 }
 

@@ -6,7 +6,7 @@ import ./ints
 import ./notation
 import ./operation { Operation }
 import ./program {
-  Branch, Condition, Constant, Expr, IntExpr, IntOperator, Program, Site, Slot, Statement,
+  Branch, Condition, Constant, Expr, ForLoop, IntExpr, IntOperator, Program, Site, Slot, Statement,
 }
 import ./rounding { Scaled }
 import ./value { Number, Setup, Step }
@@ -71,6 +71,7 @@ fn Machine.execute(edit self, statement: Statement) -> Flow {
     :print_int(site, expr) => @print(site, :int(@evaluate_int(expr)))
     :choose(branches, otherwise) => return @choose(branches, otherwise)
     :while_loop(branch, line) => return @while_loop(branch, line)
+    :for_loop(counting) => return @for_loop(counting)
     :leave_loop => return :leave_loop
   }
 
@@ -96,6 +97,18 @@ fn Machine.while_loop(edit self, branch: Branch, line: Int) -> Flow {
 
     passes += 1
     if @execute_block(branch.body) is :leave_loop { break }
+  }
+
+  :carry_on
+}
+
+fn Machine.for_loop(edit self, counting: ForLoop) -> Flow {
+  (start, end) = (@evaluate_int(counting.start), @evaluate_int(counting.end))
+  for count in start..end {
+    // `start + end` may not fit in an Int.
+    mirrored = Int(i128(start) + end - 1 - count)
+    @set(counting.counter, :int(if counting.is_reversed { mirrored } else { count }))
+    if @execute_block(counting.body) is :leave_loop { break }
   }
 
   :carry_on

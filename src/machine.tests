@@ -95,3 +95,16 @@ test "an int never wraps" {
     == "line 1: an int outgrew 64 bits"
   expect output("print {each("div", "mod")}(1, 0)") == "line 1: division by zero"
 }
+
+test "a for loop leaves out its end, in either direction" {
+  expect output(`for i in -1..2 { print i }`) == "int -1, int 0, int 1"
+  expect output(`for i in reverse -1..2 { print i }`) == "int 1, int 0, int -1"
+  expect output(`for i in 2..2 { print i }; for i in reverse 3..2 { print i }`) == ""
+  expect output(`for i in reverse 1..9223372036854775807 { print i; break }`)
+    == "int 9223372036854775806"
+}
+
+test "a for loop counts exactly at any precision, and reads its bounds once" {
+  source = `int n = 1234; for i in 0..n { n += 1 }; print n`
+  expect output(source, setup(digits: 1)) == "int 2468"
+}

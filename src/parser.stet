@@ -3,8 +3,8 @@ import ./arithmetic { Operator }
 import ./ints
 import ./notation
 import ./program {
-  Branch, Condition, Constant, Expr, IntExpr, IntLink, IntOperator, Link, Program, Relation,
-  Routine, Site, Slot, Statement,
+  Branch, Condition, Constant, Expr, ForLoop, IntExpr, IntLink, IntOperator, Link, Program,
+  Relation, Routine, Site, Slot, Statement,
 }
 import ./tokens { Token, Tokens }
 
@@ -20,9 +20,10 @@ type Parser {
 }
 
 type Variable { slot: Slot, kind: Kind }
-type Kind = number | int
+type Kind = number | int | counter
 
-const reserved_words = "abs and break div else floor if int mod not or print sqrt while"
+const reserved_words =
+  "abs and break div else floor for if in int mod not or print reverse sqrt while"
 
 // This keeps the parser and the interpreter within the stack.
 const max_nesting = 100
@@ -81,6 +82,8 @@ fn Parser.statement(edit self, edit body: List<Statement>) {
   } else if @tokens.eat("while") {
     condition = @condition()
     body.push(:while_loop(Branch { condition, body: @loop_body() }, first.line))
+  } else if @tokens.eat("for") {
+    body.push(@for_loop())
   } else if @tokens.eat("break") {
     if @open_loops == 0 { fail @tokens.error_at(first, "`break` has to be in a loop") }
     body.push(:leave_loop)
@@ -97,6 +100,20 @@ fn Parser.choice(edit self) -> Statement {
     if not @tokens.eat("else") { return :choose(branches, []) }
     if not @tokens.eat("if") { return :choose(branches, @block()) }
   }
+}
+
+fn Parser.for_loop(edit self) -> Statement {
+  name = @name()
+  @tokens.expect_text("in")
+  is_reversed = @tokens.eat("reverse")
+  start = @int_expression()
+  @tokens.expect_text("..")
+  end = @int_expression()
+
+  counter = @declare(name, :counter)
+  body = @loop_body()
+  _ = @variables.swap_remove(name.text)
+  :for_loop(ForLoop { counter, start, end, is_reversed, body })
 }
 
 fn Parser.loop_body(edit self) -> List<Statement> {
@@ -134,6 +151,7 @@ fn Parser.assignment(edit self) -> Statement {
   match variable.kind {
     :number => :set_number(variable.slot, expr)
     :int => :set_int(variable.slot, @to_int(expr, start))
+    :counter => fail @tokens.error_at(name, "a `for` loop's counter can't be changed")
   }
 }
 

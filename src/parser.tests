@@ -42,3 +42,9 @@ test "mistakes in conditions and blocks" {
   expect mistake(each("if 1 < 2 \{".repeat(500), "if " + "not ".repeat(500)))
     .ends_with("too deeply")
 }
+
+test "a counter belongs to its loop" {
+  expect mistake(`for i in 0..3 { i += 1 }`) == "1:17: a `for` loop's counter can't be changed"
+  expect mistake(`for i in 0..3 {}; print i`) == "1:25: `i` isn't defined here"
+  expect mistake(`for i in 0..i {}`) == "1:13: `i` isn't defined here"
+}

@@ -19,9 +19,19 @@ pub type Statement =
   | print_int(Site, IntExpr)
   | choose(List<Branch>, otherwise: List<Statement>)
   | while_loop(Branch, line: Int)
+  | for_loop(ForLoop)
   | leave_loop
 
 pub data Branch { condition: Condition, body: List<Statement> }
+
+// The counter takes each value from `start` up to `end`, but not `end` itself.
+pub data ForLoop {
+  counter: Slot,
+  start: IntExpr,
+  end: IntExpr,
+  is_reversed: Bool,
+  body: List<Statement>,
+}
 
 pub type Condition =
   | compare_numbers(Site, Expr, Relation, Expr)
