@@ -57,14 +57,22 @@ fn Parser.factor(edit self) -> Expr {
         line,
       )
     }
-    else => @variable(token).as_expr(line)
+    "len" => {
+      @tokens.expect_text("(")
+      array = @array_variable()
+      @tokens.expect_text(")")
+      :from_int(:length(array), line)
+    }
+    else => @named_value(token)
   }
 }
 
-fn Variable.as_expr(self, line: Int) -> Expr {
-  match @kind {
-    :number => :variable(@slot)
-    :int | :counter => :from_int(:variable(@slot), line)
+fn Parser.named_value(edit self, name: Token) -> Expr {
+  Variable { slot, kind } = @variable(name)
+  match kind {
+    :number => :variable(slot)
+    :int | :counter => :from_int(:variable(slot), name.line)
+    :array => :element(@element(slot, name.line))
   }
 }
 

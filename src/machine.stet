@@ -6,7 +6,8 @@ import ./ints
 import ./notation
 import ./operation { Operation }
 import ./program {
-  Branch, Condition, Constant, Expr, ForLoop, IntExpr, IntOperator, Program, Site, Slot, Statement,
+  ArrayExpr, Branch, Condition, Constant, Element, Expr, ForLoop, IntExpr, IntOperator, Program,
+  Site, Slot, Statement,
 }
 import ./rounding { Scaled }
 import ./value { Number, Setup, Step }
@@ -14,13 +15,17 @@ import ./value { Number, Setup, Step }
 // `stop` is none if the program ran to its end.
 pub data Run { printed: List<Printed>, blame: Blame, decisions: Decisions, stop: Stop? }
 
-pub data Printed { site: Site, item: Item }
+// An array is printed an element at a time, each with its `index`.
+pub data Printed { site: Site, item: Item, index: Int? = none }
 pub type Item = number(Number) | int(Int)
 pub data Stop { line: Int, message: Text }
 
 pub const default_max_passes = 1_000_000
 
-type Cell = unset | number(Number) | int(Int)
+// A length that has gone astray should stop the run, and not exhaust the memory.
+const max_zeros = 100_000_000
+
+type Cell = unset | number(Number) | int(Int) | array(List<Number>)
 
 // How a statement ended.
 type Flow = carry_on | leave_loop
@@ -67,8 +72,13 @@ fn Machine.execute(edit self, statement: Statement) -> Flow {
   match statement {
     :set_number(slot, expr) => @set(slot, :number(@evaluate(expr)))
     :set_int(slot, expr) => @set(slot, :int(@evaluate_int(expr)))
+    :set_array(slot, expr) => @set(slot, :array(@evaluate_array(expr)))
+    :set_element(element, operator, expr) => @set_element(element, operator, expr)
     :print_number(site, expr) => @print(site, :number(@evaluate(expr)))
     :print_int(site, expr) => @print(site, :int(@evaluate_int(expr)))
+    :print_array(site, expr) => for index, number in @evaluate_array(expr) {
+      @printed.push(Printed { site, item: :number(number), index })
+    }
     :choose(branches, otherwise) => return @choose(branches, otherwise)
     :while_loop(branch, line) => return @while_loop(branch, line)
     :for_loop(counting) => return @for_loop(counting)
@@ -142,10 +152,56 @@ fn Machine.int_in(self, slot: Slot) -> Int {
   int
 }
 
+fn Machine.array_in(self, slot: Slot) -> [Number] {
+  :array(items) = @cells[slot] else panic("the parser let an unset array be read")
+  items
+}
+
+fn Machine.element_at(self, element: Element, index: Int) -> Number {
+  items = @array_in(element.array)
+  items.get(index) else fail outside(index, items.size, element.line)
+}
+
+fn Machine.set_element(edit self, element: Element, update: Operator?, expr: Expr) {
+  index = @evaluate_int(element.index)
+  number = if update is some(operator) {
+    @apply(operator, @element_at(element, index), @evaluate(expr), element.line)
+  } else {
+    @evaluate(expr)
+  }
+
+  :array(items) = edit @cells[element.array] else panic("the parser let an unset array be changed")
+  if not (0 <= index < items.size) { fail outside(index, items.size, element.line) }
+  items[index] = number
+}
+
+fn outside(index: Int, size: Size, line: Int) -> Stop {
+  Stop { line, message: "index {index} is outside an array of length {size}" }
+}
+
+fn Machine.evaluate_array(edit self, expr: ArrayExpr) -> List<Number> {
+  match expr {
+    :items(items) => items.map(item => @evaluate(item))
+    :copy_of(slot) => copy @array_in(slot)
+    :zeros(size_expr, line) => {
+      size = @evaluate_int(size_expr)
+      if not (0 <= size <= max_zeros) {
+        fail Stop {
+          line,
+          message: "zeros takes a length from 0 to {max_zeros.with_commas()}, not {size}",
+        }
+      }
+
+      List.filled(size, @convert(arithmetic.whole(0), line))
+    }
+  }
+}
+
 fn Machine.evaluate(edit self, expr: Expr) -> Number {
   match expr {
     :constant(constant) => @constant(constant)
     :variable(slot) => @number_in(slot)
+    :element(element) => @element_at(element, @evaluate_int(element.index))
     :from_int(int, line) => @convert(arithmetic.whole(@evaluate_int(int)), line)
     :negate(operand, _) => Frozen.of(@evaluate(operand).value.negated())
     :abs(operand, _) => Frozen.of(@evaluate(operand).value.abs())
@@ -165,6 +221,7 @@ fn Machine.evaluate_int(edit self, expr: IntExpr) -> Int {
   match expr {
     :constant(int) => int
     :variable(slot) => @int_in(slot)
+    :length(array) => @array_in(array).size
     :floor(site, operand) => {
       number = @evaluate(operand)
       @decisions.floor(site, number) else fail not_an_int(number, site)

@@ -108,3 +108,21 @@ test "a for loop counts exactly at any precision, and reads its bounds once" {
   source = `int n = 1234; for i in 0..n { n += 1 }; print n`
   expect output(source, setup(digits: 1)) == "int 2468"
 }
+
+test "arrays are built, read, updated and copied" {
+  expect output("xs = [1, 2 / 3,\n]; ys = xs; ys[0] += xs[1]; print xs, ys, len(ys)")
+    == "1, 0.667, 1.67, 0.667, int 2"
+  expect output("xs = []; print xs, len(xs); xs = zeros(2); print xs") == "int 0, 0, 0"
+}
+
+test "an index is exact at any precision" {
+  source = "xs = zeros(1234); xs[len(xs) - 1] = 7; print xs[1233], xs[1000 + 232]"
+  expect output(source, setup(digits: 1)) == "7, 0"
+}
+
+test "a bad index or length stops the program" {
+  index = each(-1, 2)
+  use = each("print xs[{index}]", "xs[{index}] = 1", "xs[{index}] += 1")
+  expect output("xs = [1, 2]; {use}") == "line 1: index {index} is outside an array of length 2"
+  expect output("xs = zeros({each(-1, 100_000_001)})").starts_with("line 1: zeros takes a length")
+}

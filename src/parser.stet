@@ -3,12 +3,12 @@ import ./arithmetic { Operator }
 import ./ints
 import ./notation
 import ./program {
-  Branch, Condition, Constant, Expr, ForLoop, IntExpr, IntLink, IntOperator, Link, Program,
-  Relation, Routine, Site, Slot, Statement,
+  ArrayExpr, Branch, Condition, Constant, Element, Expr, ForLoop, IntExpr, IntLink, IntOperator,
+  Link, Program, Relation, Routine, Site, Slot, Statement,
 }
 import ./tokens { Token, Tokens }
 
-part conditions, expressions
+part arrays, conditions, expressions
 
 // `variables` are those that are in scope.
 type Parser {
@@ -20,10 +20,10 @@ type Parser {
 }
 
 type Variable { slot: Slot, kind: Kind }
-type Kind = number | int | counter
+type Kind = number | int | counter | array
 
 const reserved_words =
-  "abs and break div else floor for if in int mod not or print reverse sqrt while"
+  "abs and break div else floor for if in int len mod not or print reverse sqrt while zeros"
 
 // This keeps the parser and the interpreter within the stack.
 const max_nesting = 100
@@ -125,6 +125,11 @@ fn Parser.loop_body(edit self) -> List<Statement> {
 
 fn Parser.printed_item(edit self) -> Statement {
   start = @tokens.position
+  if @is_at_array() {
+    array = @array_expression()
+    return :print_array(@site_since(start), array)
+  }
+
   expr = @expression()
   site = @site_since(start)
   if expr is :from_int(int, _) { :print_int(site, int) } else { :print_number(site, expr) }
@@ -140,19 +145,34 @@ fn Parser.int_declaration(edit self) -> Statement {
 fn Parser.assignment(edit self) -> Statement {
   start = @tokens.position
   name = @name()
-  if not @variables.has(name.text) and @tokens.eat("=") {
-    expr = @expression()
-    return :set_number(@declare(name, :number), expr)
+  if not @variables.has(name.text) and @tokens.eat("=") { return @first_assignment(name) }
+
+  Variable { slot, kind } = @variable(name)
+  match kind {
+    :number => :set_number(slot, @new_value(:variable(slot), name.line))
+    :int => {
+      expr = @new_value(:from_int(:variable(slot), name.line), name.line)
+      :set_int(slot, @to_int(expr, start))
+    }
+    :counter => fail @tokens.error_at(name, "a `for` loop's counter can't be changed")
+    :array => @array_assignment(slot, name.line)
+  }
+}
+
+fn Parser.first_assignment(edit self, name: Token) -> Statement {
+  if @is_at_array() {
+    array = @array_expression()
+    return :set_array(@declare(name, :array), array)
   }
 
-  variable = @variable(name)
-  operator = @assignment_operator()
-  expr = updated(variable.as_expr(name.line), operator, @expression(), name.line)
-  match variable.kind {
-    :number => :set_number(variable.slot, expr)
-    :int => :set_int(variable.slot, @to_int(expr, start))
-    :counter => fail @tokens.error_at(name, "a `for` loop's counter can't be changed")
-  }
+  expr = @expression()
+  :set_number(@declare(name, :number), expr)
+}
+
+// Parses `= x` or an update such as `+= x`, and returns what it makes of `current`.
+fn Parser.new_value(edit self, take current: Expr, line: Int) -> Expr {
+  operator = @assignment_operator() else return @expression()
+  ints.chain(current, [Link { operator, operand: @expression(), line }])
 }
 
 // Reads `=`, which has no operator, or a symbol such as `+=`.
@@ -163,10 +183,6 @@ fn Parser.assignment_operator(edit self) -> Operator? {
 
   @tokens.expect_text("=")
   none
-}
-
-fn updated(take target: Expr, operator: Operator?, take operand: Expr, line: Int) -> Expr {
-  ints.chain(target, [Link { operator: operator else return operand, operand, line }])
 }
 
 fn Parser.name(edit self) -> Token {

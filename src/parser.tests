@@ -48,3 +48,10 @@ test "a counter belongs to its loop" {
   expect mistake(`for i in 0..3 {}; print i`) == "1:25: `i` isn't defined here"
   expect mistake(`for i in 0..i {}`) == "1:13: `i` isn't defined here"
 }
+
+test "arrays and numbers can't be mixed up" {
+  expect mistake("xs = [1]; print 1 + xs") == "1:23: expected `[`, but found the end of the program"
+  expect mistake("xs = [1]; xs = 2") == "1:16: expected an array, but found `2`"
+  expect mistake("x = 1; x = [2]") == "1:12: expected a value, but found `[`"
+  expect mistake("x = 1; print len(x)") == "1:18: `x` isn't an array"
+}

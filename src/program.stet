@@ -15,8 +15,11 @@ pub data Site { id: Int, line: Int, text: Text }
 pub type Statement =
   | set_number(Slot, Expr)
   | set_int(Slot, IntExpr)
+  | set_array(Slot, ArrayExpr)
+  | set_element(Element, Operator?, Expr)  // The operator is that of an update, such as +=.
   | print_number(Site, Expr)
   | print_int(Site, IntExpr)
+  | print_array(Site, ArrayExpr)
   | choose(List<Branch>, otherwise: List<Statement>)
   | while_loop(Branch, line: Int)
   | for_loop(ForLoop)
@@ -44,6 +47,7 @@ pub type Condition =
 pub type Expr =
   | constant(Constant)
   | variable(Slot)
+  | element(Element)
   | from_int(IntExpr, line: Int)
   | negate(Expr, line: Int)
   | abs(Expr, line: Int)
@@ -57,6 +61,7 @@ pub data Link { operator: Operator, operand: Expr, line: Int }
 pub type IntExpr =
   | constant(Int)
   | variable(Slot)
+  | length(array: Slot)
   | floor(Site, Expr)
   | from_number(Site, Expr)
   | negate(IntExpr, line: Int)
@@ -65,6 +70,9 @@ pub type IntExpr =
 
 pub data IntLink { operator: IntOperator, operand: IntExpr, line: Int }
 pub type IntOperator = add | subtract | multiply | div | mod
+
+pub type ArrayExpr = items(List<Expr>) | zeros(IntExpr, line: Int) | copy_of(Slot)
+pub data Element { array: Slot, index: IntExpr, line: Int }
 
 pub table Relation | symbol: Str | if_less: Bool | if_equal: Bool | if_greater: Bool {
   less             | "<"         | true          | false          | false

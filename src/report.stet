@@ -43,7 +43,8 @@ fn Report.values(self) -> Text {
 }
 
 fn Report.value_row(self, printed: Printed) -> List<Text> {
-  place: List<Text> = ["{printed.site.line}", printed.site.text]
+  subscript = if printed.index is some(index) { "[{index}]" } else { "" }
+  place: List<Text> = ["{printed.site.line}", printed.site.text + subscript]
   match printed.item {
     :int(int) => place + ["{int}"]
     :number(number) => {

@@ -1,0 +1,54 @@
+// Parses arrays and their elements.
+part of parser
+
+// Whether what comes next is a whole array, and not a single value.
+fn Parser.is_at_array(self) -> Bool {
+  first = @tokens.peek().text
+  first is "[" | "zeros" or (@variables.get(first)?.kind == :array and @tokens.peek(1).text != "[")
+}
+
+fn Parser.array_expression(edit self) -> ArrayExpr {
+  line = @tokens.peek().line
+  if not @is_at_array() { fail @tokens.unexpected("an array") }
+
+  if @tokens.eat("[") {
+    var items = List<Expr>()
+    while not @tokens.eat("]") {
+      items.push(@expression())
+      if @tokens.peek().text != "]" { @tokens.expect_text(",") }
+    }
+
+    return :items(items)
+  }
+
+  if not @tokens.eat("zeros") { return :copy_of(@array_variable()) }
+
+  @tokens.expect_text("(")
+  size = @int_expression()
+  @tokens.expect_text(")")
+  :zeros(size, line)
+}
+
+fn Parser.array_variable(edit self) -> Slot {
+  name = @name()
+  variable = @variable(name)
+  if variable.kind != :array { fail @tokens.error_at(name, "`{name.text}` isn't an array") }
+  variable.slot
+}
+
+// Parses the index that follows an array's name.
+fn Parser.element(edit self, array: Slot, line: Int) -> Element {
+  @tokens.expect_text("[")
+  index = @int_expression()
+  @tokens.expect_text("]")
+  Element { array, index, line }
+}
+
+// Parses what follows an array's name at the start of a statement.
+fn Parser.array_assignment(edit self, array: Slot, line: Int) -> Statement {
+  if @tokens.eat("=") { return :set_array(array, @array_expression()) }
+
+  element = @element(array, line)
+  operator = @assignment_operator()
+  :set_element(element, operator, @expression())
+}
