@@ -4,7 +4,8 @@ part of parser
 // Whether what comes next is a whole array, and not a single value.
 fn Parser.is_at_array(self) -> Bool {
   first = @tokens.peek().text
-  first is "[" | "zeros" or (@variables.get(first)?.kind == :array and @tokens.peek(1).text != "[")
+  first is "[" | "zeros"
+    or (@scope.variables.get(first)?.kind == :array and @tokens.peek(1).text != "[")
 }
 
 fn Parser.array_expression(edit self) -> ArrayExpr {
@@ -21,7 +22,7 @@ fn Parser.array_expression(edit self) -> ArrayExpr {
     return :items(items)
   }
 
-  if not @tokens.eat("zeros") { return :copy_of(@array_variable()) }
+  if not @tokens.eat("zeros") { return :variable(@array_variable()) }
 
   @tokens.expect_text("(")
   size = @int_expression()

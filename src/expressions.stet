@@ -63,6 +63,7 @@ fn Parser.factor(edit self) -> Expr {
       @tokens.expect_text(")")
       :from_int(:length(array), line)
     }
+    _ if @tokens.peek().text == "(" => :call(@call(token))
     else => @named_value(token)
   }
 }

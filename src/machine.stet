@@ -6,8 +6,8 @@ import ./ints
 import ./notation
 import ./operation { Operation }
 import ./program {
-  ArrayExpr, Branch, Condition, Constant, Element, Expr, ForLoop, IntExpr, IntOperator, Program,
-  Site, Slot, Statement,
+  Argument, ArrayExpr, Branch, Call, Condition, Constant, Element, Expr, ForLoop, IntExpr,
+  IntOperator, Program, Routine, Site, Slot, Statement,
 }
 import ./rounding { Scaled }
 import ./value { Number, Setup, Step }
@@ -25,15 +25,21 @@ pub const default_max_passes = 1_000_000
 // A length that has gone astray should stop the run, and not exhaust the memory.
 const max_zeros = 100_000_000
 
-type Cell = unset | number(Number) | int(Int) | array(List<Number>)
+// Each of the interpreter's recursions may go this deep, which the stack has room for.
+const max_stack_depth = 2000
+
+// An `alias` is an array parameter, and holds the position of the cell with the caller's array.
+type Cell = unset | number(Number) | int(Int) | array(List<Number>) | alias(Size)
 
 // How a statement ended.
-type Flow = carry_on | leave_loop
+type Flow = carry_on | leave_loop | leave_routine(Number?)
 
 type Machine {
   setup: Setup,
   max_passes: Size,
-  cells: List<Cell>,
+  routines: [Routine],
+  cells: List<Cell>,                    // the variables of every call that's under way
+  base: Size = 0,                       // where the current call's variables start
   constants: Map<Int, Number> = Map(),  // Each is converted once, and kept by its id.
   printed: List<Printed> = [],
   blame: Blame = Blame.new(),
@@ -46,6 +52,7 @@ pub fn run(program: Program, setup: Setup, max_passes: Size = default_max_passes
   var machine = Machine {
     setup,
     max_passes,
+    routines: program.routines,
     cells: List.filled(program.main.slot_count, Cell.unset),
   }
 
@@ -55,11 +62,19 @@ pub fn run(program: Program, setup: Setup, max_passes: Size = default_max_passes
 }
 
 fn Machine.run_to_end(edit self, body: [Statement]) -> Stop? {
-  _ = @execute_block(body) catch stop { return stop }
+  _ = @execute_block(body) catch failure {
+    match failure {
+      Stop(stop) => return stop
+      TooDeep(_) => panic("the parser let code nest too deeply")
+    }
+  }
+
   none
 }
 
 fn Machine.execute_block(edit self, body: [Statement]) -> Flow {
+  max_depth max_stack_depth
+
   for statement in body {
     flow = @execute(statement)
     if flow is not :carry_on { return flow }
@@ -72,7 +87,11 @@ fn Machine.execute(edit self, statement: Statement) -> Flow {
   match statement {
     :set_number(slot, expr) => @set(slot, :number(@evaluate(expr)))
     :set_int(slot, expr) => @set(slot, :int(@evaluate_int(expr)))
-    :set_array(slot, expr) => @set(slot, :array(@evaluate_array(expr)))
+    :set_array(slot, expr) => {
+      items = @evaluate_array(expr)
+      position = @array_position(slot)
+      @cells[position] = :array(items)
+    }
     :set_element(element, operator, expr) => @set_element(element, operator, expr)
     :print_number(site, expr) => @print(site, :number(@evaluate(expr)))
     :print_int(site, expr) => @print(site, :int(@evaluate_int(expr)))
@@ -82,7 +101,10 @@ fn Machine.execute(edit self, statement: Statement) -> Flow {
     :choose(branches, otherwise) => return @choose(branches, otherwise)
     :while_loop(branch, line) => return @while_loop(branch, line)
     :for_loop(counting) => return @for_loop(counting)
+    :call(call) => _ = @call(call)
     :leave_loop => return :leave_loop
+    :leave_routine(none) => return :leave_routine(none)
+    :leave_routine(some(expr)) => return :leave_routine(@evaluate(expr))
   }
 
   :carry_on
@@ -106,7 +128,7 @@ fn Machine.while_loop(edit self, branch: Branch, line: Int) -> Flow {
     }
 
     passes += 1
-    if @execute_block(branch.body) is :leave_loop { break }
+    if @pass(branch.body) is some(flow) { return flow }
   }
 
   :carry_on
@@ -118,13 +140,50 @@ fn Machine.for_loop(edit self, counting: ForLoop) -> Flow {
     // `start + end` may not fit in an Int.
     mirrored = Int(i128(start) + end - 1 - count)
     @set(counting.counter, :int(if counting.is_reversed { mirrored } else { count }))
-    if @execute_block(counting.body) is :leave_loop { break }
+    if @pass(counting.body) is some(flow) { return flow }
   }
 
   :carry_on
 }
 
+// Runs a loop's body once. If that ends the loop, it returns how the loop's own statement ends.
+fn Machine.pass(edit self, body: [Statement]) -> Flow? {
+  match @execute_block(body) {
+    :carry_on => none
+    :leave_loop => :carry_on
+    :leave_routine(returned) => :leave_routine(returned)
+  }
+}
+
+fn Machine.call(edit self, call: Call) -> Number? {
+  routines = @routines
+  routine = routines[call.routine]
+  frame = call.arguments.map(argument => @cell_for(argument))
+  caller_base = replace(edit @base, @cells.size)
+  @cells.append(frame)
+  @cells.grow_to(@base + routine.slot_count, :unset)
+
+  flow = @execute_block(routine.body) catch TooDeep(_) {
+    fail Stop { line: call.line, message: "calls are nested too deeply" }
+  }
+
+  @cells.truncate(@base)
+  @base = caller_base
+  if flow is :leave_routine(returned) { returned } else { none }
+}
+
+fn Machine.cell_for(edit self, argument: Argument) -> Cell {
+  match argument {
+    :number(expr) => :number(@evaluate(expr))
+    :int(expr) => :int(@evaluate_int(expr))
+    :array(:variable(slot)) => :alias(@array_position(slot))
+    :array(expr) => :array(@evaluate_array(expr))
+  }
+}
+
 fn Machine.holds(edit self, condition: Condition) -> Bool {
+  max_depth max_stack_depth
+
   match condition {
     :compare_numbers(site, left, relation, right) => {
       (a, b) = (@evaluate(left), @evaluate(right))
@@ -140,20 +199,24 @@ fn Machine.holds(edit self, condition: Condition) -> Bool {
   }
 }
 
-fn Machine.set(edit self, slot: Slot, take cell: Cell) { @cells[slot] = cell }
+fn Machine.set(edit self, slot: Slot, take cell: Cell) { @cells[@base + slot] = cell }
 
 fn Machine.number_in(self, slot: Slot) -> Number {
-  :number(number) = @cells[slot] else panic("the parser let an unset number be read")
+  :number(number) = @cells[@base + slot] else panic("the parser let an unset number be read")
   number
 }
 
 fn Machine.int_in(self, slot: Slot) -> Int {
-  :int(int) = @cells[slot] else panic("the parser let an unset int be read")
+  :int(int) = @cells[@base + slot] else panic("the parser let an unset int be read")
   int
 }
 
+fn Machine.array_position(self, slot: Slot) -> Size {
+  if @cells[@base + slot] is :alias(position) { position } else { @base + slot }
+}
+
 fn Machine.array_in(self, slot: Slot) -> [Number] {
-  :array(items) = @cells[slot] else panic("the parser let an unset array be read")
+  :array(items) = @cells[@array_position(slot)] else panic("the parser let an unset array be read")
   items
 }
 
@@ -170,7 +233,8 @@ fn Machine.set_element(edit self, element: Element, update: Operator?, expr: Exp
     @evaluate(expr)
   }
 
-  :array(items) = edit @cells[element.array] else panic("the parser let an unset array be changed")
+  position = @array_position(element.array)
+  :array(items) = edit @cells[position] else panic("the parser let an unset array be changed")
   if not (0 <= index < items.size) { fail outside(index, items.size, element.line) }
   items[index] = number
 }
@@ -182,7 +246,7 @@ fn outside(index: Int, size: Size, line: Int) -> Stop {
 fn Machine.evaluate_array(edit self, expr: ArrayExpr) -> List<Number> {
   match expr {
     :items(items) => items.map(item => @evaluate(item))
-    :copy_of(slot) => copy @array_in(slot)
+    :variable(slot) => copy @array_in(slot)
     :zeros(size_expr, line) => {
       size = @evaluate_int(size_expr)
       if not (0 <= size <= max_zeros) {
@@ -198,10 +262,14 @@ fn Machine.evaluate_array(edit self, expr: ArrayExpr) -> List<Number> {
 }
 
 fn Machine.evaluate(edit self, expr: Expr) -> Number {
+  max_depth max_stack_depth
+
   match expr {
     :constant(constant) => @constant(constant)
     :variable(slot) => @number_in(slot)
     :element(element) => @element_at(element, @evaluate_int(element.index))
+    :call(call) => @call(call)
+      else fail Stop { line: call.line, message: "this call returned no value" }
     :from_int(int, line) => @convert(arithmetic.whole(@evaluate_int(int)), line)
     :negate(operand, _) => Frozen.of(@evaluate(operand).value.negated())
     :abs(operand, _) => Frozen.of(@evaluate(operand).value.abs())
@@ -218,6 +286,8 @@ fn Machine.evaluate(edit self, expr: Expr) -> Number {
 }
 
 fn Machine.evaluate_int(edit self, expr: IntExpr) -> Int {
+  max_depth max_stack_depth
+
   match expr {
     :constant(int) => int
     :variable(slot) => @int_in(slot)

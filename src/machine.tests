@@ -126,3 +126,42 @@ test "a bad index or length stops the program" {
   expect output("xs = [1, 2]; {use}") == "line 1: index {index} is outside an array of length 2"
   expect output("xs = zeros({each(-1, 100_000_001)})").starts_with("line 1: zeros takes a length")
 }
+
+test "a routine has its own variables, and can call itself" {
+  source = `fn factorial(int n) { x = n; if n == 0 { return 1 }; return factorial(n - 1) * x }`
+  expect output(source + "; x = 2; print factorial(5), factorial(factorial(x)), x") == "120, 2, 2"
+}
+
+test "return leaves every loop" {
+  source = `fn find(x) { while 0 < 1 { for i in 0..9 { if i * i > x { return i } } } }`
+  expect output(source + "; for i in 0..2 \{ print find(i * 10) }") == "1, 4"
+}
+
+test "a routine changes its caller's array, but not its numbers" {
+  source = """
+    fn bump(xs[], x) \{ x += 1; xs[0] += x; return }
+    fn twice(x, xs[]) \{ bump(xs, x); bump(xs, x); bump([5], x) }
+    fn renew(xs[]) \{ xs = [7, 8] }
+    x = 1; ys = [10]; twice(x, ys); print x, ys; renew(ys); print ys
+    """
+  expect output(source) == "1, 14, 7, 8"
+}
+
+test "an array that shrinks during an assignment is noticed" {
+  source = `fn clear(xs[]) { xs = []; return 1 }; xs = [1]; xs[0] += clear(xs)`
+  expect output(source) == "line 1: index 0 is outside an array of length 0"
+}
+
+test "using the value of a call that has none stops the program" {
+  expect output(`fn f() {}; f(); print 1; print f()`) == "1, line 1: this call returned no value"
+}
+
+test "endless recursion stops the program, however it's wrapped" {
+  body = each(
+    "f()",
+    "return " + "1 + (".repeat(90) + "f()" + ")".repeat(90),
+    "return " + "1 + floor(".repeat(90) + "f()" + ")".repeat(90),
+    "while 0 < 1 \{".repeat(90) + "if " + "not ".repeat(90) + "f() < 1 \{" + "}".repeat(91),
+  )
+  expect output("fn f() \{ {body} }; f()") == "line 1: calls are nested too deeply"
+}

@@ -1,29 +1,35 @@
 // Turns source into a Program, or fails with a ParseError for its first mistake.
+import scan
 import ./arithmetic { Operator }
 import ./ints
 import ./notation
 import ./program {
-  ArrayExpr, Branch, Condition, Constant, Element, Expr, ForLoop, IntExpr, IntLink, IntOperator,
-  Link, Program, Relation, Routine, Site, Slot, Statement,
+  Argument, ArrayExpr, Branch, Call, Condition, Constant, Element, Expr, ForLoop, IntExpr, IntLink,
+  IntOperator, Link, Program, Relation, Routine, Site, Slot, Statement,
 }
 import ./tokens { Token, Tokens }
 
-part arrays, conditions, expressions
+part arrays, conditions, expressions, routines
 
-// `variables` are those that are in scope.
 type Parser {
   tokens: Tokens,
+  signatures: Map<Text, Signature> = Map(),
+  scope: Scope = Scope { is_routine: false },
+  last_id: Int = 0,
+}
+
+// What's known inside one routine, or at the top level.
+type Scope {
+  is_routine: Bool,
   variables: Map<Text, Variable> = Map(),
   slot_count: Size = 0,
-  last_id: Int = 0,
   open_loops: Size = 0,
 }
 
 type Variable { slot: Slot, kind: Kind }
 type Kind = number | int | counter | array
 
-const reserved_words =
-  "abs and break div else floor for if in int len mod not or print reverse sqrt while zeros"
+const reserved_words = "abs and break div else floor fn for if in int len mod not or print return reverse sqrt while zeros"
 
 // This keeps the parser and the interpreter within the stack.
 const max_nesting = 100
@@ -36,21 +42,21 @@ pub fn parse(source: Str) -> Program {
 }
 
 fn Parser.program(edit self) -> Program {
-  var body = List<Statement>()
+  var body = List<Statement>(), routines = List<Routine>()
   @tokens.skip_separators()
   while @tokens.peek().kind != :end {
-    @statement(edit body)
+    if @tokens.eat("fn") { routines.push(@routine()) } else { @statement(edit body) }
     @end_statement()
   }
 
-  Program { main: Routine { body, slot_count: @slot_count } }
+  Program { main: Routine { body, slot_count: @scope.slot_count }, routines }
 }
 
 // The variables that a block introduces end with it, so none can be read before it's set.
 fn Parser.block(edit self) -> List<Statement> {
   max_depth max_nesting
 
-  first_slot = @slot_count
+  first_slot = @scope.slot_count
   var body = List<Statement>()
   @tokens.expect_text("\{")
   @tokens.skip_separators()
@@ -60,7 +66,7 @@ fn Parser.block(edit self) -> List<Statement> {
     if @tokens.peek().text != "}" { @end_statement() }
   }
 
-  @variables.retain((_, variable) => variable.slot < first_slot)
+  @scope.variables.retain((_, variable) => variable.slot < first_slot)
   body
 }
 
@@ -85,8 +91,13 @@ fn Parser.statement(edit self, edit body: List<Statement>) {
   } else if @tokens.eat("for") {
     body.push(@for_loop())
   } else if @tokens.eat("break") {
-    if @open_loops == 0 { fail @tokens.error_at(first, "`break` has to be in a loop") }
+    if @scope.open_loops == 0 { fail @tokens.error_at(first, "`break` has to be in a loop") }
     body.push(:leave_loop)
+  } else if @tokens.eat("return") {
+    body.push(@return_statement(first))
+  } else if @tokens.peek(1).text == "(" {
+    name = @name()
+    body.push(:call(@call(name)))
   } else {
     body.push(@assignment())
   }
@@ -112,14 +123,14 @@ fn Parser.for_loop(edit self) -> Statement {
 
   counter = @declare(name, :counter)
   body = @loop_body()
-  _ = @variables.swap_remove(name.text)
+  _ = @scope.variables.swap_remove(name.text)
   :for_loop(ForLoop { counter, start, end, is_reversed, body })
 }
 
 fn Parser.loop_body(edit self) -> List<Statement> {
-  @open_loops += 1
+  @scope.open_loops += 1
   body = @block()
-  @open_loops -= 1
+  @scope.open_loops -= 1
   body
 }
 
@@ -145,7 +156,7 @@ fn Parser.int_declaration(edit self) -> Statement {
 fn Parser.assignment(edit self) -> Statement {
   start = @tokens.position
   name = @name()
-  if not @variables.has(name.text) and @tokens.eat("=") { return @first_assignment(name) }
+  if not @scope.variables.has(name.text) and @tokens.eat("=") { return @first_assignment(name) }
 
   Variable { slot, kind } = @variable(name)
   match kind {
@@ -195,18 +206,21 @@ fn Parser.name(edit self) -> Token {
 }
 
 fn Parser.declare(edit self, name: Token, kind: Kind) -> Slot {
-  if @variables.has(name.text) {
-    fail @tokens.error_at(name, "`{name.text}` is already defined")
-  }
+  if @scope.variables.has(name.text) { fail @already_defined(name) }
 
-  slot = @slot_count
-  @variables[name.text] = Variable { slot, kind }
-  @slot_count += 1
+  slot = @scope.slot_count
+  @scope.variables[name.text] = Variable { slot, kind }
+  @scope.slot_count += 1
   slot
 }
 
+fn Parser.already_defined(self, name: Token) -> scan.ParseError {
+  @tokens.error_at(name, "`{name.text}` is already defined")
+}
+
 fn Parser.variable(self, name: Token) -> Variable {
-  @variables.get(name.text) else fail @tokens.error_at(name, "`{name.text}` isn't defined here")
+  @scope.variables.get(name.text)
+    else fail @tokens.error_at(name, "`{name.text}` isn't defined here")
 }
 
 fn Parser.new_id(edit self) -> Int {

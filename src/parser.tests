@@ -55,3 +55,13 @@ test "arrays and numbers can't be mixed up" {
   expect mistake("x = 1; x = [2]") == "1:12: expected a value, but found `[`"
   expect mistake("x = 1; print len(x)") == "1:18: `x` isn't an array"
 }
+
+test "mistakes in routines and calls" {
+  expect mistake(`fn f(x) {}; ` + each("f()", "f(1, 2)")) == "1:13: `f` takes 1 argument"
+  expect mistake(`f(); fn f() {}`) == "1:1: no routine named `f` is defined above"
+  expect mistake(`fn f(xs[]) {}; f(1)`) == "1:18: expected an array, but found `1`"
+  expect mistake(`fn f() {}; fn f() {}`) == "1:15: `f` is already defined"
+  expect mistake(`fn f(x, x) {}`) == "1:9: `x` is already defined"
+  expect mistake(`x = 1; fn f() { print x }`) == "1:23: `x` isn't defined here"
+  expect mistake("return 1") == "1:1: `return` has to be in a routine"
+}

@@ -2,8 +2,9 @@
 import ./arithmetic { Operator }
 import ./rounding { Scaled }
 
-pub data Program { main: Routine }
+pub data Program { main: Routine, routines: List<Routine> }
 
+// The parameters have the first slots.
 pub data Routine { body: List<Statement>, slot_count: Size }
 
 // A variable's position among those of its routine.
@@ -23,7 +24,9 @@ pub type Statement =
   | choose(List<Branch>, otherwise: List<Statement>)
   | while_loop(Branch, line: Int)
   | for_loop(ForLoop)
+  | call(Call)
   | leave_loop
+  | leave_routine(Expr?)
 
 pub data Branch { condition: Condition, body: List<Statement> }
 
@@ -48,6 +51,7 @@ pub type Expr =
   | constant(Constant)
   | variable(Slot)
   | element(Element)
+  | call(Call)
   | from_int(IntExpr, line: Int)
   | negate(Expr, line: Int)
   | abs(Expr, line: Int)
@@ -71,8 +75,12 @@ pub type IntExpr =
 pub data IntLink { operator: IntOperator, operand: IntExpr, line: Int }
 pub type IntOperator = add | subtract | multiply | div | mod
 
-pub type ArrayExpr = items(List<Expr>) | zeros(IntExpr, line: Int) | copy_of(Slot)
+pub type ArrayExpr = items(List<Expr>) | zeros(IntExpr, line: Int) | variable(Slot)
 pub data Element { array: Slot, index: IntExpr, line: Int }
+
+// `routine` is a position in the program's `routines`.
+pub data Call { routine: Size, arguments: List<Argument>, line: Int }
+pub type Argument = number(Expr) | int(IntExpr) | array(ArrayExpr)
 
 pub table Relation | symbol: Str | if_less: Bool | if_equal: Bool | if_greater: Bool {
   less             | "<"         | true          | false          | false

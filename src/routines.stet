@@ -1,0 +1,71 @@
+// Parses the definitions of routines, and their calls.
+part of parser
+
+type Signature { position: Size, parameters: List<Kind> }
+
+// Parses what follows `fn`. A routine sees only its parameters, itself and the routines above it.
+fn Parser.routine(edit self) -> Routine {
+  name = @name()
+  if @signatures.has(name.text) { fail @already_defined(name) }
+
+  outer = replace(edit @scope, Scope { is_routine: true })
+  var parameters = List<Kind>()
+  @tokens.expect_text("(")
+  while not @tokens.eat(")") {
+    parameters.push(@parameter())
+    if @tokens.peek().text != ")" { @tokens.expect_text(",") }
+  }
+
+  @signatures[name.text] = Signature { position: @signatures.size, parameters }
+  body = @block()
+  Routine { body, slot_count: replace(edit @scope, outer).slot_count }
+}
+
+// Parses `x`, `int n` or `xs[]`.
+fn Parser.parameter(edit self) -> Kind {
+  var kind: Kind = if @tokens.eat("int") { :int } else { :number }
+  name = @name()
+  if kind == :number and @tokens.eat("[") {
+    @tokens.expect_text("]")
+    kind = :array
+  }
+
+  _ = @declare(name, kind)
+  kind
+}
+
+// Parses the arguments that follow a routine's name.
+fn Parser.call(edit self, name: Token) -> Call {
+  signature = @signatures.get(name.text)
+    else fail @tokens.error_at(name, "no routine named `{name.text}` is defined above")
+
+  var arguments = List<Argument>()
+  @tokens.expect_text("(")
+  for kind in signature.parameters {
+    if @tokens.peek().text == ")" { break }
+
+    arguments.push(match kind {
+      :number => :number(@expression())
+      :int | :counter => :int(@int_expression())
+      :array => :array(@array_expression())
+    })
+
+    if @tokens.peek().text != ")" { @tokens.expect_text(",") }
+  }
+
+  count = signature.parameters.size
+  if arguments.size < count or not @tokens.eat(")") {
+    fail @tokens.error_at(name, "`{name.text}` takes {count.with_noun("argument", "arguments")}")
+  }
+
+  Call { routine: signature.position, arguments, line: name.line }
+}
+
+fn Parser.return_statement(edit self, keyword: Token) -> Statement {
+  if not @scope.is_routine {
+    fail @tokens.error_at(keyword, "`return` has to be in a routine")
+  }
+
+  next = @tokens.peek()
+  :leave_routine(if next.kind == :separator or next.text == "}" { none } else { @expression() })
+}
