@@ -5,8 +5,9 @@ import scan
 import system
 import ./machine
 import ./parser
+import ./program { Choices }
 import ./report { Report }
-import ./rounding { Digits, Format }
+import ./rounding { Digits }
 import ./shadow { Limit }
 import ./value { Setup }
 
@@ -15,8 +16,8 @@ type Command =
   | run(file: cli.FileOrDash, RunOptions)  // run it once, and show where its digits went
 
 data RunOptions {
-  digits: Digits = 7,  // significant decimal digits
-  rounding: Round = :half_even,  // half_even, half_up, half_down, up, down, ceiling or floor
+  digits: Digits?,  // significant decimal digits, in place of the program's own or 7
+  rounding: Round?,  // half_even (the usual), half_up, half_down, up, down, ceiling or floor
   shadow_limit: ShadowDigits = 1000,  // most digits in a shadow's numerator or denominator
   max_passes: Size = machine.default_max_passes,  // most times that a while loop may go around
   top: Top = 10,  // how many lines to rank
@@ -43,7 +44,7 @@ fn run_once(file: cli.FileOrDash, options: RunOptions) {
   source = read_source(file)
   program = parser.parse(source) catch e { fail mistake_in(file, e) }
   setup = Setup {
-    format: Format { digits: options.digits, rule: options.rounding },
+    format: program.format(Choices { digits: options.digits, rule: options.rounding }),
     limit: Limit.new(options.shadow_limit),
   }
 

@@ -78,3 +78,12 @@ test "comparisons that disagreed or couldn't be checked are shown" with scenario
       """)
   })
 }
+
+test "the command line overrides the program's choices" with scenarios {
+  with_program("digits 3; rounding up", () => {
+    expect run_command("run p").stdout.starts_with("3 digits, rounding up,")
+    expect run_command("run p -d 1").stdout.starts_with("1 digit, rounding up,")
+    expect run_command("run p -r floor").stdout.starts_with("3 digits, rounding floor,")
+    expect run_command("run -", input: "").stdout.starts_with("7 digits, rounding half_even,")
+  })
+}

@@ -4,9 +4,10 @@ import ./arithmetic { Operator }
 import ./ints
 import ./notation
 import ./program {
-  Argument, ArrayExpr, Branch, Call, Condition, Constant, Element, Expr, ForLoop, IntExpr, IntLink,
-  IntOperator, Link, Program, Relation, Routine, Site, Slot, Statement,
+  Argument, ArrayExpr, Branch, Call, Choices, Condition, Constant, Element, Expr, ForLoop, IntExpr,
+  IntLink, IntOperator, Link, Program, Relation, Routine, Site, Slot, Statement,
 }
+import ./rounding { Digits }
 import ./tokens { Token, Tokens }
 
 part arrays, conditions, expressions, routines
@@ -44,13 +45,39 @@ pub fn parse(source: Str) -> Program {
 fn Parser.program(edit self) -> Program {
   var body = List<Statement>(), routines = List<Routine>()
   @tokens.skip_separators()
+  choices = @choices()
   while @tokens.peek().kind != :end {
     if @tokens.eat("fn") { routines.push(@routine()) } else { @statement(edit body) }
     @end_statement()
   }
 
-  Program { main: Routine { body, slot_count: @scope.slot_count }, routines }
+  Program { choices, main: Routine { body, slot_count: @scope.slot_count }, routines }
 }
+
+// Parses the lines `digits N` and `rounding RULE`. These words can also be names, as in
+// `digits = 3`.
+fn Parser.choices(edit self) -> Choices {
+  var choices = Choices {}
+  loop {
+    setting = @tokens.peek(1)
+    if setting.kind is not :word | :number { return choices }
+
+    if choices.digits is none and @tokens.eat("digits") {
+      choices.digits =
+        parse_digits(setting.text) else fail @tokens.unexpected("a count from 1 to 100")
+    } else if choices.rule is none and @tokens.eat("rounding") {
+      choices.rule = Round.from_name(setting.text)
+        else fail @tokens.unexpected("one of {Round.all.map(rule => "{rule}").join(", ")}")
+    } else {
+      return choices
+    }
+
+    _ = @tokens.next()
+    @end_statement()
+  }
+}
+
+fn parse_digits(text: Str) -> Digits? { Digits.of(try text.to_int()) }
 
 // The variables that a block introduces end with it, so none can be read before it's set.
 fn Parser.block(edit self) -> List<Statement> {
@@ -98,6 +125,8 @@ fn Parser.statement(edit self, edit body: List<Statement>) {
   } else if @tokens.peek(1).text == "(" {
     name = @name()
     body.push(:call(@call(name)))
+  } else if first.text is "digits" | "rounding" and @tokens.peek(1).kind is :word | :number {
+    fail @tokens.error_at(first, "`{first.text}` can be chosen only once, at the top")
   } else {
     body.push(@assignment())
   }

@@ -65,3 +65,12 @@ test "mistakes in routines and calls" {
   expect mistake(`x = 1; fn f() { print x }`) == "1:23: `x` isn't defined here"
   expect mistake("return 1") == "1:1: `return` has to be in a routine"
 }
+
+test "a program can choose its digits and its rule" {
+  expect parse("# note\nrounding up\ndigits 3\ndigits = 4").choices
+    == Choices { digits: 3, rule: :up }
+  expect mistake("digits 0") == "1:8: expected a count from 1 to 100, but found `0`"
+  expect mistake("rounding near").starts_with("1:10: expected one of up, down, ceiling")
+  expect mistake(each("digits 3", "x = 1") + "\ndigits 4")
+    == "2:1: `digits` can be chosen only once, at the top"
+}

@@ -1,8 +1,20 @@
 // A parsed program. Its names have been resolved to slots, and its types have been checked.
 import ./arithmetic { Operator }
-import ./rounding { Scaled }
+import ./rounding { Digits, Format, Scaled }
 
-pub data Program { main: Routine, routines: List<Routine> }
+pub data Program { choices: Choices, main: Routine, routines: List<Routine> }
+
+// What the source or the command line says about the arithmetic.
+pub data Choices { digits: Digits? = none, rule: Round? = none }
+
+const default_format = Format { digits: 7, rule: :half_even }
+
+pub fn Program.format(self, overrides: Choices) -> Format {
+  Format {
+    digits: overrides.digits else @choices.digits else default_format.digits,
+    rule: overrides.rule else @choices.rule else default_format.rule,
+  }
+}
 
 // The parameters have the first slots.
 pub data Routine { body: List<Statement>, slot_count: Size }
