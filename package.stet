@@ -4,6 +4,6 @@ stet 55 sha384:26ddffcae810c9e652173bd82c143449b901fbec22662ef3d37be99e9c436ea6b
 limits src/main.stet
   may read args
   // The interpreter isn't among these, so it can't steer by a shadow.
-  only src/accuracy, src/decisions, src/report may use src/value.Value.shadow
+  only src/accuracy, src/decisions, src/losses, src/report may use src/value.Value.shadow
   only src/accuracy, src/blame, src/operation may use src/value.Value.error
-  only src/accuracy, src/blame may use src/operation.Operation.incoming_error
+  only src/accuracy, src/blame, src/losses may use src/operation.Operation.incoming_error

@@ -3,6 +3,7 @@ import ./arithmetic { Operator }
 import ./blame { Blame }
 import ./decisions { Decisions }
 import ./ints
+import ./losses { Losses }
 import ./notation
 import ./operation { Operation }
 import ./program {
@@ -13,7 +14,13 @@ import ./rounding { Scaled }
 import ./value { Number, Setup, Step }
 
 // `stop` is none if the program ran to its end.
-pub data Run { printed: List<Printed>, blame: Blame, decisions: Decisions, stop: Stop? }
+pub data Run {
+  printed: List<Printed>,
+  blame: Blame,
+  decisions: Decisions,
+  losses: Losses,
+  stop: Stop?,
+}
 
 // An array is printed an element at a time, each with its `index`.
 pub data Printed { site: Site, item: Item, index: Int? = none }
@@ -44,6 +51,7 @@ type Machine {
   printed: List<Printed> = [],
   blame: Blame = Blame.new(),
   decisions: Decisions = Decisions.new(),
+  losses: Losses = Losses.new(),
 }
 
 // In low precision, a `while` loop may never reach its goal. One that wants to go around more than
@@ -57,8 +65,8 @@ pub fn run(program: Program, setup: Setup, max_passes: Size = default_max_passes
   }
 
   stop = machine.run_to_end(program.main.body)
-  Machine { printed, blame, decisions, .. } = take machine
-  Run { printed, blame, decisions, stop }
+  Machine { printed, blame, decisions, losses, .. } = take machine
+  Run { printed, blame, decisions, losses, stop }
 }
 
 fn Machine.run_to_end(edit self, body: [Statement]) -> Stop? {
@@ -360,6 +368,7 @@ fn Machine.record(edit self, take kind: operation.Kind, take step: Step, line: I
   Step { value: computed, rounding_error } = take step
   done = Operation { kind, result: Frozen.of(computed), rounding_error, line }
   @blame.note(done)
+  @losses.note(done, @setup.format.digits)
   done.result
 }
 

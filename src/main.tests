@@ -67,7 +67,7 @@ test "lines are ranked, each with its worst operation" with scenarios {
 
 test "comparisons that disagreed or couldn't be checked are shown" with scenarios {
   with_program(`x = 0; while x < 1 { x += 1 / 3 }; if x < 1e9 or x > 0 {}; if x > 0 {}`, () => {
-    expect run_command("run p -d 3 --shadow-limit 5").stdout.ends_with("""
+    expect run_command("run p -d 3 --shadow-limit 5").stdout.contains("""
       Decisions: 5 agreed with the shadow, 1 disagreed, 1 unchecked
         line  disagreed  unchecked  of  decision
            1  1          0          5   x < 1
@@ -85,5 +85,21 @@ test "the command line overrides the program's choices" with scenarios {
     expect run_command("run p -d 1").stdout.starts_with("1 digit, rounding up,")
     expect run_command("run p -r floor").stdout.starts_with("3 digits, rounding floor,")
     expect run_command("run -", input: "").stdout.starts_with("7 digits, rounding half_even,")
+  })
+}
+
+test "the report says where shadows were lost, and what cancelled afterward" with scenarios {
+  with_program("root = sqrt(101)\nx = root - 10", () => {
+    expect run_command("run p -d 4").stdout.ends_with("""
+      Lost shadows: what 2 of 4 operations magnified is unknown
+        line  times  why         source
+           1  1      irrational  root = sqrt(101)
+
+      Cancellations that no shadow could check
+        line  digits cancelled  source
+           2  3                 x = root - 10
+                worst: 10.05 - 10 = 0.05
+
+      """)
   })
 }

@@ -19,7 +19,7 @@ pub data Report {
 const extra_digits = 4
 
 pub fn Report.text(self) -> Text {
-  [@heading(), @values(), @ranking(), @decisions()]
+  [@heading(), @values(), @ranking(), @decisions(), @losses(), @cancellations()]
     .filter(section => not section.is_empty())
     .join("\n")
 }
@@ -133,6 +133,33 @@ fn Report.explain(self, disagreement: Disagreement) -> Text {
   }
 
   "first on visit {disagreement.occasion}: {contrast}"
+}
+
+fn Report.losses(self) -> Text {
+  losses = @run.losses
+  if losses.without_shadow == 0 { return "" }
+
+  var rows: List<List<Text>> = [["line", "times", "why", "source"]]
+  for (loss, count) in losses.by_line() {
+    rows.push(["{loss.line}", "{count}", loss.cause.description, @code_on(loss.line)])
+  }
+
+  share = "{losses.without_shadow} of {losses.operations.with_noun("operation", "operations")}"
+  "Lost shadows: what {share} magnified is unknown\n"
+    + indented(unicode.format_table(rows, [:right]))
+}
+
+fn Report.cancellations(self) -> Text {
+  found = @run.losses.cancellations()
+  if found.is_empty() { return "" }
+
+  var rows: List<List<Text>> = [["line", "digits cancelled", "source"]]
+  for each in found {
+    rows.push(["{each.operation.line}", "{each.digits}", @code_on(each.operation.line)])
+  }
+
+  examples = found.map(each => "worst: {equation(each.operation)}")
+  "Cancellations that no shadow could check\n" + table_with_notes(rows, examples)
 }
 
 fn Report.shadow(self, number: Value) -> Text {

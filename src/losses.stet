@@ -1,0 +1,53 @@
+// Keeps track of where shadows were lost, and of what can still be seen without them.
+import ./operation { Operation }
+import ./rounding { Digits, Scaled }
+import ./shadow { Loss }
+
+pub type Losses {
+  pub readonly operations: Int = 0,
+  pub readonly without_shadow: Int = 0,
+  origins: Map<Loss, Int> = Map(),  // This counts new losses, and not those that were inherited.
+  cancellations: Map<Int, Cancellation> = Map(),  // the deepest on each line
+}
+
+pub data Cancellation { digits: Int, operation: Operation }
+
+pub fn Losses.new() -> Losses { Losses {} }
+
+pub fn Losses.note(edit self, operation: Operation, precision: Digits) {
+  @operations += 1
+  :lost(loss) = operation.result.value.shadow() else return
+
+  @without_shadow += 1
+  if operation.incoming_error() is not none { @origins.increment(loss) }
+
+  digits = cancelled_digits(operation, precision)
+  deepest = @cancellations.get(operation.line)?.digits else 0
+  if 2 * digits >= precision and digits > deepest {
+    @cancellations[operation.line] = Cancellation { digits, operation }
+  }
+}
+
+// Returns how many leading digits vanished in a sum or a difference.
+fn cancelled_digits(operation: Operation, precision: Digits) -> Int {
+  :binary(:add | :subtract, a, b) = operation.kind else return 0
+  if a.rounded.coefficient.is_zero() or b.rounded.coefficient.is_zero() { return 0 }
+  if operation.result.rounded.coefficient.is_zero() { return precision }
+
+  max(first_place(a.rounded), first_place(b.rounded)) - first_place(operation.result.rounded)
+}
+
+// Returns the power of ten of a number's first digit.
+fn first_place(number: Scaled) -> Int {
+  number.exponent + number.coefficient.magnitude.decimal().size - 1
+}
+
+// Returns each loss with the number of times that it happened, in the order of the source.
+pub fn Losses.by_line(self) -> List<(Loss, Int)> {
+  @origins.map((loss, count) => (loss, count)).sorted_by(((loss, _)) => loss.line)
+}
+
+// Returns the cancellations of half the digits or more, with the deepest first.
+pub fn Losses.cancellations(self) -> List<Cancellation> {
+  @cancellations.values().sorted_by(each => (-each.digits, each.operation.line))
+}
