@@ -31,3 +31,9 @@ expect_text err 'no such file or folder'
 
 expect_exit 0 "$PROGRAM" --help
 expect_text out usage
+
+# Every example runs to its end.
+for example in "$(dirname "$0")"/../examples/*.shadow; do
+  expect_exit 0 "$PROGRAM" run "$example"
+  expect_text out 'Lines that added relative error'
+done

@@ -1,0 +1,9 @@
+# The small root of x^2 - 200x + 1. The square root is no fraction, so it has no shadow, but the
+# cancellation in the school formula can still be seen.
+digits 6
+
+b = 200
+root = sqrt(b * b - 4)
+school = (b - root) / 2
+stable = 2 / (b + root)
+print school, stable
