@@ -1,0 +1,34 @@
+import ./parser
+import ./samples { setup }
+
+// Returns the digits that each formula needs to keep 3, out of 1 to 9, or 0 if none will do.
+fn needs(source: Str) -> List<Int> {
+  parsed = parser.parse(source)
+  var sweep = Sweep.new()
+  for digits in 1..=9 { sweep.add(digits, machine.run(parsed, setup(digits))) }
+  sweep.formulas.map(formula => if sweep.safe_from(formula, 3) is some(at) {
+    sweep.trials[at].digits
+  } else {
+    0
+  })
+}
+
+test "each formula gets its own answer, and ints need none" {
+  expect needs("int n = 1; print n, 0.5, 2 / 3, 1000 + 2 / 3 - 1000") == [1, 3, 7]
+}
+
+test "a formula is judged by its worst value" {
+  expect needs(`for i in reverse 0..2 { print 1000 * i + 2 / 3 - 1000 * i }`) == [7]
+}
+
+test "a lucky low precision doesn't count" {
+  // This is exact at 1 digit, where 22 is 20, but at 2 digits it's 0.99.
+  expect needs("print 1 / 22 * 22") == [3]
+}
+
+test "nothing survives a lost shadow, a stop or a doubtful decision" {
+  expect needs("print sqrt(2)") == [0]
+  expect needs("print 1; x = 1 / (1.0001 - 1)") == [5]
+  expect needs(`print 1; if 1 < 1.0001 {}`) == [5]
+  expect needs(`print 1; if 1 < sqrt(2) {}`) == [0]
+}
