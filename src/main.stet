@@ -7,22 +7,38 @@ import ./machine
 import ./parser
 import ./program { Choices }
 import ./report { Report }
-import ./rounding { Digits }
+import ./rounding { Digits, Format }
 import ./shadow { Limit }
+import ./sweep { Sweep }
+import ./sweep_report
 import ./value { Setup }
 
 // Runs a numerical program in low precision, beside an exact shadow of every number.
 type Command =
-  | run(file: cli.FileOrDash, RunOptions)  // run it once, and show where its digits went
+  | run(file: cli.FileOrDash, RunOptions)      // run it once, and show where its digits went
+  | sweep(file: cli.FileOrDash, SweepOptions)  // find how few digits each printed value needs
 
 data RunOptions {
-  digits: Digits?,  // significant decimal digits, in place of the program's own or 7
+  digits: Digits?,   // significant decimal digits, in place of the program's own or 7
   rounding: Round?,  // half_even (the usual), half_up, half_down, up, down, ceiling or floor
-  shadow_limit: ShadowDigits = 1000,  // most digits in a shadow's numerator or denominator
+  // most digits in a shadow's numerator or denominator
+  shadow_limit: ShadowDigits = default_shadow_limit,
   max_passes: Size = machine.default_max_passes,  // most times that a while loop may go around
-  top: Top = 10,  // how many lines to rank
-  fractions: Bool,  // show shadows as fractions, in full
+  top: Top = 10,                                  // how many lines to rank
+  fractions: Bool,                                // show shadows as fractions, in full
 }
+
+data SweepOptions {
+  lowest: Digits = 2,    // the lowest precision to try
+  highest: Digits = 16,  // the highest precision to try
+  keep: Digits = 3,      // the correct digits that a value has to keep
+  rounding: Round?,      // half_even (the usual), half_up, half_down, up, down, ceiling or floor
+  // most digits in a shadow's numerator or denominator
+  shadow_limit: ShadowDigits = default_shadow_limit,
+  max_passes: Size = machine.default_max_passes,  // most times that a while loop may go around
+} where lowest <= highest, "--from is above --to"
+
+const default_shadow_limit = 1000
 
 type Top = Size where it >= 1, "has to be at least 1"
 type ShadowDigits = Int where 0 <= it <= 1_000_000, "has to be from 0 to 1,000,000"
@@ -35,6 +51,15 @@ RunOptions is cli.Cli {
   shadow_limit as "--shadow-limit N",
   max_passes as "--max-passes N",
   top as "--top N"
+}
+
+SweepOptions is cli.Cli {
+  lowest as "--from N",
+  highest as "--to N",
+  keep as "-k --keep N",
+  rounding as "-r --rounding RULE",
+  shadow_limit as "--shadow-limit N",
+  max_passes as "--max-passes N"
 }
 
 // Each case holds the message for the user.
@@ -63,6 +88,21 @@ fn run_once(file: cli.FileOrDash, options: RunOptions) {
   }
 }
 
+// A run that stops early is one of a sweep's findings, and not a failure.
+fn run_sweep(file: cli.FileOrDash, options: SweepOptions) {
+  source = read_source(file)
+  program = parser.parse(source) catch e { fail mistake_in(file, e) }
+  rule = program.format(Choices { rule: options.rounding }).rule
+  limit = Limit.new(options.shadow_limit)
+  var sweep = Sweep.new()
+  for digits in options.lowest..=options.highest {
+    setup = Setup { format: Format { digits, rule }, limit }
+    sweep.add(digits, machine.run(program, setup, options.max_passes))
+  }
+
+  write(sweep_report.text(sweep, rule, options.keep))
+}
+
 fn read_source(file: cli.FileOrDash) -> Text {
   bytes = io.reader_or_stdin(file.path()).read_all() catch e { fail Failure.unreadable("{e}") }
   bytes.into_text() else fail Failure.unreadable("{file.text()} isn't UTF-8 text")
@@ -85,6 +125,7 @@ fn report_error(exit_code: u8, message: Str) -> u8 {
 fn perform(command: Command) {
   match command {
     :run(file, options) => run_once(file, options)
+    :sweep(file, options) => run_sweep(file, options)
   }
 }
 

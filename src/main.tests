@@ -103,3 +103,27 @@ test "the report says where shadows were lost, and what cancelled afterward" wit
       """)
   })
 }
+
+test "a sweep shows each precision, and what each value needs" with scenarios {
+  with_program("x = 1 / (1.004 - 1)\nif 1 < 1.0004 \{}\nprint x / 3, sqrt(2)", () => {
+    expect run_command("sweep p --from 3 --to 6 --keep 4") == CommandResult {
+      stdout: """
+        Fewest correct digits at each precision, rounding half_even
+          digits  x / 3  sqrt(2)
+               3  -      -        stopped at line 1: division by zero
+               4  4.0    unknown  1 decision disagreed
+               5  5.0    unknown
+               6  6.0    unknown
+
+        To keep 4 correct digits, with every decision agreeing
+          line  value    verdict
+             3  x / 3    survives from 5 to 6 digits
+             3  sqrt(2)  not shown to survive, even at 6
+
+        """,
+    }
+
+    expect run_command("sweep p --from 5 --to 4").exit_code == 2
+    expect run_command("sweep -", input: "").stdout.ends_with("printed no numbers to judge.\n")
+  })
+}

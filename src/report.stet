@@ -182,4 +182,4 @@ fn table_with_notes(rows: [List<Text>], notes: [Text]) -> Text {
   text
 }
 
-fn indented(text: Str) -> Text { text.lines().map(line => "  {line}\n").join("") }
+pub fn indented(text: Str) -> Text { text.lines().map(line => "  {line}\n").join("") }

@@ -36,4 +36,6 @@ expect_text out usage
 for example in "$(dirname "$0")"/../examples/*.shadow; do
   expect_exit 0 "$PROGRAM" run "$example"
   expect_text out 'Lines that added relative error'
+  expect_exit 0 "$PROGRAM" sweep "$example"
+  expect_text out 'survive'
 done
