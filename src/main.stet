@@ -96,7 +96,7 @@ fn run_sweep(file: cli.FileOrDash, options: SweepOptions) {
   limit = Limit.new(options.shadow_limit)
   var sweep = Sweep.new()
   for digits in options.lowest..=options.highest {
-    setup = Setup { format: Format { digits, rule }, limit }
+    setup = Setup { format: Format { digits, rule }, limit: copy limit }
     sweep.add(digits, machine.run(program, setup, options.max_passes))
   }
 
