@@ -91,7 +91,7 @@ test "the command line overrides the program's choices" with scenarios {
 test "the report says where shadows were lost, and what cancelled afterward" with scenarios {
   with_program("root = sqrt(101)\nx = root - 10", () => {
     expect run_command("run p -d 4").stdout.ends_with("""
-      Lost shadows: what 2 of 4 operations magnified is unknown
+      Lost shadows: 2 of 4 operations had none, so magnification there wasn't measured
         line  times  why         source
            1  1      irrational  root = sqrt(101)
 

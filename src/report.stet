@@ -144,9 +144,9 @@ fn Report.losses(self) -> Text {
     rows.push(["{loss.line}", "{count}", loss.cause.description, @code_on(loss.line)])
   }
 
-  share = "{losses.without_shadow} of {losses.operations.with_noun("operation", "operations")}"
-  "Lost shadows: what {share} magnified is unknown\n"
-    + indented(unicode.format_table(rows, [:right]))
+  share = "{losses.without_shadow.with_commas()} of {losses.operations.with_noun("operation", "operations")}"
+  heading = "Lost shadows: {share} had none, so magnification there wasn't measured\n"
+  heading + indented(unicode.format_table(rows, [:right]))
 }
 
 fn Report.cancellations(self) -> Text {
