@@ -122,9 +122,17 @@ pub fn Shadow.sqrt(self, line: Int) -> Shadow {
 }
 
 pub fn Shadow.negated(self) -> Shadow {
+  claim if result is :exact(after) {
+    self is :exact(before) and after.is_ratio(-before.top(), before.bottom())
+  }
+
   if self is :exact(fraction) { :exact(fraction.negated()) } else { self }
 }
 
 pub fn Shadow.abs(self) -> Shadow {
+  claim if result is :exact(after) {
+    self is :exact(before) and after.is_ratio(before.top().abs(), before.bottom())
+  }
+
   if self is :exact(fraction) { :exact(fraction.abs()) } else { self }
 }
