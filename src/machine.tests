@@ -165,3 +165,38 @@ test "endless recursion stops the program, however it's wrapped" {
   )
   expect output("fn f() \{ {body} }; f()") == "line 1: calls are nested too deeply"
 }
+
+// This uses every part of the language, and at 3 digits several of its decisions go astray.
+const tour = """
+  fn fill ( xs [ ] , int n , x ) \{ for i in reverse 0 .. n \{ xs [ i ] += x / ( i + 1 ) } ; return x }
+  ys = zeros ( 4 ) ; third = 1 / 3 ; one = fill ( ys , len ( ys ) , third * 3 ) ; int k = 0
+  while not ( one >= 2 and k != 0 ) or k < 2 \{ k += 1 ; one += third ; if k > 8 \{ break } }
+  if third * 3 == 1 \{ print [ 1 , -2.5 ] } else if - one < 0 \{ print ys } else \{ print 0 }
+  print ys [ floor ( third * 9 ) ] , mod ( k , 3 ) , div ( k , 2 ) , sqrt ( abs ( one ) )
+  print 1 / ( third * 3 - 1 ) , ys [ 3.0001 ]
+  """
+
+// Returns the tour with one of its words replaced by another.
+fn altered_tour(target: Int, replacement: Int) -> Text {
+  var words = tour.split(' ').map(word => "{word}")
+  words[target % words.size] = words[replacement % words.size]
+  words.join(" ")
+}
+
+test "the tour runs to its end" {
+  expect output(tour) == "0.999, 0.5, 0.333, 0.25, 0.25, int 1, int 2, 1.52, -1000, 0.25"
+}
+
+test "no small change to the tour crashes, or lets a shadow matter" (
+  target: u16,
+  replacement: u16,
+  rule: Round,
+) {
+  source = altered_tour(target, replacement)
+  _ = parser.parse(source) catch _ { return }
+
+  without_shadows = output(source, setup(rule: rule, limit: 0))
+  for limit in [2, 100] {
+    expect output(source, setup(rule: rule, limit: limit)) == without_shadows
+  }
+}

@@ -39,3 +39,22 @@ for example in "$(dirname "$0")"/../examples/*.shadow; do
   expect_exit 0 "$PROGRAM" sweep "$example"
   expect_text out 'survive'
 done
+
+# A million passes, most of them after the shadow is lost.
+echo 's = 0; for i in 1..1000001 { s += 1 / i }; print s' > harmonic
+expect_exit 0 "$PROGRAM" run harmonic --digits 16
+expect_text out '14.392726722'
+expect_text out 'lost (too large at line 1)'
+
+echo 'x = 0; while x < 5000 { x += 1 }' > stalled
+expect_exit 1 "$PROGRAM" run stalled --digits 3
+expect_text err "didn't end in 1,000,000 passes"
+
+echo 'xs = zeros(100000000); xs[99999999] = 0.5; print xs[len(xs) - 1]' > long
+expect_exit 0 "$PROGRAM" run long --digits 100 --shadow-limit 1000000
+expect_text out '0.5      0.5     exact'
+
+# This takes each of the interpreter's recursions to its limit, on the real stack.
+echo 'fn f() { while 0 < 1 { if 1 + floor(f()) < 1 {} } }; f()' > endless
+expect_exit 1 "$PROGRAM" run endless
+expect_text err 'nested too deeply'
