@@ -18,3 +18,23 @@
    be checked is never counted as agreeing.
 5. A line is blamed only for error that it introduced or magnified, and the worst line comes first.
 6. I'm never told that a formula survives a precision at which it failed or couldn't be checked.
+
+## Other rules that a user would notice
+- A number's exponent can go to about a billion either way. Beyond that the run stops, and there are
+  no infinities or subnormals. It also stops at a rounded division by zero, the root of a rounded
+  negative number, a bad index, and an int that outgrows 64 bits. The report is still printed.
+- Digits stop at 100 because errors are measured in 64-bit floats. An error below 1e-300 counts as
+  1e-300.
+- A minus sign directly before a literal is rounded with it. A literal is rounded, and blamed, once
+  in a run, however often its line is reached.
+- A literal with a point or an exponent is never an int, so `n * 1.0` is a number.
+- `div` and `floor` round down, and `mod` has the sign of its divisor.
+- A `for` loop reads its bounds once, and its counter can't be assigned. `else` goes on the line of
+  the `}` before it.
+- `zeros` makes at most 100,000,000 elements. Source can nest 100 deep, and calls up to 2,000 deep,
+  or less if they're inside blocks and expressions.
+- Correct digits are rounded down to a tenth, and are never more than the precision.
+- Lines that tie in the ranking are in the order of the source.
+- In a sweep, a stop or a doubtful decision anywhere fails every value at that precision, and so
+  does not being printed. A value survives only from where it passes every higher precision tried.
+- Nothing is printed until the run ends.
