@@ -36,8 +36,6 @@ proof fn same_rounding_in_any_unit(
   same_sign_in_any_unit(top - 10 * least, rest, small, large)
   same_sign_in_any_unit(top + 10 * least, rest, small, large)
   same_sign_in_any_unit(error, -rest, small, large)
-  same_sign_in_any_unit(error - bottom, -rest, small, large)
-  same_sign_in_any_unit(error + bottom, -rest, small, large)
   same_sign_in_any_unit(2 * error - bottom, -2 * rest, small, large)
   same_sign_in_any_unit(2 * error + bottom, -2 * rest, small, large)
 }
@@ -73,17 +71,11 @@ proof fn far_sum_rounds_alike(
   big.exponents_add(10, format.digits, places)
   big.exponents_add(10, format.digits, true_places)
   big.exponents_add(10, places, true_gap - gap)
-  prove high.coefficient.value() * power(10, gap) == top * small
-  prove high.coefficient.value() * power(10, true_gap) == top * large
-  prove top.abs() >= 10 * power(10, format.digits - 1)
-  prove small <= large
 
   // The sum's last digit is no lower than the small unit.
   prove shift >= places by {
     prove (top * small + rest).abs() >= power(10, format.digits - 1) * small
     if shift < places {
-      big.exponents_add(10, max(shift, 0), places - 1 - max(shift, 0))
-      prove 10 * power(10, shift) <= small
       mul_monotonic(10 * power(10, shift), small, power(10, format.digits - 1))
       prove ((top * small + rest) * power(10, -shift)).abs() >= (top * small + rest).abs()
     }
