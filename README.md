@@ -114,8 +114,8 @@ These are proved for every call that returns:
 - The rounded result of each operation on numbers, whether it fails, and the answer to each
   decision come from the rounded operands alone.
 - An operation's shadow is a fraction only if its operands' are, and is then the exact result.
-  `+ - * /` keep that result exactly when it's within the limit. That a fraction is reduced by a
-  true common divisor is checked on every call.
+  `+ - * /` keep that result if and only if it's within the limit. That a fraction is reduced by
+  a true common divisor is checked on every call.
 - A value is rated `exact` only if it equals its shadow, and `unknown` just when its shadow is lost.
 - Each comparison of numbers is counted as agreed, disagreed or unchecked, as its shadows warrant.
 - A sweep's verdict covers only trials that finished, with no decision counted as disagreed or
