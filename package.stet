@@ -6,4 +6,4 @@ limits src/main.stet
   // The interpreter isn't among these, so it can't steer by a shadow.
   only src/accuracy, src/decisions, src/losses, src/report may use src/value.Value.shadow
   only src/accuracy, src/blame, src/operation may use src/value.Value.error
-  only src/accuracy, src/blame, src/losses may use src/operation.Operation.incoming_error
+  only src/blame, src/losses may use src/operation.Operation.incoming_error

@@ -1,9 +1,20 @@
 // Turns a value's error into a count of correct digits.
+import big { Integer, power }
+import ./fraction { Fraction }
 import ./operation { Operation }
-import ./rounding { Digits }
+import ./rounding { Digits, Scaled, append_zeros }
 import ./value { Value, are_equal }
 
 pub type Accuracy = exact | approximate(tenths_of_digits: Int) | unknown
+
+// Whether the value has a shadow, and a relative error of at most 10^-wanted.
+pub spec fn has_correct_digits(number: Value, wanted: Int) -> Bool {
+  :exact(fraction) = number.shadow() else return false
+  Scaled { coefficient, exponent } = number.rounded
+  rounded = coefficient.value() * fraction.bottom() * power(10, exponent)
+  exact = fraction.top() * power(10, -exponent)
+  (rounded - exact).abs() * power(10, wanted) <= max(rounded.abs(), exact.abs())
+}
 
 pub fn of(number: Value, digits: Digits) -> Accuracy {
   claim (result == :unknown) == (number.shadow() is :lost(_))
@@ -11,21 +22,96 @@ pub fn of(number: Value, digits: Digits) -> Accuracy {
     number.shadow() is :exact(fraction) and are_equal(number.rounded, fraction)
   }
 
-  of_error(number.error(), digits)
+  // No number is credited with a digit that it doesn't have.
+  claim if result is :approximate(tenths) { 0 <= tenths <= 10 * digits }
+  claim every wanted: Digits {
+    if result.keeps(wanted) { has_correct_digits(number, wanted) }
+  }
+
+  (some(error), :exact(fraction)) = (number.error(), number.shadow()) else return :unknown
+  if error == 0.0 { return :exact }
+
+  // Numbers that share no digit may be too far apart to subtract.
+  if error == 1.0 { return :approximate(0) }
+
+  :approximate(count_tenths(exact_error(number.rounded, fraction), error, digits))
 }
 
 // The accuracy of an operation's worse operand.
 pub fn of_operands(operation: Operation, digits: Digits) -> Accuracy {
-  of_error(operation.incoming_error(), digits)
+  match operation.kind {
+    :conversion => :exact
+    :sqrt(operand) => of(operand.value, digits)
+    :binary(_, a, b) => worse(of(a.value, digits), of(b.value, digits))
+  }
 }
 
-fn of_error(measured: F64?, digits: Digits) -> Accuracy {
-  error = measured else return :unknown
-  if error == 0.0 { return :exact }
+pub fn worse(a: Accuracy, b: Accuracy) -> Accuracy {
+  claim every wanted: Digits {
+    result.keeps(wanted) == (a.keeps(wanted) and b.keeps(wanted))
+  }
 
-  // This rounds down, so as never to flatter, and a number can't have more right than it has.
-  tenths = (-10.0 * error.log10()).floor().to_int() else panic("an error had no logarithm")
-  :approximate(min(tenths, 10 * digits))
+  match (a, b) {
+    (:unknown, _) | (_, :unknown) => :unknown
+    (:exact, other) | (other, :exact) => other
+    (:approximate(x), :approximate(y)) => :approximate(min(x, y))
+  }
+}
+
+pub fn Accuracy.keeps(self, wanted: Digits) -> Bool {
+  match self {
+    :exact => true
+    :approximate(tenths) => tenths >= 10 * wanted
+    :unknown => false
+  }
+}
+
+// The relative error `difference / larger`.
+type ExactError { difference: Integer, larger: Integer }
+
+spec fn ExactError.allows(self, count: Int) -> Bool {
+  @difference.value() * power(10, count) <= @larger.value()
+}
+
+fn exact_error(number: Scaled, fraction: Fraction) -> ExactError {
+  rounded = append_zeros(number.coefficient.mul(fraction.denominator), max(number.exponent, 0))
+  exact = append_zeros(fraction.numerator, max(-number.exponent, 0))
+  larger = if rounded.magnitude.compare(exact.magnitude) > 0 { rounded } else { exact }
+  ExactError { difference: rounded.sub(exact).abs(), larger: larger.abs() }
+}
+
+// A logarithm in F64s is wrong by far less than this many tenths.
+const doubt = 1e-9
+
+// Rounds down, so as never to flatter. An F64 can't tell 0.001 from an error that's just above it,
+// so `measured` only proposes a count, and the exact error settles it.
+fn count_tenths(error: ExactError, measured: F64, digits: Digits) -> Size {
+  proved require error.difference.value() >= 0
+  claim result <= 10 * digits
+  claim every wanted in 1..=result / 10 { error.allows(wanted) }
+
+  estimate = -10.0 * measured.log10()
+  var tenths = min(estimate + doubt, F64(10 * digits)).floor().to_int(0, 10 * digits)
+    else panic("an error wasn't between 0 and 1")
+  if tenths % 10 != 0 and estimate - doubt < F64(tenths) and not error.allows_tenths(tenths) {
+    tenths -= 1
+  }
+
+  while tenths >= 10 and append_zeros(error.difference, tenths / 10).compare(error.larger) > 0 {
+    tenths -= 1
+  }
+
+  prove every wanted in 1..=tenths / 10 { error.allows(wanted) } by {
+    big.exponents_add(10, wanted, tenths / 10 - wanted)
+    mul_monotonic(power(10, wanted), power(10, tenths / 10), error.difference.value())
+  }
+
+  tenths
+}
+
+// This is slow on a long shadow, so it's kept for the rare count that's in doubt.
+fn ExactError.allows_tenths(self, tenths: Size) -> Bool {
+  append_zeros(@difference.pow(10), tenths).compare(@larger.pow(10)) <= 0
 }
 
 pub Accuracy is Shown {

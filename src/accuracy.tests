@@ -1,4 +1,5 @@
-import ./samples { computed, number }
+import ./notation
+import ./samples { computed, number, setup }
 
 test "correct digits are counted from the relative error" {
   expect "{of(number("0.125"), 3)}" == "exact"
@@ -12,4 +13,31 @@ test "a tiny error is neither exact nor more digits than there are" {
 
 test "without a shadow, even a right answer is unknown" {
   expect "{of(number("1e30"), 3)}" == "unknown"
+}
+
+// Rates a literal that's stored at 3 digits.
+fn rating(literal: Str, rule: Round) -> Text {
+  parsed = notation.parse(literal) else panic("a bad literal")
+  "{of(value.convert(parsed, setup(rule: rule, limit: 100), 1).value, 3)}"
+}
+
+test "an error that's just above a power of ten costs that digit" {
+  // No F64 can tell these three errors apart.
+  third = computed(number("1"), :divide, number("3"))
+  short_of_one = computed(third, :multiply, number("3"))
+  expect "{of(short_of_one, 3)}" == "3.0"
+  expect "{of(computed(short_of_one, :add, number("1e-19")), 3)}" == "2.9"
+  expect "{of(computed(short_of_one, :subtract, number("1e-19")), 3)}" == "3.0"
+}
+
+test "a tenth is rounded down too, however close it is" {
+  // 1 / (1 - 10^-2.5) lies between these two, which are both stored as 1.
+  expect rating("1.003172309383262211954118434728", :down) == "2.5"
+  expect rating("1.003172309383262211954118434729", :down) == "2.4"
+}
+
+test "an operation's operands are rated by the worse one" {
+  (good, bad) = (Frozen.of(number("1.001")), Frozen.of(number("1.004")))
+  kind: operation.Kind = each(:sqrt(bad), :binary(:add, good, bad), :binary(:add, bad, good))
+  expect "{of_operands(Operation { kind, result: good, rounding_error: 0.0, line: 1 }, 3)}" == "2.3"
 }

@@ -1,5 +1,5 @@
 // Runs a program at a range of precisions, to find the least that each printed value can bear.
-import ./accuracy { Accuracy }
+import ./accuracy { Accuracy, worse }
 import ./decisions { Counts }
 import ./machine { Run, Stop }
 import ./program { Site }
@@ -28,26 +28,6 @@ pub fn Sweep.add(edit self, digits: Digits, run: Run) {
   @trials.push(Trial { digits, worst, decisions: run.decisions.totals(), stop: run.stop })
 }
 
-fn worse(a: Accuracy, b: Accuracy) -> Accuracy {
-  claim every wanted: Digits {
-    keeps(result, wanted) == (keeps(a, wanted) and keeps(b, wanted))
-  }
-
-  match (a, b) {
-    (:unknown, _) | (_, :unknown) => :unknown
-    (:exact, other) | (other, :exact) => other
-    (:approximate(x), :approximate(y)) => :approximate(min(x, y))
-  }
-}
-
-fn keeps(correct: Accuracy, wanted: Digits) -> Bool {
-  match correct {
-    :exact => true
-    :approximate(tenths) => tenths >= 10 * wanted
-    :unknown => false
-  }
-}
-
 // After a decision that went astray, the shadows follow the wrong path too, and so vouch for
 // nothing.
 fn Trial.is_survived_by(self, formula: Site, wanted: Digits) -> Bool {
@@ -60,7 +40,7 @@ fn Trial.is_survived_by(self, formula: Site, wanted: Digits) -> Bool {
   }
 
   is_sound = @stop is none and @decisions.disagreed == 0 and @decisions.unchecked == 0
-  is_sound and @worst.get(formula.id) is some(correct) and keeps(correct, wanted)
+  is_sound and @worst.get(formula.id) is some(correct) and correct.keeps(wanted)
 }
 
 // Returns the position of the trial from which the formula survives every one, or none if it fails

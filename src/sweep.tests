@@ -32,3 +32,7 @@ test "nothing survives a lost shadow, a stop or a doubtful decision" {
   expect needs(`print 1; if 1 < 1.0001 {}`) == [5]
   expect needs(`print 1; if 1 < sqrt(2) {}`) == [0]
 }
+
+test "an error that's just above the bar doesn't pass it" {
+  expect needs("print 1 / 3 * 3, 1 / 3 * 3 + 1e-19") == [3, 4]
+}
