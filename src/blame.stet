@@ -1,7 +1,7 @@
 // Adds up the relative error that each line introduced and magnified.
 import ./operation { Operation }
 
-pub type Blame { lines: Map<Int, Culprit> = Map() }
+pub type Blame { lines: Map<Int, Culprit> }
 
 pub data Culprit {
   line: Int,
@@ -10,7 +10,7 @@ pub data Culprit {
   worst: Operation,  // the first of those that added the most
 }
 
-pub fn Blame.new() -> Blame { Blame {} }
+pub fn Blame.new() -> Blame { Blame { lines: Map() } }
 
 pub fn Culprit.total(self) -> F64 { @introduced + @magnified }
 

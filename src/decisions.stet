@@ -4,7 +4,7 @@ import ./fraction { Fraction }
 import ./program { Relation, Site }
 import ./value { Number }
 
-pub type Decisions { tallies: Map<Int, Tally> = Map() }
+pub type Decisions { tallies: Map<Int, Tally> }
 
 pub data Tally { site: Site, counts: Counts, first_disagreement: Disagreement? }
 
@@ -21,7 +21,7 @@ pub type Question =
 
 type Verdict = agreed | disagreed | unchecked
 
-pub fn Decisions.new() -> Decisions { Decisions {} }
+pub fn Decisions.new() -> Decisions { Decisions { tallies: Map() } }
 
 pub fn Counts.total(self) -> Int { @agreed + @disagreed + @unchecked }
 

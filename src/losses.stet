@@ -4,15 +4,20 @@ import ./rounding { Digits, Scaled }
 import ./shadow { Loss }
 
 pub type Losses {
-  pub readonly operations: Int = 0,
-  pub readonly without_shadow: Int = 0,
+  operations: Int = 0,
+  without_shadow: Int = 0,
   origins: Map<Loss, Int> = Map(),  // This counts new losses, and not those that were inherited.
-  cancellations: Map<Int, Cancellation> = Map(),  // the deepest on each line
+  cancellations: Map<Int, Cancellation>,  // the deepest on each line
 }
 
 pub data Cancellation { digits: Int, operation: Operation }
 
-pub fn Losses.new() -> Losses { Losses {} }
+pub fn Losses.new() -> Losses { Losses { cancellations: Map() } }
+
+// These aren't pub fields, since package.stet couldn't keep those from the interpreter.
+pub fn Losses.operations(self) -> Int { @operations }
+
+pub fn Losses.without_shadow(self) -> Int { @without_shadow }
 
 pub fn Losses.note(edit self, operation: Operation, precision: Digits) {
   @operations += 1

@@ -7,7 +7,7 @@ fn losses(source: Str) -> Losses { machine.run(parser.parse(source), setup(digit
 test "a loss is counted where it starts, and not where it's inherited" {
   found = losses("for i in 2..5 \{\nx = sqrt(i)\nx += 1 }")
   expect found.by_line() == [(Loss { cause: :irrational, line: 2 }, 2)]
-  expect (found.without_shadow, found.operations) == (4, 10)
+  expect (found.without_shadow(), found.operations()) == (4, 10)
 }
 
 test "a deep cancellation is seen without a shadow" {

@@ -49,9 +49,9 @@ type Machine {
   base: Size = 0,                       // where the current call's variables start
   constants: Map<Int, Number> = Map(),  // Each is converted once, and kept by its id.
   printed: List<Printed> = [],
-  blame: Blame = Blame.new(),
-  decisions: Decisions = Decisions.new(),
-  losses: Losses = Losses.new(),
+  blame: Blame,
+  decisions: Decisions,
+  losses: Losses,
 }
 
 // In low precision, a `while` loop may never reach its goal. One that wants to go around more than
@@ -62,6 +62,9 @@ pub fn run(program: Program, setup: Setup, max_passes: Size = default_max_passes
     max_passes,
     routines: program.routines,
     cells: List.filled(program.main.slot_count, Cell.unset),
+    blame: Blame.new(),
+    decisions: Decisions.new(),
+    losses: Losses.new(),
   }
 
   stop = machine.run_to_end(program.main.body)

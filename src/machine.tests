@@ -200,3 +200,8 @@ test "no small change to the tour crashes, or lets a shadow matter" (
     expect output(source, setup(rule: rule, limit: limit)) == without_shadows
   }
 }
+
+test "a long run takes the same path, however many of its shadows are lost" {
+  source = `x = 0; while x < 900 { for i in 0..8 { y = x / 7 + 0.1 }; x += 1 }; print x`
+  expect output(source, setup(limit: each(0, 2, 100))) == "900"
+}

@@ -137,14 +137,14 @@ fn Report.explain(self, disagreement: Disagreement) -> Text {
 
 fn Report.losses(self) -> Text {
   losses = @run.losses
-  if losses.without_shadow == 0 { return "" }
+  if losses.without_shadow() == 0 { return "" }
 
   var rows: List<List<Text>> = [["line", "times", "why", "source"]]
   for (loss, count) in losses.by_line() {
     rows.push(["{loss.line}", "{count}", loss.cause.description, @code_on(loss.line)])
   }
 
-  share = "{losses.without_shadow.with_commas()} of {losses.operations.with_noun("operation", "operations")}"
+  share = "{losses.without_shadow().with_commas()} of {losses.operations().with_noun("operation", "operations")}"
   heading = "Lost shadows: {share} had none, so magnification there wasn't measured\n"
   heading + indented(unicode.format_table(rows, [:right]))
 }

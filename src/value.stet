@@ -8,8 +8,17 @@ import ./shadow { Limit, Shadow }
 
 pub data Setup { format: Format, limit: Limit }
 
+// `==` would compare shadows, and so let the interpreter steer by them. Nothing that holds one of
+// these has `==`, which covers a Value and the records that are kept of it.
+sealed NoEquality
+
 // `error` is the rounded number's relative error, or none if the shadow is lost.
-pub type Value { pub readonly rounded: Scaled, shadow: Shadow, error: F64? }
+pub type Value {
+  pub readonly rounded: Scaled,
+  shadow: Shadow,
+  error: F64?,
+  no_equality: NoEquality<()>,
+}
   claim (@error is none) == (@shadow is :lost(_))
   claim if @error == 0.0 {
     @shadow is :exact(fraction) and are_equal(@rounded, fraction)
@@ -20,6 +29,11 @@ pub type Number = Frozen<Value>
 
 // What an operation gave, and the relative error of its own rounding.
 pub data Step { value: Value, rounding_error: F64 }
+
+// Whether all that the interpreter can see of this step is what the rounded arithmetic gave.
+pub spec fn Step.has_outcome(self, alone: Rounding) -> Bool {
+  @value.rounded == alone.number and identical(@rounding_error, alone.error)
+}
 
 pub table Fault    | message: Str {
   division_by_zero | "division by zero"
@@ -44,9 +58,7 @@ pub fn Value.error(self) -> F64? { @error }
 // Makes a value of a literal or an int.
 pub fn convert(number: Scaled, setup: Setup, line: Int) -> Step {
   claim fails == not is_in_range(arithmetic.convert(number, setup.format))
-  claim if succeeds {
-    result.value.rounded == arithmetic.convert(number, setup.format).number
-  }
+  claim if succeeds { result.has_outcome(arithmetic.convert(number, setup.format)) }
 
   claim if succeeds {
     result.value.shadow == shadow.of_scaled(number, setup.limit, line)
@@ -57,7 +69,7 @@ pub fn convert(number: Scaled, setup: Setup, line: Int) -> Step {
 
 pub fn apply(operator: Operator, a: Value, b: Value, setup: Setup, line: Int) -> Step {
   claim match arithmetic.apply(operator, a.rounded, b.rounded, setup.format) {
-    some(alone) if is_in_range(alone) => succeeds and result.value.rounded == alone.number
+    some(alone) if is_in_range(alone) => succeeds and result.has_outcome(alone)
     else => fails
   }
 
@@ -72,7 +84,7 @@ pub fn apply(operator: Operator, a: Value, b: Value, setup: Setup, line: Int) ->
 
 pub fn Value.sqrt(self, setup: Setup, line: Int) -> Step {
   claim match arithmetic.sqrt(@rounded, setup.format) {
-    some(alone) if is_in_range(alone) => succeeds and result.value.rounded == alone.number
+    some(alone) if is_in_range(alone) => succeeds and result.has_outcome(alone)
     else => fails
   }
 
@@ -109,7 +121,7 @@ fn finish(take outcome: Rounding, take exact: Shadow) -> Step {
 
 fn pair(take rounded: Scaled, take exact: Shadow) -> Value {
   error: F64? = if exact is :exact(fraction) { error_of(rounded, fraction) } else { none }
-  Value { rounded, shadow: exact, error }
+  Value { rounded, shadow: exact, error, no_equality: NoEquality(()) }
 }
 
 fn error_of(number: Scaled, exact: Fraction) -> F64 {
