@@ -1,9 +1,10 @@
 // The low-precision arithmetic. Each operation works out its exact result and rounds it once.
 // Nothing here knows about shadows.
 import big { Integer, power }
+import ./roots { whole_root }
 import ./rounding { Format, Rounding, Scaled, append_zeros, round, rounds_to_whole }
 
-part proofs/far_sums
+part proofs/far_sums, proofs/rounded_roots
 
 pub table Operator | symbol: Str {
   add              | "+"
@@ -103,20 +104,53 @@ fn add_lower(high: Scaled, low: Scaled, format: Format) -> Rounding {
   sum
 }
 
+// Whether the root of `top / bottom` has exactly the format's digits before its point, and rounds
+// to `whole`. A root may be no fraction, so each side of each test is squared.
+pub spec fn root_rounds_to_whole(whole: Int, top: Int, bottom: Int, format: Format) -> Bool {
+  least = power(10, format.digits - 1)
+  tie_below = (2 * whole - 1) * (2 * whole - 1) * bottom
+  tie_above = (2 * whole + 1) * (2 * whole + 1) * bottom
+  whole >= 1
+    and least * least * bottom <= top < 100 * least * least * bottom
+    and match format.rule {
+      :up | :ceiling => (whole - 1) * (whole - 1) * bottom < top <= whole * whole * bottom
+      :down | :floor => whole * whole * bottom <= top < (whole + 1) * (whole + 1) * bottom
+      :half_up => tie_below <= 4 * top < tie_above
+      :half_down => tie_below < 4 * top <= tie_above
+      :half_even =>
+        tie_below <= 4 * top <= tie_above and (tie_below < 4 * top < tie_above or whole % 2 == 0)
+    }
+}
+
+// Whether `result` is the true square root of `number`, rounded once.
+pub spec fn is_rounded_root(result: Scaled, number: Scaled, format: Format) -> Bool {
+  if number.coefficient.value() == 0 { return result.coefficient.value() == 0 }
+
+  shift = 2 * result.exponent - number.exponent
+  top = number.coefficient.value() * power(10, -shift)
+  root_rounds_to_whole(result.coefficient.value(), top, power(10, shift), format)
+}
+
 // Returns none for a negative number.
 pub fn sqrt(number: Scaled, format: Format) -> Rounding? {
   claim (result is none) == (number.coefficient.value() < 0)
+  claim if result is some(outcome) { is_rounded_root(outcome.number, number, format) }
 
   if number.coefficient.sign() < 0 { return none }
 
   // The root gets 20 spare digits, which are enough to measure the rounding's error.
   zeros = 2 * (format.digits + 20) + number.exponent.floor_mod(2)
-  square = append_zeros(number.coefficient, zeros)
-  root = square.magnitude.sqrt().to_integer()
+  root = whole_root(append_zeros(number.coefficient, zeros))
 
-  // No rule's boundary lies between root and root + 1, so any value there rounds as the true root.
-  halves = root.mul_int(2).add_int(if root.mul(root) == square { 0 } else { 1 })
-  round(halves, Integer.from_int(2), (number.exponent - zeros) / 2, format)
+  // No rule's boundary lies between the floor and the next whole number, so any value there rounds
+  // as the true root.
+  halves = root.floor.mul_int(2).add_int(if root.is_exact { 0 } else { 1 })
+  outcome = round(halves, Integer.from_int(2), (number.exponent - zeros) / 2, format)
+  proof if number.coefficient.value() > 0 {
+    stand_in_rounds_alike(outcome.number, number, zeros, root.floor.value(), halves.value(), format)
+  }
+
+  outcome
 }
 
 // Returns -1, 0 or 1, as `a` is less than, equal to or greater than `b`.

@@ -74,3 +74,20 @@ test "floor goes down, and knows what doesn't fit" {
   expect floor(scaled(9, 18)) == 9_000_000_000_000_000_000
   expect floor(scaled(1, each(19, 999_999))) is none
 }
+
+test "a root that's barely off a tie or a digit goes to the right side" {
+  // These are the squares of 1.25 and 1.2, with a 1 added or taken away in the 60th place.
+  nudge = each(-1, 1)
+  (tie, digit) = (scaled(15_625, -4), scaled(14_400, -4))
+  nearest = Format { digits: 2, rule: each(:half_even, :half_up, :half_down) }
+  expect spelled(sqrt(nudged(tie, nudge), nearest)) == if nudge < 0 { "12e-1" } else { "13e-1" }
+  expect spelled(sqrt(nudged(digit, nudge), Format { digits: 2, rule: :up }))
+    == if nudge < 0 { "12e-1" } else { "13e-1" }
+  expect spelled(sqrt(nudged(digit, nudge), Format { digits: 2, rule: :down }))
+    == if nudge < 0 { "11e-1" } else { "12e-1" }
+}
+
+fn nudged(number: Scaled, nudge: Int) -> Scaled {
+  coefficient = append_zeros(number.coefficient, 56).add_int(nudge)
+  Scaled { coefficient, exponent: number.exponent - 56 }
+}
