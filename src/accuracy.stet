@@ -3,7 +3,8 @@ import big { Integer, power }
 import ./fraction { Fraction }
 import ./operation { Operation }
 import ./rounding { Digits, Scaled, append_zeros }
-import ./value { Value, are_equal }
+import ./shadow { are_equal }
+import ./value { Value }
 
 pub type Accuracy = exact | approximate(tenths_of_digits: Int) | unknown
 

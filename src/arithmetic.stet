@@ -66,6 +66,9 @@ pub fn convert(number: Scaled, format: Format) -> Rounding {
 }
 
 pub fn negated(number: Scaled) -> Scaled {
+  claim result.coefficient.value() == -number.coefficient.value()
+  claim result.exponent == number.exponent
+
   Scaled { coefficient: number.coefficient.neg(), exponent: number.exponent }
 }
 

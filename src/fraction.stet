@@ -1,5 +1,6 @@
 // Exact fractions of any size.
 import big { Integer }
+import ./roots { whole_root }
 
 // Always in lowest terms, so `==` compares values.
 pub type Fraction { pub readonly numerator: Integer, pub readonly denominator: Integer }
@@ -22,6 +23,7 @@ pub fn Fraction.whole(number: Int) -> Fraction {
 pub fn Fraction.ratio(top: Integer, bottom: Integer) -> Fraction {
   require not bottom.is_zero()
   claim result.is_ratio(top.value(), bottom.value())
+  claim result.top().abs() <= top.value().abs() and result.bottom() <= bottom.value().abs()
 
   common = Integer.from_sign_and_magnitude(bottom.negative, top.magnitude.gcd(bottom.magnitude))
   Fraction { numerator: divide_evenly(top, common), denominator: divide_evenly(bottom, common) }
@@ -75,22 +77,34 @@ pub fn Fraction.divide(self, other: Fraction) -> Fraction? {
   Fraction.ratio(@numerator.mul(other.denominator), @denominator.mul(other.numerator))
 }
 
-// Returns none unless this is the square of a fraction.
-pub fn Fraction.sqrt(self) -> Fraction? {
-  claim if result is some(root) {
-    root.top() >= 0 and @is_ratio(root.top() * root.top(), root.bottom() * root.bottom())
-  }
-
-  Fraction { numerator: try whole_root(@numerator), denominator: try whole_root(@denominator) }
+// Whether this has the square of `root`'s numerator over the square of its denominator.
+pub spec fn Fraction.is_square_of(self, root: Fraction) -> Bool {
+  @top() == root.top() * root.top() and @bottom() == root.bottom() * root.bottom()
 }
 
-fn whole_root(number: Integer) -> Integer? {
-  claim if result is some(root) {
-    root.value() >= 0 and root.value() * root.value() == number.value()
+// Returns none unless this is the square of a fraction.
+pub fn Fraction.sqrt(self) -> Fraction? {
+  claim match result {
+    some(root) => root.top() >= 0 and @is_square_of(root)
+    none => every root: Fraction { not @is_square_of(root) }
   }
 
-  root = number.magnitude.sqrt().to_integer()
-  if root.mul(root).compare(number) == 0 { root } else { none }
+  Fraction { numerator: try exact_root(@numerator), denominator: try exact_root(@denominator) }
+}
+
+fn exact_root(number: Integer) -> Integer? {
+  claim match result {
+    some(root) => root.value() >= 0 and root.value() * root.value() == number.value()
+    none => every root: Integer { root.value() * root.value() != number.value() }
+  }
+
+  prove every root: Integer { root.value() * root.value() >= 0 } by {
+    mul_nonnegative(root.value().abs(), root.value().abs())
+  }
+
+  if number.sign() < 0 { return none }
+  root = whole_root(number)
+  if root.is_exact { root.floor } else { none }
 }
 
 // Returns -1, 0 or 1, as this is less than, equal to or greater than `other`.

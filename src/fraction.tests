@@ -28,3 +28,13 @@ test "floor and compare know about signs" {
   expect ratio(7, 2).floor().to_int() == 3
   expect ratio(-1, 3).compare(ratio(-1, 4)) == -1
 }
+
+// The library's `gcd` isn't proved, and a shadow that wasn't reduced in full would be lost too
+// soon.
+test "a long common factor is divided out in full" (top: i32, bottom: u32, factor: u64, size: u8) {
+  common = Integer.from_i128(i128(factor) + 1).pow(size % 20)
+  reduced = Fraction.ratio(common.mul_int(top), common.mul_int(Int(bottom) + 1))
+  divisor = Int(top).gcd(Int(bottom) + 1)
+  expect reduced.numerator.to_int() == top / divisor
+  expect reduced.denominator.to_int() == (Int(bottom) + 1) / divisor
+}

@@ -4,6 +4,8 @@ import ./arithmetic { Operator }
 import ./fraction { Fraction }
 import ./rounding { Scaled, append_zeros }
 
+part proofs/far_literals
+
 pub type Shadow = exact(Fraction) | lost(Loss)
 
 pub data Loss { cause: Cause, line: Int }
@@ -37,25 +39,47 @@ pub fn Limit.keep(self, take fraction: Fraction, line: Int) -> Shadow {
   if fits { :exact(fraction) } else { :lost(Loss { cause: :too_large, line }) }
 }
 
+pub spec fn are_equal(number: Scaled, fraction: Fraction) -> Bool {
+  fraction.is_ratio(
+    number.coefficient.value() * power(10, number.exponent),
+    power(10, -number.exponent),
+  )
+}
+
+// Returns the shadow of a literal or an int.
 pub fn of_scaled(number: Scaled, limit: Limit, line: Int) -> Shadow {
-  claim if result is :exact(fraction) {
-    limit.admits(fraction)
-      and fraction.is_ratio(
-        number.coefficient.value() * power(10, number.exponent),
-        power(10, -number.exponent),
-      )
+  claim match result {
+    :exact(fraction) => limit.admits(fraction) and are_equal(number, fraction)
+    :lost(loss) => loss == Loss { cause: :too_large, line }
   }
 
-  if number.coefficient.is_zero() { return limit.keep(Fraction.whole(0), line) }
+  // It's kept if it fits once it's reduced, and certainly if it fits as it's written.
+  claim if to_fraction(number) returns fraction { (result is :exact(_)) == limit.admits(fraction) }
+  claim if number.coefficient.value().abs() * power(10, number.exponent) < power(10, limit.digits)
+      and power(10, -number.exponent) < power(10, limit.digits) {
+    result is :exact(_)
+  }
 
   // A number like 1e-999999 is given up without being written out.
-  if number.exponent.abs() > limit.digits + number.coefficient.magnitude.bit_length() {
+  bits = number.coefficient.magnitude.bit_length()
+  if not number.coefficient.is_zero() and number.exponent.abs() > limit.digits + bits {
+    proof too_far_to_admit(number, limit, bits)
     return :lost(Loss { cause: :too_large, line })
   }
 
+  limit.keep(to_fraction(number), line)
+}
+
+fn to_fraction(number: Scaled) -> Fraction {
+  claim are_equal(number, result)
+  claim result.top().abs() <= number.coefficient.value().abs() * power(10, number.exponent)
+  claim result.bottom() <= power(10, -number.exponent)
+
+  if number.coefficient.is_zero() { return Fraction.whole(0) }
+
   top = append_zeros(number.coefficient, max(number.exponent, 0))
   bottom = append_zeros(Integer.from_int(1), max(-number.exponent, 0))
-  limit.keep(Fraction.ratio(top, bottom), line)
+  Fraction.ratio(top, bottom)
 }
 
 // Whether `result` is exactly `a operator b`.
@@ -100,6 +124,18 @@ pub fn apply(operator: Operator, a: Shadow, b: Shadow, limit: Limit, line: Int) 
     (result is :exact(_)) == limit.admits(fraction)
   }
 
+  // The cause and the line that are named are the real ones.
+  claim if result is :lost(loss) {
+    if a is :exact(x) and b is :exact(y) {
+      loss.line == line and match exact_result(operator, x, y) {
+        some(_) => loss.cause == :too_large
+        none => loss.cause == :undefined
+      }
+    } else {
+      result == a or result == b
+    }
+  }
+
   match (a, b) {
     (:lost(loss), _) | (_, :lost(loss)) => :lost(loss)
     (:exact(x), :exact(y)) => {
@@ -110,28 +146,35 @@ pub fn apply(operator: Operator, a: Shadow, b: Shadow, limit: Limit, line: Int) 
 }
 
 pub fn Shadow.sqrt(self, line: Int) -> Shadow {
-  claim if result is :exact(root) {
-    self is :exact(square)
-      and root.top() >= 0
-      and square.is_ratio(root.top() * root.top(), root.bottom() * root.bottom())
+  claim match (self, result) {
+    (:exact(square), :exact(root)) => root.top() >= 0 and square.is_square_of(root)
+    (:exact(square), :lost(loss)) => loss
+        == Loss { cause: if square.top() < 0 { :undefined } else { :irrational }, line }
+      and every root: Fraction { not square.is_square_of(root) }
+    (:lost(_), _) => result == self
   }
 
   :exact(square) = self else return self
-  if square.numerator.negative { return :lost(Loss { cause: :undefined, line }) }
+  if square.numerator.sign() < 0 { return :lost(Loss { cause: :undefined, line }) }
   :exact(square.sqrt() else return :lost(Loss { cause: :irrational, line }))
 }
 
 pub fn Shadow.negated(self) -> Shadow {
-  claim if result is :exact(after) {
-    self is :exact(before) and after.is_ratio(-before.top(), before.bottom())
+  claim match self {
+    :exact(before) =>
+      result is :exact(after) and after.top() == -before.top() and after.bottom() == before.bottom()
+    :lost(_) => result == self
   }
 
   if self is :exact(fraction) { :exact(fraction.negated()) } else { self }
 }
 
 pub fn Shadow.abs(self) -> Shadow {
-  claim if result is :exact(after) {
-    self is :exact(before) and after.is_ratio(before.top().abs(), before.bottom())
+  claim match self {
+    :exact(before) => result is :exact(after)
+      and after.top() == before.top().abs()
+      and after.bottom() == before.bottom()
+    :lost(_) => result == self
   }
 
   if self is :exact(fraction) { :exact(fraction.abs()) } else { self }

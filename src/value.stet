@@ -1,10 +1,9 @@
 // A value is a rounded number beside its shadow. The claims here say that whatever a program can
 // observe, which is a rounded number or a fault, comes from the rounded operands alone.
-import big { power }
 import ./arithmetic { Operator }
 import ./fraction { Fraction }
 import ./rounding { Format, Rounding, Scaled, append_zeros, estimate_exponent, relative_error }
-import ./shadow { Limit, Shadow }
+import ./shadow { Limit, Shadow, are_equal }
 
 pub data Setup { format: Format, limit: Limit }
 
@@ -42,13 +41,6 @@ pub table Fault    | message: Str {
 }
 
 const max_exponent = 1_000_000_000
-
-pub spec fn are_equal(number: Scaled, fraction: Fraction) -> Bool {
-  fraction.is_ratio(
-    number.coefficient.value() * power(10, number.exponent),
-    power(10, -number.exponent),
-  )
-}
 
 // package.stet keeps this and `error` from the interpreter.
 pub fn Value.shadow(self) -> read Shadow { @shadow }

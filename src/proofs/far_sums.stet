@@ -1,7 +1,7 @@
 // Why `add_lower` may narrow a wide gap between two addends.
 part of arithmetic
 
-proof fn bits_bound_digits(bits: Int, places: Int) {
+pub proof fn bits_bound_digits(bits: Int, places: Int) {
   require 0 <= bits < places
   claim 2 * power(2, bits) <= power(10, places)
 
