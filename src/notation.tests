@@ -38,3 +38,18 @@ test "a fraction that's cut short says so" {
 test "an error is written to two digits" {
   expect [0.0, 0.996, 0.01234, 1e-300].map(show_error).join(" ") == "0 1 0.012 1e-300"
 }
+
+test "a fraction is cut short only if it has more digits, and those that are shown are its own" (
+  top: u32,
+  bottom: u8,
+  shift: i8,
+) {
+  (up, down) = (max(Int(shift), 0), max(-Int(shift), 0))
+  dividend = append_zeros(Integer.from_int(Int(top) + 1), up)
+  divisor = append_zeros(Integer.from_int(Int(bottom) + 1), down)
+  truncated = rounding.round(dividend, divisor, 0, rounding.Format { digits: 5, rule: :down })
+
+  text = show_fraction(Fraction.ratio(dividend, divisor), 5)
+  expect text.contains("…") == (truncated.error != 0.0)
+  expect respelled(text.replace("…", "")) == show(truncated.number)
+}

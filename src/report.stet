@@ -163,6 +163,14 @@ fn Report.cancellations(self) -> Text {
 }
 
 fn Report.shadow(self, number: Value) -> Text {
+  // What's written with no mark is the whole shadow.
+  claim match number.shadow() {
+    :exact(fraction) => @shows_fractions
+      or result.contains("…")
+      or notation.spells(result, fraction.top(), fraction.bottom(), 0)
+    :lost(_) => result.starts_with("lost (")
+  }
+
   match number.shadow() {
     :exact(fraction) if @shows_fractions => "{fraction}"
     :exact(fraction) => show_fraction(fraction, @setup.format.digits + extra_digits)
