@@ -4,7 +4,7 @@ import big { Integer, power }
 import ./roots { whole_root }
 import ./rounding { Format, Rounding, Scaled, append_zeros, round, rounds_to_whole }
 
-part proofs/far_sums, proofs/rounded_roots
+part proofs/far_floors, proofs/far_sums, proofs/rounded_roots
 
 pub table Operator | symbol: Str {
   add              | "+"
@@ -169,10 +169,26 @@ pub spec fn exact_order(a: Scaled, b: Scaled) -> Int {
   (coefficient_at(a, low) - coefficient_at(b, low)).sign()
 }
 
+// Returns -1, 0 or 1, as `number` is less than, equal to or greater than `int`.
+pub spec fn order_to_int(number: Scaled, int: Int) -> Int {
+  (
+    number.coefficient.value() * power(10, number.exponent) - int * power(10, -number.exponent)
+  ).sign()
+}
+
 // Returns none if the result doesn't fit in an Int.
 pub fn floor(number: Scaled) -> Int? {
+  claim match result {
+    some(below) => order_to_int(number, below) >= 0 and order_to_int(number, below + 1) < 0
+    none => order_to_int(number, -(1 << 63)) < 0 or order_to_int(number, 1 << 63) >= 0
+  }
+
   if number.coefficient.is_zero() { return 0 }
-  if number.exponent > 18 { return none }
+  if number.exponent > 18 {
+    proof beyond_any_int(number.exponent)
+    return none
+  }
+
   if number.exponent >= 0 {
     return append_zeros(number.coefficient, number.exponent).to_int()
   }
@@ -180,11 +196,20 @@ pub fn floor(number: Scaled) -> Int? {
   // Once every digit is after the point, moving the point further makes no difference.
   places = min(-number.exponent, number.coefficient.magnitude.bit_length())
   unit = append_zeros(Integer.from_int(1), places)
+  proof if places < -number.exponent {
+    below_one(number.coefficient.value(), places, -number.exponent)
+  }
+
   (number.coefficient.div_rounded(unit, :floor) else panic("a power of ten was 0")).to_int()
 }
 
 // Returns none if the number isn't whole, or doesn't fit in an Int.
 pub fn to_int(number: Scaled) -> Int? {
+  claim match result {
+    some(int) => order_to_int(number, int) == 0
+    none => every int: Int { order_to_int(number, int) != 0 }
+  }
+
   below = try floor(number)
   if compare(number, whole(below)) == 0 { below } else { none }
 }

@@ -5,11 +5,16 @@ import ./program { Relation, Site }
 import ./value { Number }
 
 pub type Decisions { tallies: Map<Int, Tally> }
+  claim every id, tally in @tallies {
+    tally.site.id == id and (tally.first_disagreement is none) == (tally.counts.disagreed == 0)
+  }
 
 pub data Tally { site: Site, counts: Counts, first_disagreement: Disagreement? }
 
 // A decision is unchecked if a shadow that it needed was lost.
-pub data Counts { agreed: Int = 0, disagreed: Int = 0, unchecked: Int = 0 }
+pub data Counts { agreed: Count = 0, disagreed: Count = 0, unchecked: Count = 0 }
+
+type Count = Int where it >= 0
 
 // `occasion` is 1 for the first time that the site was reached.
 pub data Disagreement { occasion: Int, question: Question }
@@ -36,6 +41,19 @@ pub spec fn counts_one(before: Counts, after: Counts, is_checked: Bool, agrees: 
     and after.unchecked == before.unchecked + (if is_checked { 0 } else { 1 })
 }
 
+// Whether these are the decisions `before`, with one more at `site`, and no other change of count.
+pub spec fn Decisions.adds_one(
+  self,
+  before: Decisions,
+  site: Site,
+  is_checked: Bool,
+  agrees: Bool,
+) -> Bool {
+  counts_one(before.counts_at(site), @counts_at(site), is_checked, agrees) and every other: Site {
+    other.id == site.id or @counts_at(other) == before.counts_at(other)
+  }
+}
+
 pub spec fn is_true(left: Int, relation: Relation, right: Int) -> Bool {
   match relation {
     :less => left < right
@@ -51,9 +69,9 @@ pub fn Decisions.compare(edit self, site: Site, a: Number, relation: Relation, b
   claim result == is_true(exact_order(a.rounded, b.rounded), relation, 0)
   claim if a.value.shadow() is :exact(x) and b.value.shadow() is :exact(y) {
     exact_answer = is_true(x.top() * y.bottom(), relation, y.top() * x.bottom())
-    counts_one((old self).counts_at(site), @counts_at(site), true, result == exact_answer)
+    @adds_one(old self, site, true, result == exact_answer)
   } else {
-    counts_one((old self).counts_at(site), @counts_at(site), false, false)
+    @adds_one(old self, site, false, false)
   }
 
   answer = relation.accepts(arithmetic.compare(a.rounded, b.rounded))
@@ -73,6 +91,12 @@ pub fn Decisions.compare(edit self, site: Site, a: Number, relation: Relation, b
 // Returns none if the rounded number's floor doesn't fit in an Int.
 pub fn Decisions.floor(edit self, site: Site, number: Number) -> Int? {
   claim result == arithmetic.floor(number.rounded)
+  claim match (result, number.value.shadow()) {
+    (some(below), :exact(x)) =>
+      @adds_one(old self, site, true, below * x.bottom() <= x.top() < (below + 1) * x.bottom())
+    (some(_), :lost(_)) => @adds_one(old self, site, false, false)
+    (none, _) => identical(self, old self)
+  }
 
   answer = try arithmetic.floor(number.rounded)
   verdict = verdict_on(number, exact => exact.floor().to_int() == answer)
@@ -83,9 +107,14 @@ pub fn Decisions.floor(edit self, site: Site, number: Number) -> Int? {
 // Makes an int of a number that's used as one. Returns none unless the rounded number is whole.
 pub fn Decisions.whole(edit self, site: Site, number: Number) -> Int? {
   claim result == arithmetic.to_int(number.rounded)
+  claim match (result, number.value.shadow()) {
+    (some(int), :exact(x)) => @adds_one(old self, site, true, x.is_ratio(int, 1))
+    (some(_), :lost(_)) => @adds_one(old self, site, false, false)
+    (none, _) => identical(self, old self)
+  }
 
   answer = try arithmetic.to_int(number.rounded)
-  verdict = verdict_on(number, exact => exact == Fraction.whole(answer))
+  verdict = verdict_on(number, exact => exact.compare(Fraction.whole(answer)) == 0)
   @count(site, verdict, :whole(number, answer))
   answer
 }
@@ -96,6 +125,8 @@ fn verdict_on(number: Number, agrees: fn(Fraction) -> Bool) -> Verdict {
 }
 
 fn Decisions.count(edit self, site: Site, verdict: Verdict, question: Question) {
+  claim @adds_one(old self, site, verdict != :unchecked, verdict == :agreed)
+
   edit tally = @tallies.get_or_insert_by(site.id, () => Tally {
     site,
     counts: Counts {},
@@ -115,10 +146,22 @@ fn Decisions.count(edit self, site: Site, verdict: Verdict, question: Question) 
 
 // These are in the order of the source.
 pub fn Decisions.by_site(self) -> List<Tally> {
+  claim is_permutation(result, @tallies.values())
+
   @tallies.values().sorted_by(tally => (tally.site.line, tally.site.id))
 }
 
 pub fn Decisions.totals(self) -> Counts {
+  claim result.agreed == @tallies.values().sum(tally => tally.counts.agreed)
+  claim result.disagreed == @tallies.values().sum(tally => tally.counts.disagreed)
+  claim result.unchecked == @tallies.values().sum(tally => tally.counts.unchecked)
+
+  // No doubtful decision goes missing from the totals.
+  claim every site: Site {
+    @counts_at(site).disagreed <= result.disagreed
+      and @counts_at(site).unchecked <= result.unchecked
+  }
+
   all = @tallies.values().map(tally => tally.counts)
   Counts {
     agreed: all.sum(counts => counts.agreed),

@@ -45,3 +45,19 @@ test "so is using a number as an int" {
   expect decisions.whole(site, Frozen.of(number("2.5"))) is none
   expect decisions.totals() == Counts { agreed: 1, disagreed: 2 }
 }
+
+test "each place keeps its own counts, and the totals have them all" {
+  var decisions = Decisions.new()
+  for id, right in ["1.001", "1e30", "2", "1.001"] {
+    place = Site { id, line: 4 - id, text: "" }
+    _ = decisions.compare(place, Frozen.of(number("1")), :less, Frozen.of(number(right)))
+  }
+
+  expect decisions.totals() == Counts { agreed: 1, disagreed: 2, unchecked: 1 }
+  expect decisions.by_site().map(tally => tally.counts) == [
+    Counts { disagreed: 1 },
+    Counts { agreed: 1 },
+    Counts { unchecked: 1 },
+    Counts { disagreed: 1 },
+  ]
+}
