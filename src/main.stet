@@ -66,6 +66,12 @@ SweepOptions is cli.Cli {
 type Failure = in_program(Text) | unreadable(Text) | unwritable(Text)
 
 fn run_once(file: cli.FileOrDash, options: RunOptions) {
+  claim before machine.run(program, setup, _) {
+    setup.format.digits == (options.digits else program.choices.digits else 7)
+      and setup.format.rule == (options.rounding else program.choices.rule else Round.half_even)
+      and setup.limit.digits == options.shadow_limit
+  }
+
   source = read_source(file)
   program = parser.parse(source) catch e { fail mistake_in(file, e) }
   setup = Setup {
@@ -90,12 +96,29 @@ fn run_once(file: cli.FileOrDash, options: RunOptions) {
 
 // A run that stops early is one of a sweep's findings, and not a failure.
 fn run_sweep(file: cli.FileOrDash, options: SweepOptions) {
+  // Each trial is of the arithmetic that was asked for, and is filed under its own precision.
+  claim before machine.run(program, setup, max_passes) {
+    setup.format.rule == (options.rounding else program.choices.rule else Round.half_even)
+      and setup.limit.digits == options.shadow_limit
+      and max_passes == options.max_passes
+  }
+
+  claim before Sweep.add(_, digits, added) {
+    last machine.run(_, setup, _) returned run
+      and identical(run, added)
+      and setup.format.digits == digits
+  }
+
+  claim before sweep_report.text(_, _, wanted) { wanted == options.keep }
+
   source = read_source(file)
   program = parser.parse(source) catch e { fail mistake_in(file, e) }
   rule = program.format(Choices { rule: options.rounding }).rule
   limit = Limit.new(options.shadow_limit)
   var sweep = Sweep.new()
   for digits in options.lowest..=options.highest {
+    invariant if sweep.trials.last() is some(last) { digits == last.digits + 1 }
+
     setup = Setup { format: Format { digits, rule }, limit: copy limit }
     sweep.add(digits, machine.run(program, setup, options.max_passes))
   }

@@ -127,3 +127,20 @@ test "a sweep shows each precision, and what each value needs" with scenarios {
     expect run_command("sweep -", input: "").stdout.ends_with("printed no numbers to judge.\n")
   })
 }
+
+test "a sweep rounds by the command line's rule, or else by the program's" with scenarios {
+  // At 3 digits, this is 1 if it's rounded down, and 1.01 if it's rounded up.
+  with_program("rounding up\nprint 1.0001", () => {
+    expect run_command("sweep p --from 3 --to 3").stdout.contains("not shown to survive")
+    expect run_command("sweep p --from 3 --to 3 -r down").stdout.contains("survives from 3 to 3")
+  })
+}
+
+test "a sweep keeps to its limits on shadows and on loops" with scenarios {
+  with_program("x = 0; while x < 3 \{ x += 1 }; print x / 1024", () => {
+    expect run_command("sweep p --from 7").stdout.contains("survives from 7 to 16")
+    for limit in ["--shadow-limit 3", "--max-passes 2"] {
+      expect not run_command("sweep p --from 7 {limit}").stdout.contains("survives")
+    }
+  })
+}

@@ -1,31 +1,104 @@
 // Runs a program at a range of precisions, to find the least that each printed value can bear.
-import ./accuracy { Accuracy, worse }
+import ./accuracy { Accuracy, has_correct_digits, worse }
 import ./decisions { Counts }
-import ./machine { Run, Stop }
+import ./machine { Printed, Run, Stop }
 import ./program { Site }
 import ./rounding { Digits }
 
 // `formulas` are the places that printed a number in any trial, in the order of the source.
 pub type Sweep { pub readonly formulas: List<Site> = [], pub readonly trials: List<Trial> = [] }
+  // A verdict names a range of precisions, so none in between may be left out.
+  claim every at in 1..@trials.size { @trials[at].digits == @trials[at - 1].digits + 1 }
 
 // `worst` has the worst accuracy that each formula was printed with, by its site's id.
 pub data Trial { digits: Digits, worst: Map<Int, Accuracy>, decisions: Counts, stop: Stop? }
 
-pub fn Sweep.new() -> Sweep { Sweep {} }
+pub fn Sweep.new() -> Sweep {
+  claim result.trials.is_empty()
 
-// Runs have to be added from the lowest precision to the highest.
+  Sweep {}
+}
+
+// Whether the place with this id printed a number, and only ones with `wanted` correct digits.
+pub spec fn prints_correctly(output: [Printed], id: Int, wanted: Int) -> Bool {
+  (any printed in output { printed.site.id == id and printed.item is :number(_) })
+    and every printed in output {
+      if printed.site.id == id and printed.item is :number(number) {
+        has_correct_digits(number.value, wanted)
+      }
+    }
+}
+
+// Whether a run went to its end, with every decision checked and agreeing.
+pub spec fn is_beyond_doubt(run: Run) -> Bool {
+  run.stop is none and every site: Site {
+    run.decisions.counts_at(site).disagreed == 0 and run.decisions.counts_at(site).unchecked == 0
+  }
+}
+
 pub fn Sweep.add(edit self, digits: Digits, run: Run) {
-  var worst = Map<Int, Accuracy>()
-  for printed in run.printed {
-    :number(number) = printed.item else continue
-    if not worst.has(printed.site.id) { @formulas.push_unique(printed.site) }
+  proved require if @trials.last() is some(last) { digits == last.digits + 1 }
+  spec count = (old @trials).size
+  claim @trials.size == count + 1 and identical(@trials[..count], old @trials)
+  claim @trials[count].digits == digits
 
+  // No formula survives a run in which it failed or couldn't be checked.
+  claim every formula: Site {
+    every wanted: Digits {
+      if @trials[count].is_survived_by(formula, wanted) {
+        is_beyond_doubt(run) and prints_correctly(run.printed, formula.id, wanted)
+      }
+    }
+  }
+
+  add_formulas(edit @formulas, run.printed)
+  worst = worst_accuracies(run.printed, digits)
+  @trials.push(Trial { digits, worst, decisions: run.decisions.totals(), stop: run.stop })
+}
+
+// Adds the places that printed a number.
+fn add_formulas(edit formulas: List<Site>, output: [Printed]) {
+  var known = Set.of(formulas.map(site => site.id))
+  for printed in output {
+    if printed.item is :number(_) and known.add(printed.site.id) { formulas.push(printed.site) }
+  }
+
+  formulas.sort_by(site => site.id)
+}
+
+fn worst_accuracies(output: [Printed], digits: Digits) -> Map<Int, Accuracy> {
+  claim every id, correct in result {
+    every wanted: Digits {
+      if correct.keeps(wanted) { prints_correctly(output, id, wanted) }
+    }
+  }
+
+  var worst = Map<Int, Accuracy>()
+  for at, printed in output {
+    invariant every done in output[..at] {
+      if done.item is :number(_) { worst.has(done.site.id) }
+    }
+
+    invariant every id, _ in worst {
+      any done in output[..at] { done.site.id == id and done.item is :number(_) }
+    }
+
+    invariant every done in output[..at] {
+      every wanted: Digits {
+        if done.item is :number(number)
+            and worst.get(done.site.id) is some(correct)
+            and correct.keeps(wanted) {
+          has_correct_digits(number.value, wanted)
+        }
+      }
+    }
+
+    :number(number) = printed.item else continue
     edit so_far = worst.get_or_insert(printed.site.id, :exact)
     so_far = worse(so_far, accuracy.of(number.value, digits))
   }
 
-  @formulas.sort_by(site => site.id)
-  @trials.push(Trial { digits, worst, decisions: run.decisions.totals(), stop: run.stop })
+  worst
 }
 
 // After a decision that went astray, the shadows follow the wrong path too, and so vouch for

@@ -36,3 +36,19 @@ test "nothing survives a lost shadow, a stop or a doubtful decision" {
 test "an error that's just above the bar doesn't pass it" {
   expect needs("print 1 / 3 * 3, 1 / 3 * 3 + 1e-19") == [3, 4]
 }
+
+test "an array is judged by its worst element, wherever that is" {
+  bad = "1000 + 2 / 3 - 1000"
+  expect needs("print [" + each("{bad}, 1, 1", "1, {bad}, 1", "1, 1, {bad}") + "]") == [7]
+  expect needs("print [1, sqrt(2), 1]") == [0]
+}
+
+test "a doubtful decision counts wherever it's made" {
+  doubt = each(`if 1 < 1.0001 {}`, "n = floor(0.99999)", "int n = 1.0001 - 0.0001")
+  expect needs("if 1 < 2 \{}; print 1; {doubt}; if 1 < 2 \{}") == [5]
+}
+
+test "a formula that only some precisions print doesn't survive the others" {
+  // The sum is only above 1 from 4 digits on.
+  expect needs(`if 1 + 0.001 > 1 { print 1 } else { print 2 }`) == [4, 0]
+}
