@@ -40,3 +40,16 @@ test "a line keeps its worst operation" {
 test "a rounding is measured even without a shadow" {
   expect ranking(["x = 1e30 / 3"])[0].introduced == 0.001
 }
+
+test "a root isn't blamed for the error that it was given" {
+  // The root of 4 is exact, and its shadow of 2.004 is just as far off as that of x.
+  culprits = ranking(["x = 2.004", "y = x * x", "z = sqrt(y)"])
+  expect culprits.map(culprit => culprit.line).sorted() == [1, 2]
+}
+
+test "a slight magnification is still blamed" {
+  // The error of x grows by about a thousandth of itself, and line 2 doesn't round.
+  [_, slight] = ranking(["x = 999.4", "y = x - 1"]) else panic("expected two lines")
+  expect (slight.line, slight.introduced) == (2, 0.0)
+  expect slight.magnified == 4.0 / 9984.0 - 4.0 / 9994.0
+}

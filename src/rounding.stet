@@ -9,8 +9,11 @@ pub data Format { digits: Digits, rule: Round }
 // The number coefficient * 10^exponent. One value has several spellings, so don't use `==`.
 pub data Scaled { coefficient: Integer, exponent: Int }
 
-// `error` is what this one rounding cost, as `relative_error` measures it.
-pub data Rounding { number: Scaled, error: F64 }
+// What `relative_error` measures.
+pub type RelativeError = F64 where 0.0 <= it <= 1.0
+
+// `error` is what this one rounding cost.
+pub data Rounding { number: Scaled, error: RelativeError }
 
 // Whether `top / bottom` has exactly the format's digits before its point, and rounds to `whole`.
 pub spec fn rounds_to_whole(whole: Int, top: Int, bottom: Int, format: Format) -> Bool {
@@ -79,7 +82,7 @@ pub const least_error = 1e-300
 
 // Returns |a - b| / max(|a|, |b|), but at most 1, which means that no digit is right. Dividing by
 // the larger of the two gives an answer even when the exact value is 0.
-pub fn relative_error(a: Integer, b: Integer) -> F64 {
+pub fn relative_error(a: Integer, b: Integer) -> RelativeError {
   claim (result == 0.0) == (a.value() == b.value())
 
   difference = a.sub(b)

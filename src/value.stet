@@ -2,7 +2,9 @@
 // observe, which is a rounded number or a fault, comes from the rounded operands alone.
 import ./arithmetic { Operator }
 import ./fraction { Fraction }
-import ./rounding { Format, Rounding, Scaled, append_zeros, estimate_exponent, relative_error }
+import ./rounding {
+  Format, RelativeError, Rounding, Scaled, append_zeros, estimate_exponent, relative_error,
+}
 import ./shadow { Limit, Shadow, are_equal }
 
 pub data Setup { format: Format, limit: Limit }
@@ -15,7 +17,7 @@ sealed NoEquality
 pub type Value {
   pub readonly rounded: Scaled,
   shadow: Shadow,
-  error: F64?,
+  error: RelativeError?,
   no_equality: NoEquality<()>,
 }
   claim (@error is none) == (@shadow is :lost(_))
@@ -27,7 +29,7 @@ pub type Value {
 pub type Number = Frozen<Value>
 
 // What an operation gave, and the relative error of its own rounding.
-pub data Step { value: Value, rounding_error: F64 }
+pub data Step { value: Value, rounding_error: RelativeError }
 
 // Whether all that the interpreter can see of this step is what the rounded arithmetic gave.
 pub spec fn Step.has_outcome(self, alone: Rounding) -> Bool {
@@ -45,7 +47,7 @@ const max_exponent = 1_000_000_000
 // package.stet keeps this and `error` from the interpreter.
 pub fn Value.shadow(self) -> read Shadow { @shadow }
 
-pub fn Value.error(self) -> F64? { @error }
+pub fn Value.error(self) -> RelativeError? { @error }
 
 // Makes a value of a literal or an int.
 pub fn convert(number: Scaled, setup: Setup, line: Int) -> Step {
@@ -112,11 +114,11 @@ fn finish(take outcome: Rounding, take exact: Shadow) -> Step {
 }
 
 fn pair(take rounded: Scaled, take exact: Shadow) -> Value {
-  error: F64? = if exact is :exact(fraction) { error_of(rounded, fraction) } else { none }
+  error: RelativeError? = if exact is :exact(fraction) { error_of(rounded, fraction) } else { none }
   Value { rounded, shadow: exact, error, no_equality: NoEquality(()) }
 }
 
-fn error_of(number: Scaled, exact: Fraction) -> F64 {
+fn error_of(number: Scaled, exact: Fraction) -> RelativeError {
   claim if result == 0.0 { are_equal(number, exact) }
 
   if number.coefficient.is_zero() {
