@@ -38,10 +38,25 @@ pub spec fn is_rounded_once(
   }
 }
 
+// Whether `result` is `a operator b`, with nothing rounded off.
+pub spec fn is_unrounded(result: Scaled, operator: Operator, a: Scaled, b: Scaled) -> Bool {
+  (x, y) = (a.coefficient.value(), b.coefficient.value())
+  low = min(a.exponent, b.exponent)
+  match operator {
+    :add => result.is_exactly(coefficient_at(a, low) + coefficient_at(b, low), 1, low)
+    :subtract => result.is_exactly(coefficient_at(a, low) - coefficient_at(b, low), 1, low)
+    :multiply => result.is_exactly(x * y, 1, a.exponent + b.exponent)
+    :divide => result.is_exactly(x, y, a.exponent - b.exponent)
+  }
+}
+
 // Returns none for a division by zero.
 pub fn apply(operator: Operator, a: Scaled, b: Scaled, format: Format) -> Rounding? {
   claim (result is none) == (operator == :divide and b.coefficient.value() == 0)
   claim if result is some(outcome) { is_rounded_once(outcome.number, operator, a, b, format) }
+  claim if result is some(outcome) {
+    (outcome.error == 0.0) == is_unrounded(outcome.number, operator, a, b)
+  }
 
   match operator {
     :add => add(a, b, format)
@@ -61,6 +76,8 @@ pub fn apply(operator: Operator, a: Scaled, b: Scaled, format: Format) -> Roundi
 // Rounds a number that may have any number of digits, such as a literal.
 pub fn convert(number: Scaled, format: Format) -> Rounding {
   claim result.number.is_rounding_of(number.coefficient.value(), 1, number.exponent, format)
+  claim (result.error == 0.0)
+    == result.number.is_exactly(number.coefficient.value(), 1, number.exponent)
 
   round(number.coefficient, Integer.from_int(1), number.exponent, format)
 }
@@ -74,6 +91,7 @@ pub fn negated(number: Scaled) -> Scaled {
 
 fn add(a: Scaled, b: Scaled, format: Format) -> Rounding {
   claim is_rounded_once(result.number, :add, a, b, format)
+  claim (result.error == 0.0) == is_unrounded(result.number, :add, a, b)
 
   if a.exponent >= b.exponent { add_lower(a, b, format) } else { add_lower(b, a, format) }
 }
@@ -91,6 +109,7 @@ fn add_lower(high: Scaled, low: Scaled, format: Format) -> Rounding {
     low.exponent,
     format,
   )
+  claim (result.error == 0.0) == is_unrounded(result.number, :add, high, low)
 
   if high.coefficient.is_zero() { return convert(low, format) }
 
@@ -134,15 +153,25 @@ pub spec fn is_rounded_root(result: Scaled, number: Scaled, format: Format) -> B
   root_rounds_to_whole(result.coefficient.value(), top, power(10, shift), format)
 }
 
+pub spec fn is_exact_root(result: Scaled, number: Scaled) -> Bool {
+  shift = 2 * result.exponent - number.exponent
+  whole = result.coefficient.value()
+  whole * whole * power(10, shift) == number.coefficient.value() * power(10, -shift)
+}
+
 // Returns none for a negative number.
 pub fn sqrt(number: Scaled, format: Format) -> Rounding? {
   claim (result is none) == (number.coefficient.value() < 0)
   claim if result is some(outcome) { is_rounded_root(outcome.number, number, format) }
+  claim if result is some(outcome) {
+    (outcome.error == 0.0) == is_exact_root(outcome.number, number)
+  }
 
   if number.coefficient.sign() < 0 { return none }
 
-  // The root gets 20 spare digits, which are enough to measure the rounding's error.
-  zeros = 2 * (format.digits + 20) + number.exponent.floor_mod(2)
+  // A root can be within 10^(-2 * digits) of a number that it's rounded to, as that of 1.000002 is.
+  // The coefficient brings a quarter of the digits that it takes to measure such an error.
+  zeros = 2 * (3 * format.digits / 2 + 16) + number.exponent.floor_mod(2)
   root = whole_root(append_zeros(number.coefficient, zeros))
 
   // No rule's boundary lies between the floor and the next whole number, so any value there rounds

@@ -91,3 +91,12 @@ fn nudged(number: Scaled, nudge: Int) -> Scaled {
   coefficient = append_zeros(number.coefficient, 56).add_int(nudge)
   Scaled { coefficient, exponent: number.exponent - 56 }
 }
+
+test "the error of a root is measured, however close it came" {
+  // With x = 10^(1 - digits), the root of 1 + 2x falls short of 1 + x by about x^2 / 2.
+  digits = each(7, 16, 51, 100)
+  coefficient = append_zeros(Integer.from_int(1), digits - 1).add_int(2)
+  square = Scaled { coefficient, exponent: 1 - digits }
+  root = sqrt(square, Format { digits, rule: :half_even }) else panic("no root")
+  expect (root.error / (0.5 * F64(10).powi(2 - 2 * digits)) - 1.0).abs() < 1e-5
+}

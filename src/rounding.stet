@@ -35,10 +35,17 @@ pub spec fn Scaled.is_rounding_of(
   rounds_to_whole(@coefficient.value(), top * power(10, -shift), bottom * power(10, shift), format)
 }
 
+// Whether this number is `top / bottom * 10^exponent`, with nothing rounded off.
+pub spec fn Scaled.is_exactly(self, top: Int, bottom: Int, exponent: Int) -> Bool {
+  shift = @exponent - exponent
+  @coefficient.value() * bottom * power(10, shift) == top * power(10, -shift)
+}
+
 // Rounds `top / bottom * 10^exponent`.
 pub fn round(top: Integer, bottom: Integer, exponent: Int, format: Format) -> Rounding {
   proved require bottom.value() > 0
   claim result.number.is_rounding_of(top.value(), bottom.value(), exponent, format)
+  claim (result.error == 0.0) == result.number.is_exactly(top.value(), bottom.value(), exponent)
 
   // No rule changes a sign, wipes a number out or lets it keep extra digits.
   claim result.number.coefficient.value().sign() == top.value().sign()

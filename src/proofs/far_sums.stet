@@ -27,6 +27,8 @@ proof fn same_rounding_in_any_unit(
   require 2 * rest.abs() < small <= large
   require rounds_to_whole(whole, top * small + rest, bottom * small, format)
   claim rounds_to_whole(whole, top * large + rest, bottom * large, format)
+  claim (whole * bottom * small == top * small + rest)
+    == (whole * bottom * large == top * large + rest)
 
   least = power(10, format.digits - 1) * bottom
   error = whole * bottom - top
@@ -62,6 +64,12 @@ proof fn far_sum_rounds_alike(
     high.exponent - true_gap,
     format,
   )
+  claim sum.is_exactly(high.coefficient.value() * power(10, gap) + rest, 1, high.exponent - gap)
+    == sum.is_exactly(
+      high.coefficient.value() * power(10, true_gap) + rest,
+      1,
+      high.exponent - true_gap,
+    )
 
   places = gap - format.digits
   true_places = true_gap - format.digits

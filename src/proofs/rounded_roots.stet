@@ -24,6 +24,7 @@ proof fn same_rounding_as_root(
   require halves == 2 * root + (if root * root == square { 0 } else { 1 })
   require rounds_to_whole(whole, halves, 4 * half_unit, format)
   claim root_rounds_to_whole(whole, square, 4 * half_unit * half_unit, format)
+  claim (4 * whole * half_unit == halves) == (4 * whole * whole * half_unit * half_unit == square)
 
   least = power(10, format.digits - 1)
   prove whole >= 1
@@ -39,6 +40,7 @@ proof fn same_rounding_as_root(
 proof fn same_root_at_any_scale(whole: Int, top: Int, bottom: Int, scale: Int, format: Format) {
   require scale > 0, root_rounds_to_whole(whole, top * scale, bottom * scale, format)
   claim root_rounds_to_whole(whole, top, bottom, format)
+  claim (whole * whole * bottom * scale == top * scale) == (whole * whole * bottom == top)
 
   least = power(10, format.digits - 1)
   same_sign_at_any_scale(top - least * least * bottom, scale)
@@ -72,6 +74,8 @@ proof fn stand_in_rounds_alike(
   require rounded.is_rounding_of(halves, 2, (number.exponent - zeros) / 2, format)
 
   claim is_rounded_root(rounded, number, format)
+  claim rounded.is_exactly(halves, 2, (number.exponent - zeros) / 2)
+    == is_exact_root(rounded, number)
 
   whole = rounded.coefficient.value()
   shift = rounded.exponent - (number.exponent - zeros) / 2
