@@ -1,0 +1,250 @@
+"""A plain interpreter for the trees of programs.py, on Python's decimal and fractions.
+
+It's written from README.md and NOTES.md, and no shadow has any say in it.
+"""
+import decimal
+import math
+import operator
+from collections import Counter, defaultdict, namedtuple
+from decimal import Decimal
+from fractions import Fraction
+
+OPERATORS = {"+": operator.add, "-": operator.sub, "*": operator.mul, "/": operator.truediv}
+RELATIONS = {"<": operator.lt, "<=": operator.le, ">": operator.gt, ">=": operator.ge,
+             "==": operator.eq, "!=": operator.ne}
+MAX_PASSES = 4
+
+# `rounded` is a Decimal, and `shadow` is a Fraction or a Lost.
+Value = namedtuple("Value", "rounded shadow")
+Lost = namedtuple("Lost", "why line")
+
+
+class Stop(Exception):
+    pass
+
+
+class Break(Exception):
+    pass
+
+
+class Return(Exception):
+    pass
+
+
+def context(digits, rule="half_even"):
+    return decimal.Context(digits, "ROUND_" + rule.upper(), decimal.MIN_EMIN, decimal.MAX_EMAX)
+
+
+def first_loss(*values):
+    return next((value.shadow for value in values if isinstance(value.shadow, Lost)), None)
+
+
+def is_int(node):
+    return can_be_int(node) and (node.kind in ("int", "len", "floor", "div", "mod")
+                                 or any(map(is_int, operands(node))))
+
+
+def can_be_int(node):
+    if node.kind == "literal":
+        return node.parts[0].lstrip("-").isdigit()
+    if node.kind in ("abs", "-()") or (node.kind == "binary" and node.parts[0] != "/"):
+        return all(map(can_be_int, operands(node)))
+    return node.kind in ("int", "len", "floor", "div", "mod")
+
+
+def operands(node):
+    return [part for part in node.parts if not isinstance(part, str)]
+
+
+class Run:
+    """`printed` has each print statement with what it printed, and `verdicts` those of each decision."""
+
+    def __init__(self, program, digits, rule, limit):
+        self.digits, self.rule, self.ceiling = digits, rule, 10**limit
+        self.variables, self.literals = {"xs": []}, {}
+        self.printed, self.verdicts, self.stop_line = [], defaultdict(list), None
+        try:
+            self.block(program)
+        except Stop as stop:
+            self.stop_line, = stop.args
+
+    def decisions(self):
+        return Counter(verdict for each in self.verdicts.values() for verdict in each)
+
+    def keep(self, exact, line):
+        fits = max(abs(exact.numerator), exact.denominator) < self.ceiling
+        return exact if fits else Lost("too large", line)
+
+    def operation(self, compute, shadow, line):
+        """Does one basic operation, which `compute` works out in the current decimal context."""
+        with decimal.localcontext(context(self.digits, self.rule)):
+            rounded = compute()
+        if rounded != 0 and abs(rounded.adjusted() + 1 - self.digits) > 10**9:
+            raise Stop(line)
+        return Value(rounded, shadow)
+
+    def convert(self, text, line):
+        return self.operation(lambda: +Decimal(text), self.keep(Fraction(text), line), line)
+
+    def apply(self, symbol, a, b, line):
+        if symbol == "/" and b.rounded == 0:
+            raise Stop(line)
+        if first_loss(a, b):
+            shadow = first_loss(a, b)
+        elif symbol == "/" and b.shadow == 0:
+            shadow = Lost("undefined", line)
+        else:
+            shadow = self.keep(OPERATORS[symbol](a.shadow, b.shadow), line)
+        return self.operation(lambda: OPERATORS[symbol](a.rounded, b.rounded), shadow, line)
+
+    def sqrt(self, value, line):
+        if value.rounded < 0:
+            raise Stop(line)
+        shadow = first_loss(value) or (Lost("undefined", line) if value.shadow < 0 else None)
+        if shadow is None:
+            root = Fraction(math.isqrt(value.shadow.numerator), math.isqrt(value.shadow.denominator))
+            shadow = root if root * root == value.shadow else Lost("irrational", line)
+        # Python's sqrt ignores the rounding rule, so it's taken to far more digits first.
+        precise = value.rounded.sqrt(context(300))
+        return self.operation(lambda: +precise, shadow, line)
+
+    def decide(self, node, question, *values):
+        answer = question(*(value.rounded for value in values))
+        if first_loss(*values):
+            self.verdicts[node].append("unchecked")
+        else:
+            agrees = question(*(value.shadow for value in values)) == answer
+            self.verdicts[node].append("agreed" if agrees else "disagreed")
+        return answer
+
+    def number(self, node):
+        kind, parts, line = node.kind, node.parts, node.line
+        if is_int(node):
+            return self.convert(self.whole(node), line)
+        if kind == "literal":
+            if node not in self.literals:
+                self.literals[node] = self.convert(parts[0], line)
+            return self.literals[node]
+        if kind == "number":
+            return self.variables[parts[0]]
+        if kind == "element":
+            index = self.whole(parts[0])
+            return self.variables["xs"][self.checked_index(index, line)]
+        if kind == "binary":
+            return self.apply(parts[0], self.number(parts[1]), self.number(parts[2]), line)
+        if kind == "call":
+            return self.call(*parts)
+
+        value = self.number(parts[0])
+        if kind == "sqrt":
+            return self.sqrt(value, line)
+        if kind == "abs":
+            return Value(value.rounded.copy_abs(), first_loss(value) or abs(value.shadow))
+        return Value(value.rounded.copy_negate(), first_loss(value) or -value.shadow)
+
+    def whole(self, node):
+        kind, parts, line = node.kind, node.parts, node.line
+        if not can_be_int(node):
+            value = self.number(node)
+            if checked_int(value.rounded, line) != value.rounded.to_integral_value():
+                raise Stop(line)
+            return int(self.decide(node, lambda number: number, value))
+        if kind == "floor" and not is_int(parts[0]):
+            value = self.number(parts[0])
+            checked_int(value.rounded, line)
+            return self.decide(node, math.floor, value)
+        if kind in ("literal", "int"):
+            return int(parts[0]) if kind == "literal" else self.variables[parts[0]]
+        if kind == "len":
+            return len(self.variables["xs"])
+
+        functions = {"div": operator.floordiv, "mod": operator.mod, "abs": abs, "-()": operator.neg,
+                     "floor": int, **OPERATORS}
+        function = functions[parts[0] if kind == "binary" else kind]
+        return checked_int(function(*map(self.whole, operands(node))), line)
+
+    def checked_index(self, index, line):
+        if not 0 <= index < len(self.variables["xs"]):
+            raise Stop(line)
+        return index
+
+    def array(self, node):
+        if node.kind == "xs":
+            return self.variables["xs"]
+        if node.kind == "zeros":
+            return self.whole(node.parts[0]) * [self.convert(0, node.line)]
+        return [self.number(item) for item in node.parts]
+
+    def call(self, routine, array, count, *numbers):
+        frame = {"xs": self.array(array), "n": self.whole(count)}
+        frame.update(zip("abc", map(self.number, numbers)))
+        outer, self.variables = self.variables, frame
+        try:
+            self.block(routine.parts[1])
+        except Return as returned:
+            self.variables = outer
+            return returned.args[0]
+
+    def holds(self, node):
+        if node.kind == "not":
+            return not self.holds(node.parts[0])
+        if node.kind != "compare":
+            return (all if node.kind == "and" else any)(map(self.holds, node.parts))
+        symbol, *sides = node.parts
+        if all(map(can_be_int, sides)) and any(map(is_int, sides)):
+            return RELATIONS[symbol](*map(self.whole, sides))
+        return self.decide(node, RELATIONS[symbol], *map(self.number, sides))
+
+    def block(self, body):
+        for statement in body:
+            self.execute(statement)
+
+    def execute(self, node):
+        kind, parts, line, variables = node.kind, node.parts, node.line, self.variables
+        if kind == "set":
+            name, update, expression = parts
+            value = self.number(expression)
+            variables[name] = self.apply(update, variables[name], value, line) if update else value
+        elif kind == "set_int":
+            variables["n"] = self.whole(parts[1])
+        elif kind == "set_array":
+            variables["xs"][:] = self.array(parts[0])
+        elif kind == "set_element":
+            index, update = self.whole(parts[0]), parts[1]
+            before = variables["xs"][self.checked_index(index, line)] if update else None
+            value = self.number(parts[2])
+            value = self.apply(update, before, value, line) if update else value
+            variables["xs"][self.checked_index(index, line)] = value
+        elif kind == "print":
+            name = "xs" if parts[0].kind == "xs" else parts[0].parts[0]
+            items = variables[name] if name == "xs" else [variables[name]]
+            self.printed += [(node, item) for item in items]
+        elif kind == "if":
+            self.block(parts[1] if self.holds(parts[0]) else parts[2])
+        elif kind in ("for", "while"):
+            try:
+                self.count(*parts) if kind == "for" else self.repeat(*parts, line)
+            except Break:
+                pass
+        elif kind == "break":
+            raise Break
+        elif kind == "return":
+            raise Return(self.number(parts[0]))
+
+    def count(self, counter, is_reversed, end, body):
+        for self.variables[counter] in range(self.whole(end))[::-1 if is_reversed else 1]:
+            self.block(body)
+
+    def repeat(self, condition, body, line):
+        passes = 0
+        while self.holds(condition):
+            if passes == MAX_PASSES:
+                raise Stop(line)
+            passes += 1
+            self.block(body)
+
+
+def checked_int(number, line):
+    if not -2**63 <= number < 2**63:
+        raise Stop(line)
+    return number
