@@ -12,7 +12,7 @@ from collections import Counter
 from decimal import Decimal
 from fractions import Fraction
 
-from model import MAX_PASSES, Lost, Run, Value
+from model import MAX_PASSES, Lost, Run, Value, correct_digits
 from programs import random_program, source_of
 
 RULES = ["half_even", "half_up", "half_down", "up", "down", "ceiling", "floor"]
@@ -34,9 +34,7 @@ def read_value(rounded, shadow=None, correct=None):
         return int(rounded)
     lost = re.fullmatch(r"lost \((.*) at line (\d+)\)", shadow)
     value = Value(Decimal(rounded), Lost(lost[1], int(lost[2])) if lost else Fraction(shadow))
-    assert (correct == "unknown") == bool(lost)
-    assert (correct == "exact") == (value.shadow == value.rounded)
-    return value
+    return value, correct
 
 
 def read_report(result):
@@ -44,6 +42,8 @@ def read_report(result):
     stop = re.search(r"^Stopped early at line (\d+)", report, re.MULTILINE)
     totals = re.search(r"Decisions: (\d+) agreed with the shadow, (\d+) disagreed, (\d+)", report)
     decisions = section(report, "Decisions")
+    ranking = section(report, "Lines that added")
+    lost = re.search(r"Lost shadows: ([\d,]+) of ([\d,]+)", report)
     return {
         "exit code": result.returncode,
         "stop": stop and int(stop[1]),
@@ -51,10 +51,31 @@ def read_report(result):
         "totals": tuple(map(int, totals.groups())) if totals else (0, 0, 0),
         "decisions": sorted((*map(int, row[:4]), note[0].split(":")[0])
                             for row, note in zip(decisions[::2], decisions[1::2])),
+        "ranking": [(int(row[0]), float(row[1]), float(row[2]), note[0].split("correct digits ")[1])
+                    for row, note in zip(ranking[::2], ranking[1::2])],
+        "losses": sorted((Lost(why, int(line)), int(times))
+                         for line, times, why, _ in section(report, "Lost shadows")),
+        "share lost": lost and tuple(int(count.replace(",", "")) for count in lost.groups()),
     }
 
 
+def expected_ranking(run):
+    rows = []
+    for line, charges in run.charges.items():
+        introduced = magnified = 0.0
+        for charge in charges:
+            introduced, magnified = introduced + charge.introduced, magnified + charge.magnified
+        worst = max(charges, key=lambda charge: charge.introduced + charge.magnified)
+        change = [correct_digits(values, run.digits) for values in [worst.inputs, [worst.result]]]
+        rows.append((-(introduced + magnified), line, float(f"{introduced:.1e}"),
+                     float(f"{magnified:.1e}"), " → ".join(change)))
+    return [row[1:] for row in sorted(rows)]
+
+
 def expected_report(run):
+    def rated(item):
+        return item if isinstance(item, int) else (item, correct_digits([item], run.digits))
+
     def note(verdicts):
         if "disagreed" in verdicts:
             return f"first on visit {verdicts.index('disagreed') + 1}"
@@ -63,11 +84,14 @@ def expected_report(run):
     return {
         "exit code": 1 if run.stop_line else 0,
         "stop": run.stop_line,
-        "values": [(node.line, item) for node, item in run.printed],
+        "values": [(node.line, rated(item)) for node, item in run.printed],
         "totals": tuple(run.decisions()[verdict] for verdict in ["agreed", "disagreed", "unchecked"]),
         "decisions": sorted(
             (node.line, each.count("disagreed"), each.count("unchecked"), len(each), note(each))
             for node, each in run.verdicts.items() if set(each) != {"agreed"}),
+        "ranking": expected_ranking(run),
+        "losses": sorted(run.losses.items()),
+        "share lost": (run.without_shadow, run.operations) if run.without_shadow else None,
     }
 
 
@@ -81,11 +105,13 @@ def check_runs(program, source, seen):
     digits, rule = random.choice([1, 2, 3, 4, 7, 16, 100]), random.choice(RULES)
     for limit in [0, 6, 1000]:
         run = Run(program, digits, rule, limit)
-        options = f"-d {digits} -r {rule} --shadow-limit {limit} --fractions"
+        options = f"-d {digits} -r {rule} --shadow-limit {limit} --fractions --top 1000"
         result = shadow_command("run", source, options)
         compare(read_report(result), expected_report(run), options, source, result)
 
         seen["stopped" if run.stop_line else "finished"] += 1
+        seen.update({loss.why for loss in run.losses})
+        seen["magnified"] += any(charge.magnified for each in run.charges.values() for charge in each)
         for node, verdicts in run.verdicts.items():
             kind = node.kind if node.kind in ("compare", "floor") else "int"
             seen.update(f"{kind} {verdict}" for verdict in set(verdicts))
@@ -96,4 +122,4 @@ seen = Counter()
 for _ in range(1000):
     program = random_program()
     check_runs(program, source_of(program), seen)
-assert len(seen) == 11 and min(seen.values()) >= 20, f"the programs were too tame: {seen}"
+assert len(seen) == 15 and min(seen.values()) >= 20, f"the programs were too tame: {seen}"

@@ -2,6 +2,7 @@
 
 It's written from README.md and NOTES.md, and no shadow has any say in it.
 """
+import bisect
 import decimal
 import math
 import operator
@@ -17,6 +18,7 @@ MAX_PASSES = 4
 # `rounded` is a Decimal, and `shadow` is a Fraction or a Lost.
 Value = namedtuple("Value", "rounded shadow")
 Lost = namedtuple("Lost", "why line")
+Charge = namedtuple("Charge", "introduced magnified inputs result")
 
 
 class Stop(Exception):
@@ -39,6 +41,36 @@ def first_loss(*values):
     return next((value.shadow for value in values if isinstance(value.shadow, Lost)), None)
 
 
+def relative_error(a, b):
+    return min(abs(a - b) / max(abs(a), abs(b)), 1) if a != b else 0
+
+
+def error_of(value):
+    """Returns a value's relative error as a Fraction, or None if its shadow is lost."""
+    if first_loss(value):
+        return None
+    # Such a number is too long to write out, and far from any shadow that's kept.
+    if value.rounded != 0 and abs(value.rounded.adjusted()) > 5000:
+        return 1
+    return relative_error(Fraction(value.rounded), value.shadow)
+
+
+def measured(error):
+    return max(float(error), 1e-300) if error else 0.0
+
+
+def correct_digits(values, digits):
+    """Rates the worst of some values as the report should, with no logarithm and no float."""
+    if first_loss(*values):
+        return "unknown"
+    error = max(map(error_of, values), default=0)
+    if error == 0:
+        return "exact"
+    top, bottom = error.numerator**10, error.denominator**10
+    tenths = bisect.bisect_left(range(1, 10 * digits + 1), True, key=lambda t: top * 10**t > bottom)
+    return f"{tenths // 10}.{tenths % 10}"
+
+
 def is_int(node):
     return can_be_int(node) and (node.kind in ("int", "len", "floor", "div", "mod")
                                  or any(map(is_int, operands(node))))
@@ -57,12 +89,17 @@ def operands(node):
 
 
 class Run:
-    """`printed` has each print statement with what it printed, and `verdicts` those of each decision."""
+    """One run of a program, and all that its report should say.
+
+    `printed` pairs each print statement with an item. `verdicts` has a list for each decision, and
+    `charges` one for each line that added error.
+    """
 
     def __init__(self, program, digits, rule, limit):
         self.digits, self.rule, self.ceiling = digits, rule, 10**limit
         self.variables, self.literals = {"xs": []}, {}
         self.printed, self.verdicts, self.stop_line = [], defaultdict(list), None
+        self.charges, self.losses, self.operations, self.without_shadow = {}, Counter(), 0, 0
         try:
             self.block(program)
         except Stop as stop:
@@ -75,13 +112,33 @@ class Run:
         fits = max(abs(exact.numerator), exact.denominator) < self.ceiling
         return exact if fits else Lost("too large", line)
 
-    def operation(self, compute, shadow, line):
+    def operation(self, compute, shadow, line, *inputs):
         """Does one basic operation, which `compute` works out in the current decimal context."""
         with decimal.localcontext(context(self.digits, self.rule)):
             rounded = compute()
         if rounded != 0 and abs(rounded.adjusted() + 1 - self.digits) > 10**9:
             raise Stop(line)
-        return Value(rounded, shadow)
+        with decimal.localcontext(context(self.digits + 320)) as precise:
+            error = relative_error(rounded, compute())
+            introduced = max(measured(error), 1e-300 * precise.flags[decimal.Inexact])
+
+        result = Value(rounded, shadow)
+        self.charge(line, introduced, inputs, result)
+        self.operations += 1
+        self.without_shadow += bool(first_loss(result))
+        if first_loss(result) and not first_loss(*inputs):
+            self.losses[shadow] += 1
+        return result
+
+    def charge(self, line, introduced, inputs, result):
+        magnified = 0.0
+        if not first_loss(result):
+            before = measured(max(map(error_of, inputs), default=0))
+            after = measured(error_of(result))
+            if after - before - introduced > 1e-12 * after:
+                magnified = after - before - introduced
+        if introduced or magnified:
+            self.charges.setdefault(line, []).append(Charge(introduced, magnified, inputs, result))
 
     def convert(self, text, line):
         return self.operation(lambda: +Decimal(text), self.keep(Fraction(text), line), line)
@@ -95,7 +152,7 @@ class Run:
             shadow = Lost("undefined", line)
         else:
             shadow = self.keep(OPERATORS[symbol](a.shadow, b.shadow), line)
-        return self.operation(lambda: OPERATORS[symbol](a.rounded, b.rounded), shadow, line)
+        return self.operation(lambda: OPERATORS[symbol](a.rounded, b.rounded), shadow, line, a, b)
 
     def sqrt(self, value, line):
         if value.rounded < 0:
@@ -105,8 +162,8 @@ class Run:
             root = Fraction(math.isqrt(value.shadow.numerator), math.isqrt(value.shadow.denominator))
             shadow = root if root * root == value.shadow else Lost("irrational", line)
         # Python's sqrt ignores the rounding rule, so it's taken to far more digits first.
-        precise = value.rounded.sqrt(context(300))
-        return self.operation(lambda: +precise, shadow, line)
+        precise = value.rounded.sqrt(context(450))
+        return self.operation(lambda: +precise, shadow, line, value)
 
     def decide(self, node, question, *values):
         answer = question(*(value.rounded for value in values))

@@ -21,6 +21,10 @@ def twin(node):
     return Node(node.kind, *map(twin, node.parts))
 
 
+def third():
+    return Node("binary", "/", Node("literal", "1"), Node("literal", "3"))
+
+
 class Generator:
     """Makes one routine, or the top level. Each has the numbers a, b and c, an int n and xs[]."""
 
@@ -40,11 +44,15 @@ class Generator:
         if depth == 0:
             return self.leaf()
         inner = self.expression(depth - 1)
-        kind = random.choice([*"+++---***///", "abs", "-()", "sqrt", "root", "element", "whole", "call"])
+        kind = random.choice([*"+++---***///", "abs", "-()", "sqrt", "root", "pole", "element",
+                              "whole", "call"])
         if kind in "+-*/":
             return Node("binary", kind, inner, self.expression(random.randrange(depth)))
         if kind == "root":  # This one keeps its shadow.
             return Node("sqrt", Node("binary", "*", inner, twin(inner)))
+        if kind == "pole":  # Only the shadow divides by 0.
+            almost_one = Node("binary", "*", third(), Node("literal", "3"))
+            return Node("binary", "/", inner, Node("binary", "-", almost_one, Node("literal", "1")))
         if kind == "element":
             return Node("element", self.index())
         if kind == "whole":
@@ -127,10 +135,9 @@ class Generator:
             return [Node(kind, counter, random.random() < 0.3, end, self.loop_body(depth - 1, [counter]))]
 
         # Three thirds may or may not reach 1.
-        third = Node("binary", "/", Node("literal", "1"), Node("literal", "3"))
         clock = f"t{depth}"
         goal = Node("compare", "<", Node("number", clock), Node("literal", "1"))
-        body = [Node("set", clock, "+", third)] + self.loop_body(depth - 1, [])
+        body = [Node("set", clock, "+", third())] + self.loop_body(depth - 1, [])
         return [Node("set", clock, "", Node("literal", "0")), Node(kind, goal, body)]
 
 
