@@ -2,8 +2,9 @@
 """Runs random programs through $PROGRAM, and through the plain interpreter in model.py.
 
 The rounded numbers have to match those of a model in which no shadow has any say, whatever the
-shadow limit. So does all that the report says of the shadows.
+shadow limit. So does all that the report says of the shadows, and so does a sweep.
 """
+import itertools
 import os
 import random
 import re
@@ -12,7 +13,7 @@ from collections import Counter
 from decimal import Decimal
 from fractions import Fraction
 
-from model import MAX_PASSES, Lost, Run, Value, correct_digits
+from model import MAX_PASSES, Lost, Run, Value, correct_digits, error_of
 from programs import random_program, source_of
 
 RULES = ["half_even", "half_up", "half_down", "up", "down", "ceiling", "floor"]
@@ -117,9 +118,57 @@ def check_runs(program, source, seen):
             seen.update(f"{kind} {verdict}" for verdict in set(verdicts))
 
 
+def expected_sweep(runs, keep):
+    """Returns the grid's rows, and each formula's line and verdict."""
+    def values(run, formula):
+        return [item for node, item in run.printed if node is formula]
+
+    def survives(run, formula):
+        errors = [error_of(value) for value in values(run, formula)]
+        return (not run.stop_line and set(run.decisions()) <= {"agreed"} and errors
+                and all(error is not None and error * 10**keep <= 1 for error in errors)
+                and (keep <= run.digits or not any(errors)))
+
+    def cell(run, formula):
+        return correct_digits(values(run, formula), run.digits) if values(run, formula) else "-"
+
+    def verdict(formula):
+        safe = list(itertools.takewhile(lambda run: survives(run, formula), reversed(runs)))
+        if not safe:
+            return f"not shown to survive, even at {runs[-1].digits}"
+        return f"survives from {safe[-1].digits} to {runs[-1].digits} digits"
+
+    formulas = {node for run in runs for node, item in run.printed if not isinstance(item, int)}
+    formulas = sorted(formulas, key=lambda node: node.line)
+    return {
+        "exit code": 0,
+        "grid": [[str(run.digits)] + [cell(run, formula) for formula in formulas] for run in runs],
+        "verdicts": [(formula.line, verdict(formula)) for formula in formulas],
+    }
+
+
+def check_sweep(program, source, seen):
+    lowest, keep, rule = random.randint(1, 5), random.randint(1, 4), random.choice(RULES)
+    limit = random.choice([30, 1000])
+    runs = [Run(program, digits, rule, limit) for digits in range(lowest, lowest + 6)]
+    options = f"--from {lowest} --to {lowest + 5} -k {keep} -r {rule} --shadow-limit {limit}"
+    result = shadow_command("sweep", source, options)
+
+    verdicts = [(int(line), verdict) for line, _, verdict in section(result.stdout, "To keep")]
+    grid = [row[:1 + len(verdicts)] for row in section(result.stdout, "Fewest correct digits")]
+    found = {"exit code": result.returncode, "grid": grid, "verdicts": verdicts}
+    compare(found, expected_sweep(runs, keep), options, source, result)
+
+    seen.update({"always survives" if f"from {lowest} " in verdict
+                 else "later survives" if "from" in verdict else "never survives"
+                 for _, verdict in verdicts})
+
+
 random.seed(1)
 seen = Counter()
 for _ in range(1000):
     program = random_program()
-    check_runs(program, source_of(program), seen)
-assert len(seen) == 15 and min(seen.values()) >= 20, f"the programs were too tame: {seen}"
+    source = source_of(program)
+    check_runs(program, source, seen)
+    check_sweep(program, source, seen)
+assert len(seen) == 18 and min(seen.values()) >= 20, f"the programs were too tame: {seen}"
