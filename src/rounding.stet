@@ -67,10 +67,19 @@ pub fn round(top: Integer, bottom: Integer, exponent: Int, format: Format) -> Ro
       shift += 1
     } else {
       coefficient = dividend.div_rounded(divisor, format.rule) else panic("a divisor was 0")
+      proof within_digits(coefficient.value(), dividend.value(), divisor.value(), format)
       error = relative_error(coefficient.mul(divisor), dividend)
       return Rounding { number: Scaled { coefficient, exponent: exponent + shift }, error }
     }
   }
+}
+
+proof fn within_digits(whole: Int, top: Int, bottom: Int, format: Format) {
+  require bottom > 0, rounds_to_whole(whole, top, bottom, format)
+  claim whole.abs() <= power(10, format.digits) and whole.sign() == top.sign()
+
+  // Each rule moves a number by less than one unit.
+  prove (whole.abs() - 1) * bottom < top.abs() < power(10, format.digits) * bottom
 }
 
 pub fn append_zeros(number: Integer, count: Size) -> Integer {
