@@ -104,7 +104,6 @@ fn count_tenths(error: ExactError, measured: F64, digits: Digits) -> Size {
 
   prove every wanted in 1..=tenths / 10 { error.allows(wanted) } by {
     big.exponents_add(10, wanted, tenths / 10 - wanted)
-    mul_monotonic(power(10, wanted), power(10, tenths / 10), error.difference.value())
   }
 
   tenths

@@ -213,11 +213,7 @@ pub fn floor(number: Scaled) -> Int? {
   }
 
   if number.coefficient.is_zero() { return 0 }
-  if number.exponent > 18 {
-    proof beyond_any_int(number.exponent)
-    return none
-  }
-
+  if number.exponent > 18 { return none }
   if number.exponent >= 0 {
     return append_zeros(number.coefficient, number.exponent).to_int()
   }

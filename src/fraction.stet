@@ -98,10 +98,6 @@ fn exact_root(number: Integer) -> Integer? {
     none => every root: Integer { root.value() * root.value() != number.value() }
   }
 
-  prove every root: Integer { root.value() * root.value() >= 0 } by {
-    mul_nonnegative(root.value().abs(), root.value().abs())
-  }
-
   if number.sign() < 0 { return none }
   root = whole_root(number)
   if root.is_exact { root.floor } else { none }

@@ -117,8 +117,6 @@ fn run_sweep(file: cli.FileOrDash, options: SweepOptions) {
   limit = Limit.new(options.shadow_limit)
   var sweep = Sweep.new()
   for digits in options.lowest..=options.highest {
-    invariant if sweep.trials.last() is some(last) { digits == last.digits + 1 }
-
     setup = Setup { format: Format { digits, rule }, limit: copy limit }
     sweep.add(digits, machine.run(program, setup, options.max_passes))
   }

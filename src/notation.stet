@@ -71,7 +71,6 @@ pub fn parse(literal: Str) -> Scaled? {
 pub fn show(number: Scaled) -> Text {
   claim spells(result, number.coefficient.value(), 1, number.exponent)
 
-  proof spells_whole("0")
   if number.coefficient.is_zero() { return "0" }
 
   digits = number.coefficient.magnitude.decimal()

@@ -26,8 +26,9 @@ proof fn too_far_to_admit(number: Scaled, limit: Limit, bits: Int) {
       prove fraction.top().abs() >= far
     } else {
       prove fraction.top().abs() * far == size * fraction.bottom()
-      prove fraction.top().abs() >= 1
-      prove size * fraction.bottom() >= far
+
+      // The numerator is at least 1, so the denominator has to make up the rest.
+      prove fraction.top().abs() >= 1 and size * fraction.bottom() >= far
     }
   }
 }

@@ -32,6 +32,8 @@ proof fn same_rounding_in_any_unit(
 
   least = power(10, format.digits - 1) * bottom
   error = whole * bottom - top
+
+  // The tests are of the sign, the count of digits, the direction and the ties.
   same_sign_in_any_unit(top, rest, small, large)
   same_sign_in_any_unit(top - least, rest, small, large)
   same_sign_in_any_unit(top + least, rest, small, large)
@@ -85,6 +87,8 @@ proof fn far_sum_rounds_alike(
     prove (top * small + rest).abs() >= power(10, format.digits - 1) * small
     if shift < places {
       mul_monotonic(10 * power(10, shift), small, power(10, format.digits - 1))
+
+      // A negative shift only makes the sum larger.
       prove ((top * small + rest) * power(10, -shift)).abs() >= (top * small + rest).abs()
     }
   }

@@ -5,10 +5,7 @@ proof fn digits_join(high: [u8], low: [u8]) {
   claim value_of_digits(high + low, 10)
     == value_of_digits(high, 10) * power(10, low.size) + value_of_digits(low, 10)
 
-  if low.size > 0 {
-    digits_join(high, low[..low.size - 1])
-    prove (high + low)[..high.size + low.size - 1] == high + low[..low.size - 1]
-  }
+  if low.size > 0 { digits_join(high, low[..low.size - 1]) }
 }
 
 proof fn zeros_are_nothing(zeros: [u8]) {
@@ -21,16 +18,11 @@ proof fn zeros_are_nothing(zeros: [u8]) {
 proof fn cut_at_first(before: [u8], mark: u8, after: [u8]) {
   require every byte in before { byte != mark }
   claim (before + [mark] + after).cut(mark) == (before, some(after))
-
-  prove (before + [mark] + after)[before.size] == mark
-  prove (before + [mark] + after).find(mark) == before.size
 }
 
 proof fn spells_whole(whole: [u8]) {
   require are_digits(whole)
   claim spelled(whole) == Spelled { coefficient: value_of_digits(whole, 10), exponent: 0 }
-
-  prove whole.find('e') is none and whole.find('.') is none
 }
 
 proof fn spells_point(whole: [u8], places: [u8]) {
@@ -62,7 +54,6 @@ proof fn spells_split(digits: [u8], at: Int) {
     == Spelled { coefficient: value_of_digits(digits, 10), exponent: at - digits.size }
 
   spells_point(digits[..at], digits[at..])
-  prove digits[..at] + digits[at..] == digits
 }
 
 proof fn spells_small(zeros: [u8], digits: [u8]) {
@@ -73,7 +64,6 @@ proof fn spells_small(zeros: [u8], digits: [u8]) {
   spells_point(['0'], zeros + digits)
   zeros_are_nothing(['0'] + zeros)
   digits_join(['0'] + zeros, digits)
-  prove ['0'] + zeros + digits == ['0'] + (zeros + digits)
 }
 
 proof fn spells_padded(digits: [u8], zeros: [u8]) {
@@ -81,7 +71,6 @@ proof fn spells_padded(digits: [u8], zeros: [u8]) {
   claim spelled(digits + zeros)
     == Spelled { coefficient: value_of_digits(digits, 10) * power(10, zeros.size), exponent: 0 }
 
-  spells_whole(digits + zeros)
   zeros_are_nothing(zeros)
   digits_join(digits, zeros)
 }
@@ -95,7 +84,6 @@ proof fn move_zeros(a: Int, a_exponent: Int, b: Int, b_exponent: Int, zeros: Int
   gap = a_exponent - b_exponent
   if gap >= zeros {
     big.exponents_add(10, gap - zeros, zeros)
-    cancel(a * power(10, gap - zeros), b, power(10, zeros))
   } else if gap >= 0 {
     big.exponents_add(10, zeros - gap, gap)
     cancel(a, b * power(10, zeros - gap), power(10, gap))
@@ -116,7 +104,6 @@ proof fn drop_zeros(digits: [u8], kept: Int) {
 
   zeros_are_nothing(digits[kept..])
   digits_join(digits[..kept], digits[kept..])
-  prove digits[..kept] + digits[kept..] == digits
 }
 
 // What spells a number's significant digits, in their places, spells the number.
@@ -135,7 +122,6 @@ proof fn spells_every_digit(text: Spelled, number: Int, significant: [u8], expon
 
   claim are_same(text.coefficient, text.exponent, number, exponent)
 
-  decimal_back(number)
   move_zeros(text.coefficient, text.exponent, value_of_digits(significant, 10), exponent, zeros)
 }
 

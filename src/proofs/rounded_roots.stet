@@ -6,9 +6,6 @@ proof fn same_side(root: Int, halves: Int, square: Int, bound: Int) {
   require 0 <= root, root * root <= square < (root + 1) * (root + 1), 0 <= bound
   require halves == 2 * root + (if root * root == square { 0 } else { 1 })
   claim (halves - 2 * bound).sign() == (square - bound * bound).sign()
-
-  if bound < root { prove bound * bound < root * root }
-  if bound > root { prove (root + 1) * (root + 1) <= bound * bound }
 }
 
 // If the last digit's unit is even, every test that rounding makes is against a whole number.
@@ -27,7 +24,6 @@ proof fn same_rounding_as_root(
   claim (4 * whole * half_unit == halves) == (4 * whole * whole * half_unit * half_unit == square)
 
   least = power(10, format.digits - 1)
-  prove whole >= 1
   same_side(root, halves, square, 2 * least * half_unit)
   same_side(root, halves, square, 20 * least * half_unit)
   same_side(root, halves, square, (2 * whole - 2) * half_unit)
@@ -41,20 +37,6 @@ proof fn same_root_at_any_scale(whole: Int, top: Int, bottom: Int, scale: Int, f
   require scale > 0, root_rounds_to_whole(whole, top * scale, bottom * scale, format)
   claim root_rounds_to_whole(whole, top, bottom, format)
   claim (whole * whole * bottom * scale == top * scale) == (whole * whole * bottom == top)
-
-  least = power(10, format.digits - 1)
-  same_sign_at_any_scale(top - least * least * bottom, scale)
-  same_sign_at_any_scale(top - 100 * least * least * bottom, scale)
-  same_sign_at_any_scale(top - (whole - 1) * (whole - 1) * bottom, scale)
-  same_sign_at_any_scale(top - whole * whole * bottom, scale)
-  same_sign_at_any_scale(top - (whole + 1) * (whole + 1) * bottom, scale)
-  same_sign_at_any_scale(4 * top - (2 * whole - 1) * (2 * whole - 1) * bottom, scale)
-  same_sign_at_any_scale(4 * top - (2 * whole + 1) * (2 * whole + 1) * bottom, scale)
-}
-
-proof fn same_sign_at_any_scale(number: Int, scale: Int) {
-  require scale > 0
-  claim (number * scale).sign() == number.sign()
 }
 
 proof fn stand_in_rounds_alike(
@@ -92,7 +74,6 @@ proof fn stand_in_rounds_alike(
 
   same_rounding_as_root(whole, root, halves, square, 5 * power(10, shift - 1), format)
   big.exponents_add(10, shift, shift)
-  prove root_rounds_to_whole(whole, square, power(10, 2 * shift), format)
   if 2 * shift >= zeros {
     big.exponents_add(10, 2 * shift - zeros, zeros)
     same_root_at_any_scale(
