@@ -34,7 +34,9 @@
 - `zeros` makes at most 100,000,000 elements. Source can nest 100 deep, and calls up to 2,000 deep,
   or less if they're inside blocks and expressions.
 - Correct digits are rounded down to a tenth, and are never more than the precision.
+- Growth that's under a trillionth of a result's error isn't blamed, as it may be the floats' own.
 - Lines that tie in the ranking are in the order of the source.
 - In a sweep, a stop or a doubtful decision anywhere fails every value at that precision, and so
   does not being printed. A value survives only from where it passes every higher precision tried.
+  It's judged by the worst that it was printed as, and an array by its worst element.
 - Nothing is printed until the run ends.

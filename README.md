@@ -108,22 +108,46 @@ stopped early, 2 for a wrong option or an unreadable file, and 3 if output was l
 
 ## What's proved, and what's only tested
 
-These are proved for every call that returns:
-- `+ - * /`, and storing a literal's value or an int, give the exact result rounded once by the
-  chosen rule.
-- The rounded result of each operation on numbers, whether it fails, and the answer to each
-  decision come from the rounded operands alone.
-- An operation's shadow is a fraction only if its operands' are, and is then the exact result.
-  `+ - * /` keep that result if and only if it's within the limit. That a fraction is reduced by
-  a true common divisor is checked on every call.
-- A value is rated `exact` only if it equals its shadow, and `unknown` just when its shadow is lost.
-- Each comparison of numbers is counted as agreed, disagreed or unchecked, as its shadows warrant.
-- A sweep's verdict covers only trials that finished, with no decision counted as disagreed or
-  unchecked, and whose recorded worst accuracy was enough. Recording it is only tested.
+The proofs are about single calls that return, such as one operation or one decision. They're
+numbered here by the rules in NOTES.md. That the parser and the interpreter make the right calls,
+and that the reports lay out what those gave, is only tested.
 
-The build refuses an interpreter that calls for a shadow or its error. That a whole program takes
-the same path at any shadow limit is tested, on generated programs, and so is its agreement with
-Python's `decimal` and `fractions`.
+1. **Rounding.** `+ - * /`, `sqrt`, and storing a literal or an int give the exact result rounded
+   once, by the digits and the rule that were chosen. A literal's digits are read exactly. Its minus
+   sign and the arithmetic of ints are only tested.
+2. **The path.** The rounded result of each operation, whether it fails, and the answer to each
+   decision come from the rounded operands alone. The build refuses an interpreter that reads a
+   shadow or anything that's recorded of one, or compares them with `==`. That a whole program takes
+   the same path at any shadow limit is tested.
+3. **Shadows.**
+   - A shadow is a fraction only if its operands' are, and is then the exact result.
+   - It's lost only for the cause that's named: its reduced fraction is over the limit, it's
+     undefined, or it's the root of a fraction whose parts aren't both squares. That reducing a
+     fraction goes all the way to lowest terms is only tested.
+   - A shadow that's written in decimal without `…` is the whole of it, and a lost one is written as
+     lost. The digits before a `…`, and the text of `--fractions`, are only tested.
+   - A value is rated `exact` only if it equals its shadow, and `unknown` just when its shadow is
+     lost. It's never credited with a whole digit that it doesn't have. The tenths, and that no
+     rating is too low, are only tested.
+4. **Decisions.** Each comparison of numbers, each `floor` and each number that's used as an int
+   gets its rounded numbers' true answer. It's counted at its place as agreed, disagreed or
+   unchecked, as its shadows warrant, and the totals are the sums over all the places.
+5. **Blame.** A rounding has an error just when it changed the exact result. Magnification is
+   charged only if the result's measured error is above each operand's and the rounding's, and is
+   then charged in full, unless it's under a trillionth of that error. An operation's charges go to
+   its own line alone, and the ranking has every charged line, worst first. The sizes of the
+   measured errors, and which operation is shown as a line's worst, are only tested.
+6. **Sweeps.** A value survives a trial only if that run finished, no decision at any place
+   disagreed or was unchecked, and the value was printed, each time and in each element with the
+   correct digits that were asked for. A verdict's range has only such trials, with no precision
+   left out. That a value which deserves to survive does so is only tested.
 
-Also only tested: the rounding of `sqrt`, the answers and verdicts of `floor` and of numbers used
-as ints, the parser and interpreter, the sizes of errors, the ranking, and how reports are written.
+**Checked at run time.** The library's greatest common divisor and whole square root aren't proved.
+So each call checks that the first really divides and that the second is right, and panics if not.
+Each measure of error has to be from 0 to 1 in the same way. It isn't proved that nothing panics.
+
+**The tests** include a plain interpreter in Python, on `decimal` and `fractions`, so the scripts
+need python3. It's compared with the tool on 1,000 random programs with arrays, routines, ints and
+loops, each run at three shadow limits and swept over six precisions. The values, stops, correct
+digits, decisions, losses, blame, ranking and verdicts all have to match. Recursion, unbracketed
+chains of operators, mistakes in source and the list of cancellations are left to the other tests.
