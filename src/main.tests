@@ -144,3 +144,26 @@ test "a sweep keeps to its limits on shadows and on loops" with scenarios {
     }
   })
 }
+
+test "an int that's made of a lost shadow doesn't pass for exact" with scenarios {
+  // The true 100th step of this map is nowhere near the rounded one.
+  source = """
+    x = 0.2
+    for i in 0..100 \{ x = 3.9 * x * (1 - x) }
+    int n = floor(x * 1000)
+    y = n / 1000
+    print n, y
+    if y < 0.5 \{}
+    """
+  with_program(source, () => {
+    report = run_command("run p").stdout
+    expect report.contains("""
+      Values
+        line  value  rounded  shadow                      correct digits
+           5  n      573      lost (too large at line 2)  unknown
+           5  y      0.573    lost (too large at line 2)  unknown
+
+      """)
+    expect report.contains("Decisions: 0 agreed with the shadow, 0 disagreed, 2 unchecked\n")
+  })
+}
