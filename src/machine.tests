@@ -1,6 +1,7 @@
 import ./fraction { Fraction }
 import ./parser
 import ./samples { setup }
+import ./shadow { Loss }
 
 // Returns the rounded numbers that a program prints, and then why it stopped.
 fn output(source: Str, chosen: Setup = setup()) -> Text {
@@ -204,4 +205,41 @@ test "no small change to the tour crashes, or lets a shadow matter" (
 test "a long run takes the same path, however many of its shadows are lost" {
   source = `x = 0; while x < 900 { for i in 0..8 { y = x / 7 + 0.1 }; x += 1 }; print x`
   expect output(source, setup(limit: each(0, 2, 100))) == "900"
+}
+
+// Each way that the language has to compute one value from another, which stands for the `?`.
+table Route    | code: Str {
+  sum          | "(? + 1)"
+  difference   | "(1 - ?)"
+  product      | "(0 * ?)"
+  quotient     | "(? / 2)"
+  negation     | "-(?)"
+  root         | "sqrt(abs(0 * ?))"
+  floor        | "floor(?)"
+  dividend     | "div(floor(?), 2)"
+  divisor      | "mod(7, 1 + abs(floor(?)))"
+  element      | "first([?])"
+  int_variable | "doubled(floor(?) * 1.0)"
+  counter      | "counted_from(floor(?))"
+  count_down   | "counted_down_from(floor(?))"
+}
+
+const route_routines = """
+  fn first(xs[]) \{ ys = xs; return ys[0] }
+  fn doubled(int n) \{ int m = n; m += n; return m }
+  fn counted_from(int n) \{ for i in n..1000000 \{ return i } }
+  fn counted_down_from(int n) \{ for i in reverse -1000000..n \{ return i } }
+  """
+
+type Routes = List<Route> where it.size <= 10
+
+test "by any route, a value has a shadow just if the one that it came from did" (routes: Routes) {
+  var code = "x"
+  for route in routes { code = route.code.replace("?", code) }
+  parsed = parser.parse("x = 2.00000000001\n{route_routines}\nprint 1.0 * {code}")
+
+  expect run(parsed, setup(limit: 10)).printed[0].item is :number(without)
+    and without.value.shadow() == :lost(Loss { cause: :too_large, line: 1 })
+  expect run(parsed, setup(limit: 100)).printed[0].item is :number(kept)
+    and kept.value.shadow() is :exact(_)
 }

@@ -13,7 +13,7 @@ from collections import Counter
 from decimal import Decimal
 from fractions import Fraction
 
-from model import MAX_PASSES, Lost, Run, Value, correct_digits, error_of
+from model import MAX_PASSES, Lost, Run, Value, Whole, correct_digits, error_of
 from programs import random_program, source_of
 
 RULES = ["half_even", "half_up", "half_down", "up", "down", "ceiling", "floor"]
@@ -75,7 +75,9 @@ def expected_ranking(run):
 
 def expected_report(run):
     def rated(item):
-        return item if isinstance(item, int) else (item, correct_digits([item], run.digits))
+        if isinstance(item, Whole) and item.shadow is None:
+            return item.int
+        return item, correct_digits([item], run.digits)
 
     def note(verdicts):
         if "disagreed" in verdicts:
@@ -138,7 +140,7 @@ def expected_sweep(runs, keep):
             return f"not shown to survive, even at {runs[-1].digits}"
         return f"survives from {safe[-1].digits} to {runs[-1].digits} digits"
 
-    formulas = {node for run in runs for node, item in run.printed if not isinstance(item, int)}
+    formulas = {node for run in runs for node, item in run.printed if not isinstance(item, Whole)}
     formulas = sorted(formulas, key=lambda node: node.line)
     return {
         "exit code": 0,

@@ -18,6 +18,8 @@ MAX_PASSES = 4
 # `rounded` is a Decimal, and `shadow` is a Fraction or a Lost.
 Value = namedtuple("Value", "rounded shadow")
 Lost = namedtuple("Lost", "why line")
+# An int is its own shadow, so `shadow` is None or a Lost.
+Whole = namedtuple("Whole", "int shadow", defaults=[None])
 Charge = namedtuple("Charge", "introduced magnified inputs result")
 
 
@@ -177,7 +179,10 @@ class Run:
     def number(self, node):
         kind, parts, line = node.kind, node.parts, node.line
         if is_int(node):
-            return self.convert(self.whole(node), line)
+            whole = self.whole(node)
+            if first_loss(whole):
+                return self.operation(lambda: +Decimal(whole.int), whole.shadow, line, whole)
+            return self.convert(whole.int, line)
         if kind == "literal":
             if node not in self.literals:
                 self.literals[node] = self.convert(parts[0], line)
@@ -185,7 +190,7 @@ class Run:
         if kind == "number":
             return self.variables[parts[0]]
         if kind == "element":
-            index = self.whole(parts[0])
+            index = self.whole(parts[0]).int
             return self.variables["xs"][self.checked_index(index, line)]
         if kind == "binary":
             return self.apply(parts[0], self.number(parts[1]), self.number(parts[2]), line)
@@ -205,20 +210,21 @@ class Run:
             value = self.number(node)
             if checked_int(value.rounded, line) != value.rounded.to_integral_value():
                 raise Stop(line)
-            return int(self.decide(node, lambda number: number, value))
+            return Whole(int(self.decide(node, lambda number: number, value)), first_loss(value))
         if kind == "floor" and not is_int(parts[0]):
             value = self.number(parts[0])
             checked_int(value.rounded, line)
-            return self.decide(node, math.floor, value)
+            return Whole(self.decide(node, math.floor, value), first_loss(value))
         if kind in ("literal", "int"):
-            return int(parts[0]) if kind == "literal" else self.variables[parts[0]]
+            return Whole(int(parts[0])) if kind == "literal" else self.variables[parts[0]]
         if kind == "len":
-            return len(self.variables["xs"])
+            return Whole(len(self.variables["xs"]))
 
         functions = {"div": operator.floordiv, "mod": operator.mod, "abs": abs, "-()": operator.neg,
                      "floor": int, **OPERATORS}
         function = functions[parts[0] if kind == "binary" else kind]
-        return checked_int(function(*map(self.whole, operands(node))), line)
+        inputs = [self.whole(operand) for operand in operands(node)]
+        return Whole(checked_int(function(*(each.int for each in inputs)), line), first_loss(*inputs))
 
     def checked_index(self, index, line):
         if not 0 <= index < len(self.variables["xs"]):
@@ -229,7 +235,7 @@ class Run:
         if node.kind == "xs":
             return self.variables["xs"]
         if node.kind == "zeros":
-            return self.whole(node.parts[0]) * [self.convert(0, node.line)]
+            return self.whole(node.parts[0]).int * [self.convert(0, node.line)]
         return [self.number(item) for item in node.parts]
 
     def call(self, routine, array, count, *numbers):
@@ -249,7 +255,7 @@ class Run:
             return (all if node.kind == "and" else any)(map(self.holds, node.parts))
         symbol, *sides = node.parts
         if all(map(can_be_int, sides)) and any(map(is_int, sides)):
-            return RELATIONS[symbol](*map(self.whole, sides))
+            return RELATIONS[symbol](*(self.whole(side).int for side in sides))
         return self.decide(node, RELATIONS[symbol], *map(self.number, sides))
 
     def block(self, body):
@@ -267,7 +273,7 @@ class Run:
         elif kind == "set_array":
             variables["xs"][:] = self.array(parts[0])
         elif kind == "set_element":
-            index, update = self.whole(parts[0]), parts[1]
+            index, update = self.whole(parts[0]).int, parts[1]
             before = variables["xs"][self.checked_index(index, line)] if update else None
             value = self.number(parts[2])
             value = self.apply(update, before, value, line) if update else value
@@ -289,7 +295,9 @@ class Run:
             raise Return(self.number(parts[0]))
 
     def count(self, counter, is_reversed, end, body):
-        for self.variables[counter] in range(self.whole(end))[::-1 if is_reversed else 1]:
+        end = self.whole(end)
+        for count in range(end.int)[::-1 if is_reversed else 1]:
+            self.variables[counter] = Whole(count, end.shadow if is_reversed else None)
             self.block(body)
 
     def repeat(self, condition, body, line):
