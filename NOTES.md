@@ -28,6 +28,9 @@
 - A minus sign directly before a literal is rounded with it. A literal is rounded, and blamed, once
   in a run, however often its line is reached.
 - A literal with a point or an exponent is never an int, so `n * 1.0` is a number.
+- An int that comes from a lost shadow passes the loss on through arithmetic, and to a counter that
+  starts from it. As an index, a length, the far end of a loop or a side of a comparison of ints, it
+  only chooses the steps, and the one unchecked decision is the one that made it.
 - `div` and `floor` round down, and `mod` has the sign of its divisor.
 - A `for` loop reads its bounds once, and its counter can't be assigned. `else` goes on the line of
   the `}` before it.

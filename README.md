@@ -103,8 +103,9 @@ stopped early, 2 for a wrong option or an unreadable file, and 3 if output was l
   always decide. So a shadow is the exact result of the steps that the rounded program took, and
   after a disagreement an exact program might have given something else.
 - A shadow is **lost** if it's too large, an irrational root, or undefined, as when only the exact
-  divisor is 0. All that's computed from it is lost too, and its decisions are unchecked. Rounding
-  is still measured there, and a cancellation of half the digits or more is listed.
+  divisor is 0. All that's computed from it is lost too, even an int such as its `floor`, and its
+  decisions are unchecked. Rounding is still measured there, and a cancellation of half the digits
+  or more is listed.
 
 ## What's proved, and what's only tested
 

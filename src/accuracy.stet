@@ -41,7 +41,8 @@ pub fn of(number: Value, digits: Digits) -> Accuracy {
 // The accuracy of an operation's worse operand.
 pub fn of_operands(operation: Operation, digits: Digits) -> Accuracy {
   match operation.kind {
-    :conversion => :exact
+    :literal => :exact
+    :from_int(int) => if int.loss() is none { :exact } else { :unknown }
     :sqrt(operand) => of(operand.value, digits)
     :binary(_, a, b) => worse(of(a.value, digits), of(b.value, digits))
   }

@@ -1,6 +1,7 @@
 // Makes each decision by the rounded numbers, and keeps a tally of what their shadows would say.
 import ./arithmetic { exact_order }
 import ./fraction { Fraction }
+import ./int_value { IntValue }
 import ./program { Relation, Site }
 import ./value { Number }
 
@@ -89,9 +90,10 @@ pub fn Decisions.compare(edit self, site: Site, a: Number, relation: Relation, b
 }
 
 // Returns none if the rounded number's floor doesn't fit in an Int.
-pub fn Decisions.floor(edit self, site: Site, number: Number) -> Int? {
-  claim result == arithmetic.floor(number.rounded)
-  claim match (result, number.value.shadow()) {
+pub fn Decisions.floor(edit self, site: Site, number: Number) -> IntValue? {
+  claim result?.int == arithmetic.floor(number.rounded)
+  claim if result is some(made) { made.inherits(number.value.shadow()) }
+  claim match (result?.int, number.value.shadow()) {
     (some(below), :exact(x)) =>
       @adds_one(old self, site, true, below * x.bottom() <= x.top() < (below + 1) * x.bottom())
     (some(_), :lost(_)) => @adds_one(old self, site, false, false)
@@ -101,13 +103,14 @@ pub fn Decisions.floor(edit self, site: Site, number: Number) -> Int? {
   answer = try arithmetic.floor(number.rounded)
   verdict = verdict_on(number, exact => exact.floor().to_int() == answer)
   @count(site, verdict, :floor(number, answer))
-  answer
+  int_value.of_number(answer, number.value.shadow())
 }
 
 // Makes an int of a number that's used as one. Returns none unless the rounded number is whole.
-pub fn Decisions.whole(edit self, site: Site, number: Number) -> Int? {
-  claim result == arithmetic.to_int(number.rounded)
-  claim match (result, number.value.shadow()) {
+pub fn Decisions.whole(edit self, site: Site, number: Number) -> IntValue? {
+  claim result?.int == arithmetic.to_int(number.rounded)
+  claim if result is some(made) { made.inherits(number.value.shadow()) }
+  claim match (result?.int, number.value.shadow()) {
     (some(int), :exact(x)) => @adds_one(old self, site, true, x.is_ratio(int, 1))
     (some(_), :lost(_)) => @adds_one(old self, site, false, false)
     (none, _) => identical(self, old self)
@@ -116,7 +119,7 @@ pub fn Decisions.whole(edit self, site: Site, number: Number) -> Int? {
   answer = try arithmetic.to_int(number.rounded)
   verdict = verdict_on(number, exact => exact.compare(Fraction.whole(answer)) == 0)
   @count(site, verdict, :whole(number, answer))
-  answer
+  int_value.of_number(answer, number.value.shadow())
 }
 
 fn verdict_on(number: Number, agrees: fn(Fraction) -> Bool) -> Verdict {

@@ -30,18 +30,18 @@ test "a comparison with a lost shadow is unchecked, however obvious" {
 
 test "a floor is a decision" {
   var decisions = Decisions.new()
-  expect decisions.floor(site, Frozen.of(number("2.5001"))) == 2
-  expect decisions.floor(site, Frozen.of(number("2.9999"))) == 3
-  expect decisions.floor(site, Frozen.of(number("1e-30"))) == 0
+  expect decisions.floor(site, Frozen.of(number("2.5001")))?.int == 2
+  expect decisions.floor(site, Frozen.of(number("2.9999")))?.int == 3
+  expect decisions.floor(site, Frozen.of(number("1e-30")))?.int == 0
   expect decisions.floor(site, Frozen.of(number("1e19"))) is none
   expect decisions.totals() == Counts { agreed: 1, disagreed: 1, unchecked: 1 }
 }
 
 test "so is using a number as an int" {
   var decisions = Decisions.new()
-  expect decisions.whole(site, Frozen.of(number("1230"))) == 1230
-  expect decisions.whole(site, Frozen.of(number("1234"))) == 1230
-  expect decisions.whole(site, Frozen.of(number("2.0001"))) == 2
+  expect decisions.whole(site, Frozen.of(number("1230")))?.int == 1230
+  expect decisions.whole(site, Frozen.of(number("1234")))?.int == 1230
+  expect decisions.whole(site, Frozen.of(number("2.0001")))?.int == 2
   expect decisions.whole(site, Frozen.of(number("2.5"))) is none
   expect decisions.totals() == Counts { agreed: 1, disagreed: 2 }
 }

@@ -62,15 +62,3 @@ table for_ints(operator: Operator) -> IntOperator? {
   :multiply => :multiply
   :divide   => none
 }
-
-// Returns none for a division by zero, or if the result doesn't fit. `div` rounds down, so `mod`
-// has the sign of `b`.
-pub fn apply(operator: IntOperator, a: Int, b: Int) -> Int? {
-  match operator {
-    :add => a.checked_add(b)
-    :subtract => a.checked_sub(b)
-    :multiply => a.checked_mul(b)
-    :div => if b == 0 or (a == Int.min_value() and b == -1) { none } else { a.floor_div(b) }
-    :mod => if b == 0 { none } else { a.floor_mod(b) }
-  }
-}

@@ -2,7 +2,7 @@
 import ./arithmetic { Operator }
 import ./blame { Blame }
 import ./decisions { Decisions }
-import ./ints
+import ./int_value { IntValue }
 import ./losses { Losses }
 import ./notation
 import ./operation { Operation }
@@ -10,7 +10,6 @@ import ./program {
   Argument, ArrayExpr, Branch, Call, Condition, Constant, Element, Expr, ForLoop, IntExpr,
   IntOperator, Program, Routine, Site, Slot, Statement,
 }
-import ./rounding { Scaled }
 import ./value { Number, Setup, Step }
 
 // `stop` is none if the program ran to its end.
@@ -24,7 +23,7 @@ pub data Run {
 
 // An array is printed an element at a time, each with its `index`.
 pub data Printed { site: Site, item: Item, index: Int? = none }
-pub type Item = number(Number) | int(Int)
+pub type Item = number(Number) | int(IntValue)
 pub data Stop { line: Int, message: Text }
 
 pub const default_max_passes = 1_000_000
@@ -36,7 +35,7 @@ const max_zeros = 100_000_000
 const max_stack_depth = 2000
 
 // An `alias` is an array parameter, and holds the position of the cell with the caller's array.
-type Cell = unset | number(Number) | int(Int) | array(List<Number>) | alias(Size)
+type Cell = unset | number(Number) | int(IntValue) | array(List<Number>) | alias(Size)
 
 // How a statement ended.
 type Flow = carry_on | leave_loop | leave_routine(Number?)
@@ -147,10 +146,11 @@ fn Machine.while_loop(edit self, branch: Branch, line: Int) -> Flow {
 
 fn Machine.for_loop(edit self, counting: ForLoop) -> Flow {
   (start, end) = (@evaluate_int(counting.start), @evaluate_int(counting.end))
-  for count in start..end {
+  for count in start.int..end.int {
     // `start + end` may not fit in an Int.
-    mirrored = Int(i128(start) + end - 1 - count)
-    @set(counting.counter, :int(if counting.is_reversed { mirrored } else { count }))
+    mirrored = Int(i128(start.int) + end.int - 1 - count)
+    counter = if counting.is_reversed { end.counted_to(mirrored) } else { start.counted_to(count) }
+    @set(counting.counter, :int(counter))
     if @pass(counting.body) is some(flow) { return flow }
   }
 
@@ -201,7 +201,7 @@ fn Machine.holds(edit self, condition: Condition) -> Bool {
       @decisions.compare(site, a, relation, b)
     }
     :compare_ints(left, relation, right) => {
-      (a, b) = (@evaluate_int(left), @evaluate_int(right))
+      (a, b) = (@evaluate_int(left).int, @evaluate_int(right).int)
       relation.accepts(if a < b { -1 } else if a == b { 0 } else { 1 })
     }
     :opposite(inner) => not @holds(inner)
@@ -217,7 +217,7 @@ fn Machine.number_in(self, slot: Slot) -> Number {
   number
 }
 
-fn Machine.int_in(self, slot: Slot) -> Int {
+fn Machine.int_in(self, slot: Slot) -> IntValue {
   :int(int) = @cells[@base + slot] else panic("the parser let an unset int be read")
   int
 }
@@ -237,7 +237,7 @@ fn Machine.element_at(self, element: Element, index: Int) -> Number {
 }
 
 fn Machine.set_element(edit self, element: Element, update: Operator?, expr: Expr) {
-  index = @evaluate_int(element.index)
+  index = @evaluate_int(element.index).int
   number = if update is some(operator) {
     @apply(operator, @element_at(element, index), @evaluate(expr), element.line)
   } else {
@@ -259,7 +259,7 @@ fn Machine.evaluate_array(edit self, expr: ArrayExpr) -> List<Number> {
     :items(items) => items.map(item => @evaluate(item))
     :variable(slot) => copy @array_in(slot)
     :zeros(size_expr, line) => {
-      size = @evaluate_int(size_expr)
+      size = @evaluate_int(size_expr).int
       if not (0 <= size <= max_zeros) {
         fail Stop {
           line,
@@ -267,7 +267,7 @@ fn Machine.evaluate_array(edit self, expr: ArrayExpr) -> List<Number> {
         }
       }
 
-      List.filled(size, @convert(arithmetic.whole(0), line))
+      List.filled(size, @from_int(int_value.exact(0), line))
     }
   }
 }
@@ -278,10 +278,10 @@ fn Machine.evaluate(edit self, expr: Expr) -> Number {
   match expr {
     :constant(constant) => @constant(constant)
     :variable(slot) => @number_in(slot)
-    :element(element) => @element_at(element, @evaluate_int(element.index))
+    :element(element) => @element_at(element, @evaluate_int(element.index).int)
     :call(call) => @call(call)
       else fail Stop { line: call.line, message: "this call returned no value" }
-    :from_int(int, line) => @convert(arithmetic.whole(@evaluate_int(int)), line)
+    :from_int(int, line) => @from_int(@evaluate_int(int), line)
     :negate(operand, _) => Frozen.of(@evaluate(operand).value.negated())
     :abs(operand, _) => Frozen.of(@evaluate(operand).value.abs())
     :sqrt(operand, line) => @sqrt(@evaluate(operand), line)
@@ -296,13 +296,13 @@ fn Machine.evaluate(edit self, expr: Expr) -> Number {
   }
 }
 
-fn Machine.evaluate_int(edit self, expr: IntExpr) -> Int {
+fn Machine.evaluate_int(edit self, expr: IntExpr) -> IntValue {
   max_depth max_stack_depth
 
   match expr {
-    :constant(int) => int
+    :constant(int) => int_value.exact(int)
     :variable(slot) => @int_in(slot)
-    :length(array) => @array_in(array).size
+    :length(array) => int_value.exact(@array_in(array).size)
     :floor(site, operand) => {
       number = @evaluate(operand)
       @decisions.floor(site, number) else fail not_an_int(number, site)
@@ -311,10 +311,10 @@ fn Machine.evaluate_int(edit self, expr: IntExpr) -> Int {
       number = @evaluate(operand)
       @decisions.whole(site, number) else fail not_an_int(number, site)
     }
-    :negate(operand, line) => apply_to_ints(:subtract, 0, @evaluate_int(operand), line)
+    :negate(operand, line) => negate_int(@evaluate_int(operand), line)
     :abs(operand, line) => {
-      int = @evaluate_int(operand)
-      if int < 0 { apply_to_ints(:subtract, 0, int, line) } else { int }
+      signed = @evaluate_int(operand)
+      if signed.int < 0 { negate_int(signed, line) } else { signed }
     }
     :chain(first, links) => {
       var total = @evaluate_int(first)
@@ -331,24 +331,29 @@ fn not_an_int(number: Number, site: Site) -> Stop {
   Stop { line: site.line, message: "{notation.show(number.rounded)} can't be made an int" }
 }
 
-fn apply_to_ints(operator: IntOperator, a: Int, b: Int, line: Int) -> Int {
-  ints.apply(operator, a, b) else fail Stop {
+fn negate_int(operand: IntValue, line: Int) -> IntValue {
+  apply_to_ints(:subtract, int_value.exact(0), operand, line)
+}
+
+fn apply_to_ints(operator: IntOperator, a: IntValue, b: IntValue, line: Int) -> IntValue {
+  int_value.apply(operator, a, b) else fail Stop {
     line,
-    message: if b == 0 { "division by zero" } else { "an int outgrew 64 bits" },
+    message: if b.int == 0 { "division by zero" } else { "an int outgrew 64 bits" },
   }
 }
 
 fn Machine.constant(edit self, constant: Constant) -> Number {
   if @constants.get(constant.id) is some(number) { return number }
 
-  number = @convert(constant.number, constant.line)
+  step = at_line(constant.line, () => value.convert(constant.number, @setup, constant.line))
+  number = @record(:literal, step, constant.line)
   @constants[constant.id] = number
   number
 }
 
-fn Machine.convert(edit self, number: Scaled, line: Int) -> Number {
-  step = at_line(line, () => value.convert(number, @setup, line))
-  @record(:conversion, step, line)
+fn Machine.from_int(edit self, int: IntValue, line: Int) -> Number {
+  step = at_line(line, () => value.from_int(int, @setup, line))
+  @record(:from_int(int), step, line)
 }
 
 fn Machine.apply(

@@ -8,7 +8,7 @@ fn output(source: Str, chosen: Setup = setup()) -> Text {
   outcome = run(parser.parse(source), chosen, max_passes: 1000)
   var parts = outcome.printed.map(printed => match printed.item {
     :number(number) => notation.show(number.rounded)
-    :int(int) => "int {int}"
+    :int(whole) => "int {whole.int}"
   })
 
   if outcome.stop is some(stop) { parts.push("line {stop.line}: {stop.message}") }

@@ -1,15 +1,17 @@
 // A record of one basic operation, which the interpreter hands over to be examined.
 import ./arithmetic { Operator }
+import ./int_value { IntValue }
 import ./rounding { RelativeError }
 import ./value { Number }
 
 pub data Operation { kind: Kind, result: Number, rounding_error: RelativeError, line: Int }
 
-pub type Kind = conversion | sqrt(Number) | binary(Operator, Number, Number)
+pub type Kind = literal | from_int(IntValue) | sqrt(Number) | binary(Operator, Number, Number)
 
+// The operands that are numbers.
 pub spec fn Operation.operands(self) -> [Number] {
   match @kind {
-    :conversion => []
+    :literal | :from_int(_) => []
     :sqrt(operand) => [operand]
     :binary(_, a, b) => [a, b]
   }
@@ -21,11 +23,13 @@ pub fn Operation.incoming_error(self) -> RelativeError? {
     some(worst) => (every operand in @operands() {
       operand.value.error() is some(error) and error <= worst
     }) and (worst == 0.0 or any operand in @operands() { operand.value.error() == worst })
-    none => any operand in @operands() { operand.value.error() is none }
+    none => (@kind is :from_int(int) and int.loss() is not none)
+      or any operand in @operands() { operand.value.error() is none }
   }
 
   match @kind {
-    :conversion => 0.0
+    :literal => 0.0
+    :from_int(int) => if int.loss() is none { 0.0 } else { none }
     :sqrt(operand) => operand.value.error()
     :binary(_, a, b) => max(try a.value.error(), try b.value.error())
   }

@@ -73,7 +73,7 @@ pub type Expr =
 pub data Constant { id: Int, number: Scaled, as_int: Int?, line: Int }
 pub data Link { operator: Operator, operand: Expr, line: Int }
 
-// An expression whose result is an int, which is never rounded and so needs no shadow.
+// An expression whose result is an int, which is never rounded.
 pub type IntExpr =
   | constant(Int)
   | variable(Slot)

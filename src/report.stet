@@ -1,10 +1,11 @@
 // Writes the report on one run.
 import unicode
-import ./accuracy
+import ./accuracy { Accuracy }
 import ./decisions { Disagreement }
 import ./machine { Printed, Run }
 import ./notation { show, show_error, show_fraction }
 import ./operation { Operation }
+import ./shadow { Loss }
 import ./value { Setup, Value }
 
 pub data Report {
@@ -46,7 +47,10 @@ fn Report.value_row(self, printed: Printed) -> List<Text> {
   subscript = if printed.index is some(index) { "[{index}]" } else { "" }
   place: List<Text> = ["{printed.site.line}", printed.site.text + subscript]
   match printed.item {
-    :int(int) => place + ["{int}"]
+    :int(whole) => match whole.loss() {
+      none => place + ["{whole.int}"]
+      some(loss) => place + ["{whole.int}", marked_lost(loss), "{Accuracy.unknown}"]
+    }
     :number(number) => {
       correct = accuracy.of(number.value, @setup.format.digits)
       place + [show(number.rounded), @shadow(number.value), "{correct}"]
@@ -89,7 +93,7 @@ fn Report.describe(self, operation: Operation) -> Text {
 fn equation(operation: Operation) -> Text {
   outcome = show(operation.result.rounded)
   match operation.kind {
-    :conversion => "stored as {outcome}"
+    :literal | :from_int(_) => "stored as {outcome}"
     :sqrt(operand) => "sqrt({show(operand.rounded)}) = {outcome}"
     :binary(operator, a, b) => "{show(a.rounded)} {operator.symbol} {show(b.rounded)} = {outcome}"
   }
@@ -174,9 +178,11 @@ fn Report.shadow(self, number: Value) -> Text {
   match number.shadow() {
     :exact(fraction) if @shows_fractions => "{fraction}"
     :exact(fraction) => show_fraction(fraction, @setup.format.digits + extra_digits)
-    :lost(loss) => "lost ({loss.cause.description} at line {loss.line})"
+    :lost(loss) => marked_lost(loss)
   }
 }
+
+fn marked_lost(loss: Loss) -> Text { "lost ({loss.cause.description} at line {loss.line})" }
 
 // Lays out a table whose first row is its heading, with a note under each of the others.
 fn table_with_notes(rows: [List<Text>], notes: [Text]) -> Text {

@@ -2,6 +2,7 @@
 // observe, which is a rounded number or a fault, comes from the rounded operands alone.
 import ./arithmetic { Operator }
 import ./fraction { Fraction }
+import ./int_value { IntValue }
 import ./rounding {
   Format, RelativeError, Rounding, Scaled, append_zeros, estimate_exponent, relative_error,
 }
@@ -49,7 +50,7 @@ pub fn Value.shadow(self) -> read Shadow { @shadow }
 
 pub fn Value.error(self) -> RelativeError? { @error }
 
-// Makes a value of a literal or an int.
+// Makes a value of a literal.
 pub fn convert(number: Scaled, setup: Setup, line: Int) -> Step {
   claim fails == not is_in_range(arithmetic.convert(number, setup.format))
   claim if succeeds { result.has_outcome(arithmetic.convert(number, setup.format)) }
@@ -59,6 +60,23 @@ pub fn convert(number: Scaled, setup: Setup, line: Int) -> Step {
   }
 
   finish(arithmetic.convert(number, setup.format), shadow.of_scaled(number, setup.limit, line))
+}
+
+pub fn from_int(source: IntValue, setup: Setup, line: Int) -> Step {
+  spec number = arithmetic.whole(source.int)
+  claim fails == not is_in_range(arithmetic.convert(number, setup.format))
+  claim if succeeds { result.has_outcome(arithmetic.convert(number, setup.format)) }
+
+  claim if succeeds {
+    result.value.shadow == match source.loss() {
+      some(loss) => :lost(loss)
+      none => shadow.of_scaled(number, setup.limit, line)
+    }
+  }
+
+  whole = arithmetic.whole(source.int)
+  loss = source.loss() else return convert(whole, setup, line)
+  finish(arithmetic.convert(whole, setup.format), :lost(loss))
 }
 
 pub fn apply(operator: Operator, a: Value, b: Value, setup: Setup, line: Int) -> Step {
