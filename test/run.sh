@@ -46,6 +46,11 @@ expect_exit 0 "$PROGRAM" run harmonic --digits 16
 expect_text out '14.392726722'
 expect_text out 'lost (too large at line 1)'
 
+# With a higher limit, the same sum keeps a shadow of 43,000 digits. This takes a few seconds.
+echo 's = 0; for i in 1..100001 { s += 1 / i }; print s' > harmonic
+expect_exit 0 timeout 60 "$PROGRAM" run harmonic --shadow-limit 100000
+expect_text out '12.090146129…'
+
 echo 'x = 0; while x < 5000 { x += 1 }' > stalled
 expect_exit 1 "$PROGRAM" run stalled --digits 3
 expect_text err "didn't end in 1,000,000 passes"
