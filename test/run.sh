@@ -51,6 +51,15 @@ echo 's = 0; for i in 1..100001 { s += 1 / i }; print s' > harmonic
 expect_exit 0 timeout 60 "$PROGRAM" run harmonic --shadow-limit 100000
 expect_text out '12.090146129…'
 
+# An operation on one long shadow takes time in proportion to its length, whichever it is. Here x
+# has 49,000 digits, and each run takes a fraction of a second.
+for statement in 'y = x + 0.7' 'y = 0.7 + x' 'y = x - 0.7' 'y = 0.7 - x' 'y = x * 0.7' \
+  'y = 0.7 * x' 'y = x / 0.7' 'y = 0.7 / x' 'y = abs(-x)' 'y = floor(x)' 'if x < 0.7 {}'; do
+  echo "x = 1.000001; for i in 0..13 { x *= x }; for i in 0..3000 { $statement }" > repeated
+  timeout 15 "$PROGRAM" run repeated --shadow-limit 100000 > out ||
+    { echo "$statement failed, or took too long"; exit 1; }
+done
+
 echo 'x = 0; while x < 5000 { x += 1 }' > stalled
 expect_exit 1 "$PROGRAM" run stalled --digits 3
 expect_text err "didn't end in 1,000,000 passes"
