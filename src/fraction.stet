@@ -50,20 +50,30 @@ pub fn Fraction.abs(self) -> Fraction {
   Fraction { numerator: @numerator.abs(), denominator: @denominator }
 }
 
+// The greatest common divisor of two long numbers takes far longer than anything else here. So the
+// operations below look for one only between the parts that can share a factor, given that their
+// operands are in lowest terms. If one operand is short, so is one number in each such pair.
 pub fn Fraction.add(self, other: Fraction) -> Fraction {
   claim result.is_ratio(
     @top() * other.bottom() + other.top() * @bottom(),
     @bottom() * other.bottom(),
   )
 
-  top = @numerator.mul(other.denominator).add(other.numerator.mul(@denominator))
-  Fraction.ratio(top, @denominator.mul(other.denominator))
+  common = @denominator.magnitude.gcd(other.denominator.magnitude).to_integer()
+  (mine, theirs) = (divide_evenly(@denominator, common), divide_evenly(other.denominator, common))
+  sum = Fraction.ratio(@numerator.mul(theirs).add(other.numerator.mul(mine)), common)
+  Fraction { numerator: sum.numerator, denominator: sum.denominator.mul(mine).mul(theirs) }
 }
 
 pub fn Fraction.multiply(self, other: Fraction) -> Fraction {
   claim result.is_ratio(@top() * other.top(), @bottom() * other.bottom())
 
-  Fraction.ratio(@numerator.mul(other.numerator), @denominator.mul(other.denominator))
+  left = Fraction.ratio(@numerator, other.denominator)
+  right = Fraction.ratio(other.numerator, @denominator)
+  Fraction {
+    numerator: left.numerator.mul(right.numerator),
+    denominator: left.denominator.mul(right.denominator),
+  }
 }
 
 // Returns none if `other` is 0.
@@ -74,7 +84,10 @@ pub fn Fraction.divide(self, other: Fraction) -> Fraction? {
   }
 
   if other.numerator.is_zero() { return none }
-  Fraction.ratio(@numerator.mul(other.denominator), @denominator.mul(other.numerator))
+  @multiply(Fraction {
+    numerator: other.denominator.mul_int(other.numerator.sign()),
+    denominator: other.numerator.abs(),
+  })
 }
 
 // Whether this has the square of `root`'s numerator over the square of its denominator.

@@ -38,3 +38,14 @@ test "a long common factor is divided out in full" (top: i32, bottom: u32, facto
   expect reduced.numerator.to_int() == top / divisor
   expect reduced.denominator.to_int() == (Int(bottom) + 1) / divisor
 }
+
+// The operations divide out only the factors that their operands can share, and have to miss none.
+test "every operation gives what reducing its whole result would" (a: i8, b: u8, c: i8, d: u8) {
+  (x, y) = (ratio(a, Int(b) + 1), ratio(c, Int(d) + 1))
+  (left, right) = (Int(a) * (Int(d) + 1), Int(c) * (Int(b) + 1))
+  bottom = (Int(b) + 1) * (Int(d) + 1)
+  expect x.add(y) == ratio(left + right, bottom)
+  expect x.add(x.negated()) == Fraction.whole(0)
+  expect x.multiply(y) == ratio(Int(a) * c, bottom)
+  if c != 0 { expect x.divide(y) == ratio(left, right) }
+}
