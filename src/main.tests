@@ -167,3 +167,10 @@ test "an int that's made of a lost shadow doesn't pass for exact" with scenarios
     expect report.contains("Decisions: 0 agreed with the shadow, 0 disagreed, 2 unchecked\n")
   })
 }
+
+test "the help for --top doesn't offer a value that's refused" with scenarios {
+  with_program("", () => {
+    expect run_command("run p --top 0").exit_code == 2
+    expect run_command("run --help").stdout.contains("how many lines to rank (at least 1)")
+  })
+}
