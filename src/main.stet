@@ -40,7 +40,7 @@ data SweepOptions {
 
 const default_shadow_limit = 1000
 
-type Top = Size where it >= 1, "has to be at least 1"
+type Top = Int where it >= 1
 type ShadowDigits = Int where 0 <= it <= 1_000_000, "has to be from 0 to 1,000,000"
 
 Command is cli.Cli

@@ -171,6 +171,7 @@ test "an int that's made of a lost shadow doesn't pass for exact" with scenarios
 test "the help for --top doesn't offer a value that's refused" with scenarios {
   with_program("", () => {
     expect run_command("run p --top 0").exit_code == 2
+    expect run_command("run - --top {Int.max_value()}", input: "x = 1 / 3").exit_code == 0
     expect run_command("run --help").stdout.contains("how many lines to rank (at least 1)")
   })
 }

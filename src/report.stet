@@ -12,7 +12,7 @@ pub data Report {
   run: read Run,
   setup: read Setup,
   source_lines: List<Str>,
-  top: Size,              // The ranking is cut off after this many lines.
+  top: Int,               // The ranking is cut off after this many lines.
   shows_fractions: Bool,  // Shadows are written in full, and not as decimals that are cut short.
 }
 
