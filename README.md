@@ -52,6 +52,9 @@ Build it with `stet build -o shadow`.
 | `--from`, `--to` | sweep | the precisions to try | 2 and 16 |
 | `-k`, `--keep` | sweep | the correct digits that a value has to keep | 3 |
 
+A high `--shadow-limit` can be slow. An operation on one long shadow takes time in proportion to its
+length, but one on two long shadows can take its square.
+
 The file `-` is standard input. The exit code is 1 for a mistake in the program or a `run` that
 stopped early, 2 for a wrong option or an unreadable file, and 3 if output was lost.
 
@@ -115,13 +118,15 @@ and that the reports lay out what those gave, is only tested.
 
 1. **Rounding.** `+ - * /`, `sqrt`, and storing a literal or an int give the exact result rounded
    once, by the digits and the rule that were chosen. A literal's digits are read exactly. Its minus
-   sign and the arithmetic of ints are only tested.
+   sign, the arithmetic of ints and the exponent at which a run stops are only tested.
 2. **The path.** The rounded result of each operation, whether it fails, and the answer to each
    decision come from the rounded operands alone. The build refuses an interpreter that reads a
    shadow or anything that's recorded of one, or compares them with `==`. That a whole program takes
    the same path at any shadow limit is tested.
 3. **Shadows.**
    - A shadow is a fraction only if its operands' are, and is then the exact result.
+   - An int that's made of a lost shadow is lost, and so are the ints and numbers that are computed
+     from it. That it's marked when it's printed is only tested.
    - It's lost only for the cause that's named: its reduced fraction is over the limit, it's
      undefined, or it's the root of a fraction whose parts aren't both squares. That reducing a
      fraction goes all the way to lowest terms is only tested.
