@@ -240,5 +240,7 @@ pub fn to_int(number: Scaled) -> Int? {
 }
 
 pub fn whole(number: Int) -> Scaled {
+  claim order_to_int(result, number) == 0
+
   Scaled { coefficient: Integer.from_int(number), exponent: 0 }
 }
