@@ -7,7 +7,7 @@
   cross a long array. So the language has exact `int`s for counting, beside its numbers.
 - **What is the shadow of a square root that's no fraction?** It's lost, like one that's too large.
   So nothing that's computed from it survives a sweep, and a cancellation after it isn't ranked, or
-  even listed if it takes under half the digits. Tight bounds in place of a fraction could mend both.
+  even listed if it takes under half the digits. Tight bounds on the root could mend both.
 - **What is the shadow after a comparison has gone astray?** It's the exact result of the steps that
   the rounded program took, and not of the path that an exact program would have taken.
   The same goes for `floor`. After `y = floor(1 / 3 * 3)`, y is 0 and is rated exact, and only the

@@ -52,8 +52,8 @@ Build it with `stet build -o shadow`.
 | `--from`, `--to` | sweep | the precisions to try | 2 and 16 |
 | `-k`, `--keep` | sweep | the correct digits that a value has to keep | 3 |
 
-A high `--shadow-limit` can be slow. An operation on one long shadow takes time in proportion to its
-length, but one on two long shadows can take its square.
+A high `--shadow-limit` can be slow. An operation on one long shadow takes time roughly in
+proportion to its length, but one on two long shadows can take its square.
 
 The file `-` is standard input. The exit code is 1 for a mistake in the program or a `run` that
 stopped early, 2 for a wrong option or an unreadable file, and 3 if output was lost.
