@@ -1,19 +1,9 @@
 # Notes
 
 ## Open questions about the spec
-- **Are the significant digits decimal or binary?** They're taken as decimal. So 7 digits is like
-  a 32-bit float, but doesn't make the same errors.
-- **Are loop counters and indexes rounded too?** At 2 digits, 100 + 1 is 100, and no loop could
-  cross a long array. So the language has exact `int`s for counting, beside its numbers.
-- **What is the shadow of a square root that's no fraction?** It's lost, like one that's too large.
-  So nothing that's computed from it survives a sweep, and a cancellation after it isn't ranked, or
-  even listed if it takes under half the digits. Tight bounds on the root could mend both.
-- **What is the shadow after a comparison has gone astray?** It's the exact result of the steps that
-  the rounded program took, and not of the path that an exact program would have taken.
-  The same goes for `floor`. After `y = floor(1 / 3 * 3)`, y is 0 and is rated exact, and only the
-  list of decisions says otherwise. Such a value could be marked, or its shadow lost.
-- **Does the ranking go by a line's total error, or by the harm to what's printed?** It goes by the
-  total. So a harmless line in a long loop can outrank one cancellation that ruins the answer.
+- **Should a value get a caution if exact arithmetic would have stopped before it?** In
+  `x = 1 / (1 / 3 * 3 - 1); print 5`, only the exact divisor is 0. That's no decision, so the 5 has
+  no caution. The shadow of x is lost as undefined, and any decision on x is unchecked.
 
 ## Rules that must always hold
 1. Each basic operation gives its exact result rounded once, to my digits and by my rule.
@@ -24,8 +14,24 @@
    be checked is never counted as agreeing.
 5. A line is blamed only for error that it introduced or magnified, and the worst line comes first.
 6. I'm never told that a formula survives a precision at which it failed or couldn't be checked.
+7. If a value is shown with no caution, exact arithmetic would have made every decision before it
+   the same way.
+8. A program gives the same report whichever line ends it was saved with.
 
 ## Other rules that a user would notice
+- Digits are decimal, so 7 digits is like a 32-bit float, but doesn't make the same errors. Ints are
+  exact, at any precision.
+- An irrational root loses its shadow. So nothing that's computed from it survives a sweep, and a
+  cancellation after it isn't ranked, or even listed if it takes under half the digits.
+- A shadow follows the steps that the rounded program took. After `y = floor(1 / 3 * 3)`, y is 0 and
+  is rated exact, and it's the caution that warns of it.
+- A value's caution names the line of the run's first disagreement, by time, if that came before the
+  value was printed. Otherwise it names the first unchecked decision, if that did. This goes for
+  numbers, ints and elements, whether or not they depend on the decision.
+- The items of a `print` are taken from left to right, and each comes after the decisions in its own
+  expression. An array is one item, so its elements all get the same caution.
+- Lines are ranked by their total error. So a harmless line in a long loop can outrank one
+  cancellation that ruins the answer.
 - A number's exponent can go to about a billion either way. Beyond that the run stops, and there are
   no infinities or subnormals. It also stops at a rounded division by zero, the root of a rounded
   negative number, a bad index, and an int that outgrows 64 bits. The report is still printed.
@@ -36,7 +42,8 @@
 - A literal with a point or an exponent is never an int, so `n * 1.0` is a number.
 - An int that comes from a lost shadow passes the loss on through arithmetic, and to a counter that
   starts from it. As an index, a length, the far end of a loop or a side of a comparison of ints, it
-  only chooses the steps, and the one unchecked decision is the one that made it.
+  only chooses the steps, and the one unchecked decision is the one that made it. What's printed
+  afterwards gets the caution.
 - `div` and `floor` round down, and `mod` has the sign of its divisor.
 - A `for` loop reads its bounds once, and its counter can't be assigned. `else` goes on the line of
   the `}` before it.
