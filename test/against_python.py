@@ -40,6 +40,8 @@ def read_value(rounded, shadow=None, correct=None):
 
 def read_report(result):
     report = result.stdout
+    values = section(report, "Values")
+    cautions = [row.pop() if row[-1].startswith("after ") else None for row in values]
     stop = re.search(r"^Stopped early at line (\d+)", report, re.MULTILINE)
     totals = re.search(r"Decisions: (\d+) agreed with the shadow, (\d+) disagreed, (\d+)", report)
     decisions = section(report, "Decisions")
@@ -48,7 +50,9 @@ def read_report(result):
     return {
         "exit code": result.returncode,
         "stop": stop and int(stop[1]),
-        "values": [(int(line), read_value(*cells)) for line, _, *cells in section(report, "Values")],
+        "values": [(int(line), read_value(*cells)) for line, _, *cells in values],
+        "cautions": cautions,
+        "has a column of cautions": "correct digits  caution\n" in report,
         "totals": tuple(map(int, totals.groups())) if totals else (0, 0, 0),
         "decisions": sorted((*map(int, row[:4]), note[0].split(":")[0])
                             for row, note in zip(decisions[::2], decisions[1::2])),
@@ -88,6 +92,8 @@ def expected_report(run):
         "exit code": 1 if run.stop_line else 0,
         "stop": run.stop_line,
         "values": [(node.line, rated(item)) for node, item in run.printed],
+        "cautions": run.cautions,
+        "has a column of cautions": any(run.cautions),
         "totals": tuple(run.decisions()[verdict] for verdict in ["agreed", "disagreed", "unchecked"]),
         "decisions": sorted(
             (node.line, each.count("disagreed"), each.count("unchecked"), len(each), note(each))
@@ -114,6 +120,7 @@ def check_runs(program, source, seen):
 
         seen["stopped" if run.stop_line else "finished"] += 1
         seen.update({loss.why for loss in run.losses})
+        seen.update({caution.split(" at ")[0] if caution else "no caution" for caution in run.cautions})
         seen["magnified"] += any(charge.magnified for each in run.charges.values() for charge in each)
         for node, verdicts in run.verdicts.items():
             kind = node.kind if node.kind in ("compare", "floor") else "int"
@@ -173,4 +180,4 @@ for _ in range(1000):
     source = source_of(program)
     check_runs(program, source, seen)
     check_sweep(program, source, seen)
-assert len(seen) == 18 and min(seen.values()) >= 20, f"the programs were too tame: {seen}"
+assert len(seen) == 21 and min(seen.values()) >= 20, f"the programs were too tame: {seen}"

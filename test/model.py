@@ -93,14 +93,16 @@ def operands(node):
 class Run:
     """One run of a program, and all that its report should say.
 
-    `printed` pairs each print statement with an item. `verdicts` has a list for each decision, and
-    `charges` one for each line that added error.
+    `printed` pairs each print statement with an item, and `cautions` has a text or None for each of
+    those. `verdicts` has a list for each decision, and `charges` one for each line that added
+    error. `history` has the verdict and the line of every decision, in the order of time.
     """
 
     def __init__(self, program, digits, rule, limit):
         self.digits, self.rule, self.ceiling = digits, rule, 10**limit
         self.variables, self.literals = {"xs": []}, {}
         self.printed, self.verdicts, self.stop_line = [], defaultdict(list), None
+        self.cautions, self.history = [], []
         self.charges, self.losses, self.operations, self.without_shadow = {}, Counter(), 0, 0
         try:
             self.block(program)
@@ -109,6 +111,13 @@ class Run:
 
     def decisions(self):
         return Counter(verdict for each in self.verdicts.values() for verdict in each)
+
+    def caution(self):
+        for wanted, name in [("disagreed", "a disagreement"), ("unchecked", "an unchecked decision")]:
+            lines = [line for verdict, line in self.history if verdict == wanted]
+            if lines:
+                return f"after {name} at line {lines[0]}"
+        return None
 
     def keep(self, exact, line):
         fits = max(abs(exact.numerator), exact.denominator) < self.ceiling
@@ -170,10 +179,12 @@ class Run:
     def decide(self, node, question, *values):
         answer = question(*(value.rounded for value in values))
         if first_loss(*values):
-            self.verdicts[node].append("unchecked")
+            verdict = "unchecked"
         else:
             agrees = question(*(value.shadow for value in values)) == answer
-            self.verdicts[node].append("agreed" if agrees else "disagreed")
+            verdict = "agreed" if agrees else "disagreed"
+        self.verdicts[node].append(verdict)
+        self.history.append((verdict, node.line))
         return answer
 
     def number(self, node):
@@ -282,6 +293,7 @@ class Run:
             name = "xs" if parts[0].kind == "xs" else parts[0].parts[0]
             items = variables[name] if name == "xs" else [variables[name]]
             self.printed += [(node, item) for item in items]
+            self.cautions += [self.caution()] * len(items)
         elif kind == "if":
             self.block(parts[1] if self.holds(parts[0]) else parts[2])
         elif kind in ("for", "while"):
