@@ -12,9 +12,9 @@ Build it with `stet build -o shadow`.
     4 digits, rounding half_even, shadows of up to 1,000 digits
 
     Values
-      line  value  rounded  shadow      correct digits
-        10  steps  4
-        10  t      1.333    1.3333333…  3.6
+      line  value  rounded  shadow      correct digits  caution
+        10  steps  4                                    after a disagreement at line 6
+        10  t      1.333    1.3333333…  3.6             after a disagreement at line 6
 
     Lines that added relative error, worst first
       line  introduced  magnified  source
@@ -105,6 +105,9 @@ stopped early, 2 for a wrong option or an unreadable file, and 3 if output was l
 - **Decisions** are comparisons of numbers, `floor`, and numbers used as ints. The rounded numbers
   always decide. So a shadow is the exact result of the steps that the rounded program took, and
   after a disagreement an exact program might have given something else.
+- A value has a **caution** if it was printed after a decision that disagreed, or else after one
+  that was unchecked, whether or not it depends on that decision. It names the line of the first.
+  The column is there only if some value has one.
 - A shadow is **lost** if it's too large, an irrational root, or undefined, as when only the exact
   divisor is 0. All that's computed from it is lost too, even an int such as its `floor`, and its
   decisions are unchecked. Rounding is still measured there, and a cancellation of half the digits
@@ -155,5 +158,6 @@ Each measure of error has to be from 0 to 1 in the same way. It isn't proved tha
 **The tests** include a plain interpreter in Python, on `decimal` and `fractions`, so the scripts
 need python3. It's compared with the tool on 1,000 random programs with arrays, routines, ints and
 loops, each run at three shadow limits and swept over six precisions. The values, stops, correct
-digits, decisions, losses, blame, ranking and verdicts all have to match. Recursion, unbracketed
-chains of operators, mistakes in source and the list of cancellations are left to the other tests.
+digits, cautions, decisions, losses, blame, ranking and verdicts all have to match. Recursion,
+unbracketed chains of operators, mistakes in source and the list of cancellations are left to the
+other tests.

@@ -5,7 +5,8 @@ import ./int_value { IntValue }
 import ./program { Relation, Site }
 import ./value { Number }
 
-pub type Decisions { tallies: Map<Int, Tally> }
+// `doubt` is the first disagreement, by time, or until there's one, the first unchecked decision.
+pub type Decisions { tallies: Map<Int, Tally>, doubt: Doubt? = none }
   claim every id, tally in @tallies {
     tally.site.id == id and (tally.first_disagreement is none) == (tally.counts.disagreed == 0)
   }
@@ -26,6 +27,17 @@ pub type Question =
   | whole(Number, answer: Int)
 
 type Verdict = agreed | disagreed | unchecked
+
+pub type Doubt = disagreement(line: Int) | unchecked(line: Int)
+
+// As with a Value, `==` would let the interpreter steer by what the shadows said.
+sealed NoEquality
+
+// The doubt at one moment of a run, which the interpreter can keep but can't read.
+pub type Caution { doubt: Doubt?, no_equality: NoEquality<()> }
+
+// package.stet keeps this from the interpreter.
+pub fn Caution.doubt(self) -> Doubt? { @doubt }
 
 pub fn Decisions.new() -> Decisions { Decisions { tallies: Map() } }
 
@@ -145,7 +157,16 @@ fn Decisions.count(edit self, site: Site, verdict: Verdict, question: Question) 
   if verdict == :disagreed and tally.first_disagreement is none {
     tally.first_disagreement = Disagreement { occasion: tally.counts.total(), question }
   }
+
+  match (verdict, @doubt) {
+    (:disagreed, none | some(:unchecked(_))) => @doubt = :disagreement(site.line)
+    (:unchecked, none) => @doubt = :unchecked(site.line)
+    else => {}
+  }
 }
+
+// Returns the caution for a value that's printed now.
+pub fn Decisions.caution(self) -> Caution { Caution { doubt: @doubt, no_equality: NoEquality(()) } }
 
 // These are in the order of the source.
 pub fn Decisions.by_site(self) -> List<Tally> {

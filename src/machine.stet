@@ -1,7 +1,7 @@
 // Runs a program. This module passes shadows along inside their values, and can't read them.
 import ./arithmetic { Operator }
 import ./blame { Blame }
-import ./decisions { Decisions }
+import ./decisions { Caution, Decisions }
 import ./int_value { IntValue }
 import ./losses { Losses }
 import ./notation
@@ -22,7 +22,7 @@ pub data Run {
 }
 
 // An array is printed an element at a time, each with its `index`.
-pub data Printed { site: Site, item: Item, index: Int? = none }
+pub data Printed { site: Site, item: Item, index: Int?, caution: Caution }
 pub type Item = number(Number) | int(IntValue)
 pub data Stop { line: Int, message: Text }
 
@@ -106,7 +106,7 @@ fn Machine.execute(edit self, statement: Statement) -> Flow {
     :print_number(site, expr) => @print(site, :number(@evaluate(expr)))
     :print_int(site, expr) => @print(site, :int(@evaluate_int(expr)))
     :print_array(site, expr) => for index, number in @evaluate_array(expr) {
-      @printed.push(Printed { site, item: :number(number), index })
+      @print(site, :number(number), index)
     }
     :choose(branches, otherwise) => return @choose(branches, otherwise)
     :while_loop(branch, line) => return @while_loop(branch, line)
@@ -120,7 +120,9 @@ fn Machine.execute(edit self, statement: Statement) -> Flow {
   :carry_on
 }
 
-fn Machine.print(edit self, site: Site, take item: Item) { @printed.push(Printed { site, item }) }
+fn Machine.print(edit self, site: Site, take item: Item, index: Int? = none) {
+  @printed.push(Printed { site, item, index, caution: @decisions.caution() })
+}
 
 fn Machine.choose(edit self, branches: [Branch], otherwise: [Statement]) -> Flow {
   for branch in branches {

@@ -159,9 +159,9 @@ test "an int that's made of a lost shadow doesn't pass for exact" with scenarios
     report = run_command("run p").stdout
     expect report.contains("""
       Values
-        line  value  rounded  shadow                      correct digits
-           5  n      573      lost (too large at line 2)  unknown
-           5  y      0.573    lost (too large at line 2)  unknown
+        line  value  rounded  shadow                      correct digits  caution
+           5  n      573      lost (too large at line 2)  unknown         after an unchecked decision at line 3
+           5  y      0.573    lost (too large at line 2)  unknown         after an unchecked decision at line 3
 
       """)
     expect report.contains("Decisions: 0 agreed with the shadow, 0 disagreed, 2 unchecked\n")

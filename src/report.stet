@@ -1,7 +1,7 @@
 // Writes the report on one run.
 import unicode
 import ./accuracy { Accuracy }
-import ./decisions { Disagreement }
+import ./decisions { Disagreement, Doubt }
 import ./machine { Printed, Run }
 import ./notation { show, show_error, show_fraction }
 import ./operation { Operation }
@@ -18,6 +18,9 @@ pub data Report {
 
 // A shadow is shown with this many more digits than the rounded number beside it.
 const extra_digits = 4
+
+// An int's row may stop short of this position in the table of values.
+const caution_column = 5
 
 pub fn Report.text(self) -> Text {
   [@heading(), @values(), @ranking(), @decisions(), @losses(), @cancellations()]
@@ -39,6 +42,7 @@ fn Report.values(self) -> Text {
   if @run.printed.is_empty() { return "" }
 
   var rows: List<List<Text>> = [["line", "value", "rounded", "shadow", "correct digits"]]
+  if @run.printed.any(printed => printed.caution.doubt() is not none) { rows[0].push("caution") }
   for printed in @run.printed { rows.push(@value_row(printed)) }
   "Values\n" + indented(unicode.format_table(rows, [:right]))
 }
@@ -46,7 +50,7 @@ fn Report.values(self) -> Text {
 fn Report.value_row(self, printed: Printed) -> List<Text> {
   subscript = if printed.index is some(index) { "[{index}]" } else { "" }
   place: List<Text> = ["{printed.site.line}", printed.site.text + subscript]
-  match printed.item {
+  var row = match printed.item {
     :int(whole) => match whole.loss() {
       none => place + ["{whole.int}"]
       some(loss) => place + ["{whole.int}", marked_lost(loss), "{Accuracy.unknown}"]
@@ -55,6 +59,20 @@ fn Report.value_row(self, printed: Printed) -> List<Text> {
       correct = accuracy.of(number.value, @setup.format.digits)
       place + [show(number.rounded), @shadow(number.value), "{correct}"]
     }
+  }
+
+  if printed.caution.doubt() is some(doubt) {
+    row.grow_to(caution_column, "")
+    row.push(caution_text(doubt))
+  }
+
+  row
+}
+
+fn caution_text(doubt: Doubt) -> Text {
+  match doubt {
+    :disagreement(line) => "after a disagreement at line {line}"
+    :unchecked(line) => "after an unchecked decision at line {line}"
   }
 }
 
