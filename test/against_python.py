@@ -13,7 +13,7 @@ from collections import Counter
 from decimal import Decimal
 from fractions import Fraction
 
-from model import MAX_PASSES, Lost, Run, Value, Whole, correct_digits, error_of
+from model import MAX_PASSES, Lost, Run, Value, Whole, correct_digits, error_of, written
 from programs import random_program, source_of
 
 RULES = ["half_even", "half_up", "half_down", "up", "down", "ceiling", "floor"]
@@ -56,6 +56,7 @@ def read_report(result):
         "totals": tuple(map(int, totals.groups())) if totals else (0, 0, 0),
         "decisions": sorted((*map(int, row[:4]), note[0].split(":")[0])
                             for row, note in zip(decisions[::2], decisions[1::2])),
+        "gives a difference": "differ by" in report,
         "ranking": [(int(row[0]), float(row[1]), float(row[2]), note[0].split("correct digits ")[1])
                     for row, note in zip(ranking[::2], ranking[1::2])],
         "losses": sorted((Lost(why, int(line)), int(times))
@@ -98,6 +99,7 @@ def expected_report(run):
         "decisions": sorted(
             (node.line, each.count("disagreed"), each.count("unchecked"), len(each), note(each))
             for node, each in run.verdicts.items() if set(each) != {"agreed"}),
+        "gives a difference": False,
         "ranking": expected_ranking(run),
         "losses": sorted(run.losses.items()),
         "share lost": (run.without_shadow, run.operations) if run.without_shadow else None,
@@ -110,11 +112,44 @@ def compare(found, expected, options, source, result):
                                                f"{part}: {found[part]}\nexpected {expected[part]}")
 
 
+def read_notes(report):
+    """Returns the line of each disagreement, with the numbers that its note gives for the shadows."""
+    def numbers(text):
+        return [(Decimal(word.replace("…", "")), "…" in word) for word in re.findall(r"-?\d\S*", text)]
+
+    rows = section(report, "Decisions")
+    return sorted((int(row[0]), numbers(note[0].split(", but ")[1]))
+                  for row, note in zip(rows[::2], rows[1::2]) if row[1] != "0")
+
+
+def expected_notes(run):
+    def numbers(decision):
+        shadows = [value.shadow for value in decision.values]
+        shown = [written(shadow, run.digits) for shadow in shadows]
+        if len(set(shadows)) == 2 and any(is_cut for _, is_cut in shown):
+            shown.append(written(max(shadows) - min(shadows), run.digits))
+        return shown
+
+    firsts = {each.node: each for each in reversed(run.history) if each.verdict == "disagreed"}
+    return sorted((node.line, numbers(first)) for node, first in firsts.items())
+
+
+def check_notes(run, source, options, seen):
+    result = shadow_command("run", source, options)
+    notes = expected_notes(run)
+    compare({"notes": read_notes(result.stdout)}, {"notes": notes}, options, source, result)
+    seen.update({f"note with {len(numbers)} numbers" for _, numbers in notes})
+
+
 def check_runs(program, source, seen):
     digits, rule = random.choice([1, 2, 3, 4, 7, 16, 100]), random.choice(RULES)
     for limit in [0, 6, 1000]:
         run = Run(program, digits, rule, limit)
-        options = f"-d {digits} -r {rule} --shadow-limit {limit} --fractions --top 1000"
+        options = f"-d {digits} -r {rule} --shadow-limit {limit} --top 1000"
+        if run.decisions()["disagreed"]:
+            check_notes(run, source, options, seen)
+
+        options += " --fractions"
         result = shadow_command("run", source, options)
         compare(read_report(result), expected_report(run), options, source, result)
 
@@ -180,4 +215,4 @@ for _ in range(1000):
     source = source_of(program)
     check_runs(program, source, seen)
     check_sweep(program, source, seen)
-assert len(seen) == 21 and min(seen.values()) >= 20, f"the programs were too tame: {seen}"
+assert len(seen) == 24 and min(seen.values()) >= 20, f"the programs were too tame: {seen}"

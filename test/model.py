@@ -21,6 +21,7 @@ Lost = namedtuple("Lost", "why line")
 # An int is its own shadow, so `shadow` is None or a Lost.
 Whole = namedtuple("Whole", "int shadow", defaults=[None])
 Charge = namedtuple("Charge", "introduced magnified inputs result")
+Decision = namedtuple("Decision", "verdict node values")
 
 
 class Stop(Exception):
@@ -73,6 +74,12 @@ def correct_digits(values, digits):
     return f"{tenths // 10}.{tenths % 10}"
 
 
+def written(shadow, digits):
+    """Returns the number that's shown for a shadow, and whether it's cut short."""
+    cutter = context(digits + 4, "down")
+    return cutter.divide(shadow.numerator, shadow.denominator), bool(cutter.flags[decimal.Inexact])
+
+
 def is_int(node):
     return can_be_int(node) and (node.kind in ("int", "len", "floor", "div", "mod")
                                  or any(map(is_int, operands(node))))
@@ -95,7 +102,7 @@ class Run:
 
     `printed` pairs each print statement with an item, and `cautions` has a text or None for each of
     those. `verdicts` has a list for each decision, and `charges` one for each line that added
-    error. `history` has the verdict and the line of every decision, in the order of time.
+    error. `history` has every Decision, in the order of time.
     """
 
     def __init__(self, program, digits, rule, limit):
@@ -114,7 +121,7 @@ class Run:
 
     def caution(self):
         for wanted, name in [("disagreed", "a disagreement"), ("unchecked", "an unchecked decision")]:
-            lines = [line for verdict, line in self.history if verdict == wanted]
+            lines = [each.node.line for each in self.history if each.verdict == wanted]
             if lines:
                 return f"after {name} at line {lines[0]}"
         return None
@@ -184,7 +191,7 @@ class Run:
             agrees = question(*(value.shadow for value in values)) == answer
             verdict = "agreed" if agrees else "disagreed"
         self.verdicts[node].append(verdict)
-        self.history.append((verdict, node.line))
+        self.history.append(Decision(verdict, node, values))
         return answer
 
     def number(self, node):
