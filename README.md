@@ -104,7 +104,8 @@ stopped early, 2 for a wrong option or an unreadable file, and 3 if output was l
   printed values for what it came to.
 - **Decisions** are comparisons of numbers, `floor`, and numbers used as ints. The rounded numbers
   always decide. So a shadow is the exact result of the steps that the rounded program took, and
-  after a disagreement an exact program might have given something else.
+  after a disagreement an exact program might have given something else. If the note on a
+  comparison cuts a shadow short with `…`, and the two are unequal, it ends with their difference.
 - A value has a **caution** if it was printed after a decision that disagreed, or else after one
   that was unchecked, whether or not it depends on that decision. It names the line of the first.
   The column is there only if some value has one.
@@ -158,6 +159,6 @@ Each measure of error has to be from 0 to 1 in the same way. It isn't proved tha
 **The tests** include a plain interpreter in Python, on `decimal` and `fractions`, so the scripts
 need python3. It's compared with the tool on 1,000 random programs with arrays, routines, ints and
 loops, each run at three shadow limits and swept over six precisions. The values, stops, correct
-digits, cautions, decisions, losses, blame, ranking and verdicts all have to match. Recursion,
-unbracketed chains of operators, mistakes in source and the list of cancellations are left to the
-other tests.
+digits, cautions, decisions, losses, blame, ranking and verdicts all have to match, and so do the
+shadows and the difference in each note on a disagreement. Recursion, unbracketed chains of
+operators, mistakes in source and the list of cancellations are left to the other tests.

@@ -2,6 +2,7 @@
 import unicode
 import ./accuracy { Accuracy }
 import ./decisions { Disagreement, Doubt }
+import ./fraction { Fraction }
 import ./machine { Printed, Run }
 import ./notation { show, show_error, show_fraction }
 import ./operation { Operation }
@@ -146,7 +147,9 @@ fn Report.explain(self, disagreement: Disagreement) -> Text {
   contrast = match disagreement.question {
     :comparison(a, relation, b, answer) => {
       rounded = "{show(a.rounded)} {relation.symbol} {show(b.rounded)} was {answer}"
-      "{rounded}, but {@shadow(a.value)} {relation.symbol} {@shadow(b.value)} is {not answer}"
+      exact = "{@shadow(a.value)} {relation.symbol} {@shadow(b.value)} is {not answer}"
+      gap = if exact.contains("…") { @difference(a.value, b.value) } else { "" }
+      "{rounded}, but {exact}{gap}"
     }
     :floor(number, answer) =>
       "floor({show(number.rounded)}) was {answer}, but the shadow is {@shadow(number.value)}"
@@ -155,6 +158,13 @@ fn Report.explain(self, disagreement: Disagreement) -> Text {
   }
 
   "first on visit {disagreement.occasion}: {contrast}"
+}
+
+// Ends a note on two shadows whose digits may not show that they're unequal.
+fn Report.difference(self, a: Value, b: Value) -> Text {
+  (:exact(x), :exact(y)) = (a.shadow(), b.shadow()) else panic("a lost shadow disagreed")
+  distance = x.distance_to(y)
+  if distance.numerator.is_zero() { "" } else { ", as they differ by {@fraction(distance)}" }
 }
 
 fn Report.losses(self) -> Text {
@@ -194,9 +204,16 @@ fn Report.shadow(self, number: Value) -> Text {
   }
 
   match number.shadow() {
-    :exact(fraction) if @shows_fractions => "{fraction}"
-    :exact(fraction) => show_fraction(fraction, @setup.format.digits + extra_digits)
+    :exact(fraction) => @fraction(fraction)
     :lost(loss) => marked_lost(loss)
+  }
+}
+
+fn Report.fraction(self, exact: Fraction) -> Text {
+  if @shows_fractions {
+    "{exact}"
+  } else {
+    show_fraction(exact, @setup.format.digits + extra_digits)
   }
 }
 

@@ -98,7 +98,11 @@ class Generator:
         if kind != "compare":
             return Node(kind, *(self.condition(0) for _ in range(1 if kind == "not" else 2)))
         right = self.leaf()
-        left = self.detour(twin(right)) if random.random() < 0.5 else self.expression(2)
+        if random.random() < 0.15:  # These two may differ only in digits that aren't shown.
+            left = Node("binary", random.choice("+-"), twin(right),
+                        Node("binary", "*", Node("literal", "1e-12"), third()))
+        else:
+            left = self.detour(twin(right)) if random.random() < 0.5 else self.expression(2)
         return Node("compare", random.choice(RELATIONS), left, right)
 
     def block(self, depth):
