@@ -427,3 +427,34 @@ test "equal shadows, whole ones and other decisions get no difference" with scen
     expect note_on("int n = 1 + 1e-9") == "the shadow is 1.000000…"
   })
 }
+
+test "a carriage return alone ends a line, and so a comment" with scenarios {
+  with_program("# A third.\rx = 1 / 3\r\nif x < 1 \{ print x } # It agrees.\rprint x * 3\n", () => {
+    expect run_command("run p") == CommandResult {
+      stdout: """
+        7 digits, rounding half_even, shadows of up to 1,000 digits
+
+        Values
+          line  value  rounded    shadow          correct digits
+             3  x      0.3333333  0.33333333333…  7.0
+             4  x * 3  0.9999999  1               7.0
+
+        Lines that added relative error, worst first
+          line  introduced  magnified  source
+             2  1e-7        0          x = 1 / 3
+                  worst: 1 / 3 = 0.3333333, shadow 0.33333333333…, correct digits exact → 7.0
+
+        Decisions: 1 agreed with the shadow, 0 disagreed, 0 unchecked
+
+        """,
+    }
+  })
+}
+
+test "a mistake is placed as it would be with line feeds" with scenarios {
+  with_program("", () => {
+    expect run_command("run -", input: "# A slip.\rx = 1\rprint y\r")
+      == CommandResult { exit_code: 1, stderr: "shadow: -:3:7: `y` isn't defined here\n" }
+    expect run_command("run -", input: "x = 1 +\r\n2").stderr.starts_with("shadow: -:1:8: ")
+  })
+}
