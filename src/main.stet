@@ -65,6 +65,9 @@ SweepOptions is cli.Cli {
 // Each case holds the message for the user.
 type Failure = in_program(Text) | unreadable(Text) | unwritable(Text)
 
+// The parser and the report count lines by their line feeds, so no other line end may reach them.
+claim before parser.parse(source) { not source.bytes.has('\r') }
+
 fn run_once(file: cli.FileOrDash, options: RunOptions) {
   claim before machine.run(program, setup, _) {
     setup.format.digits == (options.digits else program.choices.digits else 7)

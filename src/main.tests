@@ -458,3 +458,41 @@ test "a mistake is placed as it would be with line feeds" with scenarios {
     expect run_command("run -", input: "x = 1 +\r\n2").stderr.starts_with("shadow: -:1:8: ")
   })
 }
+
+table LineEnd | text: Str {
+  lf          | "\n"
+  cr          | "\r"
+  cr_lf       | "\r\n"
+}
+
+// Each kind of line that its end can matter to.
+table Line      | code: Str {
+  empty         | ""
+  comment       | "# A note."
+  rounded       | "x = x / 3  # It's quoted."
+  printed       | "print x"
+  decision      | "if x / 3 * 3 < x \{ print 1 }"
+  left_open     | "print (x +"
+  closed        | "1e30)"
+  stop          | "x /= 0"
+  short_mistake | "x = 1 +"
+  stray_mistake | "x = é"
+}
+
+type Lines = List<(LineEnd, Line)> where it.size <= 8
+
+test "a program gives the same outcome, whichever line ends it has" (lines: Lines) with scenarios {
+  var mixed = "x = 1", plain = "x = 1"
+  for (end, line) in lines {
+    // A line feed straight after a carriage return is the rest of the same line end.
+    if not (end == :lf and mixed.ends_with("\r")) { plain.add("\n") }
+    plain.add(line.code)
+    mixed.add("{end.text}{line.code}")
+  }
+
+  with_program("", () => {
+    for command in ["run -", "sweep - --to 3"] {
+      expect run_command(command, input: mixed) == run_command(command, input: plain)
+    }
+  })
+}
