@@ -93,6 +93,7 @@ stopped early, 2 for a wrong option or an unreadable file, and 3 if output was l
   out its end. Conditions have `< <= > >= == !=`, `and`, `or` and `not`.
 - A variable lasts to the end of its block. A routine sees only its parameters, itself and the
   routines above it. A statement ends at `;`, or at a line break outside `( )` and `[ ]`.
+- A line ends with a line feed, a carriage return, or the two together, and they may be mixed.
 
 ## Reading the report
 

@@ -127,9 +127,11 @@ fn run_sweep(file: cli.FileOrDash, options: SweepOptions) {
   write(sweep_report.text(sweep, rule, options.keep))
 }
 
+// Returns the source with a line feed at each line's end, however it was saved.
 fn read_source(file: cli.FileOrDash) -> Text {
   bytes = io.reader_or_stdin(file.path()).read_all() catch e { fail Failure.unreadable("{e}") }
-  bytes.into_text() else fail Failure.unreadable("{file.text()} isn't UTF-8 text")
+  saved = bytes.into_text() else fail Failure.unreadable("{file.text()} isn't UTF-8 text")
+  saved.replace("\r\n", "\n").replace("\r", "\n")
 }
 
 fn mistake_in(file: cli.FileOrDash, error: scan.ParseError) -> Failure {

@@ -9,7 +9,7 @@ pub data Token { kind: Kind, text: Text, offset: Size, line: Int }
 // The last token is always an `end`, and `position` never passes it.
 pub type Tokens { source: Str, tokens: List<Token>, pub readonly position: Size = 0 }
 
-const blanks = ascii_set(" \t\r")
+const blanks = ascii_set(" \t")
 const word_bytes = ascii_set_where(c => c is 'a'..='z' | 'A'..='Z' | '0'..='9' | '_')
 const pairs: List<Text> = ["<=", ">=", "==", "!=", "+=", "-=", "*=", "/=", ".."]
 const singles = ascii_set("+-*/<>=()[]\{},")
