@@ -142,7 +142,8 @@ and that the reports lay out what those gave, is only tested.
      rating is too low, are only tested.
 4. **Decisions.** Each comparison of numbers, each `floor` and each number that's used as an int
    gets its rounded numbers' true answer. It's counted at its place as agreed, disagreed or
-   unchecked, as its shadows warrant, and the totals are the sums over all the places.
+   unchecked, as its shadows warrant, and the totals are the sums over all the places. The
+   difference of two shadows is worked out exactly. Which notes give it is only tested.
 5. **Blame.** A rounding has an error just when it changed the exact result. Magnification is
    charged only if the result's measured error is above each operand's and the rounding's, and is
    then charged in full, unless it's under a trillionth of that error. An operation's charges go to
@@ -152,6 +153,13 @@ and that the reports lay out what those gave, is only tested.
    disagreed or was unchecked, and the value was printed, each time and in each element with the
    correct digits that were asked for. A verdict's range has only such trials, with no precision
    left out. That a value which deserves to survive does so is only tested.
+7. **Cautions.** The caution starts as none, and only the first disagreement, or a first unchecked
+   decision before that, sets it, to that decision's line. While there's none, no decision at any
+   place has disagreed or been unchecked. Printing gives a value the caution of that moment, and
+   leaves the earlier values alone. A value's row has a caution just if the value does. Its wording,
+   the column's heading, and that an item is printed after its own decisions are only tested.
+8. **Line ends.** No carriage return reaches the parser. That each kind of line end counts as one
+   line feed, and so gives the same report, is only tested.
 
 **Checked at run time.** The library's greatest common divisor and whole square root aren't proved.
 So each call checks that the first really divides and that the second is right, and panics if not.

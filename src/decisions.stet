@@ -11,6 +11,12 @@ pub type Decisions { tallies: Map<Int, Tally>, doubt: Doubt? = none }
     tally.site.id == id and (tally.first_disagreement is none) == (tally.counts.disagreed == 0)
   }
 
+  // No doubt is ever forgotten, or played down.
+  claim every _, tally in @tallies {
+    (tally.counts.disagreed == 0 or @doubt is some(:disagreement(_)))
+      and (tally.counts.unchecked == 0 or @doubt is not none)
+  }
+
 pub data Tally { site: Site, counts: Counts, first_disagreement: Disagreement? }
 
 // A decision is unchecked if a shadow that it needed was lost.
@@ -39,7 +45,11 @@ pub type Caution { doubt: Doubt?, no_equality: NoEquality<()> }
 // package.stet keeps this from the interpreter.
 pub fn Caution.doubt(self) -> Doubt? { @doubt }
 
-pub fn Decisions.new() -> Decisions { Decisions { tallies: Map() } }
+pub fn Decisions.new() -> Decisions {
+  claim result.doubt is none
+
+  Decisions { tallies: Map() }
+}
 
 pub fn Counts.total(self) -> Int { @agreed + @disagreed + @unchecked }
 
@@ -54,7 +64,16 @@ pub spec fn counts_one(before: Counts, after: Counts, is_checked: Bool, agrees: 
     and after.unchecked == before.unchecked + (if is_checked { 0 } else { 1 })
 }
 
-// Whether these are the decisions `before`, with one more at `site`, and no other change of count.
+// The first disagreement takes the place of any other doubt, and the first unchecked decision only
+// of none.
+pub spec fn doubt_after(before: Doubt?, line: Int, is_checked: Bool, agrees: Bool) -> Doubt? {
+  if before is some(:disagreement(_)) { return before }
+  if is_checked and not agrees { return :disagreement(line) }
+  if before is none and not is_checked { :unchecked(line) } else { before }
+}
+
+// Whether these are the decisions `before`, with one more at `site`, and no other change of count
+// or of doubt.
 pub spec fn Decisions.adds_one(
   self,
   before: Decisions,
@@ -62,9 +81,11 @@ pub spec fn Decisions.adds_one(
   is_checked: Bool,
   agrees: Bool,
 ) -> Bool {
-  counts_one(before.counts_at(site), @counts_at(site), is_checked, agrees) and every other: Site {
-    other.id == site.id or @counts_at(other) == before.counts_at(other)
-  }
+  counts_one(before.counts_at(site), @counts_at(site), is_checked, agrees)
+    and @doubt == doubt_after(before.doubt, site.line, is_checked, agrees)
+    and every other: Site {
+      other.id == site.id or @counts_at(other) == before.counts_at(other)
+    }
 }
 
 pub spec fn is_true(left: Int, relation: Relation, right: Int) -> Bool {
@@ -166,7 +187,18 @@ fn Decisions.count(edit self, site: Site, verdict: Verdict, question: Question) 
 }
 
 // Returns the caution for a value that's printed now.
-pub fn Decisions.caution(self) -> Caution { Caution { doubt: @doubt, no_equality: NoEquality(()) } }
+pub fn Decisions.caution(self) -> Caution {
+  claim result.doubt == @doubt
+
+  // With no caution, every decision so far was checked, and agreed.
+  claim every site: Site {
+    if result.doubt is none {
+      @counts_at(site).disagreed == 0 and @counts_at(site).unchecked == 0
+    }
+  }
+
+  Caution { doubt: @doubt, no_equality: NoEquality(()) }
+}
 
 // These are in the order of the source.
 pub fn Decisions.by_site(self) -> List<Tally> {

@@ -65,7 +65,14 @@ pub fn Fraction.add(self, other: Fraction) -> Fraction {
   Fraction { numerator: sum.numerator, denominator: sum.denominator.mul(mine).mul(theirs) }
 }
 
-pub fn Fraction.distance_to(self, other: Fraction) -> Fraction { @add(other.negated()).abs() }
+pub fn Fraction.distance_to(self, other: Fraction) -> Fraction {
+  claim result.is_ratio(
+    (@top() * other.bottom() - other.top() * @bottom()).abs(),
+    @bottom() * other.bottom(),
+  )
+
+  @add(other.negated()).abs()
+}
 
 pub fn Fraction.multiply(self, other: Fraction) -> Fraction {
   claim result.is_ratio(@top() * other.top(), @bottom() * other.bottom())

@@ -121,6 +121,11 @@ fn Machine.execute(edit self, statement: Statement) -> Flow {
 }
 
 fn Machine.print(edit self, site: Site, take item: Item, index: Int? = none) {
+  // The new value gets the caution of this moment, and those before it keep their own.
+  spec count = (old @printed).size
+  claim @printed.size == count + 1 and identical(@printed[..count], old @printed)
+  claim identical(@printed[count].caution, @decisions.caution())
+
   @printed.push(Printed { site, item, index, caution: @decisions.caution() })
 }
 

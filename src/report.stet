@@ -49,6 +49,11 @@ fn Report.values(self) -> Text {
 }
 
 fn Report.value_row(self, printed: Printed) -> List<Text> {
+  claim match printed.caution.doubt() {
+    some(doubt) => result.size == caution_column + 1 and result.last() == caution_text(doubt)
+    none => result.size <= caution_column
+  }
+
   subscript = if printed.index is some(index) { "[{index}]" } else { "" }
   place: List<Text> = ["{printed.site.line}", printed.site.text + subscript]
   var row = match printed.item {
