@@ -1,13 +1,15 @@
 # Notes
 
 ## Open questions about the spec
-- **Should a value get a caution if exact arithmetic would have stopped before it?** In
-  `x = 1 / (1 / 3 * 3 - 1); print 5`, only the exact divisor is 0. That's no decision, so the 5 has
-  no caution. The shadow of x is lost as undefined, and any decision on x is unchecked.
+- **Is the exact side of a comparison rounded outward too, if the other side has bounds?** I took it
+  that it is, as an operand is. So with `--bounds 1`, `sqrt(2) < 2.5` compares [1, 2] with [2, 3], and
+  is unchecked. It matters only if the sides are within about a unit of the bounds' last digit, and
+  to the last digits of a note's gap.
 
 ## Rules that must always hold
 1. Each basic operation gives its exact result rounded once, to my digits and by my rule.
-2. The shadow never changes what my rounded program computes, which way it goes, or where it stops.
+2. Neither a shadow nor its bounds ever change what my rounded program computes, which way it goes,
+   or where it stops.
 3. What I'm shown as exact is exact. A shadow that outgrows the limit is marked lost, and so is all
    that's computed from it.
 4. Every comparison that the shadow would have decided otherwise is reported, and one that couldn't
@@ -17,12 +19,27 @@
 7. If a value is shown with no caution, exact arithmetic would have made every decision before it
    the same way.
 8. A program gives the same report whichever line ends it was saved with.
+9. The exact result of my program's steps always lies within its bounds, as kept and as shown, and
+   bounds are never passed off as exact.
+10. No correct digit, magnification, checked decision or survival is reported unless it's true for
+    every value within the bounds.
 
 ## Other rules that a user would notice
 - Digits are decimal, so 7 digits is like a 32-bit float, but doesn't make the same errors. Ints are
   exact, at any precision.
-- An irrational root loses its shadow. So nothing that's computed from it survives a sweep, and a
-  cancellation after it isn't ranked, or even listed if it takes under half the digits.
+- Bounds come from an operation's operands, even if both are exact and it's only the result that's
+  too large. They don't know that two operands are the same number, so `x - x` isn't bounded by 0.
+- A bound's exponent is that of its first digit, so 9e1000000000 has bounds and 1e1000000001 doesn't.
+- A bounded shadow that's divided by an exact 0 is `unbounded`, and so is the root of one that's
+  certainly negative. Only exact operands give `undefined`.
+- A result names the loss of its first operand that has no bounds, or else of its first lost one.
+- The rounded number would be rated `exact` if it were the shadow. So its rating is marked `≥`
+  whenever it lies within its bounds, even if they're equal.
+- The worst of several ratings is the lowest, and on a tie the unmarked one.
+- A note's least gap comes from the bounds as they're kept, and not as they're shown.
+- Without bounds, nothing that's computed from a lost shadow survives a sweep, and a cancellation
+  after it isn't ranked, or even listed if it takes under half the digits.
+- An undefined shadow is no decision, so it gives no caution by itself.
 - A shadow follows the steps that the rounded program took. After `y = floor(1 / 3 * 3)`, y is 0 and
   is rated exact, and it's the caution that warns of it.
 - A value's caution names the line of the run's first disagreement, by time, if that came before the
@@ -40,10 +57,10 @@
 - A minus sign directly before a literal is rounded with it. A literal is rounded, and blamed, once
   in a run, however often its line is reached.
 - A literal with a point or an exponent is never an int, so `n * 1.0` is a number.
-- An int that comes from a lost shadow passes the loss on through arithmetic, and to a counter that
-  starts from it. As an index, a length, the far end of a loop or a side of a comparison of ints, it
-  only chooses the steps, and the one unchecked decision is the one that made it. What's printed
-  afterwards gets the caution.
+- An int from a checked decision isn't lost, even if that disagreed. One from an unchecked decision
+  is, and passes the loss on through arithmetic, and to a counter that starts from it. As an index,
+  a length, the far end of a loop or a side of a comparison of ints, it only chooses the steps, and
+  the one unchecked decision is the one that made it. What's printed afterwards gets the caution.
 - `div` and `floor` round down, and `mod` has the sign of its divisor.
 - A `for` loop reads its bounds once, and its counter can't be assigned. `else` goes on the line of
   the `}` before it.
