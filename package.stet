@@ -18,4 +18,6 @@ limits src/main.stet
   only src/main, src/sweep_report may use src/report.stet, src/sweep.stet
   only src/main may use src/sweep_report.stet
   // Nor can it make a decision that isn't counted.
-  only src/decisions may use src/arithmetic.compare, src/arithmetic.floor, src/arithmetic.to_int
+  only src/decisions may use src/arithmetic.floor, src/arithmetic.to_int
+  only src/bounds, src/decisions may use src/arithmetic.compare
+  only src/accuracy, src/decisions, src/report, src/shadow, src/value may use src/bounds.stet

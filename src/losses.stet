@@ -1,6 +1,6 @@
 // Keeps track of where shadows were lost, and of what can still be seen without them.
 import ./operation { Operation }
-import ./rounding { Digits, Scaled }
+import ./rounding { Digits, first_place }
 import ./shadow { Loss }
 
 pub type Losses {
@@ -40,11 +40,6 @@ fn cancelled_digits(operation: Operation, precision: Digits) -> Int {
   if operation.result.rounded.coefficient.is_zero() { return precision }
 
   max(first_place(a.rounded), first_place(b.rounded)) - first_place(operation.result.rounded)
-}
-
-// Returns the power of ten of a number's first digit.
-fn first_place(number: Scaled) -> Int {
-  number.exponent + number.coefficient.magnitude.decimal().size - 1
 }
 
 // Returns each loss with the number of times that it happened, in the order of the source.

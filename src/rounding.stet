@@ -4,7 +4,10 @@ import big { Integer, is_rounded_quotient, power }
 // Errors are measured in F64s, which couldn't hold those of a much higher precision.
 pub type Digits = Int where 1 <= it <= 100, "has to be from 1 to 100"
 
-pub data Format { digits: Digits, rule: Round }
+// A bound may have more digits than a program's numbers, since its rounding's error isn't used.
+pub type Precision = Int where 1 <= it <= 10_000
+
+pub data Format { digits: Precision, rule: Round }
 
 // The number coefficient * 10^exponent. One value has several spellings, so don't use `==`.
 pub data Scaled { coefficient: Integer, exponent: Int }
@@ -86,6 +89,11 @@ pub fn append_zeros(number: Integer, count: Size) -> Integer {
   claim result.value() == number.value() * power(10, count)
 
   if count == 0 { number } else { number.mul(Integer.from_int(10).pow(count)) }
+}
+
+// Returns the power of ten of a number's first digit.
+pub fn first_place(number: Scaled) -> Int {
+  number.exponent + number.coefficient.magnitude.decimal().size - 1
 }
 
 // Returns the logarithm of a number's size in base 10, to within 1.
