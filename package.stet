@@ -8,7 +8,7 @@ limits src/main.stet
   only src/accuracy, src/blame, src/decisions, src/losses, src/operation, src/report may use src/value.stet except src/value.convert, src/value.from_int, src/value.apply, src/value.Value.sqrt, src/value.Value.negated, src/value.Value.abs
   only src/accuracy, src/decisions, src/losses, src/report may use src/value.Value.shadow
   only src/accuracy, src/blame, src/operation may use src/value.Value.error
-  only src/accuracy, src/operation, src/report, src/value may use src/int_value.IntValue.loss
+  only src/accuracy, src/losses, src/operation, src/report, src/value may use src/int_value.IntValue.loss
   only src/decisions may use src/int_value.of_number
   only src/blame, src/losses may use src/operation.stet
   only src/report may use src/blame.stet except src/blame.Blame.new, src/blame.Blame.note

@@ -18,7 +18,7 @@ pub spec fn has_correct_digits(number: Value, wanted: Int) -> Bool {
 }
 
 pub fn of(number: Value, digits: Digits) -> Accuracy {
-  claim (result == :unknown) == (number.shadow() is :lost(_))
+  claim (result == :unknown) == (number.shadow() is not :exact(_))
   claim if result == :exact {
     number.shadow() is :exact(fraction) and are_equal(number.rounded, fraction)
   }

@@ -129,7 +129,7 @@ pub fn Decisions.floor(edit self, site: Site, number: Number) -> IntValue? {
   claim match (result?.int, number.value.shadow()) {
     (some(below), :exact(x)) =>
       @adds_one(old self, site, true, below * x.bottom() <= x.top() < (below + 1) * x.bottom())
-    (some(_), :lost(_)) => @adds_one(old self, site, false, false)
+    (some(_), _) => @adds_one(old self, site, false, false)
     (none, _) => identical(self, old self)
   }
 
@@ -145,7 +145,7 @@ pub fn Decisions.whole(edit self, site: Site, number: Number) -> IntValue? {
   claim if result is some(made) { made.inherits(number.value.shadow()) }
   claim match (result?.int, number.value.shadow()) {
     (some(int), :exact(x)) => @adds_one(old self, site, true, x.is_ratio(int, 1))
-    (some(_), :lost(_)) => @adds_one(old self, site, false, false)
+    (some(_), _) => @adds_one(old self, site, false, false)
     (none, _) => identical(self, old self)
   }
 

@@ -15,7 +15,7 @@ pub fn IntValue.loss(self) -> Loss? { @loss }
 pub spec fn IntValue.inherits(self, source: Shadow) -> Bool {
   match source {
     :exact(_) => @loss is none
-    :lost(loss) => @loss == loss
+    :bounded(loss, _) | :lost(loss) => @loss == loss
   }
 }
 
@@ -23,9 +23,7 @@ pub spec fn IntValue.inherits(self, source: Shadow) -> Bool {
 pub fn exact(int: Int) -> IntValue { pair(int, none) }
 
 // Makes a value of the int that a number was turned into. `source` is that number's shadow.
-pub fn of_number(int: Int, source: Shadow) -> IntValue {
-  pair(int, if source is :lost(loss) { loss } else { none })
-}
+pub fn of_number(int: Int, source: Shadow) -> IntValue { pair(int, source.loss()) }
 
 // Makes the value of a counter that started from this one.
 pub fn IntValue.counted_to(self, int: Int) -> IntValue {

@@ -1,11 +1,12 @@
 // Keeps track of where shadows were lost, and of what can still be seen without them.
 import ./operation { Operation }
 import ./rounding { Digits, first_place }
-import ./shadow { Loss }
+import ./shadow { Loss, Shadow }
 
 pub type Losses {
   operations: Int = 0,
   without_shadow: Int = 0,
+  with_bounds: Int = 0,  // of those without a shadow
   origins: Map<Loss, Int> = Map(),  // This counts new losses, and not those that were inherited.
   cancellations: Map<Int, Cancellation>,  // the deepest on each line
 }
@@ -19,18 +20,39 @@ pub fn Losses.operations(self) -> Int { @operations }
 
 pub fn Losses.without_shadow(self) -> Int { @without_shadow }
 
+pub fn Losses.with_bounds(self) -> Int { @with_bounds }
+
 pub fn Losses.note(edit self, operation: Operation, precision: Digits) {
   @operations += 1
-  :lost(loss) = operation.result.value.shadow() else return
+  loss = operation.result.value.shadow().loss() else return
 
   @without_shadow += 1
-  if operation.incoming_error() is not none { @origins.increment(loss) }
+  if operation.result.value.shadow() is :bounded(_, _) { @with_bounds += 1 }
+  if is_new_loss(operation) { @origins.increment(loss) }
 
   digits = cancelled_digits(operation, precision)
   deepest = @cancellations.get(operation.line)?.digits else 0
   if 2 * digits >= precision and digits > deepest {
     @cancellations[operation.line] = Cancellation { digits, operation }
   }
+}
+
+// Whether less is known of the result than of any operand.
+fn is_new_loss(operation: Operation) -> Bool {
+  worst_operand = match operation.kind {
+    :literal => 0
+    :from_int(int) => if int.loss() is none { 0 } else { 2 }
+    :sqrt(operand) => extent_of_loss(operand.value.shadow())
+    :binary(_, a, b) => max(extent_of_loss(a.value.shadow()), extent_of_loss(b.value.shadow()))
+  }
+
+  extent_of_loss(operation.result.value.shadow()) > worst_operand
+}
+
+table extent_of_loss(shadow: Shadow) -> Int {
+  :exact(_)      => 0
+  :bounded(_, _) => 1
+  :lost(_)       => 2
 }
 
 // Returns how many leading digits vanished in a sum or a difference.

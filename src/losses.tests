@@ -1,8 +1,11 @@
 import ./machine
 import ./parser
+import ./rounding
 import ./samples { setup }
 
-fn losses(source: Str) -> Losses { machine.run(parser.parse(source), setup(digits: 4)).losses }
+fn losses(source: Str, bounds: rounding.Precision? = none) -> Losses {
+  machine.run(parser.parse(source), setup(digits: 4, bounds: bounds)).losses
+}
 
 test "a loss is counted where it starts, and not where it's inherited" {
   found = losses("for i in 2..5 \{\nx = sqrt(i)\nx += 1 }")
@@ -17,4 +20,14 @@ test "a deep cancellation is seen without a shadow" {
 
 test "a cancellation that has a shadow is left to the ranking" {
   expect losses("x = 1.414 - 1.41").cancellations().is_empty()
+}
+
+test "the end of a shadow's bounds is a new loss too" {
+  found = losses("x = sqrt(2)\ny = sqrt(x - x)\nz = y + x + 1e1000000001", bounds: 10)
+  expect found.by_line() == [
+    (Loss { cause: :irrational, line: 1 }, 1),
+    (Loss { cause: :unbounded, line: 2 }, 1),
+    (Loss { cause: :unbounded, line: 3 }, 1),
+  ]
+  expect (found.with_bounds(), found.without_shadow(), found.operations()) == (2, 6, 7)
 }

@@ -1,5 +1,6 @@
 import ./fraction { Fraction }
 import ./parser
+import ./rounding
 import ./samples { setup }
 import ./shadow { Loss }
 
@@ -198,7 +199,10 @@ test "no small change to the tour crashes, or lets a shadow matter" (
 
   without_shadows = output(source, setup(rule: rule, limit: 0))
   for limit in [2, 100] {
-    expect output(source, setup(rule: rule, limit: limit)) == without_shadows
+    for digits in [0, 1, 30] {
+      chosen = setup(rule: rule, limit: limit, bounds: rounding.Precision.of(digits))
+      expect output(source, chosen) == without_shadows
+    }
   }
 }
 

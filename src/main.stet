@@ -7,7 +7,7 @@ import ./machine
 import ./parser
 import ./program { Choices }
 import ./report { Report }
-import ./rounding { Digits, Format }
+import ./rounding { Digits, Format, Precision }
 import ./shadow { Limit }
 import ./sweep { Sweep }
 import ./sweep_report
@@ -23,9 +23,11 @@ data RunOptions {
   rounding: Round?,  // half_even (the usual), half_up, half_down, up, down, ceiling or floor
   // most digits in a shadow's numerator or denominator
   shadow_limit: ShadowDigits = default_shadow_limit,
+  // significant digits in a lost shadow's bounds, or 0 for none
+  bounds: BoundDigits = default_bound_digits,
   max_passes: Size = machine.default_max_passes,  // most times that a while loop may go around
   top: Top = 10,                                  // how many lines to rank
-  fractions: Bool,                                // show shadows as fractions, in full
+  fractions: Bool,                                // show shadows and bounds in full
 }
 
 data SweepOptions {
@@ -35,13 +37,17 @@ data SweepOptions {
   rounding: Round?,      // half_even (the usual), half_up, half_down, up, down, ceiling or floor
   // most digits in a shadow's numerator or denominator
   shadow_limit: ShadowDigits = default_shadow_limit,
+  // significant digits in a lost shadow's bounds, or 0 for none
+  bounds: BoundDigits = default_bound_digits,
   max_passes: Size = machine.default_max_passes,  // most times that a while loop may go around
 } where lowest <= highest, "--from is above --to"
 
 const default_shadow_limit = 1000
+const default_bound_digits = 100
 
 type Top = Int where it >= 1
 type ShadowDigits = Int where 0 <= it <= 1_000_000, "has to be from 0 to 1,000,000"
+type BoundDigits = Int where 0 <= it <= 10_000, "has to be from 0 to 10,000"
 
 Command is cli.Cli
 
@@ -49,6 +55,7 @@ RunOptions is cli.Cli {
   digits as "-d --digits N",
   rounding as "-r --rounding RULE",
   shadow_limit as "--shadow-limit N",
+  bounds as "--bounds B",
   max_passes as "--max-passes N",
   top as "--top N"
 }
@@ -59,6 +66,7 @@ SweepOptions is cli.Cli {
   keep as "-k --keep N",
   rounding as "-r --rounding RULE",
   shadow_limit as "--shadow-limit N",
+  bounds as "--bounds B",
   max_passes as "--max-passes N"
 }
 
@@ -73,13 +81,14 @@ fn run_once(file: cli.FileOrDash, options: RunOptions) {
     setup.format.digits == (options.digits else program.choices.digits else 7)
       and setup.format.rule == (options.rounding else program.choices.rule else Round.half_even)
       and setup.limit.digits == options.shadow_limit
+      and (setup.limit.bound_digits else 0) == options.bounds
   }
 
   source = read_source(file)
   program = parser.parse(source) catch e { fail mistake_in(file, e) }
   setup = Setup {
     format: program.format(Choices { digits: options.digits, rule: options.rounding }),
-    limit: Limit.new(options.shadow_limit),
+    limit: Limit.new(options.shadow_limit, Precision.of(options.bounds)),
   }
 
   run = machine.run(program, setup, options.max_passes)
@@ -103,6 +112,7 @@ fn run_sweep(file: cli.FileOrDash, options: SweepOptions) {
   claim before machine.run(program, setup, max_passes) {
     setup.format.rule == (options.rounding else program.choices.rule else Round.half_even)
       and setup.limit.digits == options.shadow_limit
+      and (setup.limit.bound_digits else 0) == options.bounds
       and max_passes == options.max_passes
   }
 
@@ -117,7 +127,7 @@ fn run_sweep(file: cli.FileOrDash, options: SweepOptions) {
   source = read_source(file)
   program = parser.parse(source) catch e { fail mistake_in(file, e) }
   rule = program.format(Choices { rule: options.rounding }).rule
-  limit = Limit.new(options.shadow_limit)
+  limit = Limit.new(options.shadow_limit, Precision.of(options.bounds))
   var sweep = Sweep.new()
   for digits in options.lowest..=options.highest {
     setup = Setup { format: Format { digits, rule }, limit: copy limit }

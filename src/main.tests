@@ -8,7 +8,7 @@ fn with_program(source: Str, scene: fn()) {
 
 test "values are shown both ways, and a lost shadow is marked" with scenarios {
   with_program("x = 2 / 3\nprint x, 0.5\nprint 1e30 * x", () => {
-    expect run_command("run p -d 3 -r down --shadow-limit 20").stdout.starts_with("""
+    expect run_command("run p -d 3 -r down --shadow-limit 20 --bounds 0").stdout.starts_with("""
       3 digits, rounding down, shadows of up to 20 digits
 
       Values
@@ -90,7 +90,7 @@ test "the command line overrides the program's choices" with scenarios {
 
 test "the report says where shadows were lost, and what cancelled afterward" with scenarios {
   with_program("root = sqrt(101)\nx = root - 10", () => {
-    expect run_command("run p -d 4").stdout.ends_with("""
+    expect run_command("run p -d 4 --bounds 0").stdout.ends_with("""
       Lost shadows: 2 of 4 operations had none, so magnification there wasn't measured
         line  times  why         source
            1  1      irrational  root = sqrt(101)
@@ -257,7 +257,7 @@ test "a caution names the first disagreement, or until then the first unchecked 
 
     """
   with_program(source, () => {
-    expect run_command("run p") == CommandResult {
+    expect run_command("run p --bounds 0") == CommandResult {
       stdout: """
         7 digits, rounding half_even, shadows of up to 1,000 digits
 
@@ -494,5 +494,44 @@ test "a program gives the same outcome, whichever line ends it has" (lines: Line
     for command in ["run -", "sweep - --to 3"] {
       expect run_command(command, input: mixed) == run_command(command, input: plain)
     }
+  })
+}
+
+test "both commands take from 0 to 10,000 digits of bounds" with scenarios {
+  with_program("print sqrt(2)\n", () => {
+    for command in ["run p", "sweep p --to 2"] {
+      for digits in [0, 10_000] {
+        expect run_command("{command} --bounds {digits}").exit_code == 0
+      }
+
+      for digits in [-1, 10_001] {
+        outcome = run_command("{command} --bounds {digits}")
+        expect (outcome.exit_code, outcome.stdout) == (2, "")
+          and outcome.stderr.contains("--bounds")
+      }
+    }
+  })
+}
+
+test "bounds are shown rounded outward to four more digits, or else in full" with scenarios {
+  with_program("digits 2\nprint -sqrt(2)", () => {
+    expect run_command("run p").stdout.contains(" lost, in [-1.41422, -1.41421] ")
+    expect run_command("run p --bounds 3").stdout.contains(" lost, in [-1.42, -1.41] ")
+    expect run_command("run p --bounds 9 --fractions").stdout
+      .contains(" lost, in [-1.41421357, -1.41421356] ")
+  })
+}
+
+test "the lost shadows say how many had bounds, if any did" with scenarios {
+  with_program("x = sqrt(2)\nfor i in 0..1000 \{ x += 1 }\ny = sqrt(x - x)", () => {
+    expect run_command("run p --bounds 1").stdout.contains("""
+      Lost shadows: 1,003 of 1,005 operations had none, but 1,002 of those had bounds of 1 digit
+        line  times  why         source
+           1  1      irrational  x = sqrt(2)
+           3  1      unbounded   y = sqrt(x - x)
+
+      """)
+    expect run_command("run -", input: "x = 1 / (1 / 3 * 3 - 1)").stdout
+      .contains("had none, so magnification there wasn't measured\n")
   })
 }

@@ -1,6 +1,7 @@
 // Writes the report on one run.
 import unicode
 import ./accuracy { Accuracy }
+import ./bounds { Bounds }
 import ./decisions { Disagreement, Doubt }
 import ./fraction { Fraction }
 import ./machine { Printed, Run }
@@ -182,8 +183,13 @@ fn Report.losses(self) -> Text {
   }
 
   share = "{losses.without_shadow().with_commas()} of {losses.operations().with_noun("operation", "operations")}"
-  heading = "Lost shadows: {share} had none, so magnification there wasn't measured\n"
-  heading + indented(unicode.format_table(rows, [:right]))
+  outcome = if losses.with_bounds() > 0 and @setup.limit.bound_digits is some(digits) {
+    "but {losses.with_bounds().with_commas()} of those had bounds of {digits.with_noun("digit", "digits")}"
+  } else {
+    "so magnification there wasn't measured"
+  }
+
+  "Lost shadows: {share} had none, {outcome}\n" + indented(unicode.format_table(rows, [:right]))
 }
 
 fn Report.cancellations(self) -> Text {
@@ -205,21 +211,26 @@ fn Report.shadow(self, number: Value) -> Text {
     :exact(fraction) => @shows_fractions
       or result.contains("…")
       or notation.spells(result, fraction.top(), fraction.bottom(), 0)
+    :bounded(_, _) => result.starts_with("lost, in [")
     :lost(_) => result.starts_with("lost (")
   }
 
   match number.shadow() {
     :exact(fraction) => @fraction(fraction)
+    :bounded(_, kept) => "lost, in {@bounds(kept.value)}"
     :lost(loss) => marked_lost(loss)
   }
 }
 
+fn Report.bounds(self, kept: Bounds) -> Text {
+  shown = if @shows_fractions { kept } else { kept.rounded_outward(@shown_digits()) }
+  "[{show(shown.low)}, {show(shown.high)}]"
+}
+
+fn Report.shown_digits(self) -> Int { @setup.format.digits + extra_digits }
+
 fn Report.fraction(self, exact: Fraction) -> Text {
-  if @shows_fractions {
-    "{exact}"
-  } else {
-    show_fraction(exact, @setup.format.digits + extra_digits)
-  }
+  if @shows_fractions { "{exact}" } else { show_fraction(exact, @shown_digits()) }
 }
 
 fn marked_lost(loss: Loss) -> Text { "lost ({loss.cause.description} at line {loss.line})" }

@@ -1,12 +1,17 @@
 // Helpers that several modules' tests share.
 import ./arithmetic { Operator }
 import ./notation
-import ./rounding { Digits, Format }
+import ./rounding { Digits, Format, Precision }
 import ./shadow { Limit }
 import ./value { Setup, Value }
 
-pub fn setup(digits: Digits = 3, rule: Round = :half_even, limit: Size = 20) -> Setup {
-  Setup { format: Format { digits, rule }, limit: Limit.new(limit) }
+pub fn setup(
+  digits: Digits = 3,
+  rule: Round = :half_even,
+  limit: Size = 20,
+  bounds: Precision? = none,
+) -> Setup {
+  Setup { format: Format { digits, rule }, limit: Limit.new(limit, bounds) }
 }
 
 // These work at 3 digits, with shadows of up to 20.

@@ -1,12 +1,16 @@
-// A shadow is an exact fraction, or else a record of where and why exactness was lost.
+// A shadow is an exact fraction, or else a record of where and why exactness was lost. A lost one
+// keeps bounds on the exact result for as long as it can.
 import big { Integer, power }
 import ./arithmetic { Operator }
+import ./bounds { Bounds }
 import ./fraction { Fraction }
-import ./rounding { Scaled, append_zeros }
+import ./rounding { Precision, Scaled, append_zeros }
 
 part proofs/far_literals
 
-pub type Shadow = exact(Fraction) | lost(Loss)
+// A `bounded` shadow is lost too, and a `lost` one has no bounds. Bounds are kept behind a pointer,
+// so that they don't make every exact shadow larger.
+pub type Shadow = exact(Fraction) | bounded(Loss, Frozen<Bounds>) | lost(Loss)
 
 pub data Loss { cause: Cause, line: Int }
 
@@ -14,16 +18,22 @@ pub table Cause | description: Str {
   too_large     | "too large"
   irrational    | "irrational"
   undefined     | "undefined"
+  unbounded     | "unbounded"
 }
 
-// The most digits that a shadow's numerator or its denominator may have.
-pub type Limit { pub readonly digits: Size, ceiling: Integer }
+// `digits` is the most that a shadow's numerator or its denominator may have. `bound_digits` is
+// none if lost shadows keep no bounds.
+pub type Limit {
+  pub readonly digits: Size,
+  pub readonly bound_digits: Precision?,
+  ceiling: Integer,
+}
   claim @ceiling.value() == power(10, @digits)
 
-pub fn Limit.new(digits: Size) -> Limit {
-  claim result.digits == digits
+pub fn Limit.new(digits: Size, bound_digits: Precision? = none) -> Limit {
+  claim result.digits == digits and result.bound_digits == bound_digits
 
-  Limit { digits, ceiling: Integer.from_int(10).pow(digits) }
+  Limit { digits, bound_digits, ceiling: Integer.from_int(10).pow(digits) }
 }
 
 pub spec fn Limit.admits(self, fraction: Fraction) -> Bool {
@@ -46,10 +56,43 @@ pub spec fn are_equal(number: Scaled, fraction: Fraction) -> Bool {
   )
 }
 
+// Returns none if the shadow is exact.
+pub fn Shadow.loss(self) -> Loss? {
+  match self {
+    :exact(_) => none
+    :bounded(loss, _) | :lost(loss) => loss
+  }
+}
+
+// Returns a lost shadow's bounds, if it has any, or an exact one rounded outward.
+pub fn Shadow.bounds(self, digits: Precision) -> Frozen<Bounds>? {
+  match self {
+    :exact(fraction) => Frozen.of(bounds.of_fraction(fraction, digits))
+    :bounded(_, kept) => kept
+    :lost(_) => none
+  }
+}
+
+// Gives a lost shadow the bounds that `find` works out to the limit's digits, if bounds are kept.
+fn Limit.carry_on(self, loss: Loss, line: Int, find: fn(Precision) -> Bounds?) -> Shadow {
+  digits = @bound_digits else return :lost(loss)
+  match take find(digits) {
+    some(found) if found.is_in_range() => :bounded(loss, Frozen.of(found))
+    else => :lost(Loss { cause: :unbounded, line })
+  }
+}
+
 // Returns the shadow of a literal or an int.
 pub fn of_scaled(number: Scaled, limit: Limit, line: Int) -> Shadow {
+  kept = of_scaled_exactly(number, limit, line)
+  :lost(loss) = kept else return kept
+  limit.carry_on(loss, line, digits => bounds.of_scaled(number, digits))
+}
+
+fn of_scaled_exactly(number: Scaled, limit: Limit, line: Int) -> Shadow {
   claim match result {
     :exact(fraction) => limit.admits(fraction) and are_equal(number, fraction)
+    :bounded(_, _) => false
     :lost(loss) => loss == Loss { cause: :too_large, line }
   }
 
@@ -136,37 +179,57 @@ pub fn apply(operator: Operator, a: Shadow, b: Shadow, limit: Limit, line: Int) 
     }
   }
 
-  match (a, b) {
-    (:lost(loss), _) | (_, :lost(loss)) => :lost(loss)
+  loss = match (a, b) {
+    (:lost(inherited), _) | (_, :lost(inherited)) => return :lost(inherited)
+    (:bounded(inherited, _), _) | (_, :bounded(inherited, _)) => inherited
     (:exact(x), :exact(y)) => {
       fraction = exact_result(operator, x, y) else return :lost(Loss { cause: :undefined, line })
-      limit.keep(fraction, line)
+      kept = limit.keep(fraction, line)
+      kept.loss() else return kept
     }
   }
+
+  limit.carry_on(loss, line, digits => {
+    bounds.apply(operator, (try a.bounds(digits)).value, (try b.bounds(digits)).value, digits)
+  })
 }
 
-pub fn Shadow.sqrt(self, line: Int) -> Shadow {
+pub fn Shadow.sqrt(self, limit: Limit, line: Int) -> Shadow {
   claim match (self, result) {
     (:exact(square), :exact(root)) => root.top() >= 0 and square.is_square_of(root)
     (:exact(square), :lost(loss)) => loss
         == Loss { cause: if square.top() < 0 { :undefined } else { :irrational }, line }
       and every root: Fraction { not square.is_square_of(root) }
     (:lost(_), _) => result == self
+    else => result is not :exact(_)
   }
 
-  :exact(square) = self else return self
-  if square.numerator.sign() < 0 { return :lost(Loss { cause: :undefined, line }) }
-  :exact(square.sqrt() else return :lost(Loss { cause: :irrational, line }))
+  loss = match self {
+    :lost(_) => return self
+    :bounded(inherited, _) => inherited
+    :exact(square) => {
+      if square.numerator.sign() < 0 { return :lost(Loss { cause: :undefined, line }) }
+      if square.sqrt() is some(root) { return :exact(root) }
+      Loss { cause: :irrational, line }
+    }
+  }
+
+  limit.carry_on(loss, line, digits => (try @bounds(digits)).value.sqrt(digits))
 }
 
 pub fn Shadow.negated(self) -> Shadow {
   claim match self {
     :exact(before) =>
       result is :exact(after) and after.top() == -before.top() and after.bottom() == before.bottom()
+    :bounded(loss, _) => result is :bounded(same, _) and same == loss
     :lost(_) => result == self
   }
 
-  if self is :exact(fraction) { :exact(fraction.negated()) } else { self }
+  match self {
+    :exact(fraction) => :exact(fraction.negated())
+    :bounded(loss, kept) => :bounded(loss, Frozen.of(kept.value.negated()))
+    :lost(_) => self
+  }
 }
 
 pub fn Shadow.abs(self) -> Shadow {
@@ -174,8 +237,13 @@ pub fn Shadow.abs(self) -> Shadow {
     :exact(before) => result is :exact(after)
       and after.top() == before.top().abs()
       and after.bottom() == before.bottom()
+    :bounded(loss, _) => result is :bounded(same, _) and same == loss
     :lost(_) => result == self
   }
 
-  if self is :exact(fraction) { :exact(fraction.abs()) } else { self }
+  match self {
+    :exact(fraction) => :exact(fraction.abs())
+    :bounded(loss, kept) => :bounded(loss, Frozen.of(kept.value.abs()))
+    :lost(_) => self
+  }
 }

@@ -7,6 +7,8 @@ fn literal(text: Str, limit: Size = 3) -> Shadow {
 fn spelled(shadow: Shadow) -> Text {
   match shadow {
     :exact(fraction) => "{fraction}"
+    :bounded(loss, kept) =>
+      "{loss.cause.name} at {loss.line}, {notation.show(kept.low)} to {notation.show(kept.high)}"
     :lost(loss) => "{loss.cause.name} at {loss.line}"
   }
 }
@@ -25,12 +27,56 @@ test "a lost shadow stays lost, and remembers where" {
   operator = each(Operator.all)
   expect spelled(apply(operator, lost, zero, Limit.new(3), 2)) == "too_large at 1"
   expect spelled(apply(operator, zero, lost, Limit.new(3), 2)) == "too_large at 1"
-  expect spelled(lost.negated().abs().sqrt(2)) == "too_large at 1"
+  expect spelled(lost.negated().abs().sqrt(Limit.new(3), 2)) == "too_large at 1"
 }
 
 test "a result that's no fraction is lost" {
   expect spelled(apply(:divide, literal("1"), literal("0"), Limit.new(3), 2)) == "undefined at 2"
-  expect spelled(literal("4").negated().sqrt(2)) == "undefined at 2"
-  expect spelled(literal("2").sqrt(2)) == "irrational at 2"
-  expect spelled(literal("2.25").sqrt(2)) == "3/2"
+  expect spelled(literal("4").negated().sqrt(Limit.new(3), 2)) == "undefined at 2"
+  expect spelled(literal("2").sqrt(Limit.new(3), 2)) == "irrational at 2"
+  expect spelled(literal("2.25").sqrt(Limit.new(3), 2)) == "3/2"
+}
+
+// Shadows have up to 3 digits, and bounds have 2.
+fn with_bounds() -> Limit { Limit.new(3, 2) }
+
+fn on_line(line: Int, text: Str) -> Shadow {
+  of_scaled(notation.parse(text) else panic("a bad literal"), with_bounds(), line)
+}
+
+fn applied(a: Shadow, operator: Operator, b: Shadow) -> Text {
+  spelled(apply(operator, a, b, with_bounds(), 9))
+}
+
+test "a shadow that's too large or irrational keeps bounds" {
+  expect spelled(on_line(1, "1234")) == "too_large at 1, 1200 to 1300"
+  expect spelled(on_line(1, "2").sqrt(with_bounds(), 2)) == "irrational at 2, 1.4 to 1.5"
+  expect spelled(on_line(1, "1234").negated()) == "too_large at 1, -1300 to -1200"
+  expect spelled(on_line(1, "1234").negated().abs().sqrt(with_bounds(), 2))
+    == "too_large at 1, 34 to 37"
+}
+
+test "an exact operand is rounded outward first, even if both are exact" {
+  expect applied(on_line(1, "101"), :multiply, on_line(2, "101"))
+    == "too_large at 9, 10000 to 13000"
+  expect applied(on_line(1, "999"), :subtract, on_line(2, "1e3")) == "too_large at 2, -10 to 0"
+}
+
+test "bounds end at a divisor that may be 0, a root that may be negative, or a vast exponent" {
+  large = on_line(1, "1234")
+  near_zero = apply(:subtract, large, large, with_bounds(), 2)
+  expect applied(large, :divide, each(near_zero, on_line(1, "0"))) == "unbounded at 9"
+  expect spelled(each(near_zero, large.negated()).sqrt(with_bounds(), 9)) == "unbounded at 9"
+
+  vast = on_line(1, each("1e600000000", "1e-600000000"))
+  expect applied(vast, :multiply, vast) == "unbounded at 9"
+  expect spelled(on_line(3, "1e1000000001")) == "unbounded at 3"
+}
+
+test "a result names its first operand without bounds, or else its first lost one" {
+  (first, second) = (on_line(1, "1e3"), on_line(2, "2e3"))
+  undefined = apply(:divide, on_line(3, "1"), on_line(3, "0"), with_bounds(), 3)
+  expect applied(first, :add, second) == "too_large at 1, 3000 to 3000"
+  expect applied(first, :add, undefined) == "undefined at 3"
+  expect applied(undefined, :add, on_line(4, "1e1000000001")) == "undefined at 3"
 }

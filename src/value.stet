@@ -21,7 +21,7 @@ pub type Value {
   error: RelativeError?,
   no_equality: NoEquality<()>,
 }
-  claim (@error is none) == (@shadow is :lost(_))
+  claim (@error is none) == (@shadow is not :exact(_))
   claim if @error == 0.0 {
     @shadow is :exact(fraction) and are_equal(@rounded, fraction)
   }
@@ -100,10 +100,10 @@ pub fn Value.sqrt(self, setup: Setup, line: Int) -> Step {
     else => fails
   }
 
-  claim if succeeds { result.value.shadow == @shadow.sqrt(line) }
+  claim if succeeds { result.value.shadow == @shadow.sqrt(setup.limit, line) }
 
   outcome = arithmetic.sqrt(@rounded, setup.format) else fail Fault.negative_root
-  finish(outcome, @shadow.sqrt(line))
+  finish(outcome, @shadow.sqrt(setup.limit, line))
 }
 
 pub fn Value.negated(self) -> Value {

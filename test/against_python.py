@@ -20,7 +20,8 @@ RULES = ["half_even", "half_up", "half_down", "up", "down", "ceiling", "floor"]
 
 
 def shadow_command(command, source, options):
-    arguments = [os.environ["PROGRAM"], command, "-", f"--max-passes={MAX_PASSES}", *options.split()]
+    arguments = [os.environ["PROGRAM"], command, "-", f"--max-passes={MAX_PASSES}", "--bounds=0",
+                 *options.split()]
     return subprocess.run(arguments, input=source, capture_output=True, encoding="utf-8")
 
 

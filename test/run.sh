@@ -42,9 +42,11 @@ done
 
 # A million passes, most of them after the shadow is lost.
 echo 's = 0; for i in 1..1000001 { s += 1 / i }; print s' > harmonic
-expect_exit 0 "$PROGRAM" run harmonic --digits 16
+expect_exit 0 "$PROGRAM" run harmonic --digits 16 --bounds 0
 expect_text out '14.392726722'
 expect_text out 'lost (too large at line 1)'
+expect_exit 0 "$PROGRAM" run harmonic --digits 16
+expect_text out 'lost, in [14.392726722865723631, 14.392726722865723632]'
 
 # With a higher limit, the same sum keeps a shadow of 43,000 digits. This takes a few seconds.
 echo 's = 0; for i in 1..100001 { s += 1 / i }; print s' > harmonic
