@@ -1,12 +1,19 @@
 // Turns a value's error into a count of correct digits.
 import big { Integer, power }
+import ./bounds { Bounds, in_units_of }
 import ./fraction { Fraction }
 import ./operation { Operation }
-import ./rounding { Digits, Scaled, append_zeros }
+import ./rounding { Digits, RelativeError, Scaled, append_zeros }
 import ./shadow { are_equal }
-import ./value { Value }
+import ./value { Value, error_of }
 
-pub type Accuracy = exact | approximate(tenths_of_digits: Int) | unknown
+// A count is `at_least` if it's that of the worst value within some bounds, and another would rate
+// higher.
+pub type Accuracy =
+  | exact
+  | approximate(tenths_of_digits: Int)
+  | at_least(tenths_of_digits: Int)
+  | unknown
 
 // Whether the value has a shadow, and a relative error of at most 10^-wanted.
 pub spec fn has_correct_digits(number: Value, wanted: Int) -> Bool {
@@ -18,24 +25,47 @@ pub spec fn has_correct_digits(number: Value, wanted: Int) -> Bool {
 }
 
 pub fn of(number: Value, digits: Digits) -> Accuracy {
-  claim (result == :unknown) == (number.shadow() is not :exact(_))
+  claim (result == :unknown) == (number.shadow() is :lost(_))
   claim if result == :exact {
     number.shadow() is :exact(fraction) and are_equal(number.rounded, fraction)
   }
 
   // No number is credited with a digit that it doesn't have.
-  claim if result is :approximate(tenths) { 0 <= tenths <= 10 * digits }
+  claim if result is :approximate(tenths) | :at_least(tenths) { 0 <= tenths <= 10 * digits }
   claim every wanted: Digits {
     if result.keeps(wanted) { has_correct_digits(number, wanted) }
   }
 
-  (some(error), :exact(fraction)) = (number.error(), number.shadow()) else return :unknown
-  if error == 0.0 { return :exact }
+  match (number.shadow(), number.error()) {
+    (:exact(_), some(error)) if error == 0.0 => :exact
+    (:exact(fraction), some(error)) =>
+      :approximate(correct_tenths(number.rounded, fraction, error, digits))
+    (:bounded(_, kept), _) => within(kept.value, number.rounded, digits)
+    else => :unknown
+  }
+}
+
+// An error only grows as the exact value moves away from the rounded number. So the worst value is
+// one of the bounds, and the best is the other, or else the number itself, which would be exact.
+fn within(kept: Bounds, number: Scaled, digits: Digits) -> Accuracy {
+  (at_low, at_high) =
+    (tenths_against(kept.low, number, digits), tenths_against(kept.high, number, digits))
+  worst = min(at_low, at_high)
+  if at_low != at_high or kept.includes(number) { :at_least(worst) } else { :approximate(worst) }
+}
+
+fn tenths_against(bound: Scaled, number: Scaled, digits: Digits) -> Size {
+  (rounded, exact) = in_units_of(number, bound)
+  correct_tenths(rounded, exact, error_of(rounded, exact), digits)
+}
+
+fn correct_tenths(number: Scaled, exact: Fraction, error: RelativeError, digits: Digits) -> Size {
+  if error == 0.0 { return 10 * digits }
 
   // Numbers that share no digit may be too far apart to subtract.
-  if error == 1.0 { return :approximate(0) }
+  if error == 1.0 { return 0 }
 
-  :approximate(count_tenths(exact_error(number.rounded, fraction), error, digits))
+  count_tenths(exact_error(number, exact), error, digits)
 }
 
 // The accuracy of an operation's worse operand.
@@ -57,13 +87,20 @@ pub fn worse(a: Accuracy, b: Accuracy) -> Accuracy {
     (:unknown, _) | (_, :unknown) => :unknown
     (:exact, other) | (other, :exact) => other
     (:approximate(x), :approximate(y)) => :approximate(min(x, y))
+    (:at_least(x), :at_least(y)) => :at_least(min(x, y))
+    (:approximate(plain), :at_least(marked)) | (:at_least(marked), :approximate(plain)) => if plain
+        <= marked {
+      :approximate(plain)
+    } else {
+      :at_least(marked)
+    }
   }
 }
 
 pub fn Accuracy.keeps(self, wanted: Digits) -> Bool {
   match self {
     :exact => true
-    :approximate(tenths) => tenths >= 10 * wanted
+    :approximate(tenths) | :at_least(tenths) => tenths >= 10 * wanted
     :unknown => false
   }
 }
@@ -120,6 +157,7 @@ pub Accuracy is Shown {
     match self {
       :exact => "exact"
       :approximate(tenths) => "{tenths / 10}.{tenths % 10}"
+      :at_least(tenths) => "≥{tenths / 10}.{tenths % 10}"
       :unknown => "unknown"
     }
   }

@@ -1,5 +1,5 @@
 import ./notation
-import ./samples { computed, number, setup }
+import ./samples { computed, number, scaled, setup }
 
 test "correct digits are counted from the relative error" {
   expect "{of(number("0.125"), 3)}" == "exact"
@@ -40,4 +40,43 @@ test "an operation's operands are rated by the worse one" {
   (good, bad) = (Frozen.of(number("1.001")), Frozen.of(number("1.004")))
   kind: operation.Kind = each(:sqrt(bad), :binary(:add, good, bad), :binary(:add, bad, good))
   expect "{of_operands(Operation { kind, result: good, rounding_error: 0.0, line: 1 }, 3)}" == "2.3"
+}
+
+// Rates a number at 3 digits, against these bounds.
+fn rating_within(low: Str, rounded: Str, high: Str) -> Text {
+  "{within(Bounds { low: scaled(low), high: scaled(high) }, scaled(rounded), 3)}"
+}
+
+test "bounds are rated by their worst value, and marked if another would rate higher" {
+  expect rating_within("1.0041", "1", "1.0042") == "2.3"
+  expect rating_within("1.001", "1", "1.0042") == "≥2.3"
+  expect rating_within("0.9958", "1", "0.999") == "≥2.3"
+  expect rating_within("1.00001", "1", "1.0001") == "3.0"
+  expect rating_within("-2", "1", "-1") == "0.0"
+  expect rating_within("1e-999999999", "1e999999999", "1") == "0.0"
+}
+
+test "a number that's within its bounds is marked, and never exact" {
+  expect rating_within("0.9958", "1", "1.0042") == "≥2.3"
+  expect rating_within("1e-999999999", "1e-999999999", "1e-999999999") == "≥3.0"
+  expect rating_within("0", "0", "0") == "≥3.0"
+  expect rating_within("0", "0", "1e-99") == "≥0.0"
+}
+
+test "a bound that's just past a power of ten costs that digit" {
+  expect rating_within("0.999", "1", "1") == "≥3.0"
+  expect rating_within("0.99899999999999999999999", "1", "1") == "≥2.9"
+}
+
+test "the worse rating is the lower, and on a tie the unmarked one" {
+  ranked: [Accuracy; 6] = [
+    :unknown,
+    :at_least(19),
+    :approximate(20),
+    :at_least(20),
+    :approximate(21),
+    :exact,
+  ]
+  (first, second) = (each(0..6), each(0..6))
+  expect worse(ranked[first], ranked[second]) == ranked[min(first, second)]
 }

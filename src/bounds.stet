@@ -28,6 +28,19 @@ pub fn Bounds.rounded_outward(self, digits: Precision) -> Bounds {
   }
 }
 
+pub fn Bounds.includes(self, number: Scaled) -> Bool {
+  compare(@low, number) <= 0 and compare(number, @high) <= 0
+}
+
+// Returns a number and a bound, both in units of the bound's last digit. That keeps their relative
+// error, and neither needs to be written out, however vast the exponent that they share.
+pub fn in_units_of(number: Scaled, bound: Scaled) -> (Scaled, Fraction) {
+  (
+    Scaled { ..number, exponent: number.exponent - bound.exponent },
+    Fraction.of_integer(bound.coefficient),
+  )
+}
+
 pub fn Bounds.negated(self) -> Bounds {
   Bounds { low: arithmetic.negated(@high), high: arithmetic.negated(@low) }
 }

@@ -1,10 +1,6 @@
 import big { Integer }
 import ./notation
-
-fn scaled(text: Str) -> Scaled {
-  size = notation.parse(text.trim_prefix("-")) else panic("a bad literal")
-  if text.starts_with("-") { arithmetic.negated(size) } else { size }
-}
+import ./samples { scaled }
 
 fn between(low: Str, high: Str) -> Bounds { Bounds { low: scaled(low), high: scaled(high) } }
 

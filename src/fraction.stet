@@ -20,6 +20,12 @@ pub fn Fraction.whole(number: Int) -> Fraction {
   Fraction { numerator: Integer.from_int(number), denominator: Integer.from_int(1) }
 }
 
+pub fn Fraction.of_integer(take number: Integer) -> Fraction {
+  claim result.top() == number.value() and result.bottom() == 1
+
+  Fraction { numerator: number, denominator: Integer.from_int(1) }
+}
+
 pub fn Fraction.ratio(top: Integer, bottom: Integer) -> Fraction {
   require not bottom.is_zero()
   claim result.is_ratio(top.value(), bottom.value())

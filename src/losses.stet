@@ -1,4 +1,5 @@
 // Keeps track of where shadows were lost, and of what can still be seen without them.
+import ./accuracy
 import ./operation { Operation }
 import ./rounding { Digits, first_place }
 import ./shadow { Loss, Shadow }
@@ -8,7 +9,7 @@ pub type Losses {
   without_shadow: Int = 0,
   with_bounds: Int = 0,  // of those without a shadow
   origins: Map<Loss, Int> = Map(),  // This counts new losses, and not those that were inherited.
-  cancellations: Map<Int, Cancellation>,  // the deepest on each line
+  cancellations: Map<Int, Cancellation>,  // the deepest unchecked one on each line
 }
 
 pub data Cancellation { digits: Int, operation: Operation }
@@ -32,7 +33,9 @@ pub fn Losses.note(edit self, operation: Operation, precision: Digits) {
 
   digits = cancelled_digits(operation, precision)
   deepest = @cancellations.get(operation.line)?.digits else 0
-  if 2 * digits >= precision and digits > deepest {
+  if 2 * digits >= precision
+      and digits > deepest
+      and accuracy.of(operation.result.value, precision) is :unknown | :at_least(_) {
     @cancellations[operation.line] = Cancellation { digits, operation }
   }
 }

@@ -31,3 +31,14 @@ test "the end of a shadow's bounds is a new loss too" {
   ]
   expect (found.with_bounds(), found.without_shadow(), found.operations()) == (2, 6, 7)
 }
+
+test "a cancellation with bounds is listed only if they leave its rating open" {
+  source = "x = sqrt(2)\ny = x - 1.41\ny = x - x"
+  expect losses(source, bounds: 100).cancellations().map(each => each.operation.line) == [3]
+  expect losses(source, bounds: 4).cancellations().map(each => each.operation.line) == [3, 2]
+}
+
+test "a deeper cancellation that's checked doesn't hide an unchecked one on its line" {
+  found = losses("y = sqrt(2) - 1.414; y = 1e30 - 0.99e30", bounds: 100)
+  expect found.cancellations().map(each => each.digits) == [2]
+}

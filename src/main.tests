@@ -106,7 +106,7 @@ test "the report says where shadows were lost, and what cancelled afterward" wit
 
 test "a sweep shows each precision, and what each value needs" with scenarios {
   with_program("x = 1 / (1.004 - 1)\nif 1 < 1.0004 \{}\nprint x / 3, sqrt(2)", () => {
-    expect run_command("sweep p --from 3 --to 6 --keep 4") == CommandResult {
+    expect run_command("sweep p --from 3 --to 6 --keep 4 --bounds 0") == CommandResult {
       stdout: """
         Fewest correct digits at each precision, rounding half_even
           digits  x / 3  sqrt(2)
@@ -139,7 +139,7 @@ test "a sweep rounds by the command line's rule, or else by the program's" with 
 test "a sweep keeps to its limits on shadows and on loops" with scenarios {
   with_program("x = 0; while x < 3 \{ x += 1 }; print x / 1024", () => {
     expect run_command("sweep p --from 7").stdout.contains("survives from 7 to 16")
-    for limit in ["--shadow-limit 3", "--max-passes 2"] {
+    for limit in ["--shadow-limit 3 --bounds 0", "--max-passes 2"] {
       expect not run_command("sweep p --from 7 {limit}").stdout.contains("survives")
     }
   })

@@ -1,7 +1,7 @@
 // Helpers that several modules' tests share.
 import ./arithmetic { Operator }
 import ./notation
-import ./rounding { Digits, Format, Precision }
+import ./rounding { Digits, Format, Precision, Scaled }
 import ./shadow { Limit }
 import ./value { Setup, Value }
 
@@ -12,6 +12,12 @@ pub fn setup(
   bounds: Precision? = none,
 ) -> Setup {
   Setup { format: Format { digits, rule }, limit: Limit.new(limit, bounds) }
+}
+
+// Reads a literal that may have a minus sign.
+pub fn scaled(text: Str) -> Scaled {
+  size = notation.parse(text.trim_prefix("-")) else panic("a bad literal")
+  if text.starts_with("-") { arithmetic.negated(size) } else { size }
 }
 
 // These work at 3 digits, with shadows of up to 20.

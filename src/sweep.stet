@@ -109,7 +109,8 @@ fn Trial.is_survived_by(self, formula: Site, wanted: Digits) -> Bool {
       and @decisions.disagreed == 0
       and @decisions.unchecked == 0
       and @worst.get(formula.id) is some(correct)
-      and (correct == :exact or (correct is :approximate(tenths) and tenths / 10 >= wanted))
+      and (correct == :exact
+        or (correct is :approximate(tenths) | :at_least(tenths) and tenths / 10 >= wanted))
   }
 
   is_sound = @stop is none and @decisions.disagreed == 0 and @decisions.unchecked == 0

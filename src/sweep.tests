@@ -1,11 +1,15 @@
 import ./parser
+import ./rounding
 import ./samples { setup }
 
 // Returns the digits that each formula needs to keep 3, out of 1 to 9, or 0 if none will do.
-fn needs(source: Str) -> List<Int> {
+fn needs(source: Str, bounds: rounding.Precision? = none) -> List<Int> {
   parsed = parser.parse(source)
   var sweep = Sweep.new()
-  for digits in 1..=9 { sweep.add(digits, machine.run(parsed, setup(digits))) }
+  for digits in 1..=9 {
+    sweep.add(digits, machine.run(parsed, setup(digits, bounds: bounds)))
+  }
+
   sweep.formulas.map(formula => if sweep.safe_from(formula, 3) is some(at) {
     sweep.trials[at].digits
   } else {
@@ -51,4 +55,10 @@ test "a doubtful decision counts wherever it's made" {
 test "a formula that only some precisions print doesn't survive the others" {
   // The sum is only above 1 from 4 digits on.
   expect needs(`if 1 + 0.001 > 1 { print 1 } else { print 2 }`) == [4, 0]
+}
+
+test "a formula survives by the digits that its bounds guarantee, marked or not" {
+  expect needs("print sqrt(2), sqrt(2) - 1.41, 1e30, sqrt(2) - sqrt(2)", bounds: 100)
+    == [4, 6, 3, 0]
+  expect needs("print sqrt(2)", bounds: 3) == [0]
 }

@@ -136,7 +136,7 @@ fn pair(take rounded: Scaled, take exact: Shadow) -> Value {
   Value { rounded, shadow: exact, error, no_equality: NoEquality(()) }
 }
 
-fn error_of(number: Scaled, exact: Fraction) -> RelativeError {
+pub fn error_of(number: Scaled, exact: Fraction) -> RelativeError {
   claim if result == 0.0 { are_equal(number, exact) }
 
   if number.coefficient.is_zero() {
