@@ -37,9 +37,9 @@ pub fn of(number: Value, digits: Digits) -> Accuracy {
   }
 
   match (number.shadow(), number.error()) {
-    (:exact(_), some(error)) if error == 0.0 => :exact
+    (:exact(_), some(error)) if error.greatest == 0.0 => :exact
     (:exact(fraction), some(error)) =>
-      :approximate(correct_tenths(number.rounded, fraction, error, digits))
+      :approximate(correct_tenths(number.rounded, fraction, error.greatest, digits))
     (:bounded(_, kept), _) => within(kept.value, number.rounded, digits)
     else => :unknown
   }

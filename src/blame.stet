@@ -25,28 +25,29 @@ pub fn Culprit.total(self) -> F64 { @introduced + @magnified }
 const noise = 1e-12
 
 // Returns the part of the result's error that neither the worse operand nor the rounding explains.
-// Without a shadow it can't be measured, and no blame is given.
+// With bounds, that's only as much as they guarantee. With neither a shadow nor bounds it can't be
+// measured, and no blame is given.
 fn magnified_error(operation: Operation) -> F64 {
   claim 0.0 <= result <= 1.0
 
   // Error that was only passed on earns no blame.
   claim if result > 0.0 {
     operation.result.value.error() is some(after)
-      and after > operation.rounding_error
+      and after.least > operation.rounding_error
       and every operand in operation.operands() {
-        operand.value.error() is some(before) and before < after
+        operand.value.error() is some(before) and before.greatest < after.least
       }
   }
 
   // Growth is blamed in full, unless it's under a trillionth of the result's error.
   claim if operation.incoming_error() is some(before)
       and operation.result.value.error() is some(after) {
-    unexplained = after - before - operation.rounding_error
-    result == unexplained or (result == 0.0 and unexplained <= 1e-12 * after)
+    unexplained = after.least - before - operation.rounding_error
+    result == unexplained or (result == 0.0 and unexplained <= 1e-12 * after.least)
   }
 
   incoming = operation.incoming_error() else return 0.0
-  outgoing = operation.result.value.error() else return 0.0
+  outgoing = operation.result.value.error()?.least else return 0.0
   growth = outgoing - incoming - operation.rounding_error
   if growth > noise * outgoing { growth } else { 0.0 }
 }

@@ -1,9 +1,10 @@
 import ./machine
 import ./parser
+import ./rounding { Digits, Precision }
 import ./samples { setup }
 
-fn ranking(lines: [Str]) -> List<Culprit> {
-  machine.run(parser.parse(lines.join("\n")), setup()).blame.ranking()
+fn ranking(lines: [Str], bounds: Precision? = none) -> List<Culprit> {
+  machine.run(parser.parse(lines.join("\n")), setup(bounds: bounds)).blame.ranking()
 }
 
 test "a cancellation is blamed for magnifying what an earlier line introduced" {
@@ -52,4 +53,20 @@ test "a slight magnification is still blamed" {
   [_, slight] = ranking(["x = 999.4", "y = x - 1"]) else panic("expected two lines")
   expect (slight.line, slight.introduced) == (2, 0.0)
   expect slight.magnified == 4.0 / 9984.0 - 4.0 / 9994.0
+}
+
+test "magnification is charged as far as the bounds guarantee it" {
+  // x is stored as 1.01e30, and its bounds of 4 digits are 1.014e30 and 1.015e30.
+  lines: [Str; 2] = ["x = 1.0145e30", "y = x - 1e30"]
+  [cancelled, _] = ranking(lines, bounds: 4) else panic("expected two lines")
+  expect (cancelled.line, cancelled.magnified) == (2, 4.0 / 14.0 - 5.0 / 1015.0)
+
+  // At 3 digits, the bounds allow that y is right.
+  expect ranking(lines, bounds: 3).map(culprit => culprit.line) == [1]
+}
+
+test "bounds that only widen are never blamed" (a: u16, b: u16, digits: Digits) {
+  lines = ["a = sqrt({a})", "b = sqrt({b})", "c = sqrt(a + b) * 7 / 3"]
+  found = ranking(lines.map(line => line[..]), bounds: digits)
+  expect found.all(culprit => culprit.magnified == 0.0)
 }

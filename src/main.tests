@@ -535,3 +535,180 @@ test "the lost shadows say how many had bounds, if any did" with scenarios {
       .contains("had none, so magnification there wasn't measured\n")
   })
 }
+
+test "bounds let a cancellation after a root be rated and ranked" with scenarios {
+  source = """
+    digits 6
+    b = 200
+    root = sqrt(b * b - 4)
+    school = (b - root) / 2
+    stable = 2 / (b + root)
+    print school, stable
+
+    """
+  with_program(source, () => {
+    expect run_command("run p") == CommandResult {
+      stdout: """
+        6 digits, rounding half_even, shadows of up to 1,000 digits
+
+        Values
+          line  value   rounded     shadow                                     correct digits
+             6  school  0.005       lost, in [0.005000125006, 0.005000125007]  4.6
+             6  stable  0.00500013  lost, in [0.005000125006, 0.005000125007]  6.0
+
+        Lines that added relative error, worst first
+          line  introduced  magnified  source
+             4  0           0.000025   school = (b - root) / 2
+                  worst: 200 - 199.99 = 0.01, shadow lost, in [0.01000025001, 0.01000025002], correct digits 6.0 → 4.6
+             5  1e-6        0          stable = 2 / (b + root)
+                  worst: 2 / 399.99 = 0.00500013, shadow lost, in [0.005000125006, 0.005000125007], correct digits 6.0 → 6.0
+             3  1.3e-9      0          root = sqrt(b * b - 4)
+                  worst: sqrt(39996) = 199.99, shadow lost, in [199.9899997, 199.9899998], correct digits exact → 6.0
+
+        Lost shadows: 5 of 11 operations had none, but 5 of those had bounds of 100 digits
+          line  times  why         source
+             3  1      irrational  root = sqrt(b * b - 4)
+
+        """,
+    }
+  })
+}
+
+test "with --bounds 0, a lost shadow has none" with scenarios {
+  source = """
+    digits 6
+    b = 200
+    root = sqrt(b * b - 4)
+    school = (b - root) / 2
+    stable = 2 / (b + root)
+    print school, stable
+
+    """
+  with_program(source, () => {
+    expect run_command("run p --bounds 0") == CommandResult {
+      stdout: """
+        6 digits, rounding half_even, shadows of up to 1,000 digits
+
+        Values
+          line  value   rounded     shadow                       correct digits
+             6  school  0.005       lost (irrational at line 3)  unknown
+             6  stable  0.00500013  lost (irrational at line 3)  unknown
+
+        Lines that added relative error, worst first
+          line  introduced  magnified  source
+             5  1e-6        0          stable = 2 / (b + root)
+                  worst: 2 / 399.99 = 0.00500013, shadow lost (irrational at line 3), correct digits unknown → unknown
+             3  1.3e-9      0          root = sqrt(b * b - 4)
+                  worst: sqrt(39996) = 199.99, shadow lost (irrational at line 3), correct digits exact → unknown
+
+        Lost shadows: 5 of 11 operations had none, so magnification there wasn't measured
+          line  times  why         source
+             3  1      irrational  root = sqrt(b * b - 4)
+
+        Cancellations that no shadow could check
+          line  digits cancelled  source
+             4  4                 school = (b - root) / 2
+                  worst: 200 - 199.99 = 0.01
+
+        """,
+    }
+  })
+}
+
+test "few digits of bounds give marked ratings, and can end as unbounded" with scenarios {
+  source = """
+    digits 5
+    s = sqrt(2)
+    gap = s * s - 2
+    print s, s / 3, gap, abs(gap)
+    q = 1 / (gap + 0.0001)
+    print s + q
+    print sqrt(gap + 0.0001)
+
+    """
+  with_program(source, () => {
+    expect run_command("run p --bounds 4 --fractions") == CommandResult {
+      stdout: """
+        5 digits, rounding half_even, shadows of up to 1,000 digits
+
+        Values
+          line  value               rounded  shadow                      correct digits
+             4  s                   1.4142   lost, in [1.414, 1.415]     ≥3.2
+             4  s / 3               0.4714   lost, in [0.4713, 0.4717]   ≥3.1
+             4  gap                 0        lost, in [-0.001, 0.003]    ≥0.0
+             4  abs(gap)            0        lost, in [0, 0.003]         ≥0.0
+             6  s + q               10001    lost (unbounded at line 5)  unknown
+             7  sqrt(gap + 0.0001)  0.01     lost (unbounded at line 7)  unknown
+
+        Lines that added relative error, worst first
+          line  introduced  magnified  source
+             6  0.000041    0          print s + q
+                  worst: 1.4142 + 10000 = 10001, shadow lost (unbounded at line 5), correct digits unknown → unknown
+             3  0.000019    0          gap = s * s - 2
+                  worst: 1.4142 * 1.4142 = 2, shadow lost, in [1.999, 2.003], correct digits ≥3.2 → ≥2.8
+             2  9.6e-6      0          s = sqrt(2)
+                  worst: sqrt(2) = 1.4142, shadow lost, in [1.414, 1.415], correct digits exact → ≥3.2
+
+        Lost shadows: 9 of 15 operations had none, but 6 of those had bounds of 4 digits
+          line  times  why         source
+             2  1      irrational  s = sqrt(2)
+             5  1      unbounded   q = 1 / (gap + 0.0001)
+             7  1      unbounded   print sqrt(gap + 0.0001)
+
+        Cancellations that no shadow could check
+          line  digits cancelled  source
+             3  5                 gap = s * s - 2
+                  worst: 2 - 2 = 0
+
+        """,
+    }
+  })
+}
+
+test "a tiny literal has bounds, and an undefined shadow has none" with scenarios {
+  source = """
+    tiny = 1e-2000
+    sum = 1 + tiny
+    print tiny, sum
+    print sum - 1
+    x = 1 / (1 / 3 * 3 - 1)
+    print sqrt(3) * x, 5
+
+    """
+  with_program(source, () => {
+    expect run_command("run p") == CommandResult {
+      stdout: """
+        7 digits, rounding half_even, shadows of up to 1,000 digits
+
+        Values
+          line  value        rounded    shadow                       correct digits
+             3  tiny         1e-2000    lost, in [1e-2000, 1e-2000]  ≥7.0
+             3  sum          1          lost, in [1, 1.0000000001]   ≥7.0
+             4  sum - 1      0          lost, in [0, 1e-99]          ≥0.0
+             6  sqrt(3) * x  -17320510  lost (undefined at line 5)   unknown
+             6  5            5          5                            exact
+
+        Lines that added relative error, worst first
+          line  introduced  magnified  source
+             5  1e-7        1          x = 1 / (1 / 3 * 3 - 1)
+                  worst: 0.9999999 - 1 = -1e-7, shadow 0, correct digits 7.0 → 0.0
+             6  1.1e-7      0          print sqrt(3) * x, 5
+                  worst: sqrt(3) = 1.732051, shadow lost, in [1.7320508075, 1.7320508076], correct digits exact → 6.9
+             2  1e-300      0          sum = 1 + tiny
+                  worst: 1 + 1e-2000 = 1, shadow lost, in [1, 1.0000000001], correct digits ≥7.0 → ≥7.0
+
+        Lost shadows: 6 of 18 operations had none, but 4 of those had bounds of 100 digits
+          line  times  why         source
+             1  1      too large   tiny = 1e-2000
+             5  1      undefined   x = 1 / (1 / 3 * 3 - 1)
+             6  1      irrational  print sqrt(3) * x, 5
+
+        Cancellations that no shadow could check
+          line  digits cancelled  source
+             4  7                 print sum - 1
+                  worst: 1 - 1 = 0
+
+        """,
+    }
+  })
+}

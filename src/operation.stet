@@ -17,12 +17,13 @@ pub spec fn Operation.operands(self) -> [Number] {
   }
 }
 
-// Returns the larger of the errors that the operands came with, or none if one had lost its shadow.
+// Returns the greatest error that an operand could have come with, or none if one had lost its
+// shadow and had no bounds.
 pub fn Operation.incoming_error(self) -> RelativeError? {
   claim match result {
     some(worst) => (every operand in @operands() {
-      operand.value.error() is some(error) and error <= worst
-    }) and (worst == 0.0 or any operand in @operands() { operand.value.error() == worst })
+      operand.value.error() is some(error) and error.greatest <= worst
+    }) and (worst == 0.0 or any operand in @operands() { operand.value.error()?.greatest == worst })
     none => (@kind is :from_int(int) and int.loss() is not none)
       or any operand in @operands() { operand.value.error() is none }
   }
@@ -30,7 +31,7 @@ pub fn Operation.incoming_error(self) -> RelativeError? {
   match @kind {
     :literal => 0.0
     :from_int(int) => if int.loss() is none { 0.0 } else { none }
-    :sqrt(operand) => operand.value.error()
-    :binary(_, a, b) => max(try a.value.error(), try b.value.error())
+    :sqrt(operand) => operand.value.error()?.greatest
+    :binary(_, a, b) => max(try a.value.error()?.greatest, try b.value.error()?.greatest)
   }
 }

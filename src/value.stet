@@ -1,6 +1,7 @@
 // A value is a rounded number beside its shadow. The claims here say that whatever a program can
 // observe, which is a rounded number or a fault, comes from the rounded operands alone.
 import ./arithmetic { Operator }
+import ./bounds { Bounds, in_units_of }
 import ./fraction { Fraction }
 import ./int_value { IntValue }
 import ./rounding {
@@ -14,16 +15,19 @@ pub data Setup { format: Format, limit: Limit }
 // these has `==`, which covers a Value and the records that are kept of it.
 sealed NoEquality
 
-// `error` is the rounded number's relative error, or none if the shadow is lost.
+// The least and the greatest relative error that a rounded number could have.
+pub data ErrorRange { least: RelativeError, greatest: RelativeError }
+
+// `error` is none if the shadow is lost and has no bounds.
 pub type Value {
   pub readonly rounded: Scaled,
   shadow: Shadow,
-  error: RelativeError?,
+  error: ErrorRange?,
   no_equality: NoEquality<()>,
 }
-  claim (@error is none) == (@shadow is not :exact(_))
-  claim if @error == 0.0 {
-    @shadow is :exact(fraction) and are_equal(@rounded, fraction)
+  claim (@error is none) == (@shadow is :lost(_))
+  claim if @shadow is :exact(fraction) and @error is some(range) {
+    range.least == range.greatest and if range.greatest == 0.0 { are_equal(@rounded, fraction) }
   }
 
 // Values are shared, since reading a variable would otherwise copy a long fraction.
@@ -48,7 +52,7 @@ const max_exponent = 1_000_000_000
 // package.stet keeps this and `error` from the interpreter.
 pub fn Value.shadow(self) -> read Shadow { @shadow }
 
-pub fn Value.error(self) -> RelativeError? { @error }
+pub fn Value.error(self) -> ErrorRange? { @error }
 
 // Makes a value of a literal.
 pub fn convert(number: Scaled, setup: Setup, line: Int) -> Step {
@@ -132,8 +136,30 @@ fn finish(take outcome: Rounding, take exact: Shadow) -> Step {
 }
 
 fn pair(take rounded: Scaled, take exact: Shadow) -> Value {
-  error: RelativeError? = if exact is :exact(fraction) { error_of(rounded, fraction) } else { none }
+  error: ErrorRange? = match exact {
+    :exact(fraction) => {
+      known = error_of(rounded, fraction)
+      ErrorRange { least: known, greatest: known }
+    }
+    :bounded(_, kept) => error_within(kept.value, rounded)
+    :lost(_) => none
+  }
+
   Value { rounded, shadow: exact, error, no_equality: NoEquality(()) }
+}
+
+// An error only grows as the exact value moves away from the rounded number.
+fn error_within(kept: Bounds, number: Scaled) -> ErrorRange {
+  (at_low, at_high) = (error_against(kept.low, number), error_against(kept.high, number))
+  ErrorRange {
+    least: if kept.includes(number) { 0.0 } else { min(at_low, at_high) },
+    greatest: max(at_low, at_high),
+  }
+}
+
+fn error_against(bound: Scaled, number: Scaled) -> RelativeError {
+  (rounded, exact) = in_units_of(number, bound)
+  error_of(rounded, exact)
 }
 
 pub fn error_of(number: Scaled, exact: Fraction) -> RelativeError {

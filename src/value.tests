@@ -1,12 +1,12 @@
 import ./notation
-import ./samples { computed, number, setup }
+import ./samples { computed, number, scaled, setup }
 
 test "a value is computed both ways" {
   third = computed(number("1"), :divide, number("3"))
   step = apply(:multiply, third, number("3"), setup(), 1)
   expect notation.show(step.value.rounded) == "0.999"
   expect step.value.shadow == :exact(Fraction.whole(1))
-  expect step.value.error == 0.001
+  expect step.value.error == ErrorRange { least: 0.001, greatest: 0.001 }
   expect step.rounding_error == 0.0
 }
 
@@ -32,4 +32,11 @@ test "the error of wildly different numbers is 1" {
   expect error_of(number("1e999999999").rounded, Fraction.whole(each(0, 1))) == 1.0
   expect error_of(number("0").rounded, Fraction.whole(1)) == 1.0
   expect error_of(number("0").rounded, Fraction.whole(0)) == 0.0
+}
+
+test "an error is at its extremes at the bounds, or is 0 between them" {
+  kept = Bounds { low: scaled("8e900"), high: scaled("10e900") }
+  expect error_within(kept, scaled("4e900")) == ErrorRange { least: 0.5, greatest: 0.6 }
+  expect error_within(kept, scaled("16e900")) == ErrorRange { least: 0.375, greatest: 0.5 }
+  expect error_within(kept, scaled("9.6e900")) == ErrorRange { least: 0.0, greatest: 1.0 / 6.0 }
 }
