@@ -10,8 +10,10 @@ fn downward(digits: Precision) -> Format { Format { digits, rule: :floor } }
 
 fn upward(digits: Precision) -> Format { Format { digits, rule: :ceiling } }
 
+pub fn exactly(number: Scaled) -> Bounds { Bounds { low: number, high: number } }
+
 pub fn of_scaled(number: Scaled, digits: Precision) -> Bounds {
-  Bounds { low: number, high: number }.rounded_outward(digits)
+  exactly(number).rounded_outward(digits)
 }
 
 pub fn of_fraction(exact: Fraction, digits: Precision) -> Bounds {
@@ -39,6 +41,12 @@ pub fn in_units_of(number: Scaled, bound: Scaled) -> (Scaled, Fraction) {
     Scaled { ..number, exponent: number.exponent - bound.exponent },
     Fraction.of_integer(bound.coefficient),
   )
+}
+
+// Returns the least distance between the two, rounded down, or none if they meet.
+pub fn Bounds.gap_to(self, other: Bounds, digits: Precision) -> Scaled? {
+  gap = add(self, other.negated(), digits).abs().low
+  if gap.coefficient.is_zero() { none } else { gap }
 }
 
 pub fn Bounds.negated(self) -> Bounds {

@@ -90,3 +90,10 @@ test "an exponent is that of the first digit, however many digits follow it" {
 
   expect not of_scaled(scaled("9.5e1000000000"), 1).is_in_range()
 }
+
+test "a gap has no sign and is rounded down, and bounds that meet have none" {
+  (lower, upper) = (between("0", "1"), between("2.999", "4"))
+  expect each(lower.gap_to(upper, 2), upper.gap_to(lower, 2)).map(gap => notation.show(gap))
+    == "1.9"
+  expect lower.gap_to(each(between("1", "2"), between("-1", "0"), between("-1", "2")), 2) is none
+}

@@ -1,8 +1,12 @@
 // Makes each decision by the rounded numbers, and keeps a tally of what their shadows would say.
+import big { Integer }
 import ./arithmetic { exact_order }
+import ./bounds { Bounds }
 import ./fraction { Fraction }
 import ./int_value { IntValue }
 import ./program { Relation, Site }
+import ./rounding { Scaled }
+import ./shadow { Limit }
 import ./value { Number }
 
 // `doubt` is the first disagreement, by time, or until there's one, the first unchecked decision.
@@ -19,7 +23,7 @@ pub type Decisions { tallies: Map<Int, Tally>, doubt: Doubt? = none }
 
 pub data Tally { site: Site, counts: Counts, first_disagreement: Disagreement? }
 
-// A decision is unchecked if a shadow that it needed was lost.
+// A decision is unchecked if a shadow that it needed was lost, and no bounds settle it.
 pub data Counts { agreed: Count = 0, disagreed: Count = 0, unchecked: Count = 0 }
 
 type Count = Int where it >= 0
@@ -99,12 +103,19 @@ pub spec fn is_true(left: Int, relation: Relation, right: Int) -> Bool {
   }
 }
 
-pub fn Decisions.compare(edit self, site: Site, a: Number, relation: Relation, b: Number) -> Bool {
+pub fn Decisions.compare(
+  edit self,
+  site: Site,
+  a: Number,
+  relation: Relation,
+  b: Number,
+  limit: Limit,
+) -> Bool {
   claim result == is_true(exact_order(a.rounded, b.rounded), relation, 0)
   claim if a.value.shadow() is :exact(x) and b.value.shadow() is :exact(y) {
     exact_answer = is_true(x.top() * y.bottom(), relation, y.top() * x.bottom())
     @adds_one(old self, site, true, result == exact_answer)
-  } else {
+  } else if a.value.shadow() is :lost(_) or b.value.shadow() is :lost(_) {
     @adds_one(old self, site, false, false)
   }
 
@@ -115,7 +126,10 @@ pub fn Decisions.compare(edit self, site: Site, a: Number, relation: Relation, b
     } else {
       :disagreed
     }
-    else => :unchecked
+    (x, y) => match (x.bounds(limit), y.bounds(limit)) {
+      (some(left), some(right)) => verdict_within(left.value, relation, right.value, answer)
+      else => :unchecked
+    }
   }
 
   @count(site, verdict, :comparison(a, relation, b, answer))
@@ -125,39 +139,99 @@ pub fn Decisions.compare(edit self, site: Site, a: Number, relation: Relation, b
 // Returns none if the rounded number's floor doesn't fit in an Int.
 pub fn Decisions.floor(edit self, site: Site, number: Number) -> IntValue? {
   claim result?.int == arithmetic.floor(number.rounded)
-  claim if result is some(made) { made.inherits(number.value.shadow()) }
+  claim if result is some(made) {
+    made.inherits(
+      number.value.shadow(),
+      @counts_at(site).unchecked == (old self).counts_at(site).unchecked,
+    )
+  }
+
   claim match (result?.int, number.value.shadow()) {
     (some(below), :exact(x)) =>
       @adds_one(old self, site, true, below * x.bottom() <= x.top() < (below + 1) * x.bottom())
-    (some(_), _) => @adds_one(old self, site, false, false)
+    (some(_), :bounded(_, _)) => true
+    (some(_), :lost(_)) => @adds_one(old self, site, false, false)
     (none, _) => identical(self, old self)
   }
 
   answer = try arithmetic.floor(number.rounded)
-  verdict = verdict_on(number, exact => exact.floor().to_int() == answer)
+  verdict = verdict_on(
+    number,
+    exact => exact.floor().to_int() == answer,
+    kept => verdict_on_floor(kept, answer),
+  )
   @count(site, verdict, :floor(number, answer))
-  int_value.of_number(answer, number.value.shadow())
+  int_value.of_number(answer, number.value.shadow(), verdict != :unchecked)
 }
 
 // Makes an int of a number that's used as one. Returns none unless the rounded number is whole.
 pub fn Decisions.whole(edit self, site: Site, number: Number) -> IntValue? {
   claim result?.int == arithmetic.to_int(number.rounded)
-  claim if result is some(made) { made.inherits(number.value.shadow()) }
+  claim if result is some(made) {
+    made.inherits(
+      number.value.shadow(),
+      @counts_at(site).unchecked == (old self).counts_at(site).unchecked,
+    )
+  }
+
   claim match (result?.int, number.value.shadow()) {
     (some(int), :exact(x)) => @adds_one(old self, site, true, x.is_ratio(int, 1))
-    (some(_), _) => @adds_one(old self, site, false, false)
+    (some(_), :bounded(_, _)) => true
+    (some(_), :lost(_)) => @adds_one(old self, site, false, false)
     (none, _) => identical(self, old self)
   }
 
   answer = try arithmetic.to_int(number.rounded)
-  verdict = verdict_on(number, exact => exact.compare(Fraction.whole(answer)) == 0)
+  verdict = verdict_on(
+    number,
+    exact => exact.compare(Fraction.whole(answer)) == 0,
+    kept => verdict_on_whole(kept, answer),
+  )
   @count(site, verdict, :whole(number, answer))
-  int_value.of_number(answer, number.value.shadow())
+  int_value.of_number(answer, number.value.shadow(), verdict != :unchecked)
 }
 
-fn verdict_on(number: Number, agrees: fn(Fraction) -> Bool) -> Verdict {
-  :exact(exact) = number.value.shadow() else return :unchecked
-  if agrees(exact) { :agreed } else { :disagreed }
+fn verdict_on(
+  number: Number,
+  agrees: fn(Fraction) -> Bool,
+  judge: fn(Bounds) -> Verdict,
+) -> Verdict {
+  match number.value.shadow() {
+    :exact(exact) => if agrees(exact) { :agreed } else { :disagreed }
+    :bounded(_, kept) => judge(kept.value)
+    :lost(_) => :unchecked
+  }
+}
+
+// Judges the answer to `a relation b` by every order that the two could be in.
+fn verdict_within(a: Bounds, relation: Relation, b: Bounds, answer: Bool) -> Verdict {
+  (least, greatest) = (arithmetic.compare(a.low, b.high), arithmetic.compare(a.high, b.low))
+  if not may_give(relation, least, greatest, not answer) { return :agreed }
+  if may_give(relation, least, greatest, answer) { :unchecked } else { :disagreed }
+}
+
+// Whether the relation gives this answer for some order from `least` to `greatest`.
+fn may_give(relation: Relation, least: Int, greatest: Int, answer: Bool) -> Bool {
+  (least < 0 and relation.if_less == answer)
+    or (least <= 0 <= greatest and relation.if_equal == answer)
+    or (greatest > 0 and relation.if_greater == answer)
+}
+
+fn verdict_on_floor(kept: Bounds, below: Int) -> Verdict {
+  // This may not fit in an Int.
+  above = Scaled { coefficient: Integer.from_int(below).add_int(1), exponent: 0 }
+  match (
+    verdict_within(kept, :at_least, bounds.exactly(arithmetic.whole(below)), true),
+    verdict_within(kept, :less, bounds.exactly(above), true),
+  ) {
+    (:agreed, :agreed) => :agreed
+    (:disagreed, _) | (_, :disagreed) => :disagreed
+    else => :unchecked
+  }
+}
+
+fn verdict_on_whole(kept: Bounds, int: Int) -> Verdict {
+  verdict_within(kept, :equal, bounds.exactly(arithmetic.whole(int)), true)
 }
 
 fn Decisions.count(edit self, site: Site, verdict: Verdict, question: Question) {

@@ -1,9 +1,9 @@
-import ./samples { number }
+import ./samples { number, scaled, setup }
 
 const site = Site { id: 1, line: 1, text: "a < b" }
 
 fn Decisions.ask(edit self, a: Str, relation: Relation, b: Str) -> Bool {
-  @compare(site, Frozen.of(number(a)), relation, Frozen.of(number(b)))
+  @compare(site, Frozen.of(number(a)), relation, Frozen.of(number(b)), setup().limit)
 }
 
 test "the rounded numbers decide, and the first disagreement is kept" {
@@ -50,7 +50,13 @@ test "each place keeps its own counts, and the totals have them all" {
   var decisions = Decisions.new()
   for id, right in ["1.001", "1e30", "2", "1.001"] {
     place = Site { id, line: 4 - id, text: "" }
-    _ = decisions.compare(place, Frozen.of(number("1")), :less, Frozen.of(number(right)))
+    _ = decisions.compare(
+      place,
+      Frozen.of(number("1")),
+      :less,
+      Frozen.of(number(right)),
+      setup().limit,
+    )
   }
 
   expect decisions.totals() == Counts { agreed: 1, disagreed: 2, unchecked: 1 }
@@ -60,4 +66,46 @@ test "each place keeps its own counts, and the totals have them all" {
     Counts { unchecked: 1 },
     Counts { disagreed: 1 },
   ]
+}
+
+fn between(low: Str, high: Str) -> Bounds { Bounds { low: scaled(low), high: scaled(high) } }
+
+test "bounds settle a comparison just if all the values within them give one answer" {
+  (relation, answer) = (each(Relation.all), each(false, true))
+  ends = [(0, 0), (0, 1), (0, 2), (1, 1), (1, 2), (2, 2)]
+  for (a_low, a_high) in ends {
+    for (b_low, b_high) in ends {
+      var agreements = Set<Bool>()
+      for a in a_low..=a_high {
+        for b in b_low..=b_high { agreements.add(relation.accepts(a - b) == answer) }
+      }
+
+      expected: Verdict = if agreements.size == 2 {
+        :unchecked
+      } else if agreements.has(true) {
+        :agreed
+      } else {
+        :disagreed
+      }
+
+      (a, b) = (between("{a_low}", "{a_high}"), between("{b_low}", "{b_high}"))
+      expect verdict_within(a, relation, b, answer) == expected
+    }
+  }
+}
+
+test "a floor takes in its own whole number, and not the next" {
+  expect verdict_on_floor(between("2", "2.999"), 2) == :agreed
+  expect verdict_on_floor(between("-1e-999999999", "-1e-999999999"), -1) == :agreed
+  expect verdict_on_floor(each(between("2.5", "3"), between("1.9", "2"), between("1", "4")), 2)
+    == :unchecked
+  expect verdict_on_floor(each(between("3", "1e999999999"), between("1", "1.999")), 2) == :disagreed
+  expect verdict_on_floor(between("9223372036854775807", "9223372036854775807.9"), Int.max_value())
+    == :agreed
+}
+
+test "a number is an int only if its bounds meet there" {
+  expect verdict_on_whole(between("2", "2.000"), 2) == :agreed
+  expect verdict_on_whole(each(between("2", "2.1"), between("1.9", "2.1")), 2) == :unchecked
+  expect verdict_on_whole(between("2.001", "2.1"), 2) == :disagreed
 }

@@ -1,5 +1,5 @@
-// An int is never rounded, so it's its own shadow, unless it came from a number that had lost one.
-// Then nothing vouches for it, and it carries that loss on to all that's computed from it.
+// An int is never rounded, so it's its own shadow, unless it came from a decision that couldn't be
+// checked. Then nothing vouches for it, and it carries a loss on to all that's computed from it.
 import ./program { IntOperator }
 import ./shadow { Loss, Shadow }
 
@@ -11,11 +11,12 @@ pub type IntValue { pub readonly int: Int, loss: Loss?, no_equality: NoEquality<
 // package.stet keeps this from the interpreter.
 pub fn IntValue.loss(self) -> Loss? { @loss }
 
-// Whether this is lost just if `source` is, and for the same cause.
-pub spec fn IntValue.inherits(self, source: Shadow) -> Bool {
+// Whether this is lost just if the decision that made it was unchecked, and for `source`'s cause.
+pub spec fn IntValue.inherits(self, source: Shadow, is_checked: Bool) -> Bool {
   match source {
     :exact(_) => @loss is none
-    :bounded(loss, _) | :lost(loss) => @loss == loss
+    :bounded(loss, _) => if is_checked { @loss is none } else { @loss == loss }
+    :lost(loss) => @loss == loss
   }
 }
 
@@ -23,7 +24,9 @@ pub spec fn IntValue.inherits(self, source: Shadow) -> Bool {
 pub fn exact(int: Int) -> IntValue { pair(int, none) }
 
 // Makes a value of the int that a number was turned into. `source` is that number's shadow.
-pub fn of_number(int: Int, source: Shadow) -> IntValue { pair(int, source.loss()) }
+pub fn of_number(int: Int, source: Shadow, is_checked: Bool) -> IntValue {
+  pair(int, if is_checked { none } else { source.loss() })
+}
 
 // Makes the value of a counter that started from this one.
 pub fn IntValue.counted_to(self, int: Int) -> IntValue {

@@ -205,7 +205,7 @@ fn Machine.holds(edit self, condition: Condition) -> Bool {
   match condition {
     :compare_numbers(site, left, relation, right) => {
       (a, b) = (@evaluate(left), @evaluate(right))
-      @decisions.compare(site, a, relation, b)
+      @decisions.compare(site, a, relation, b, @setup.limit)
     }
     :compare_ints(left, relation, right) => {
       (a, b) = (@evaluate_int(left).int, @evaluate_int(right).int)

@@ -67,7 +67,7 @@ test "lines are ranked, each with its worst operation" with scenarios {
 
 test "comparisons that disagreed or couldn't be checked are shown" with scenarios {
   with_program(`x = 0; while x < 1 { x += 1 / 3 }; if x < 1e9 or x > 0 {}; if x > 0 {}`, () => {
-    expect run_command("run p -d 3 --shadow-limit 5").stdout.contains("""
+    expect run_command("run p -d 3 --shadow-limit 5 --bounds 0").stdout.contains("""
       Decisions: 5 agreed with the shadow, 1 disagreed, 1 unchecked
         line  disagreed  unchecked  of  decision
            1  1          0          5   x < 1
@@ -156,7 +156,7 @@ test "an int that's made of a lost shadow doesn't pass for exact" with scenarios
     if y < 0.5 \{}
     """
   with_program(source, () => {
-    report = run_command("run p").stdout
+    report = run_command("run p --bounds 0").stdout
     expect report.contains("""
       Values
         line  value  rounded  shadow                      correct digits  caution
@@ -710,5 +710,202 @@ test "a tiny literal has bounds, and an undefined shadow has none" with scenario
 
         """,
     }
+  })
+}
+
+test "an orbit is rated, ranked and checked by its bounds" with scenarios {
+  source = """
+    x = 1; y = 0; vx = 0; vy = 1.1; dt = 0.01
+    for step in 0..1000 \{
+      r = sqrt(x * x + y * y)
+      vx -= dt * x / (r * r * r)
+      vy -= dt * y / (r * r * r)
+      x += dt * vx
+      y += dt * vy
+    }
+    if x > 0 \{ print x, y }
+
+    """
+  with_program(source, () => {
+    expect run_command("run p --top 2") == CommandResult {
+      stdout: """
+        7 digits, rounding half_even, shadows of up to 1,000 digits
+
+        Values
+          line  value  rounded    shadow                                   correct digits
+             9  x      0.5118427  lost, in [0.51183581569, 0.5118358157]   4.8
+             9  y      0.9704997  lost, in [0.97050830377, 0.97050830378]  5.0
+
+        Lines that added relative error, worst first
+          line  introduced  magnified  source
+             3  0.00057     0.1        r = sqrt(x * x + y * y)
+                  worst: 0.00112366 * 0.00112366 = 1.262612e-6, shadow lost, in [1.306798908e-6, 1.3067989081e-6], correct digits 1.7 → 1.4
+             4  0.00042     0.045      vx -= dt * x / (r * r * r)
+                  worst: -0.003927986 - -0.004262103 = 0.000334117, shadow lost, in [0.00034160952291, 0.00034160952292], correct digits 2.7 → 1.6
+          and 3 more, which --top shows
+
+        Decisions: 1 agreed with the shadow, 0 disagreed, 0 unchecked
+
+        Lost shadows: 17,977 of 18,006 operations had none, but 17,977 of those had bounds of 100 digits
+          line  times  why         source
+             3  1      irrational  r = sqrt(x * x + y * y)
+
+        """,
+    }
+  })
+}
+
+test "bounds check decisions, and only an unchecked one loses its int" with scenarios {
+  source = """
+    s = sqrt(2)
+    int n = floor(100 * s)
+    print n, n / 4
+    int m = floor(s * s)
+    print m, m / 4 + s
+    if s > 1.4142136 \{ print -s }
+    if s < 1.414214 \{ print 1 }
+    int k = floor(10000000 * s)
+    print k
+
+    """
+  with_program(source, () => {
+    expect run_command("run p") == CommandResult {
+      stdout: """
+        7 digits, rounding half_even, shadows of up to 1,000 digits
+
+        Values
+          line  value      rounded   shadow                       correct digits  caution
+             3  n          141
+             3  n / 4      35.25     35.25                        exact
+             5  m          2         lost (irrational at line 1)  unknown         after an unchecked decision at line 4
+             5  m / 4 + s  1.914214  lost (irrational at line 1)  unknown         after an unchecked decision at line 4
+             9  k          14142140                                               after a disagreement at line 7
+
+        Lines that added relative error, worst first
+          line  introduced  magnified  source
+             1  3.1e-7      0          s = sqrt(2)
+                  worst: sqrt(2) = 1.414214, shadow lost, in [1.4142135623, 1.4142135624], correct digits exact → 6.5
+             6  2.8e-7      0          if s > 1.4142136 \{ print -s }
+                  worst: stored as 1.414214, shadow 1.4142136, correct digits exact → 6.5
+             4  1.2e-7      7.2e-8     int m = floor(s * s)
+                  worst: 1.414214 * 1.414214 = 2.000001, shadow lost, in [1.9999999999, 2.0000000001], correct digits 6.5 → 6.3
+
+        Decisions: 2 agreed with the shadow, 2 disagreed, 1 unchecked
+          line  disagreed  unchecked  of  decision
+             4  0          1          1   floor(s * s)
+                  a shadow that it needed was lost
+             7  1          0          1   s < 1.414214
+                  first on visit 1: 1.414214 < 1.414214 was false, but [1.4142135623, 1.4142135624] < 1.414214 is true, as they differ by at least 4.3762690495e-7
+             8  1          0          1   floor(10000000 * s)
+                  first on visit 1: floor(14142140) was 14142140, but the shadow is lost, in [14142135.623, 14142135.624]
+
+        Lost shadows: 7 of 16 operations had none, but 4 of those had bounds of 100 digits
+          line  times  why         source
+             1  1      irrational  s = sqrt(2)
+
+        """,
+    }
+  })
+}
+
+test "a floor that bounds confirm gives no caution" with scenarios {
+  source = """
+    rates = [10, 20]
+    y = rates[floor(sqrt(2))]
+    print y
+    if 1 / 3 * 3 < 1 \{ y = 5 }
+    if 2 / 3 * 3 > 2 or 1 / 9 * 9 < 1 \{ y = 6 }
+    print y, rates
+
+    """
+  with_program(source, () => {
+    expect run_command("run p") == CommandResult {
+      stdout: """
+        7 digits, rounding half_even, shadows of up to 1,000 digits
+
+        Values
+          line  value     rounded  shadow  correct digits  caution
+             3  y         20       20      exact
+             6  y         6        6       exact           after a disagreement at line 4
+             6  rates[0]  10       10      exact           after a disagreement at line 4
+             6  rates[1]  20       20      exact           after a disagreement at line 4
+
+        Lines that added relative error, worst first
+          line  introduced  magnified  source
+             2  3.1e-7      0          y = rates[floor(sqrt(2))]
+                  worst: sqrt(2) = 1.414214, shadow lost, in [1.4142135623, 1.4142135624], correct digits exact → 6.5
+             5  2e-7        0          if 2 / 3 * 3 > 2 or 1 / 9 * 9 < 1 \{ y = 6 }
+                  worst: 1 / 9 = 0.1111111, shadow 0.11111111111…, correct digits exact → 7.0
+             4  1e-7        0          if 1 / 3 * 3 < 1 \{ y = 5 }
+                  worst: 1 / 3 = 0.3333333, shadow 0.33333333333…, correct digits exact → 7.0
+
+        Decisions: 2 agreed with the shadow, 2 disagreed, 0 unchecked
+          line  disagreed  unchecked  of  decision
+             4  1          0          1   1 / 3 * 3 < 1
+                  first on visit 1: 0.9999999 < 1 was true, but 1 < 1 is false
+             5  1          0          1   1 / 9 * 9 < 1
+                  first on visit 1: 0.9999999 < 1 was true, but 1 < 1 is false
+
+        Lost shadows: 1 of 24 operations had none, but 1 of those had bounds of 100 digits
+          line  times  why         source
+             2  1      irrational  y = rates[floor(sqrt(2))]
+
+        """,
+    }
+  })
+}
+
+test "a sweep shows and judges by the digits that bounds guarantee" with scenarios {
+  source = """
+    x = 0.2
+    for step in 0..8 \{ x = 3.9 * x * (1 - x) }
+    early = x
+    for step in 0..10 \{ x = 3.9 * x * (1 - x) }
+    if x > 0 \{ print early, x }
+
+    """
+  with_program(source, () => {
+    expect run_command("sweep p --from 4 --to 9 --shadow-limit 20 --bounds 12") == CommandResult {
+      stdout: """
+        Fewest correct digits at each precision, rounding half_even
+          digits  early  x
+               4  1.9    0.2
+               5  2.9    1.0
+               6  4.5    ≥2.0
+               7  4.9    ≥2.4
+               8  5.9    ≥2.5
+               9  6.9    ≥2.6
+
+        To keep 3 correct digits, with every decision agreeing
+          line  value  verdict
+             5  early  survives from 6 to 9 digits
+             5  x      not shown to survive, even at 9
+
+        """,
+    }
+  })
+}
+
+test "a note gives the least gap that bounds allow, unless that's 0 or they're in full"
+    with scenarios {
+  with_program("", () => {
+    expect note_on(`if sqrt(2) > 1.411 {}`, "--bounds 5")
+      == "[1.4142, 1.4143] > 1.411 is true, as they differ by at least 0.0032"
+    expect note_on(`if sqrt(2) == sqrt(2.001) {}`)
+      == "[1.414213, 1.414214] == [1.414567, 1.414568] is false, as they differ by at least 0.0003535092"
+    expect note_on(`if 4.24 / 3 < sqrt(2) {}`)
+      == "1.413333… < [1.414213, 1.414214] is true, as they differ by at least 0.000880229"
+    expect note_on(`if sqrt(2) > 1.411 {}`, "--bounds 5 --fractions")
+      == "[1.4142, 1.4143] > 1411/1000 is true"
+    expect note_on(`if 1 / 3 * 3 + 1e-2000 < 1 {}`) == "[1, 1.000001] < 1 is false"
+  })
+}
+
+test "a number that bounds show not to be whole disagrees, and its int isn't lost" with scenarios {
+  with_program("", () => {
+    source = "int n = 1 + sqrt(2e-10)\nprint n / 4"
+    expect note_on(source) == "the shadow is lost, in [1.000014, 1.000015]"
+    expect run_command("run - -d 3", input: source).stdout
+      .contains(" 0.25     0.25    exact           after a disagreement at line 1\n")
   })
 }

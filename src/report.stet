@@ -7,7 +7,7 @@ import ./fraction { Fraction }
 import ./machine { Printed, Run }
 import ./notation { show, show_error, show_fraction }
 import ./operation { Operation }
-import ./shadow { Loss }
+import ./shadow { Loss, Shadow }
 import ./value { Setup, Value }
 
 pub data Report {
@@ -153,8 +153,12 @@ fn Report.explain(self, disagreement: Disagreement) -> Text {
   contrast = match disagreement.question {
     :comparison(a, relation, b, answer) => {
       rounded = "{show(a.rounded)} {relation.symbol} {show(b.rounded)} was {answer}"
-      exact = "{@shadow(a.value)} {relation.symbol} {@shadow(b.value)} is {not answer}"
-      gap = if exact.contains("…") { @difference(a.value, b.value) } else { "" }
+      exact = "{@side(a.value)} {relation.symbol} {@side(b.value)} is {not answer}"
+      gap = match (a.value.shadow(), b.value.shadow()) {
+        (:exact(x), :exact(y)) => if exact.contains("…") { @difference(x, y) } else { "" }
+        (x, y) => if @shows_fractions { "" } else { @least_difference(x, y) }
+      }
+
       "{rounded}, but {exact}{gap}"
     }
     :floor(number, answer) =>
@@ -166,11 +170,22 @@ fn Report.explain(self, disagreement: Disagreement) -> Text {
   "first on visit {disagreement.occasion}: {contrast}"
 }
 
+fn Report.side(self, number: Value) -> Text {
+  if number.shadow() is :bounded(_, kept) { @bounds(kept.value) } else { @shadow(number) }
+}
+
 // Ends a note on two shadows whose digits may not show that they're unequal.
-fn Report.difference(self, a: Value, b: Value) -> Text {
-  (:exact(x), :exact(y)) = (a.shadow(), b.shadow()) else panic("a lost shadow disagreed")
+fn Report.difference(self, x: Fraction, y: Fraction) -> Text {
   distance = x.distance_to(y)
   if distance.numerator.is_zero() { "" } else { ", as they differ by {@fraction(distance)}" }
+}
+
+// Ends a note on a comparison that bounds settled.
+fn Report.least_difference(self, a: Shadow, b: Shadow) -> Text {
+  (some(x), some(y)) =
+    (a.bounds(@setup.limit), b.bounds(@setup.limit)) else panic("a shadow without bounds disagreed")
+  gap = x.value.gap_to(y.value, @shown_digits()) else return ""
+  ", as they differ by at least {show(gap)}"
 }
 
 fn Report.losses(self) -> Text {

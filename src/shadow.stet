@@ -65,9 +65,9 @@ pub fn Shadow.loss(self) -> Loss? {
 }
 
 // Returns a lost shadow's bounds, if it has any, or an exact one rounded outward.
-pub fn Shadow.bounds(self, digits: Precision) -> Frozen<Bounds>? {
+pub fn Shadow.bounds(self, limit: Limit) -> Frozen<Bounds>? {
   match self {
-    :exact(fraction) => Frozen.of(bounds.of_fraction(fraction, digits))
+    :exact(fraction) => Frozen.of(bounds.of_fraction(fraction, try limit.bound_digits))
     :bounded(_, kept) => kept
     :lost(_) => none
   }
@@ -190,7 +190,7 @@ pub fn apply(operator: Operator, a: Shadow, b: Shadow, limit: Limit, line: Int) 
   }
 
   limit.carry_on(loss, line, digits => {
-    bounds.apply(operator, (try a.bounds(digits)).value, (try b.bounds(digits)).value, digits)
+    bounds.apply(operator, (try a.bounds(limit)).value, (try b.bounds(limit)).value, digits)
   })
 }
 
@@ -214,7 +214,7 @@ pub fn Shadow.sqrt(self, limit: Limit, line: Int) -> Shadow {
     }
   }
 
-  limit.carry_on(loss, line, digits => (try @bounds(digits)).value.sqrt(digits))
+  limit.carry_on(loss, line, digits => (try @bounds(limit)).value.sqrt(digits))
 }
 
 pub fn Shadow.negated(self) -> Shadow {

@@ -62,3 +62,8 @@ test "a formula survives by the digits that its bounds guarantee, marked or not"
     == [4, 6, 3, 0]
   expect needs("print sqrt(2)", bounds: 3) == [0]
 }
+
+test "a decision that bounds confirm is no obstacle, but one that they leave open is" {
+  expect needs(`print 1; if 1.4 < sqrt(2) {}`, bounds: 100) == [3]
+  expect needs(`print 1; if sqrt(2) == sqrt(2) {}`, bounds: 100) == [0]
+}
