@@ -2,7 +2,8 @@
 """Runs random programs through $PROGRAM, and through the plain interpreter in model.py.
 
 The rounded numbers have to match those of a model in which no shadow has any say, whatever the
-shadow limit. So does all that the report says of the shadows, and so does a sweep.
+shadow limit and the bounds. So does all that the report says of the shadows, and so does a sweep.
+This script keeps no bounds, and bounds_against_python.py runs beside it with some.
 """
 import itertools
 import os
@@ -13,15 +14,15 @@ from collections import Counter
 from decimal import Decimal
 from fractions import Fraction
 
-from model import MAX_PASSES, Lost, Run, Value, Whole, correct_digits, error_of, written
+from model import (MAX_PASSES, Lost, Run, Value, Whole, context, correct_digits, error_of, first_loss,
+                   outward, written)
 from programs import random_program, source_of
 
 RULES = ["half_even", "half_up", "half_down", "up", "down", "ceiling", "floor"]
 
 
 def shadow_command(command, source, options):
-    arguments = [os.environ["PROGRAM"], command, "-", f"--max-passes={MAX_PASSES}", "--bounds=0",
-                 *options.split()]
+    arguments = [os.environ["PROGRAM"], command, "-", f"--max-passes={MAX_PASSES}", *options.split()]
     return subprocess.run(arguments, input=source, capture_output=True, encoding="utf-8")
 
 
@@ -34,6 +35,8 @@ def section(report, heading):
 def read_value(rounded, shadow=None, correct=None):
     if shadow is None:
         return int(rounded)
+    if bounded := re.fullmatch(r"lost, in \[(.*), (.*)\]", shadow):
+        return Value(Decimal(rounded), tuple(map(Decimal, bounded.groups()))), correct
     lost = re.fullmatch(r"lost \((.*) at line (\d+)\)", shadow)
     value = Value(Decimal(rounded), Lost(lost[1], int(lost[2])) if lost else Fraction(shadow))
     return value, correct
@@ -48,6 +51,7 @@ def read_report(result):
     decisions = section(report, "Decisions")
     ranking = section(report, "Lines that added")
     lost = re.search(r"Lost shadows: ([\d,]+) of ([\d,]+)", report)
+    bounded = re.search(r"but ([\d,]+) of those had bounds of (\d+)", report)
     return {
         "exit code": result.returncode,
         "stop": stop and int(stop[1]),
@@ -63,6 +67,8 @@ def read_report(result):
         "losses": sorted((Lost(why, int(line)), int(times))
                          for line, times, why, _ in section(report, "Lost shadows")),
         "share lost": lost and tuple(int(count.replace(",", "")) for count in lost.groups()),
+        "share bounded": bounded and tuple(int(count.replace(",", "")) for count in bounded.groups()),
+        "cancellations": {int(row[0]): int(row[1]) for row in section(report, "Cancellations")[::2]},
     }
 
 
@@ -83,7 +89,8 @@ def expected_report(run):
     def rated(item):
         if isinstance(item, Whole) and item.shadow is None:
             return item.int
-        return item, correct_digits([item], run.digits)
+        bounds = first_loss(item) and item.shadow.bounds
+        return Value(item.rounded, bounds) if bounds else item, correct_digits([item], run.digits)
 
     def note(verdicts):
         if "disagreed" in verdicts:
@@ -104,6 +111,8 @@ def expected_report(run):
         "ranking": expected_ranking(run),
         "losses": sorted(run.losses.items()),
         "share lost": (run.without_shadow, run.operations) if run.without_shadow else None,
+        "share bounded": (run.with_bounds, run.bound_digits) if run.with_bounds else None,
+        "cancellations": run.cancellations,
     }
 
 
@@ -116,7 +125,8 @@ def compare(found, expected, options, source, result):
 def read_notes(report):
     """Returns the line of each disagreement, with the numbers that its note gives for the shadows."""
     def numbers(text):
-        return [(Decimal(word.replace("…", "")), "…" in word) for word in re.findall(r"-?\d\S*", text)]
+        return [(Decimal(word.replace("…", "")), "…" in word)
+                for word in re.findall(r"-?\d[^\s,\]]*", text)]
 
     rows = section(report, "Decisions")
     return sorted((int(row[0]), numbers(note[0].split(", but ")[1]))
@@ -124,8 +134,23 @@ def read_notes(report):
 
 
 def expected_notes(run):
+    def side(value):
+        if not first_loss(value):
+            return [written(value.shadow, run.digits)]
+        shown = outward(lambda: [+bound for bound in value.shadow.bounds], run.digits + 4)
+        return [(bound, False) for bound in shown]
+
+    def least_gap(shadows):
+        (a_low, a_high), (b_low, b_high) = map(run.bounds_of, shadows)
+        cutter = context(run.digits + 4, "floor")
+        gap = max(cutter.subtract(a_low, b_high), cutter.subtract(b_low, a_high))
+        return [(gap, False)] if gap > 0 else []
+
     def numbers(decision):
         shadows = [value.shadow for value in decision.values]
+        if first_loss(*decision.values):
+            shown = [number for value in decision.values for number in side(value)]
+            return shown + (least_gap(shadows) if len(shadows) == 2 else [])
         shown = [written(shadow, run.digits) for shadow in shadows]
         if len(set(shadows)) == 2 and any(is_cut for _, is_cut in shown):
             shown.append(written(max(shadows) - min(shadows), run.digits))
@@ -142,25 +167,47 @@ def check_notes(run, source, options, seen):
     seen.update({f"note with {len(numbers)} numbers" for _, numbers in notes})
 
 
-def check_runs(program, source, seen):
+def check_runs(program, source, choose_bounds, seen):
     digits, rule = random.choice([1, 2, 3, 4, 7, 16, 100]), random.choice(RULES)
+    printed = []
     for limit in [0, 6, 1000]:
-        run = Run(program, digits, rule, limit)
-        options = f"-d {digits} -r {rule} --shadow-limit {limit} --top 1000"
+        bound_digits = choose_bounds()
+        run = Run(program, digits, rule, limit, bound_digits)
+        options = f"-d {digits} -r {rule} --shadow-limit {limit} --bounds {bound_digits} --top 1000"
         if run.decisions()["disagreed"]:
             check_notes(run, source, options, seen)
 
         options += " --fractions"
         result = shadow_command("run", source, options)
-        compare(read_report(result), expected_report(run), options, source, result)
+        report = read_report(result)
+        compare(report, expected_report(run), options, source, result)
+        printed.append([item for _, item in report["values"]])
 
         seen["stopped" if run.stop_line else "finished"] += 1
         seen.update({loss.why for loss in run.losses})
         seen.update({caution.split(" at ")[0] if caution else "no caution" for caution in run.cautions})
         seen["magnified"] += any(charge.magnified for each in run.charges.values() for charge in each)
-        for node, verdicts in run.verdicts.items():
+        kinds = {"cancellation"} if run.cancellations else set()
+        for verdict, node, values in run.history:
             kind = node.kind if node.kind in ("compare", "floor") else "int"
-            seen.update(f"{kind} {verdict}" for verdict in set(verdicts))
+            is_bounded = first_loss(*values) and first_loss(*values).bounds
+            kinds.add(f"{'bounded ' if is_bounded else ''}{kind} {verdict}")
+        if any(charge.magnified and first_loss(charge.result)
+               for each in run.charges.values() for charge in each):
+            kinds.add("bounded and magnified")
+        seen.update(kinds)
+
+    for items in zip(*printed):
+        check_enclosure(items, source, seen)
+
+
+def check_enclosure(items, source, seen):
+    """Checks, with no model, that the bounds which some runs gave a value hold another's shadow."""
+    shadows = [item[0].shadow for item in items if not isinstance(item, int)]
+    for exact, bounds in itertools.product(shadows, shadows):
+        if isinstance(exact, Fraction) and type(bounds) is tuple:
+            assert bounds[0] <= exact <= bounds[1], f"{source}\n{exact} is outside {bounds}"
+            seen["enclosed"] += 1
 
 
 def expected_sweep(runs, keep):
@@ -172,7 +219,7 @@ def expected_sweep(runs, keep):
         errors = [error_of(value) for value in values(run, formula)]
         return (not run.stop_line and set(run.decisions()) <= {"agreed"} and errors
                 and all(error is not None and error * 10**keep <= 1 for error in errors)
-                and (keep <= run.digits or not any(errors)))
+                and (keep <= run.digits or not (any(errors) or first_loss(*values(run, formula)))))
 
     def cell(run, formula):
         return correct_digits(values(run, formula), run.digits) if values(run, formula) else "-"
@@ -192,11 +239,12 @@ def expected_sweep(runs, keep):
     }
 
 
-def check_sweep(program, source, seen):
+def check_sweep(program, source, bound_digits, seen):
     lowest, keep, rule = random.randint(1, 5), random.randint(1, 4), random.choice(RULES)
     limit = random.choice([30, 1000])
-    runs = [Run(program, digits, rule, limit) for digits in range(lowest, lowest + 6)]
+    runs = [Run(program, digits, rule, limit, bound_digits) for digits in range(lowest, lowest + 6)]
     options = f"--from {lowest} --to {lowest + 5} -k {keep} -r {rule} --shadow-limit {limit}"
+    options += f" --bounds {bound_digits}"
     result = shadow_command("sweep", source, options)
 
     verdicts = [(int(line), verdict) for line, _, verdict in section(result.stdout, "To keep")]
@@ -209,11 +257,16 @@ def check_sweep(program, source, seen):
                  for _, verdict in verdicts})
 
 
-random.seed(1)
-seen = Counter()
-for _ in range(1000):
-    program = random_program()
-    source = source_of(program)
-    check_runs(program, source, seen)
-    check_sweep(program, source, seen)
-assert len(seen) == 24 and min(seen.values()) >= 20, f"the programs were too tame: {seen}"
+def check_programs(choose_bounds, kinds_of_case):
+    random.seed(1)
+    seen = Counter()
+    for _ in range(1000):
+        program = random_program()
+        source = source_of(program)
+        check_runs(program, source, choose_bounds, seen)
+        check_sweep(program, source, choose_bounds(), seen)
+    assert len(seen) == kinds_of_case and min(seen.values()) >= 20, f"the programs were too tame: {seen}"
+
+
+if __name__ == "__main__":
+    check_programs(lambda: 0, kinds_of_case=25)

@@ -4,6 +4,7 @@ It's written from README.md and NOTES.md, and no shadow has any say in it.
 """
 import bisect
 import decimal
+import itertools
 import math
 import operator
 from collections import Counter, defaultdict, namedtuple
@@ -17,7 +18,8 @@ MAX_PASSES = 4
 
 # `rounded` is a Decimal, and `shadow` is a Fraction or a Lost.
 Value = namedtuple("Value", "rounded shadow")
-Lost = namedtuple("Lost", "why line")
+# `bounds` is None, or a lower and an upper Decimal.
+Lost = namedtuple("Lost", "why line bounds", defaults=[None])
 # An int is its own shadow, so `shadow` is None or a Lost.
 Whole = namedtuple("Whole", "int shadow", defaults=[None])
 Charge = namedtuple("Charge", "introduced magnified inputs result")
@@ -40,38 +42,79 @@ def context(digits, rule="half_even"):
     return decimal.Context(digits, "ROUND_" + rule.upper(), decimal.MIN_EMIN, decimal.MAX_EMAX)
 
 
+def outward(compute, digits):
+    """Returns the least and the greatest of the results of `compute`, rounded away from each other."""
+    with decimal.localcontext(context(digits, "floor")):
+        low = min(compute())
+    with decimal.localcontext(context(digits, "ceiling")):
+        return low, max(compute())
+
+
 def first_loss(*values):
-    return next((value.shadow for value in values if isinstance(value.shadow, Lost)), None)
+    losses = [value.shadow for value in values if isinstance(value.shadow, Lost)]
+    return next((loss for loss in losses if not loss.bounds), losses[0] if losses else None)
+
+
+def is_unknown(*values):
+    return bool(first_loss(*values)) and not first_loss(*values).bounds
 
 
 def relative_error(a, b):
     return min(abs(a - b) / max(abs(a), abs(b)), 1) if a != b else 0
 
 
-def error_of(value):
-    """Returns a value's relative error as a Fraction, or None if its shadow is lost."""
+def error_against(rounded, bound):
+    """Measures two Decimals, which may both be too long to write out."""
+    if rounded == 0 or bound == 0 or abs(rounded.adjusted() - bound.adjusted()) > 5000:
+        return int(rounded != bound)
+    return relative_error(*(Fraction(number.scaleb(-bound.adjusted(), context(20000)))
+                            for number in [rounded, bound]))
+
+
+def errors_of(value):
+    """Returns the least and the greatest error that a value with a shadow or bounds could have."""
     if first_loss(value):
-        return None
+        low, high = value.shadow.bounds
+        nearest = min(max(value.rounded, low), high)
+        return (error_against(value.rounded, nearest),
+                max(error_against(value.rounded, bound) for bound in [low, high]))
     # Such a number is too long to write out, and far from any shadow that's kept.
     if value.rounded != 0 and abs(value.rounded.adjusted()) > 5000:
-        return 1
-    return relative_error(Fraction(value.rounded), value.shadow)
+        return 1, 1
+    return (relative_error(Fraction(value.rounded), value.shadow),) * 2
+
+
+def error_of(value):
+    """Returns a value's greatest relative error, or None if it has no shadow and no bounds."""
+    return None if is_unknown(value) else errors_of(value)[1]
 
 
 def measured(error):
     return max(float(error), 1e-300) if error else 0.0
 
 
-def correct_digits(values, digits):
-    """Rates the worst of some values as the report should, with no logarithm and no float."""
-    if first_loss(*values):
-        return "unknown"
-    error = max(map(error_of, values), default=0)
+def tenths_of(error, digits):
+    """Counts correct digits with no logarithm and no float."""
     if error == 0:
-        return "exact"
+        return math.inf
     top, bottom = error.numerator**10, error.denominator**10
-    tenths = bisect.bisect_left(range(1, 10 * digits + 1), True, key=lambda t: top * 10**t > bottom)
-    return f"{tenths // 10}.{tenths % 10}"
+    return bisect.bisect_left(range(1, 10 * digits + 1), True, key=lambda t: top * 10**t > bottom)
+
+
+def rating(value, digits):
+    """Returns a value's tenths of correct digits, and its mark."""
+    best, worst = (tenths_of(error, digits) for error in errors_of(value))
+    if first_loss(value):
+        worst = min(worst, 10 * digits)
+    return worst, "≥" * (best > worst)
+
+
+def correct_digits(values, digits):
+    """Rates the worst of some values as the report should."""
+    if is_unknown(*values):
+        return "unknown"
+    tenths, mark = min((rating(value, digits) for value in values), default=(math.inf, ""))
+    return "exact" if tenths == math.inf else f"{mark}{tenths // 10}.{tenths % 10}"
 
 
 def written(shadow, digits):
@@ -105,8 +148,9 @@ class Run:
     error. `history` has every Decision, in the order of time.
     """
 
-    def __init__(self, program, digits, rule, limit):
+    def __init__(self, program, digits, rule, limit, bound_digits):
         self.digits, self.rule, self.ceiling = digits, rule, 10**limit
+        self.bound_digits, self.with_bounds, self.cancellations = bound_digits, 0, {}
         self.variables, self.literals = {"xs": []}, {}
         self.printed, self.verdicts, self.stop_line = [], defaultdict(list), None
         self.cautions, self.history = [], []
@@ -130,6 +174,21 @@ class Run:
         fits = max(abs(exact.numerator), exact.denominator) < self.ceiling
         return exact if fits else Lost("too large", line)
 
+    def bounds_of(self, shadow):
+        if isinstance(shadow, Lost):
+            return shadow.bounds
+        return outward(lambda: [Decimal(shadow.numerator) / shadow.denominator], self.bound_digits)
+
+    def carry_on(self, shadow, line, results):
+        """Gives a lost shadow its bounds. `results` returns None if there can't be any."""
+        if not isinstance(shadow, Lost) or not self.bound_digits:
+            return shadow
+        with decimal.localcontext(context(self.bound_digits)):
+            bounds = results() and outward(results, self.bound_digits)
+        if not bounds or any(bound != 0 and abs(bound.adjusted()) > 10**9 for bound in bounds):
+            return Lost("unbounded", line)
+        return shadow._replace(bounds=bounds)
+
     def operation(self, compute, shadow, line, *inputs):
         """Does one basic operation, which `compute` works out in the current decimal context."""
         with decimal.localcontext(context(self.digits, self.rule)):
@@ -144,55 +203,98 @@ class Run:
         self.charge(line, introduced, inputs, result)
         self.operations += 1
         self.without_shadow += bool(first_loss(result))
-        if first_loss(result) and not first_loss(*inputs):
-            self.losses[shadow] += 1
+        self.with_bounds += bool(first_loss(result)) and not is_unknown(result)
+        if any(lacks(result) and not lacks(*inputs) for lacks in [first_loss, is_unknown]):
+            self.losses[Lost(shadow.why, shadow.line)] += 1
         return result
 
     def charge(self, line, introduced, inputs, result):
         magnified = 0.0
-        if not first_loss(result):
+        if not is_unknown(result):
             before = measured(max(map(error_of, inputs), default=0))
-            after = measured(error_of(result))
+            after = measured(errors_of(result)[0])
             if after - before - introduced > 1e-12 * after:
                 magnified = after - before - introduced
         if introduced or magnified:
             self.charges.setdefault(line, []).append(Charge(introduced, magnified, inputs, result))
 
     def convert(self, text, line):
-        return self.operation(lambda: +Decimal(text), self.keep(Fraction(text), line), line)
+        shadow = self.carry_on(self.keep(Fraction(text), line), line, lambda: [+Decimal(text)])
+        return self.operation(lambda: +Decimal(text), shadow, line)
 
     def apply(self, symbol, a, b, line):
+        def results():
+            left, right = self.bounds_of(a.shadow), self.bounds_of(b.shadow)
+            if symbol == "/" and right[0] <= 0 <= right[1]:
+                return None
+            return [OPERATORS[symbol](x, y) for x in left for y in right]
+
         if symbol == "/" and b.rounded == 0:
             raise Stop(line)
-        if first_loss(a, b):
+        if is_unknown(a, b):
             shadow = first_loss(a, b)
-        elif symbol == "/" and b.shadow == 0:
+        elif not first_loss(a, b) and symbol == "/" and b.shadow == 0:
             shadow = Lost("undefined", line)
         else:
-            shadow = self.keep(OPERATORS[symbol](a.shadow, b.shadow), line)
-        return self.operation(lambda: OPERATORS[symbol](a.rounded, b.rounded), shadow, line, a, b)
+            shadow = first_loss(a, b) or self.keep(OPERATORS[symbol](a.shadow, b.shadow), line)
+            shadow = self.carry_on(shadow, line, results)
+        result = self.operation(lambda: OPERATORS[symbol](a.rounded, b.rounded), shadow, line, a, b)
+        if symbol in "+-" and a.rounded != 0 and b.rounded != 0:
+            self.note_cancellation(max(a.rounded.adjusted(), b.rounded.adjusted()), result, line)
+        return result
+
+    def note_cancellation(self, first_place, result, line):
+        count = first_place - result.rounded.adjusted() if result.rounded != 0 else self.digits
+        if 2 * count >= self.digits and correct_digits([result], self.digits).startswith(("unknown", "≥")):
+            self.cancellations[line] = max(count, self.cancellations.get(line, 0))
 
     def sqrt(self, value, line):
+        # Python's sqrt ignores the rounding rule, so it's taken to far more digits first.
+        def root_of(number):
+            return +number.sqrt(context(450))
+
+        def results():
+            bounds = self.bounds_of(value.shadow)
+            return [root_of(bound) for bound in bounds] if bounds[0] >= 0 else None
+
         if value.rounded < 0:
             raise Stop(line)
-        shadow = first_loss(value) or (Lost("undefined", line) if value.shadow < 0 else None)
-        if shadow is None:
+        if is_unknown(value):
+            shadow = value.shadow
+        elif first_loss(value):
+            shadow = self.carry_on(value.shadow, line, results)
+        elif value.shadow < 0:
+            shadow = Lost("undefined", line)
+        else:
             root = Fraction(math.isqrt(value.shadow.numerator), math.isqrt(value.shadow.denominator))
             shadow = root if root * root == value.shadow else Lost("irrational", line)
-        # Python's sqrt ignores the rounding rule, so it's taken to far more digits first.
-        precise = value.rounded.sqrt(context(450))
-        return self.operation(lambda: +precise, shadow, line, value)
+            shadow = self.carry_on(shadow, line, results)
+        return self.operation(lambda: root_of(value.rounded), shadow, line, value)
+
+    def candidates(self, values):
+        """Returns enough of the values that shadows allow to give every answer that any would."""
+        if not first_loss(*values):
+            return [[value.shadow] for value in values]
+        bounds = [self.bounds_of(value.shadow) for value in values]
+        points = [value.rounded for value in values] + [bound for pair in bounds for bound in pair]
+        return [[point for point in points if low <= point <= high] for low, high in bounds]
 
     def decide(self, node, question, *values):
         answer = question(*(value.rounded for value in values))
-        if first_loss(*values):
+        if is_unknown(*values):
             verdict = "unchecked"
         else:
-            agrees = question(*(value.shadow for value in values)) == answer
-            verdict = "agreed" if agrees else "disagreed"
+            agrees = [question(*each) == answer for each in itertools.product(*self.candidates(values))]
+            verdict = "agreed" if all(agrees) else "unchecked" if any(agrees) else "disagreed"
         self.verdicts[node].append(verdict)
         self.history.append(Decision(verdict, node, values))
         return answer
+
+    def decide_int(self, node, question, value):
+        answer = int(self.decide(node, question, value))
+        if self.history[-1].verdict != "unchecked":
+            return Whole(answer)
+        return Whole(answer, value.shadow._replace(bounds=None))
 
     def number(self, node):
         kind, parts, line = node.kind, node.parts, node.line
@@ -218,9 +320,14 @@ class Run:
         value = self.number(parts[0])
         if kind == "sqrt":
             return self.sqrt(value, line)
-        if kind == "abs":
-            return Value(value.rounded.copy_abs(), first_loss(value) or abs(value.shadow))
-        return Value(value.rounded.copy_negate(), first_loss(value) or -value.shadow)
+
+        function = abs if kind == "abs" else operator.neg
+        rounded = value.rounded.copy_abs() if kind == "abs" else value.rounded.copy_negate()
+        if not first_loss(value) or is_unknown(value):
+            return Value(rounded, first_loss(value) or function(value.shadow))
+        low, high = value.shadow.bounds
+        points = [low, high] + [Decimal(0)] * (low <= 0 <= high)
+        return Value(rounded, self.carry_on(value.shadow, line, lambda: list(map(function, points))))
 
     def whole(self, node):
         kind, parts, line = node.kind, node.parts, node.line
@@ -228,11 +335,11 @@ class Run:
             value = self.number(node)
             if checked_int(value.rounded, line) != value.rounded.to_integral_value():
                 raise Stop(line)
-            return Whole(int(self.decide(node, lambda number: number, value)), first_loss(value))
+            return self.decide_int(node, lambda number: number, value)
         if kind == "floor" and not is_int(parts[0]):
             value = self.number(parts[0])
             checked_int(value.rounded, line)
-            return Whole(self.decide(node, math.floor, value), first_loss(value))
+            return self.decide_int(node, floor, value)
         if kind in ("literal", "int"):
             return Whole(int(parts[0])) if kind == "literal" else self.variables[parts[0]]
         if kind == "len":
@@ -326,6 +433,12 @@ class Run:
                 raise Stop(line)
             passes += 1
             self.block(body)
+
+
+def floor(number):
+    """A bound may be too long to write out as an int."""
+    is_decimal = isinstance(number, Decimal)
+    return number.to_integral_value(decimal.ROUND_FLOOR) if is_decimal else math.floor(number)
 
 
 def checked_int(number, line):
