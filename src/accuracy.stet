@@ -3,9 +3,12 @@ import big { Integer, power }
 import ./bounds { Bounds, in_units_of }
 import ./fraction { Fraction }
 import ./operation { Operation }
+import ./ratios { Ratio }
 import ./rounding { Digits, RelativeError, Scaled, append_zeros }
 import ./shadow { are_equal }
 import ./value { Value, error_of }
+
+part proofs/close_bounds
 
 // A count is `at_least` if it's that of the worst value within some bounds, and another would rate
 // higher.
@@ -15,13 +18,29 @@ pub type Accuracy =
   | at_least(tenths_of_digits: Int)
   | unknown
 
-// Whether the value has a shadow, and a relative error of at most 10^-wanted.
+// Whether the value has a relative error of at most 10^-wanted, against its shadow, or else against
+// every value within its bounds.
 pub spec fn has_correct_digits(number: Value, wanted: Int) -> Bool {
-  :exact(fraction) = number.shadow() else return false
-  Scaled { coefficient, exponent } = number.rounded
-  rounded = coefficient.value() * fraction.bottom() * power(10, exponent)
-  exact = fraction.top() * power(10, -exponent)
-  (rounded - exact).abs() * power(10, wanted) <= max(rounded.abs(), exact.abs())
+  match number.shadow() {
+    :exact(fraction) => is_close_to(number.rounded, ratios.of_fraction(fraction), wanted)
+    :bounded(_, kept) => is_close_to_all(number.rounded, kept.value, wanted)
+    :lost(_) => false
+  }
+}
+
+pub spec fn is_close_to_all(number: Scaled, kept: Bounds, wanted: Int) -> Bool {
+  every exact: Ratio {
+    if kept.contains(exact) { is_close_to(number, exact, wanted) }
+  }
+}
+
+pub spec fn is_close_to(number: Scaled, exact: Ratio, wanted: Int) -> Bool {
+  rounded = ratios.of_scaled(number)
+  are_close(rounded.top * exact.bottom, exact.top * rounded.bottom, wanted)
+}
+
+pub spec fn are_close(a: Int, b: Int, wanted: Int) -> Bool {
+  (a - b).abs() * power(10, wanted) <= max(a.abs(), b.abs())
 }
 
 pub fn of(number: Value, digits: Digits) -> Accuracy {
@@ -48,18 +67,46 @@ pub fn of(number: Value, digits: Digits) -> Accuracy {
 // An error only grows as the exact value moves away from the rounded number. So the worst value is
 // one of the bounds, and the best is the other, or else the number itself, which would be exact.
 fn within(kept: Bounds, number: Scaled, digits: Digits) -> Accuracy {
+  claim result is :approximate(tenths) | :at_least(tenths) and 0 <= tenths <= 10 * digits
+  claim every wanted: Digits {
+    if result.keeps(wanted) { is_close_to_all(number, kept, wanted) }
+  }
+
   (at_low, at_high) =
     (tenths_against(kept.low, number, digits), tenths_against(kept.high, number, digits))
   worst = min(at_low, at_high)
+  prove every wanted in 1..=worst / 10 { is_close_to_all(number, kept, wanted) } by {
+    prove every exact: Ratio {
+      if kept.contains(exact) { is_close_to(number, exact, wanted) }
+    } by {
+      close_between(number, ratios.of_scaled(kept.low), exact, ratios.of_scaled(kept.high), wanted)
+    }
+  }
+
   if at_low != at_high or kept.includes(number) { :at_least(worst) } else { :approximate(worst) }
 }
 
 fn tenths_against(bound: Scaled, number: Scaled, digits: Digits) -> Size {
+  claim result <= 10 * digits
+  claim every wanted in 1..=result / 10 { is_close_to(number, ratios.of_scaled(bound), wanted) }
+
   (rounded, exact) = in_units_of(number, bound)
-  correct_tenths(rounded, exact, error_of(rounded, exact), digits)
+  tenths = correct_tenths(rounded, exact, error_of(rounded, exact), digits)
+  prove every wanted in 1..=tenths / 10 {
+    is_close_to(number, ratios.of_scaled(bound), wanted)
+  } by {
+    prove is_close_to(rounded, ratios.of_fraction(exact), wanted)
+    close_in_any_unit(number, bound, wanted)
+  }
+
+  tenths
 }
 
 fn correct_tenths(number: Scaled, exact: Fraction, error: RelativeError, digits: Digits) -> Size {
+  proved require if error == 0.0 { are_equal(number, exact) }
+  claim result <= 10 * digits
+  claim every wanted in 1..=result / 10 { is_close_to(number, ratios.of_fraction(exact), wanted) }
+
   if error == 0.0 { return 10 * digits }
 
   // Numbers that share no digit may be too far apart to subtract.

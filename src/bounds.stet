@@ -2,9 +2,14 @@
 // rounded away from the number, so the number never escapes.
 import ./arithmetic { Operator, compare }
 import ./fraction { Fraction }
+import ./ratios { Ratio }
 import ./rounding { Format, Precision, Scaled, first_place, round }
 
 pub data Bounds { low: Scaled, high: Scaled }
+
+pub spec fn Bounds.contains(self, value: Ratio) -> Bool {
+  ratios.of_scaled(@low).at_most(value) and value.at_most(ratios.of_scaled(@high))
+}
 
 fn downward(digits: Precision) -> Format { Format { digits, rule: :floor } }
 

@@ -73,6 +73,16 @@ pub fn Shadow.bounds(self, limit: Limit) -> Frozen<Bounds>? {
   }
 }
 
+// Whether this shadow was lost for this cause, unless it's that its bounds ended at this line.
+pub spec fn Shadow.is_lost_by(self, loss: Loss, limit: Limit, line: Int) -> Bool {
+  match self {
+    :exact(_) => false
+    :bounded(named, _) => limit.bound_digits is not none and named == loss
+    :lost(named) => named
+      == if limit.bound_digits is none { loss } else { Loss { cause: :unbounded, line } }
+  }
+}
+
 // Gives a lost shadow the bounds that `find` works out to the limit's digits, if bounds are kept.
 fn Limit.carry_on(self, loss: Loss, line: Int, find: fn(Precision) -> Bounds?) -> Shadow {
   digits = @bound_digits else return :lost(loss)
@@ -84,16 +94,9 @@ fn Limit.carry_on(self, loss: Loss, line: Int, find: fn(Precision) -> Bounds?) -
 
 // Returns the shadow of a literal or an int.
 pub fn of_scaled(number: Scaled, limit: Limit, line: Int) -> Shadow {
-  kept = of_scaled_exactly(number, limit, line)
-  :lost(loss) = kept else return kept
-  limit.carry_on(loss, line, digits => bounds.of_scaled(number, digits))
-}
-
-fn of_scaled_exactly(number: Scaled, limit: Limit, line: Int) -> Shadow {
   claim match result {
     :exact(fraction) => limit.admits(fraction) and are_equal(number, fraction)
-    :bounded(_, _) => false
-    :lost(loss) => loss == Loss { cause: :too_large, line }
+    else => result.is_lost_by(Loss { cause: :too_large, line }, limit, line)
   }
 
   // It's kept if it fits once it's reduced, and certainly if it fits as it's written.
@@ -107,10 +110,12 @@ fn of_scaled_exactly(number: Scaled, limit: Limit, line: Int) -> Shadow {
   bits = number.coefficient.magnitude.bit_length()
   if not number.coefficient.is_zero() and number.exponent.abs() > limit.digits + bits {
     proof too_far_to_admit(number, limit, bits)
-    return :lost(Loss { cause: :too_large, line })
+  } else {
+    kept = limit.keep(to_fraction(number), line)
+    if kept is :exact(_) { return kept }
   }
 
-  limit.keep(to_fraction(number), line)
+  limit.carry_on(Loss { cause: :too_large, line }, line, digits => bounds.of_scaled(number, digits))
 }
 
 fn to_fraction(number: Scaled) -> Fraction {
@@ -168,14 +173,14 @@ pub fn apply(operator: Operator, a: Shadow, b: Shadow, limit: Limit, line: Int) 
   }
 
   // The cause and the line that are named are the real ones.
-  claim if result is :lost(loss) {
-    if a is :exact(x) and b is :exact(y) {
-      loss.line == line and match exact_result(operator, x, y) {
-        some(_) => loss.cause == :too_large
-        none => loss.cause == :undefined
-      }
-    } else {
-      result == a or result == b
+  claim match (a, b) {
+    (:lost(_), _) => result == a
+    (_, :lost(_)) => result == b
+    (:bounded(first, _), _) | (_, :bounded(first, _)) => result.is_lost_by(first, limit, line)
+    (:exact(x), :exact(y)) => match exact_result(operator, x, y) {
+      some(_) =>
+        result is :exact(_) or result.is_lost_by(Loss { cause: :too_large, line }, limit, line)
+      none => result == :lost(Loss { cause: :undefined, line })
     }
   }
 
@@ -197,11 +202,14 @@ pub fn apply(operator: Operator, a: Shadow, b: Shadow, limit: Limit, line: Int) 
 pub fn Shadow.sqrt(self, limit: Limit, line: Int) -> Shadow {
   claim match (self, result) {
     (:exact(square), :exact(root)) => root.top() >= 0 and square.is_square_of(root)
-    (:exact(square), :lost(loss)) => loss
-        == Loss { cause: if square.top() < 0 { :undefined } else { :irrational }, line }
-      and every root: Fraction { not square.is_square_of(root) }
+    (:exact(square), _) => (every root: Fraction { not square.is_square_of(root) })
+      and if square.top() < 0 {
+        result == :lost(Loss { cause: :undefined, line })
+      } else {
+        result.is_lost_by(Loss { cause: :irrational, line }, limit, line)
+      }
+    (:bounded(first, _), _) => result.is_lost_by(first, limit, line)
     (:lost(_), _) => result == self
-    else => result is not :exact(_)
   }
 
   loss = match self {
