@@ -96,6 +96,16 @@ pub fn in_units_of(number: Scaled, bound: Scaled) -> (Scaled, Fraction) {
 
 // Returns the least distance between the two, rounded down, or none if they meet.
 pub fn Bounds.gap_to(self, other: Bounds, digits: Precision) -> Scaled? {
+  claim if result is some(gap) {
+    every x: Ratio {
+      every y: Ratio {
+        if @contains(x) and other.contains(y) {
+          ratios.of_scaled(gap).at_most(x.plus(y.negated()).abs())
+        }
+      }
+    }
+  }
+
   gap = add(self, other.negated(), digits).abs().low
   if gap.coefficient.is_zero() { none } else { gap }
 }

@@ -7,6 +7,7 @@ import ./fraction { Fraction }
 import ./machine { Printed, Run }
 import ./notation { show, show_error, show_fraction }
 import ./operation { Operation }
+import ./ratios { Ratio }
 import ./shadow { Loss, Shadow }
 import ./value { Setup, Value }
 
@@ -238,8 +239,16 @@ fn Report.shadow(self, number: Value) -> Text {
 }
 
 fn Report.bounds(self, kept: Bounds) -> Text {
-  shown = if @shows_fractions { kept } else { kept.rounded_outward(@shown_digits()) }
+  shown = @shown_bounds(kept)
   "[{show(shown.low)}, {show(shown.high)}]"
+}
+
+fn Report.shown_bounds(self, kept: Bounds) -> Bounds {
+  claim every x: Ratio {
+    if kept.contains(x) { result.contains(x) }
+  }
+
+  if @shows_fractions { kept } else { kept.rounded_outward(@shown_digits()) }
 }
 
 fn Report.shown_digits(self) -> Int { @setup.format.digits + extra_digits }

@@ -4,6 +4,7 @@ import big { Integer, power }
 import ./arithmetic { Operator }
 import ./bounds { Bounds }
 import ./fraction { Fraction }
+import ./ratios { Ratio }
 import ./rounding { Precision, Scaled, append_zeros }
 
 part proofs/far_literals
@@ -56,6 +57,15 @@ pub spec fn are_equal(number: Scaled, fraction: Fraction) -> Bool {
   )
 }
 
+// Whether the exact result could be this value, for all that the shadow says.
+pub spec fn Shadow.allows(self, value: Ratio) -> Bool {
+  match self {
+    :exact(fraction) => value.equals(ratios.of_fraction(fraction))
+    :bounded(_, kept) => kept.value.contains(value)
+    :lost(_) => true
+  }
+}
+
 // Returns none if the shadow is exact.
 pub fn Shadow.loss(self) -> Loss? {
   match self {
@@ -66,8 +76,28 @@ pub fn Shadow.loss(self) -> Loss? {
 
 // Returns a lost shadow's bounds, if it has any, or an exact one rounded outward.
 pub fn Shadow.bounds(self, limit: Limit) -> Frozen<Bounds>? {
+  claim if result is some(found) {
+    self is not :lost(_) and every x: Ratio {
+      if @allows(x) { found.value.contains(x) }
+    }
+  }
+
   match self {
-    :exact(fraction) => Frozen.of(bounds.of_fraction(fraction, try limit.bound_digits))
+    :exact(fraction) => {
+      found = bounds.of_fraction(fraction, try limit.bound_digits)
+      prove every x: Ratio {
+        if @allows(x) { found.contains(x) }
+      } by {
+        bounds.contains_between(
+          found,
+          ratios.of_fraction(fraction),
+          x,
+          ratios.of_fraction(fraction),
+        )
+      }
+
+      Frozen.of(found)
+    }
     :bounded(_, kept) => kept
     :lost(_) => none
   }
@@ -98,6 +128,8 @@ pub fn of_scaled(number: Scaled, limit: Limit, line: Int) -> Shadow {
     :exact(fraction) => limit.admits(fraction) and are_equal(number, fraction)
     else => result.is_lost_by(Loss { cause: :too_large, line }, limit, line)
   }
+
+  claim if result is :bounded(_, kept) { kept.value.contains(ratios.of_scaled(number)) }
 
   // It's kept if it fits once it's reduced, and certainly if it fits as it's written.
   claim if to_fraction(number) returns fraction { (result is :exact(_)) == limit.admits(fraction) }
@@ -167,6 +199,17 @@ pub fn apply(operator: Operator, a: Shadow, b: Shadow, limit: Limit, line: Int) 
       and limit.admits(fraction)
   }
 
+  // Whatever the operands really are, the exact result is defined, and lies within its bounds.
+  claim if result is :bounded(_, kept) {
+    every x: Ratio {
+      every y: Ratio {
+        if a.allows(x) and b.allows(y) {
+          (operator != :divide or y.top != 0) and kept.value.contains(ratios.apply(operator, x, y))
+        }
+      }
+    }
+  }
+
   // Nothing is given up without cause.
   claim if a is :exact(x) and b is :exact(y) and exact_result(operator, x, y) is some(fraction) {
     (result is :exact(_)) == limit.admits(fraction)
@@ -212,6 +255,12 @@ pub fn Shadow.sqrt(self, limit: Limit, line: Int) -> Shadow {
     (:lost(_), _) => result == self
   }
 
+  claim if result is :bounded(_, kept) {
+    every x: Ratio {
+      if @allows(x) { kept.value.contains_root(x) }
+    }
+  }
+
   loss = match self {
     :lost(_) => return self
     :bounded(inherited, _) => inherited
@@ -233,6 +282,10 @@ pub fn Shadow.negated(self) -> Shadow {
     :lost(_) => result == self
   }
 
+  claim every x: Ratio {
+    if @allows(x) { result.allows(x.negated()) }
+  }
+
   match self {
     :exact(fraction) => :exact(fraction.negated())
     :bounded(loss, kept) => :bounded(loss, Frozen.of(kept.value.negated()))
@@ -247,6 +300,10 @@ pub fn Shadow.abs(self) -> Shadow {
       and after.bottom() == before.bottom()
     :bounded(loss, _) => result is :bounded(same, _) and same == loss
     :lost(_) => result == self
+  }
+
+  claim every x: Ratio {
+    if @allows(x) { result.allows(x.abs()) }
   }
 
   match self {

@@ -4,6 +4,7 @@ import ./arithmetic { Operator }
 import ./bounds { Bounds, in_units_of }
 import ./fraction { Fraction }
 import ./int_value { IntValue }
+import ./ratios
 import ./rounding {
   Format, RelativeError, Rounding, Scaled, append_zeros, estimate_exponent, relative_error,
 }
@@ -28,6 +29,12 @@ pub type Value {
   claim (@error is none) == (@shadow is :lost(_))
   claim if @shadow is :exact(fraction) and @error is some(range) {
     range.least == range.greatest and if range.greatest == 0.0 { are_equal(@rounded, fraction) }
+  }
+
+  // A number that may be right has no error that it could be blamed for.
+  claim if @shadow is :bounded(_, kept) and @error is some(range) {
+    range.least <= range.greatest
+      and (range.least == 0.0 or not kept.value.contains(ratios.of_scaled(@rounded)))
   }
 
 // Values are shared, since reading a variable would otherwise copy a long fraction.
