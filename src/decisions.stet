@@ -5,6 +5,7 @@ import ./bounds { Bounds }
 import ./fraction { Fraction }
 import ./int_value { IntValue }
 import ./program { Relation, Site }
+import ./ratios { Ratio }
 import ./rounding { Scaled }
 import ./shadow { Limit }
 import ./value { Number }
@@ -92,6 +93,20 @@ pub spec fn Decisions.adds_one(
     }
 }
 
+// Whether the one decision since `before` was counted as checked.
+pub spec fn Decisions.was_checked(self, before: Decisions, site: Site) -> Bool {
+  @counts_at(site).unchecked == before.counts_at(site).unchecked
+}
+
+// Whether the one decision since `before` was counted as agreeing.
+pub spec fn Decisions.was_agreed(self, before: Decisions, site: Site) -> Bool {
+  @counts_at(site).agreed > before.counts_at(site).agreed
+}
+
+pub spec fn has_floor(value: Ratio, below: Int) -> Bool {
+  below * value.bottom <= value.top < (below + 1) * value.bottom
+}
+
 pub spec fn is_true(left: Int, relation: Relation, right: Int) -> Bool {
   match relation {
     :less => left < right
@@ -117,6 +132,16 @@ pub fn Decisions.compare(
     @adds_one(old self, site, true, result == exact_answer)
   } else if a.value.shadow() is :lost(_) or b.value.shadow() is :lost(_) {
     @adds_one(old self, site, false, false)
+  } else {
+    // With bounds, a verdict holds for every value that each side could have.
+    (is_checked, agrees) = (@was_checked(old self, site), @was_agreed(old self, site))
+    @adds_one(old self, site, is_checked, agrees) and every x: Ratio {
+      every y: Ratio {
+        if is_checked and a.value.shadow().allows(x) and b.value.shadow().allows(y) {
+          agrees == (result == is_true(x.order(y), relation, 0))
+        }
+      }
+    }
   }
 
   answer = relation.accepts(arithmetic.compare(a.rounded, b.rounded))
@@ -140,16 +165,18 @@ pub fn Decisions.compare(
 pub fn Decisions.floor(edit self, site: Site, number: Number) -> IntValue? {
   claim result?.int == arithmetic.floor(number.rounded)
   claim if result is some(made) {
-    made.inherits(
-      number.value.shadow(),
-      @counts_at(site).unchecked == (old self).counts_at(site).unchecked,
-    )
+    made.inherits(number.value.shadow(), @was_checked(old self, site))
   }
 
   claim match (result?.int, number.value.shadow()) {
     (some(below), :exact(x)) =>
       @adds_one(old self, site, true, below * x.bottom() <= x.top() < (below + 1) * x.bottom())
-    (some(_), :bounded(_, _)) => true
+    (some(below), :bounded(_, kept)) => {
+      (is_checked, agrees) = (@was_checked(old self, site), @was_agreed(old self, site))
+      @adds_one(old self, site, is_checked, agrees) and every x: Ratio {
+        if is_checked and kept.value.contains(x) { agrees == has_floor(x, below) }
+      }
+    }
     (some(_), :lost(_)) => @adds_one(old self, site, false, false)
     (none, _) => identical(self, old self)
   }
@@ -168,15 +195,17 @@ pub fn Decisions.floor(edit self, site: Site, number: Number) -> IntValue? {
 pub fn Decisions.whole(edit self, site: Site, number: Number) -> IntValue? {
   claim result?.int == arithmetic.to_int(number.rounded)
   claim if result is some(made) {
-    made.inherits(
-      number.value.shadow(),
-      @counts_at(site).unchecked == (old self).counts_at(site).unchecked,
-    )
+    made.inherits(number.value.shadow(), @was_checked(old self, site))
   }
 
   claim match (result?.int, number.value.shadow()) {
     (some(int), :exact(x)) => @adds_one(old self, site, true, x.is_ratio(int, 1))
-    (some(_), :bounded(_, _)) => true
+    (some(int), :bounded(_, kept)) => {
+      (is_checked, agrees) = (@was_checked(old self, site), @was_agreed(old self, site))
+      @adds_one(old self, site, is_checked, agrees) and every x: Ratio {
+        if is_checked and kept.value.contains(x) { agrees == (x.top == int * x.bottom) }
+      }
+    }
     (some(_), :lost(_)) => @adds_one(old self, site, false, false)
     (none, _) => identical(self, old self)
   }
@@ -205,7 +234,26 @@ fn verdict_on(
 
 // Judges the answer to `a relation b` by every order that the two could be in.
 fn verdict_within(a: Bounds, relation: Relation, b: Bounds, answer: Bool) -> Verdict {
+  claim every x: Ratio {
+    every y: Ratio {
+      if result != :unchecked and a.contains(x) and b.contains(y) {
+        (result == :agreed) == (answer == is_true(x.order(y), relation, 0))
+      }
+    }
+  }
+
   (least, greatest) = (arithmetic.compare(a.low, b.high), arithmetic.compare(a.high, b.low))
+  prove every x: Ratio {
+    every y: Ratio {
+      if a.contains(x) and b.contains(y) { least <= x.order(y) <= greatest }
+    }
+  } by {
+    ratios.order_of_scaled(a.low, b.high)
+    ratios.order_of_scaled(a.high, b.low)
+    ratios.order_only_rises(ratios.of_scaled(a.low), ratios.of_scaled(b.high), x, y)
+    ratios.order_only_rises(x, y, ratios.of_scaled(a.high), ratios.of_scaled(b.low))
+  }
+
   if not may_give(relation, least, greatest, not answer) { return :agreed }
   if may_give(relation, least, greatest, answer) { :unchecked } else { :disagreed }
 }
@@ -218,8 +266,15 @@ fn may_give(relation: Relation, least: Int, greatest: Int, answer: Bool) -> Bool
 }
 
 fn verdict_on_floor(kept: Bounds, below: Int) -> Verdict {
+  claim every x: Ratio {
+    if result != :unchecked and kept.contains(x) { (result == :agreed) == has_floor(x, below) }
+  }
+
+  prove bounds.exactly(arithmetic.whole(below)).contains(Ratio { top: below, bottom: 1 })
+
   // This may not fit in an Int.
   above = Scaled { coefficient: Integer.from_int(below).add_int(1), exponent: 0 }
+  prove bounds.exactly(above).contains(Ratio { top: below + 1, bottom: 1 })
   match (
     verdict_within(kept, :at_least, bounds.exactly(arithmetic.whole(below)), true),
     verdict_within(kept, :less, bounds.exactly(above), true),
@@ -231,6 +286,13 @@ fn verdict_on_floor(kept: Bounds, below: Int) -> Verdict {
 }
 
 fn verdict_on_whole(kept: Bounds, int: Int) -> Verdict {
+  claim every x: Ratio {
+    if result != :unchecked and kept.contains(x) {
+      (result == :agreed) == (x.top == int * x.bottom)
+    }
+  }
+
+  prove bounds.exactly(arithmetic.whole(int)).contains(Ratio { top: int, bottom: 1 })
   verdict_within(kept, :equal, bounds.exactly(arithmetic.whole(int)), true)
 }
 
