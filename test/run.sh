@@ -62,6 +62,22 @@ for statement in 'y = x + 0.7' 'y = 0.7 + x' 'y = x - 0.7' 'y = 0.7 - x' 'y = x 
     { echo "$statement failed, or took too long"; exit 1; }
 done
 
+# The most digits of bounds, beside the highest precision, and against a shadow of 790,000 digits.
+echo 'x = 2; for i in 0..200 { x = sqrt(x * x / 3 + 1); if x > 1 { print x } }' > roots
+expect_exit 0 timeout 60 "$PROGRAM" run roots --bounds 10000 --digits 100
+expect_text out 'Decisions: 200 agreed'
+echo 'x = 1.000001; for i in 0..17 { x *= x }; for i in 0..20 { print x * sqrt(2) }' > mixed
+expect_exit 0 timeout 60 "$PROGRAM" run mixed --bounds 10000 --shadow-limit 1000000
+expect_text out 'lost, in [1.6122'
+
+# No operation, rating or note writes out a bound with a vast exponent.
+echo 'x = 1e-999999990; y = 1e999999990
+print x + y, x - y, x * y, x / 3, sqrt(x), sqrt(y), abs(-x), floor(x), y + 1 - y, y * 1e12
+if 1 / 3 * 3 - 1 + x < 0 {}; if x < 1 / 3 or y < x {}; if y / 3 * 3 < x + y - 1e999999980 {}' > vast
+expect_exit 0 timeout 15 "$PROGRAM" run vast
+expect_text out 'lost (unbounded at line 2)'
+expect_text out 'as they differ by at least 1e-999999990'
+
 echo 'x = 0; while x < 5000 { x += 1 }' > stalled
 expect_exit 1 "$PROGRAM" run stalled --digits 3
 expect_text err "didn't end in 1,000,000 passes"
