@@ -2,16 +2,16 @@
 
 ## Open questions about the spec
 - **Is the exact side of a comparison rounded outward too, if the other side has bounds?** I took it
-  that it is, as an operand is. So with `--bounds 1`, `sqrt(2) < 2.5` compares [1, 2] with [2, 3], and
-  is unchecked. It matters only if the sides are within about a unit of the bounds' last digit, and
-  to the last digits of a note's gap.
+  that it is, as an operand is. So with `--bounds 1`, `sqrt(2) < 2.5` compares [1, 2] with [2, 3],
+  and is unchecked. It matters only if the sides are within about a unit of the bounds' last digit,
+  and to the last digits of a note's gap.
 
 ## Rules that must always hold
 1. Each basic operation gives its exact result rounded once, to my digits and by my rule.
 2. Neither a shadow nor its bounds ever change what my rounded program computes, which way it goes,
    or where it stops.
 3. What I'm shown as exact is exact. A shadow that outgrows the limit is marked lost, and so is all
-   that's computed from it.
+   that's computed from it, except by way of a decision that its bounds have checked.
 4. Every comparison that the shadow would have decided otherwise is reported, and one that couldn't
    be checked is never counted as agreeing.
 5. A line is blamed only for error that it introduced or magnified, and the worst line comes first.
@@ -29,7 +29,8 @@
   exact, at any precision.
 - Bounds come from an operation's operands, even if both are exact and it's only the result that's
   too large. They don't know that two operands are the same number, so `x - x` isn't bounded by 0.
-- A bound's exponent is that of its first digit, so 9e1000000000 has bounds and 1e1000000001 doesn't.
+- A bound's exponent is that of its first digit, so 9e1000000000 has bounds and 1e1000000001
+  doesn't.
 - A bounded shadow that's divided by an exact 0 is `unbounded`, and so is the root of one that's
   certainly negative. Only exact operands give `undefined`.
 - A result names the loss of its first operand that has no bounds, or else of its first lost one.

@@ -3,6 +3,7 @@
 A small numerical language that computes every number twice: rounded to the significant digits
 that you choose, and as an exact fraction, its *shadow*. It ranks the lines that introduced or
 magnified error, and shows the comparisons that exact arithmetic would have decided the other way.
+A shadow that's too large or irrational is carried on as a lower and an upper bound.
 
 Build it with `stet build -o shadow`.
 
@@ -46,14 +47,17 @@ Build it with `stet build -o shadow`.
 | `-d`, `--digits` | run | significant decimal digits, from 1 to 100 | the program's, or 7 |
 | `-r`, `--rounding` | both | `half_even`, `half_up`, `half_down`, `up` (away from 0), `down` (toward 0), `ceiling` or `floor` | the program's, or `half_even` |
 | `--shadow-limit` | both | most digits in a shadow's numerator or denominator, up to a million | 1,000 |
+| `--bounds` | both | significant digits in a lost shadow's bounds, up to 10,000, or 0 for none | 100 |
 | `--max-passes` | both | most times that a `while` loop may go around | 1,000,000 |
 | `--top` | run | how many lines to rank | 10 |
-| `--fractions` | run | show shadows in full, and not cut short with `…` | |
+| `--fractions` | run | show shadows and bounds in full | |
 | `--from`, `--to` | sweep | the precisions to try | 2 and 16 |
 | `-k`, `--keep` | sweep | the correct digits that a value has to keep | 3 |
 
 A high `--shadow-limit` can be slow. An operation on one long shadow takes time roughly in
-proportion to its length, but one on two long shadows can take its square.
+proportion to its length, but one on two long shadows can take its square. Bounds take time too:
+a run that loses its shadows takes about 5 to 15 times as long as with `--bounds 0`, and far longer
+with thousands of digits.
 
 The file `-` is standard input. The exit code is 1 for a mistake in the program or a `run` that
 stopped early, 2 for a wrong option or an unreadable file, and 3 if output was lost.
@@ -111,9 +115,23 @@ stopped early, 2 for a wrong option or an unreadable file, and 3 if output was l
   that was unchecked, whether or not it depends on that decision. It names the line of the first.
   The column is there only if some value has one.
 - A shadow is **lost** if it's too large, an irrational root, or undefined, as when only the exact
-  divisor is 0. All that's computed from it is lost too, even an int such as its `floor`, and its
-  decisions are unchecked. Rounding is still measured there, and a cancellation of half the digits
-  or more is listed.
+  divisor is 0. All that's computed from it is lost too, except an int from a checked decision.
+- One that's too large or irrational keeps **bounds**, and reads `lost, in [L, H]`. They're kept to
+  the digits of `--bounds`, and shown to four more than the precision, always rounded outward.
+  - Its correct digits are those of the worst value within them, and never `exact`. They're marked,
+    as in `≥4.6`, if another value would rate higher. A sweep judges by them, marked or not.
+  - Magnification is charged only as far as they guarantee it.
+  - A decision agrees if every value within them would give the rounded answer, and disagrees if
+    none would. Otherwise it's unchecked. The note on a comparison ends with the least gap that
+    they allow, unless that's 0 or they're shown in full.
+- **Bounds widen in long loops,** often much faster than the real error grows, until they say
+  nothing. More `--bounds` helps. But they seldom confirm a tie or an exact 0, however many digits
+  they have: `sqrt(2) * sqrt(2) == 2` is always unchecked.
+- A result is **unbounded** if its divisor's bounds include 0, its root's operand may be negative,
+  or a bound's exponent passes a billion either way. It has no bounds, and nor has an undefined
+  shadow, an int from an unchecked decision, or anything that's computed from those. Their correct
+  digits are `unknown`, and their decisions are unchecked, but rounding is still measured.
+- A cancellation of half the digits or more is listed if its result is `unknown` or marked `≥`.
 
 ## What's proved, and what's only tested
 
@@ -126,24 +144,24 @@ and that the reports lay out what those gave, is only tested.
    sign, the arithmetic of ints and the exponent at which a run stops are only tested.
 2. **The path.** The rounded result of each operation, whether it fails, and the answer to each
    decision come from the rounded operands alone. The build refuses an interpreter that reads a
-   shadow or anything that's recorded of one, or compares them with `==`. That a whole program takes
-   the same path at any shadow limit is tested.
+   shadow, its bounds or anything that's recorded of one, or compares them with `==`. That a whole
+   program takes the same path at any shadow limit and any `--bounds` is tested.
 3. **Shadows.**
    - A shadow is a fraction only if its operands' are, and is then the exact result.
-   - An int that's made of a lost shadow is lost, and so are the ints and numbers that are computed
+   - An int from an unchecked decision is lost, and so are the ints and numbers that are computed
      from it. That it's marked when it's printed is only tested.
    - It's lost only for the cause that's named: its reduced fraction is over the limit, it's
      undefined, or it's the root of a fraction whose parts aren't both squares. That reducing a
-     fraction goes all the way to lowest terms is only tested.
+     fraction goes all the way to lowest terms, and when a result is `unbounded`, are only tested.
    - A shadow that's written in decimal without `…` is the whole of it, and a lost one is written as
      lost. The digits before a `…`, and the text of `--fractions`, are only tested.
    - A value is rated `exact` only if it equals its shadow, and `unknown` just when its shadow is
-     lost. It's never credited with a whole digit that it doesn't have. The tenths, and that no
-     rating is too low, are only tested.
+     lost with no bounds. It's never credited with a whole digit that it doesn't have. The tenths,
+     and that no rating is too low, are only tested.
 4. **Decisions.** Each comparison of numbers, each `floor` and each number that's used as an int
    gets its rounded numbers' true answer. It's counted at its place as agreed, disagreed or
-   unchecked, as its shadows warrant, and the totals are the sums over all the places. The
-   difference of two shadows is worked out exactly. Which notes give it is only tested.
+   unchecked, as its shadows warrant (for bounds, see 10), and the totals are the sums over all the
+   places. The difference of two shadows is worked out exactly. Which notes give it is only tested.
 5. **Blame.** A rounding has an error just when it changed the exact result. Magnification is
    charged only if the result's measured error is above each operand's and the rounding's, and is
    then charged in full, unless it's under a trillionth of that error. An operation's charges go to
@@ -160,6 +178,21 @@ and that the reports lay out what those gave, is only tested.
    the column's heading, and that an item is printed after its own decisions are only tested.
 8. **Line ends.** No carriage return reaches the parser. That each kind of line end counts as one
    line feed, and so gives the same report, is only tested.
+9. **Bounds.** Those of a literal or a fraction contain it. Those of `+ - * /`, `sqrt`, negation and
+   `abs` contain the exact result for all the values that the operands' shadows or bounds allow.
+   Rounding them to be shown only widens them, and a shadow with bounds is written as lost and never
+   rated `exact`. That they're no wider than they need be, and that L and H are put in their places,
+   are only tested.
+10. **What's drawn from bounds.** A whole correct digit, and so a survival, holds against every
+    value within them. So does a decision that's counted as agreed or as disagreed, and a note's gap
+    is never more than the real one. Magnification is charged from the operands' greatest measured
+    error to the result's least, which is 0 if its bounds include the rounded number. It's only
+    tested that those measures are the true extremes, that a decision is checked whenever its bounds
+    settle it, and that the right ratings are marked `≥`.
+
+In 9 and 10, the claims go through every fraction within the bounds, and a root is placed by its
+square. That they hold for the irrational values in between follows by continuity, outside the
+proof.
 
 **Checked at run time.** The library's greatest common divisor and whole square root aren't proved.
 So each call checks that the first really divides and that the second is right, and panics if not.
@@ -167,7 +200,9 @@ Each measure of error has to be from 0 to 1 in the same way. It isn't proved tha
 
 **The tests** include a plain interpreter in Python, on `decimal` and `fractions`, so the scripts
 need python3. It's compared with the tool on 1,000 random programs with arrays, routines, ints and
-loops, each run at three shadow limits and swept over six precisions. The values, stops, correct
-digits, cautions, decisions, losses, blame, ranking and verdicts all have to match, and so do the
-shadows and the difference in each note on a disagreement. Recursion, unbracketed chains of
-operators, mistakes in source and the list of cancellations are left to the other tests.
+loops, each run at three shadow limits and swept over six precisions, and on another 1,000 with
+bounds of 1 to 100 digits. The values, bounds, stops, correct digits, cautions, decisions, losses,
+cancellations, blame, ranking and verdicts all have to match, and so do the numbers in each note on
+a disagreement. A value's bounds at one shadow limit also have to contain its exact shadow at
+another. Recursion, unbracketed chains of operators and mistakes in source are left to the other
+tests.

@@ -1,5 +1,5 @@
-# The small root of x^2 - 200x + 1. The square root is no fraction, so it has no shadow, but the
-# cancellation in the school formula can still be seen.
+# The small root of x^2 - 200x + 1. The square root is no fraction, so its shadow is lost, but its
+# bounds still show what the cancellation in the school formula costs.
 digits 6
 
 b = 200
