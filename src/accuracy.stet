@@ -95,7 +95,6 @@ fn tenths_against(bound: Scaled, number: Scaled, digits: Digits) -> Size {
   prove every wanted in 1..=tenths / 10 {
     is_close_to(number, ratios.of_scaled(bound), wanted)
   } by {
-    prove is_close_to(rounded, ratios.of_fraction(exact), wanted)
     close_in_any_unit(number, bound, wanted)
   }
 

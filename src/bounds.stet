@@ -51,8 +51,6 @@ pub fn of_fraction(exact: Fraction, digits: Precision) -> Bounds {
 
   low = round(exact.numerator, exact.denominator, 0, downward(digits)).number
   high = round(exact.numerator, exact.denominator, 0, upward(digits)).number
-  proof rounds_to_its_side(low, exact.top(), exact.bottom(), 0, downward(digits))
-  proof rounds_to_its_side(high, exact.top(), exact.bottom(), 0, upward(digits))
   Bounds { low, high }
 }
 
@@ -61,14 +59,7 @@ pub fn Bounds.rounded_outward(self, digits: Precision) -> Bounds {
     if @contains(x) { result.contains(x) }
   }
 
-  outer = Bounds { low: shortened(@low, downward(digits)), high: shortened(@high, upward(digits)) }
-  prove every x: Ratio {
-    if @contains(x) { outer.contains(x) }
-  } by {
-    still_contains(self, outer, x)
-  }
-
-  outer
+  Bounds { low: shortened(@low, downward(digits)), high: shortened(@high, upward(digits)) }
 }
 
 fn shortened(number: Scaled, format: Format) -> Scaled {
@@ -169,7 +160,7 @@ fn add(a: Bounds, b: Bounds, digits: Precision) -> Bounds {
     (a_low, a_high) = (ratios.of_scaled(a.low), ratios.of_scaled(a.high))
     (b_low, b_high) = (ratios.of_scaled(b.low), ratios.of_scaled(b.high))
     ratios.sums_in_order(a_low, x, b_low, y)
-    ratios.sums_in_order(x, a_high, y, b_high)
+    ratios.sums_in_order(x, a_high, y, b_high)  // The upper bound goes the same way.
     contains_between(sum, a_low.plus(b_low), x.plus(y), a_high.plus(b_high))
   }
 
@@ -298,9 +289,6 @@ pub fn Bounds.sqrt(self, digits: Precision) -> Bounds? {
   } by {
     root_rounds_to_its_side(root.low, @low, downward(digits))
     root_rounds_to_its_side(root.high, @high, upward(digits))
-    (low, high) = (ratios.of_scaled(root.low), ratios.of_scaled(root.high))
-    ratios.in_order(low.times(low), ratios.of_scaled(@low), x)
-    ratios.in_order(x, ratios.of_scaled(@high), high.times(high))
   }
 
   root

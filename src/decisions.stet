@@ -249,8 +249,10 @@ fn verdict_within(a: Bounds, relation: Relation, b: Bounds, answer: Bool) -> Ver
     }
   } by {
     ratios.order_of_scaled(a.low, b.high)
-    ratios.order_of_scaled(a.high, b.low)
     ratios.order_only_rises(ratios.of_scaled(a.low), ratios.of_scaled(b.high), x, y)
+
+    // The greatest order is at the other two bounds.
+    ratios.order_of_scaled(a.high, b.low)
     ratios.order_only_rises(x, y, ratios.of_scaled(a.high), ratios.of_scaled(b.low))
   }
 

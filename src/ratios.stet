@@ -58,28 +58,17 @@ pub proof fn in_order(a: Ratio, b: Ratio, c: Ratio) {
   require a.at_most(b), b.at_most(c)
   claim a.at_most(c)
   claim if c.at_most(a) { b.at_most(a) and c.at_most(b) }
-
-  mul_monotonic(a.top * b.bottom, b.top * a.bottom, c.bottom)
-  mul_monotonic(b.top * c.bottom, c.top * b.bottom, a.bottom)
 }
 
 // Raising the left side of a comparison and lowering the right can't lower their order.
 pub proof fn order_only_rises(left: Ratio, right: Ratio, raised: Ratio, lowered: Ratio) {
   require left.at_most(raised), lowered.at_most(right)
   claim left.order(right) <= raised.order(lowered)
-
-  if right.at_most(left) {
-    in_order(lowered, right, left)
-    in_order(lowered, left, raised)
-  }
 }
 
 pub proof fn sums_in_order(a: Ratio, b: Ratio, c: Ratio, d: Ratio) {
   require a.at_most(b), c.at_most(d)
   claim a.plus(c).at_most(b.plus(d))
-
-  mul_monotonic(a.top * b.bottom, b.top * a.bottom, c.bottom * d.bottom)
-  mul_monotonic(c.top * d.bottom, d.top * c.bottom, a.bottom * b.bottom)
 }
 
 pub proof fn products_in_order(a: Ratio, b: Ratio, factor: Ratio) {

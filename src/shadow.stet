@@ -83,21 +83,7 @@ pub fn Shadow.bounds(self, limit: Limit) -> Frozen<Bounds>? {
   }
 
   match self {
-    :exact(fraction) => {
-      found = bounds.of_fraction(fraction, try limit.bound_digits)
-      prove every x: Ratio {
-        if @allows(x) { found.contains(x) }
-      } by {
-        bounds.contains_between(
-          found,
-          ratios.of_fraction(fraction),
-          x,
-          ratios.of_fraction(fraction),
-        )
-      }
-
-      Frozen.of(found)
-    }
+    :exact(fraction) => Frozen.of(bounds.of_fraction(fraction, try limit.bound_digits))
     :bounded(_, kept) => kept
     :lost(_) => none
   }

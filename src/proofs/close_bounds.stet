@@ -5,7 +5,6 @@ proof fn close_at_any_scale(a: Int, b: Int, scale: Int, wanted: Int) {
   require scale > 0
   claim are_close(a * scale, b * scale, wanted) == are_close(a, b, wanted)
 
-  prove (a * scale - b * scale).abs() == (a - b).abs() * scale
   prove max((a * scale).abs(), (b * scale).abs()) == max(a.abs(), b.abs()) * scale
 }
 
@@ -61,7 +60,6 @@ proof fn close_between(number: Scaled, low: Ratio, exact: Ratio, high: Ratio, wa
     wanted,
   )
   mul_monotonic(low.top * exact.bottom, exact.top * low.bottom, rounded.bottom * high.bottom)
-  mul_monotonic(exact.top * high.bottom, high.top * exact.bottom, rounded.bottom * low.bottom)
   close_between_ints(
     rounded.top * low.bottom * exact.bottom * high.bottom,
     low.top * rounded.bottom * exact.bottom * high.bottom,

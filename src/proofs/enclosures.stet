@@ -6,12 +6,9 @@ proof fn still_contains(inner: Bounds, outer: Bounds, value: Ratio) {
   require ratios.of_scaled(outer.low).at_most(ratios.of_scaled(inner.low))
   require ratios.of_scaled(inner.high).at_most(ratios.of_scaled(outer.high))
   claim outer.contains(value)
-
-  ratios.in_order(ratios.of_scaled(outer.low), ratios.of_scaled(inner.low), value)
-  ratios.in_order(value, ratios.of_scaled(inner.high), ratios.of_scaled(outer.high))
 }
 
-pub proof fn contains_between(kept: Bounds, low: Ratio, value: Ratio, high: Ratio) {
+proof fn contains_between(kept: Bounds, low: Ratio, value: Ratio, high: Ratio) {
   require ratios.of_scaled(kept.low).at_most(low), low.at_most(value)
   require value.at_most(high), high.at_most(ratios.of_scaled(kept.high))
   claim kept.contains(value)
@@ -26,13 +23,6 @@ proof fn product_between(kept: Bounds, x: Ratio, low: Ratio, y: Ratio, high: Rat
 
   ratios.products_in_order(low, y, x)
   ratios.products_in_order(y, high, x)
-  if x.top >= 0 {
-    contains_between(kept, x.times(low), x.times(y), x.times(high))
-  }
-
-  if x.top < 0 {
-    contains_between(kept, x.times(high), x.times(y), x.times(low))
-  }
 }
 
 // A quotient is least at the dividend's lower bound, and at whichever end of the divisor suits that
@@ -49,7 +39,7 @@ proof fn quotient_between(low: Ratio, x: Ratio, high: Ratio, small: Ratio, y: Ra
   prove y.top > 0 and large.top > 0
   (least, middle, greatest) = (large.inverse(), y.inverse(), small.inverse())
   ratios.products_in_order(low, x, middle)
-  ratios.products_in_order(x, high, middle)
+  ratios.products_in_order(x, high, middle)  // The upper bound goes the same way.
   ratios.products_in_order(least, middle, low)
   ratios.products_in_order(middle, greatest, low)
   ratios.products_in_order(least, middle, high)

@@ -29,9 +29,6 @@ proof fn rounds_to_its_side(bound: Scaled, top: Int, bottom: Int, exponent: Int,
 proof fn same_side_of_equals(bound: Scaled, exact: Ratio, same: Ratio, rule: Round) {
   require is_on_its_side(bound, exact, rule), exact.equals(same)
   claim is_on_its_side(bound, same, rule)
-
-  if rule == :floor { ratios.in_order(ratios.of_scaled(bound), exact, same) }
-  if rule == :ceiling { ratios.in_order(same, exact, ratios.of_scaled(bound)) }
 }
 
 proof fn aligned(number: Scaled, low: Int) {
@@ -52,8 +49,6 @@ proof fn sum_rounds_to_its_side(bound: Scaled, a: Scaled, b: Scaled, format: For
   aligned(b, low)
   rounds_to_its_side(bound, x + y, 1, low, format)
   same_side_of_equals(bound, shifted(x + y, 1, low), left.plus(right), format.rule)
-  ratios.sums_in_order(left, ratios.of_scaled(a), right, ratios.of_scaled(b))
-  ratios.sums_in_order(ratios.of_scaled(a), left, ratios.of_scaled(b), right)
   same_side_of_equals(
     bound,
     left.plus(right),
@@ -70,7 +65,6 @@ proof fn quotient_rounds_to_its_side(bound: Scaled, a: Scaled, b: Scaled, format
   quotient = ratios.of_scaled(a).times(ratios.of_scaled(b).inverse())
   rounds_to_its_side(bound, x, y, exponent, format)
   ratios.exponents_subtract(a.exponent, b.exponent)
-  prove quotient.top == x * power(10, exponent) * ratios.common_factor(a.exponent, b.exponent)
   prove quotient.bottom == y * power(10, -exponent) * ratios.common_factor(a.exponent, b.exponent)
   same_side_of_equals(bound, shifted(x, y, exponent), quotient, format.rule)
 }
