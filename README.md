@@ -56,7 +56,7 @@ Build it with `stet build -o shadow`.
 
 A high `--shadow-limit` can be slow. An operation on one long shadow takes time roughly in
 proportion to its length, but one on two long shadows can take its square. Bounds take time too:
-a run that loses its shadows takes about 5 to 15 times as long as with `--bounds 0`, and far longer
+a run that loses its shadows can take about 15 times as long as with `--bounds 0`, and far longer
 with thousands of digits.
 
 The file `-` is standard input. The exit code is 1 for a mistake in the program or a `run` that
