@@ -1,10 +1,14 @@
 # Notes
 
 ## Open questions about the spec
-- **Is the exact side of a comparison rounded outward too, if the other side has bounds?** I took it
-  that it is, as an operand is. So with `--bounds 1`, `sqrt(2) < 2.5` compares [1, 2] with [2, 3],
-  and is unchecked. It matters only if the sides are within about a unit of the bounds' last digit,
-  and to the last digits of a note's gap.
+- **What's the shadow of `min` or `max` if exact arithmetic might choose the other operand?** The
+  ticket gives the chosen operand "as it stands", and counts no decision. But then
+  `max(0, 1 + 1e-9 - 1)`, a tie at 7 digits, would be an `exact` 0 with no caution and would survive
+  a sweep, though it's really 1e-9. That breaks rules 3, 6 and 9, so I kept the rules: on just such
+  inputs the shadow is the exact `min` or `max`, as that of `abs` is the exact `abs`. The rounded
+  number is always the ticket's. The other way would be to report those choices as decisions.
+- **Is a choice that bounds settle "a decision that its bounds have checked", in rule 3?** I took it
+  that it is, though it isn't counted as one. So `max(sqrt(2), 3)` is an exact 3.
 
 ## Rules that must always hold
 1. Each basic operation gives its exact result rounded once, to my digits and by my rule.
@@ -23,17 +27,28 @@
    bounds are never passed off as exact.
 10. No correct digit, magnification, checked decision or survival is reported unless it's true for
     every value within the bounds.
+11. The rounded result of `min` or `max` is always one of its two rounded operands, under every
+    rounding rule.
 
 ## Other rules that a user would notice
 - Digits are decimal, so 7 digits is like a 32-bit float, but doesn't make the same errors. Ints are
   exact, at any precision.
 - Bounds come from an operation's operands, even if both are exact and it's only the result that's
   too large. They don't know that two operands are the same number, so `x - x` isn't bounded by 0.
+- In a comparison with a bounded side, the exact side is rounded outward too. So with `--bounds 1`,
+  `sqrt(2) < 2.5` compares [1, 2] with [2, 3], and is unchecked.
 - A bound's exponent is that of its first digit, so 9e1000000000 has bounds and 1e1000000001
   doesn't.
 - A bounded shadow that's divided by an exact 0 is `unbounded`, and so is the root of one that's
   certainly negative. Only exact operands give `undefined`.
 - A result names the loss of its first operand that has no bounds, or else of its first lost one.
+  For `min` and `max`, the chosen operand counts as the first.
+- `min` and `max` keep the chosen operand's shadow or bounds whenever those are sure to hold the
+  exact result, even if narrower bounds would do. Failing that, they take the other operand's if
+  it's sure to be the exact choice, or else the `min` or `max` of the lower bounds and of the upper.
+- If either operand of `min` or `max` is lost with no bounds, so is the result, even an int.
+- `max(2, 101)` is an int only where `2 + 101` would be. The built-in `min` and `max` can't stand
+  alone as a statement.
 - The rounded number would be rated `exact` if it were the shadow. So its rating is marked `≥`
   whenever it lies within its bounds, even if they're equal.
 - The worst of several ratings is the lowest, and on a tie the unmarked one.
