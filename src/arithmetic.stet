@@ -13,6 +13,14 @@ pub table Operator | symbol: Str {
   divide           | "/"
 }
 
+pub type Extreme = min | max
+
+// Whether one number would be chosen over another, with no tie. `order` has the sign of the one
+// minus the other.
+pub fn Extreme.prefers(self, order: Int) -> Bool {
+  if self == :min { order < 0 } else { order > 0 }
+}
+
 // The coefficient that `number` has if it's written with this exponent, which mustn't be higher.
 pub spec fn coefficient_at(number: Scaled, exponent: Int) -> Int {
   number.coefficient.value() * power(10, number.exponent - exponent)

@@ -1,7 +1,7 @@
 // Arithmetic on a lower and an upper bound of a number that isn't known exactly. Each bound is
 // rounded away from the number, so the number never escapes.
 import big { power }
-import ./arithmetic { Operator, compare }
+import ./arithmetic { Extreme, Operator, compare }
 import ./fraction { Fraction }
 import ./ratios { Ratio }
 import ./rounding { Format, Precision, Scaled, first_place, round }
@@ -124,6 +124,23 @@ pub fn Bounds.abs(self) -> Bounds {
   }
 
   folded
+}
+
+pub fn extreme(which: Extreme, a: Bounds, b: Bounds) -> Bounds {
+  match which {
+    :min => Bounds { low: lesser(a.low, b.low), high: lesser(a.high, b.high) }
+    :max => Bounds { low: greater(a.low, b.low), high: greater(a.high, b.high) }
+  }
+}
+
+// Whether no value within `other` would be chosen over any value within these.
+pub fn Bounds.always_wins(self, which: Extreme, other: Bounds) -> Bool {
+  if which == :min { is_at_most(@high, other.low) } else { is_at_most(other.high, @low) }
+}
+
+// Whether these reach as far as `other` does, on the side that would be chosen.
+pub fn Bounds.reaches(self, which: Extreme, other: Bounds) -> Bool {
+  if which == :min { is_at_most(@low, other.low) } else { is_at_most(other.high, @high) }
 }
 
 // Returns none if a divisor's bounds include 0.

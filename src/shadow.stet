@@ -1,7 +1,7 @@
 // A shadow is an exact fraction, or else a record of where and why exactness was lost. A lost one
 // keeps bounds on the exact result for as long as it can.
 import big { Integer, power }
-import ./arithmetic { Operator }
+import ./arithmetic { Extreme, Operator }
 import ./bounds { Bounds }
 import ./fraction { Fraction }
 import ./ratios { Ratio }
@@ -297,4 +297,22 @@ pub fn Shadow.abs(self) -> Shadow {
     :bounded(loss, kept) => :bounded(loss, Frozen.of(kept.value.abs()))
     :lost(_) => self
   }
+}
+
+// Returns the shadow of a `min` or a `max`, given that of the operand which the rounded numbers
+// chose. That one stands, unless the exact result might be something that it doesn't allow.
+pub fn extreme(which: Extreme, chosen: Shadow, other: Shadow, limit: Limit) -> Shadow {
+  loss = match (chosen, other) {
+    (:lost(inherited), _) | (_, :lost(inherited)) => return :lost(inherited)
+    (:bounded(inherited, _), _) | (_, :bounded(inherited, _)) => inherited
+    (:exact(x), :exact(y)) => return if which.prefers(y.compare(x)) { other } else { chosen }
+  }
+
+  (some(mine), some(theirs)) =
+    (chosen.bounds(limit), other.bounds(limit)) else panic("a shadow had bounds, but none are kept")
+  if mine.value.always_wins(which, theirs.value) { return chosen }
+  if chosen is :bounded(_, _) and mine.value.reaches(which, theirs.value) { return chosen }
+  if theirs.value.always_wins(which, mine.value) { return other }
+
+  :bounded(loss, Frozen.of(bounds.extreme(which, mine.value, theirs.value)))
 }

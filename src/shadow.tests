@@ -80,3 +80,40 @@ test "a result names its first operand without bounds, or else its first lost on
   expect applied(first, :add, undefined) == "undefined at 3"
   expect applied(undefined, :add, on_line(4, "1e1000000001")) == "undefined at 3"
 }
+
+fn ranging(low: Int, high: Int, line: Int) -> Shadow {
+  kept = Bounds { low: arithmetic.whole(low), high: arithmetic.whole(high) }
+  :bounded(Loss { cause: :irrational, line }, Frozen.of(kept))
+}
+
+// Returns the shadow of a `max`, and checks that a `min` is its mirror image.
+fn larger(chosen: Shadow, other: Shadow) -> Text {
+  found = spelled(extreme(:max, chosen, other, with_bounds()))
+  expect spelled(extreme(:min, chosen.negated(), other.negated(), with_bounds()).negated()) == found
+  found
+}
+
+test "min and max leave the chosen shadow as it stands, if it's sure to hold the exact result" {
+  expect larger(literal("5"), each(literal("4"), literal("5"), ranging(3, 5, 2))) == "5"
+  expect larger(literal("5.01"), ranging(3, 5, 2)) == "501/100"
+  expect larger(ranging(3, 6, 1), each(literal("2"), literal("6"), ranging(4, 6, 2)))
+    == "irrational at 1, 3 to 6"
+}
+
+test "min and max take the other shadow, if it's sure to be the exact choice" {
+  expect larger(each(literal("5"), ranging(3, 5, 1)), literal("5.01")) == "501/100"
+  expect larger(each(literal("5"), ranging(3, 5, 1)), ranging(5, 7, 2)) == "irrational at 2, 5 to 7"
+}
+
+test "min and max have bounds that allow for both operands, if either could be the exact choice" {
+  expect larger(literal("5.01"), ranging(3, 6, 2)) == "irrational at 2, 5 to 6"
+  expect larger(ranging(4, 5, 1), ranging(3, 6, 2)) == "irrational at 1, 4 to 6"
+  expect larger(ranging(3, 5, 1), ranging(4, 6, 2)) == "irrational at 1, 4 to 6"
+}
+
+test "min and max have no bounds if an operand has none" {
+  lost = literal("1000")
+  undefined: Shadow = :lost(Loss { cause: :undefined, line: 2 })
+  expect larger(each(literal("5"), ranging(3, 5, 2)), lost) == "too_large at 1"
+  expect larger(undefined, each(literal("5"), ranging(3, 5, 1), lost)) == "undefined at 2"
+}
