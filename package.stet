@@ -5,7 +5,7 @@ limits src/main.stet
   may read args
   // The interpreter can't steer by a shadow. Of the modules that know anything about one, it may
   // call only what follows `except`, which tells it nothing or is proved not to depend on a shadow.
-  only src/accuracy, src/blame, src/decisions, src/losses, src/operation, src/report may use src/value.stet except src/value.convert, src/value.from_int, src/value.apply, src/value.Value.sqrt, src/value.Value.negated, src/value.Value.abs
+  only src/accuracy, src/blame, src/decisions, src/losses, src/operation, src/report may use src/value.stet except src/value.convert, src/value.from_int, src/value.apply, src/value.Value.sqrt, src/value.Value.negated, src/value.Value.abs, src/value.extreme
   only src/accuracy, src/decisions, src/losses, src/report may use src/value.Value.shadow
   only src/accuracy, src/blame, src/operation may use src/value.Value.error
   only src/accuracy, src/losses, src/operation, src/report, src/value may use src/int_value.IntValue.loss
@@ -17,7 +17,7 @@ limits src/main.stet
   only src/losses, src/report, src/sweep may use src/accuracy.stet
   only src/main, src/sweep_report may use src/report.stet, src/sweep.stet
   only src/main may use src/sweep_report.stet
-  // Nor can it make a decision that isn't counted.
+  // Nor can it make a decision that isn't counted. src/value compares only for `min` and `max`.
   only src/decisions may use src/arithmetic.floor, src/arithmetic.to_int
-  only src/bounds, src/decisions may use src/arithmetic.compare
+  only src/bounds, src/decisions, src/value may use src/arithmetic.compare
   only src/accuracy, src/decisions, src/report, src/shadow, src/value may use src/bounds.stet

@@ -3,9 +3,12 @@ part of parser
 
 // Whether what comes next is a whole array, and not a single value.
 fn Parser.is_at_array(self) -> Bool {
-  first = @tokens.peek().text
-  first is "[" | "zeros"
-    or (@scope.variables.get(first)?.kind == :array and @tokens.peek(1).text != "[")
+  (first, second) = (@tokens.peek().text, @tokens.peek(1).text)
+
+  // This is a call, even if an array has the same name.
+  if second == "(" and Extreme.from_name(first) is not none { return false }
+
+  first is "[" | "zeros" or (@scope.variables.get(first)?.kind == :array and second != "[")
 }
 
 fn Parser.array_expression(edit self) -> ArrayExpr {

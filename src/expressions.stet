@@ -63,9 +63,20 @@ fn Parser.factor(edit self) -> Expr {
       @tokens.expect_text(")")
       :from_int(:length(array), line)
     }
-    _ if @tokens.peek().text == "(" => :call(@call(token))
+    _ if @tokens.peek().text == "(" => @called_value(token)
     else => @named_value(token)
   }
+}
+
+// `min` and `max` aren't reserved, and give way to a routine of the same name.
+fn Parser.called_value(edit self, name: Token) -> Expr {
+  if Extreme.from_name(name.text) is some(which) and not @signatures.has(name.text) {
+    [:number(first), :number(second)] =
+      @arguments(name, [:number, :number]) else panic("the arguments didn't match their parameters")
+    return :extreme(which, first, second)
+  }
+
+  :call(@call(name))
 }
 
 fn Parser.named_value(edit self, name: Token) -> Expr {

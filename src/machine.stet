@@ -292,6 +292,10 @@ fn Machine.evaluate(edit self, expr: Expr) -> Number {
     :negate(operand, _) => Frozen.of(@evaluate(operand).value.negated())
     :abs(operand, _) => Frozen.of(@evaluate(operand).value.abs())
     :sqrt(operand, line) => @sqrt(@evaluate(operand), line)
+    :extreme(which, first, second) => {
+      (a, b) = (@evaluate(first), @evaluate(second))
+      Frozen.of(value.extreme(which, a.value, b.value, @setup))
+    }
     :chain(first, links) => {
       var total = @evaluate(first)
       for link in links {

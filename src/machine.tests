@@ -158,11 +158,47 @@ test "using the value of a call that has none stops the program" {
   expect output(`fn f() {}; f(); print 1; print f()`) == "1, line 1: this call returned no value"
 }
 
+test "min and max give one of their rounded operands, by any rule" {
+  source = "a = 2 / 3; b = -a / 7; print a, b, max(a, b), max(b, a), min(a, b), min(b, a)"
+  numbers = output(source, setup(rule: each(Round.all))).split_text(", ").list()
+  (a, b) = (numbers[0], numbers[1])
+  expect numbers == [a, b, a, a, b, b]
+}
+
+test "min and max work out both operands, from left to right" {
+  source =
+    `fn shown(x) { print x; return x }; print min(shown(1), shown(2)), max(shown(4), shown(3))`
+  expect output(source) == "1, 2, 1, 4, 3, 4"
+  expect output("print max(1, 0 / 0)") == "line 1: division by zero"
+}
+
+test "on a tie, min and max give the first operand" {
+  // These have the same bounds, so only the line of the loss tells them apart.
+  source = "a = sqrt(2)\nb = sqrt(2)\nprint {each("min", "max")}(b, a)"
+  outcome = run(parser.parse(source), setup(bounds: each(none, 9)))
+  expect outcome.printed[0].item is :number(x) and x.value.shadow().loss()?.line == 2
+}
+
+test "a variable of any kind may be called min or max" {
+  expect output("min = 4; int max = 7; min = min(min, 2); print min, max(max, 0.5)") == "2, 7"
+  expect output("max = [1, 5]; y = max(max[0], max[1]); print max(y, 2), max") == "5, 1, 5"
+}
+
+test "a routine called min or max takes the calls within it and below it" {
+  source = """
+    fn above() \{ return max(1, 2) }
+    fn max(a, b) \{ if a > 0 \{ return max(a - 1, b) + 10 }; return b }
+    print above(), max(1, 2), min(1, 2)
+    """
+  expect output(source) == "2, 12, 1"
+}
+
 test "endless recursion stops the program, however it's wrapped" {
   body = each(
     "f()",
     "return " + "1 + (".repeat(90) + "f()" + ")".repeat(90),
     "return " + "1 + floor(".repeat(90) + "f()" + ")".repeat(90),
+    "return " + "max(1, ".repeat(90) + "f()" + ")".repeat(90),
     "while 0 < 1 \{".repeat(90) + "if " + "not ".repeat(90) + "f() < 1 \{" + "}".repeat(91),
   )
   expect output("fn f() \{ {body} }; f()") == "line 1: calls are nested too deeply"
@@ -219,6 +255,7 @@ table Route    | code: Str {
   quotient     | "(? / 2)"
   negation     | "-(?)"
   root         | "sqrt(abs(0 * ?))"
+  passed_over  | "max(1e5, min(0.5, ?))"
   floor        | "floor(?)"
   dividend     | "div(floor(?), 2)"
   divisor      | "mod(7, 1 + abs(floor(?)))"

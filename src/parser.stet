@@ -1,6 +1,6 @@
 // Turns source into a Program, or fails with a ParseError for its first mistake.
 import scan
-import ./arithmetic { Operator }
+import ./arithmetic { Extreme, Operator }
 import ./ints
 import ./notation
 import ./program {

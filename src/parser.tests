@@ -66,6 +66,18 @@ test "mistakes in routines and calls" {
   expect mistake("return 1") == "1:1: `return` has to be in a routine"
 }
 
+test "min and max take two operands, and no whole array" {
+  name = each("min", "max")
+  for operands in ["", "1", "1,", "1, 2, 3"] {
+    expect mistake("print {name}({operands})") == "1:7: `{name}` takes 2 arguments"
+  }
+
+  expect mistake("xs = [1]; print {name}(xs, 1)") == "1:23: expected `[`, but found `,`"
+  expect mistake("xs = [1]; print {name}(1, xs)") == "1:26: expected `[`, but found `)`"
+  expect mistake("print {name}([1], 1)") == "1:11: expected a value, but found `[`"
+  expect mistake("print " + "{name}(1, ".repeat(5000)).ends_with("too deeply")
+}
+
 test "a program can choose its digits and its rule" {
   expect parse("# note\nrounding up\ndigits 3\ndigits = 4").choices
     == Choices { digits: 3, rule: :up }

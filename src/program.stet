@@ -1,5 +1,5 @@
 // A parsed program. Its names have been resolved to slots, and its types have been checked.
-import ./arithmetic { Operator }
+import ./arithmetic { Extreme, Operator }
 import ./rounding { Digits, Format, Scaled }
 
 pub data Program { choices: Choices, main: Routine, routines: List<Routine> }
@@ -68,6 +68,7 @@ pub type Expr =
   | negate(Expr, line: Int)
   | abs(Expr, line: Int)
   | sqrt(Expr, line: Int)
+  | extreme(Extreme, Expr, Expr)
   | chain(Expr, List<Link>)  // It's worked from left to right, so a long sum isn't a deep tree.
 
 pub data Constant { id: Int, number: Scaled, as_int: Int?, line: Int }

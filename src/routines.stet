@@ -39,9 +39,14 @@ fn Parser.call(edit self, name: Token) -> Call {
   signature = @signatures.get(name.text)
     else fail @tokens.error_at(name, "no routine named `{name.text}` is defined above")
 
+  arguments = @arguments(name, signature.parameters)
+  Call { routine: signature.position, arguments, line: name.line }
+}
+
+fn Parser.arguments(edit self, name: Token, parameters: [Kind]) -> List<Argument> {
   var arguments = List<Argument>()
   @tokens.expect_text("(")
-  for kind in signature.parameters {
+  for kind in parameters {
     if @tokens.peek().text == ")" { break }
 
     arguments.push(match kind {
@@ -53,12 +58,12 @@ fn Parser.call(edit self, name: Token) -> Call {
     if @tokens.peek().text != ")" { @tokens.expect_text(",") }
   }
 
-  count = signature.parameters.size
+  count = parameters.size
   if arguments.size < count or not @tokens.eat(")") {
     fail @tokens.error_at(name, "`{name.text}` takes {count.with_noun("argument", "arguments")}")
   }
 
-  Call { routine: signature.position, arguments, line: name.line }
+  arguments
 }
 
 fn Parser.return_statement(edit self, keyword: Token) -> Statement {

@@ -1,6 +1,6 @@
 // A value is a rounded number beside its shadow. The claims here say that whatever a program can
 // observe, which is a rounded number or a fault, comes from the rounded operands alone.
-import ./arithmetic { Operator }
+import ./arithmetic { Extreme, Operator }
 import ./bounds { Bounds, in_units_of }
 import ./fraction { Fraction }
 import ./int_value { IntValue }
@@ -131,6 +131,15 @@ pub fn Value.abs(self) -> Value {
     Scaled { coefficient: @rounded.coefficient.abs(), exponent: @rounded.exponent },
     @shadow.abs(),
   )
+}
+
+// Gives the `min` or the `max`, and on a tie the first. The rounded numbers choose.
+pub fn extreme(which: Extreme, a: Value, b: Value, setup: Setup) -> Value {
+  if which.prefers(arithmetic.compare(b.rounded, a.rounded)) {
+    pair(b.rounded, shadow.extreme(which, b.shadow, a.shadow, setup.limit))
+  } else {
+    pair(a.rounded, shadow.extreme(which, a.shadow, b.shadow, setup.limit))
+  }
 }
 
 fn is_in_range(outcome: Rounding) -> Bool {
