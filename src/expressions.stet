@@ -73,7 +73,7 @@ fn Parser.called_value(edit self, name: Token) -> Expr {
   if Extreme.from_name(name.text) is some(which) and not @signatures.has(name.text) {
     [:number(first), :number(second)] =
       @arguments(name, [:number, :number]) else panic("the arguments didn't match their parameters")
-    return :extreme(which, first, second)
+    return ints.extreme(which, first, second, name.line)
   }
 
   :call(@call(name))

@@ -1,5 +1,6 @@
 // An int is never rounded, so it's its own shadow, unless it came from a decision that couldn't be
 // checked. Then nothing vouches for it, and it carries a loss on to all that's computed from it.
+import ./arithmetic { Extreme }
 import ./program { IntOperator }
 import ./shadow { Loss, Shadow }
 
@@ -44,6 +45,13 @@ pub fn apply(operator: IntOperator, a: IntValue, b: IntValue) -> IntValue? {
   }
 
   pair(try compute(operator, a.int, b.int), a.loss else b.loss)
+}
+
+// Gives the `min` or the `max`, and on a tie the first. It's lost if either is, since exact
+// arithmetic might have chosen the lost one.
+pub fn extreme(which: Extreme, a: IntValue, b: IntValue) -> IntValue {
+  takes_second = if which == :min { b.int < a.int } else { b.int > a.int }
+  if takes_second { pair(b.int, b.loss else a.loss) } else { pair(a.int, a.loss else b.loss) }
 }
 
 // `div` rounds down, so `mod` has the sign of `b`.

@@ -1,6 +1,7 @@
 // Decides which parts of an expression are ints. Adding, subtracting or multiplying ints gives an
-// int, and a literal that's only digits is an int when it's beside one, or where one is needed.
-import ./arithmetic { Operator }
+// int, as does their `min` or `max`. A literal that's only digits is an int when it's beside one,
+// or where one is needed.
+import ./arithmetic { Extreme, Operator }
 import ./program { Expr, IntExpr, IntLink, IntOperator, Link }
 
 // Returns the expression as an int, if it's made only of ints and of literals that can be ints.
@@ -10,6 +11,7 @@ pub fn form_of(expr: Expr) -> IntExpr? {
     :constant(constant) => :constant(try constant.as_int)
     :negate(operand, line) => :negate(try form_of(operand), line)
     :abs(operand, line) => :abs(try form_of(operand), line)
+    :extreme(which, first, second) => :extreme(which, try form_of(first), try form_of(second))
     :chain(first, links) => {
       int_links = leading_int_links(links)
       if int_links.size < links.size { return none }
@@ -43,6 +45,15 @@ pub fn negate(take operand: Expr, line: Int) -> Expr {
 
 pub fn abs(take operand: Expr, line: Int) -> Expr {
   if operand is :from_int(int, _) { :from_int(:abs(int, line), line) } else { :abs(operand, line) }
+}
+
+pub fn extreme(which: Extreme, take first: Expr, take second: Expr, line: Int) -> Expr {
+  has_int = first is :from_int(_, _) or second is :from_int(_, _)
+  if has_int and form_of(first) is some(a) and form_of(second) is some(b) {
+    return :from_int(:extreme(which, a, b), line)
+  }
+
+  :extreme(which, first, second)
 }
 
 fn leading_int_links(links: [Link]) -> List<IntLink> {

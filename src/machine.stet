@@ -327,6 +327,8 @@ fn Machine.evaluate_int(edit self, expr: IntExpr) -> IntValue {
       signed = @evaluate_int(operand)
       if signed.int < 0 { negate_int(signed, line) } else { signed }
     }
+    :extreme(which, first, second) =>
+      int_value.extreme(which, @evaluate_int(first), @evaluate_int(second))
     :chain(first, links) => {
       var total = @evaluate_int(first)
       for link in links {

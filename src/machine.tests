@@ -179,6 +179,22 @@ test "on a tie, min and max give the first operand" {
   expect outcome.printed[0].item is :number(x) and x.value.shadow().loss()?.line == 2
 }
 
+test "min and max are ints just where a sum would be" {
+  expect output("int n = 1234; print max(n, 2), min(-2 * 3, n), max(1, 1235) - n, min(n, n + 1)")
+    == "int 1234, int -6, int 1, int 1234"
+  expect output("int n = 1234; print max(n, 2.0), min(n, 2468 / 2), max(1, 1234)")
+    == "1230, 1230, 1230"
+  expect output("int n = max(1, 1234); print n; n = min(n, 0.5)")
+    == "int 1234, line 1: 0.5 can't be made an int"
+}
+
+test "min and max of ints work from left to right, and never overflow" {
+  source = `fn shown(x) { print x; return x }; print max(floor(shown(1)), floor(shown(2)))`
+  expect output(source) == "1, 2, int 2"
+  expect output("int n = -9223372036854775808; print min(9223372036854775807, n), max(n, 1)")
+    == "int -9223372036854775808, int 1"
+}
+
 test "a variable of any kind may be called min or max" {
   expect output("min = 4; int max = 7; min = min(min, 2); print min, max(max, 0.5)") == "2, 7"
   expect output("max = [1, 5]; y = max(max[0], max[1]); print max(y, 2), max") == "5, 1, 5"
@@ -256,6 +272,7 @@ table Route    | code: Str {
   negation     | "-(?)"
   root         | "sqrt(abs(0 * ?))"
   passed_over  | "max(1e5, min(0.5, ?))"
+  unchosen_int | "max(100000, min(1, floor(?)))"
   floor        | "floor(?)"
   dividend     | "div(floor(?), 2)"
   divisor      | "mod(7, 1 + abs(floor(?)))"

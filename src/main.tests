@@ -976,6 +976,41 @@ test "max finds the largest residual, with no decision" with scenarios {
   })
 }
 
+test "min and max of two ints are ints, and an int beside a number is rounded" with scenarios {
+  source = """
+    digits 2
+    int n = 12345
+    print max(n, 7), min(n, 7)
+    print min(n, 1e9)
+    int last = max(2, 101)
+    for i in 0..min(last, 2) \{ print i }
+    print last
+
+    """
+  with_program(source, () => {
+    expect run_command("run p") == CommandResult {
+      stdout: """
+        2 digits, rounding half_even, shadows of up to 1,000 digits
+
+        Values
+          line  value        rounded  shadow  correct digits
+             3  max(n, 7)    12345
+             3  min(n, 7)    7
+             4  min(n, 1e9)  12000    12345   1.5
+             6  i            0
+             6  i            1
+             7  last         101
+
+        Lines that added relative error, worst first
+          line  introduced  magnified  source
+             4  0.028       0          print min(n, 1e9)
+                  worst: stored as 12000, shadow 12345, correct digits exact → 1.5
+
+        """,
+    }
+  })
+}
+
 test "min and max keep bounds, and aren't counted as operations" with scenarios {
   source = """
     s = sqrt(2)

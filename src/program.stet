@@ -83,6 +83,7 @@ pub type IntExpr =
   | from_number(Site, Expr)
   | negate(IntExpr, line: Int)
   | abs(IntExpr, line: Int)
+  | extreme(Extreme, IntExpr, IntExpr)
   | chain(IntExpr, List<IntLink>)
 
 pub data IntLink { operator: IntOperator, operand: IntExpr, line: Int }
