@@ -195,15 +195,16 @@ def check_runs(program, source, choose_bounds, seen):
         if any(charge.magnified and first_loss(charge.result)
                for each in run.charges.values() for charge in each):
             kinds.add("bounded and magnified")
-        seen.update(kinds)
+        seen.update(kinds | run.choices)
 
     for items in zip(*printed):
         check_enclosure(items, source, seen)
 
 
 def check_enclosure(items, source, seen):
-    """Checks, with no model, that the bounds which some runs gave a value hold another's shadow."""
+    """Checks, with no model, that runs agree on a value's shadow, and that their bounds hold it."""
     shadows = [item[0].shadow for item in items if not isinstance(item, int)]
+    assert len({each for each in shadows if isinstance(each, Fraction)}) <= 1, f"{source}\n{shadows}"
     for exact, bounds in itertools.product(shadows, shadows):
         if isinstance(exact, Fraction) and type(bounds) is tuple:
             assert bounds[0] <= exact <= bounds[1], f"{source}\n{exact} is outside {bounds}"
@@ -269,4 +270,4 @@ def check_programs(choose_bounds, kinds_of_case):
 
 
 if __name__ == "__main__":
-    check_programs(lambda: 0, kinds_of_case=25)
+    check_programs(lambda: 0, kinds_of_case=29)

@@ -14,6 +14,7 @@ from fractions import Fraction
 OPERATORS = {"+": operator.add, "-": operator.sub, "*": operator.mul, "/": operator.truediv}
 RELATIONS = {"<": operator.lt, "<=": operator.le, ">": operator.gt, ">=": operator.ge,
              "==": operator.eq, "!=": operator.ne}
+EXTREMES = {"min": min, "max": max}  # On a tie, Python's give the first too.
 MAX_PASSES = 4
 
 # `rounded` is a Decimal, and `shadow` is a Fraction or a Lost.
@@ -131,7 +132,7 @@ def is_int(node):
 def can_be_int(node):
     if node.kind == "literal":
         return node.parts[0].lstrip("-").isdigit()
-    if node.kind in ("abs", "-()") or (node.kind == "binary" and node.parts[0] != "/"):
+    if node.kind in ("abs", "-()", *EXTREMES) or (node.kind == "binary" and node.parts[0] != "/"):
         return all(map(can_be_int, operands(node)))
     return node.kind in ("int", "len", "floor", "div", "mod")
 
@@ -145,7 +146,8 @@ class Run:
 
     `printed` pairs each print statement with an item, and `cautions` has a text or None for each of
     those. `verdicts` has a list for each decision, and `charges` one for each line that added
-    error. `history` has every Decision, in the order of time.
+    error. `history` has every Decision, in the order of time. `choices` has the kinds of shadow that
+    min and max gave.
     """
 
     def __init__(self, program, digits, rule, limit, bound_digits):
@@ -153,7 +155,7 @@ class Run:
         self.bound_digits, self.with_bounds, self.cancellations = bound_digits, 0, {}
         self.variables, self.literals = {"xs": []}, {}
         self.printed, self.verdicts, self.stop_line = [], defaultdict(list), None
-        self.cautions, self.history = [], []
+        self.cautions, self.history, self.choices = [], [], set()
         self.charges, self.losses, self.operations, self.without_shadow = {}, Counter(), 0, 0
         try:
             self.block(program)
@@ -271,6 +273,30 @@ class Run:
             shadow = self.carry_on(shadow, line, results)
         return self.operation(lambda: root_of(value.rounded), shadow, line, value)
 
+    def extreme(self, pick, a, b):
+        chosen = pick(a, b, key=lambda value: value.rounded)
+        other = b if chosen is a else a
+        if is_unknown(a, b):
+            shadow = first_loss(chosen, other)
+        elif not first_loss(a, b):
+            shadow = pick(chosen.shadow, other.shadow)
+        else:
+            mine, theirs = self.bounds_of(chosen.shadow), self.bounds_of(other.shadow)
+            pairs = list(itertools.product(mine, theirs))
+            results = [pick(pair) for pair in pairs]
+            if all(mine[0] <= pick(x, y) <= mine[1] if first_loss(chosen) else pick(x, y) == x
+                   for x, y in pairs):
+                shadow = chosen.shadow
+            elif all(pick(x, y) == y for x, y in pairs):
+                shadow = other.shadow
+            else:
+                shadow = first_loss(chosen, other)._replace(bounds=(min(results), max(results)))
+
+        kind = "lost" if is_unknown(a, b) else "bounded" if first_loss(a, b) else "exact"
+        source = "chosen" if shadow is chosen.shadow else "other" if shadow is other.shadow else "both"
+        self.choices.add(f"{kind} extreme from {source}")
+        return Value(chosen.rounded, shadow)
+
     def candidates(self, values):
         """Returns enough of the values that shadows allow to give every answer that any would."""
         if not first_loss(*values):
@@ -316,6 +342,8 @@ class Run:
             return self.apply(parts[0], self.number(parts[1]), self.number(parts[2]), line)
         if kind == "call":
             return self.call(*parts)
+        if kind in EXTREMES:
+            return self.extreme(EXTREMES[kind], *map(self.number, parts))
 
         value = self.number(parts[0])
         if kind == "sqrt":
@@ -344,6 +372,10 @@ class Run:
             return Whole(int(parts[0])) if kind == "literal" else self.variables[parts[0]]
         if kind == "len":
             return Whole(len(self.variables["xs"]))
+        if kind in EXTREMES:
+            inputs = list(map(self.whole, parts))
+            chosen = EXTREMES[kind](inputs, key=lambda each: each.int)
+            return Whole(chosen.int, first_loss(chosen, *inputs))
 
         functions = {"div": operator.floordiv, "mod": operator.mod, "abs": abs, "-()": operator.neg,
                      "floor": int, **OPERATORS}

@@ -25,6 +25,11 @@ def third():
     return Node("binary", "/", Node("literal", "1"), Node("literal", "3"))
 
 
+def nudged(node):
+    return Node("binary", random.choice("+-"), twin(node),
+                Node("binary", "*", Node("literal", "1e-12"), third()))
+
+
 class Generator:
     """Makes one routine, or the top level. Each has the numbers a, b and c, an int n and xs[]."""
 
@@ -45,7 +50,7 @@ class Generator:
             return self.leaf()
         inner = self.expression(depth - 1)
         kind = random.choice([*"+++---***///", "abs", "-()", "sqrt", "root", "pole", "element",
-                              "whole", "call"])
+                              "whole", "call", "min", "max"])
         if kind in "+-*/":
             return Node("binary", kind, inner, self.expression(random.randrange(depth)))
         if kind == "root":  # This one keeps its shadow.
@@ -53,6 +58,9 @@ class Generator:
         if kind == "pole":  # Only the shadow divides by 0.
             almost_one = Node("binary", "*", third(), Node("literal", "3"))
             return Node("binary", "/", inner, Node("binary", "-", almost_one, Node("literal", "1")))
+        if kind in ("min", "max"):  # Rounding is likeliest to upset a close choice.
+            rival = random.choice([self.leaf(), self.detour(twin(inner)), nudged(inner)])
+            return Node(kind, *random.sample([inner, rival], 2))
         if kind == "element":
             return Node("element", self.index())
         if kind == "whole":
@@ -63,13 +71,17 @@ class Generator:
 
     def whole(self):
         """Returns an expression to stand where an int is needed."""
-        kind = random.choice(["int", "int", "int", "len", "floor", "floor", "div", "mod", "detour"])
+        kind = random.choice(["int", "int", "int", "len", "floor", "floor", "div", "mod", "detour",
+                              "extreme"])
         if kind == "int":
             return Node("int", random.choice(self.ints))
         if kind == "len":
             return Node("len")
         if kind == "floor":
             return Node("floor", random.choice([self.expression(1), self.detour(self.whole())]))
+        if kind == "extreme":
+            rival = random.choice([self.whole(), Node("literal", random.choice(["2", "-2", "1235"]))])
+            return Node(random.choice(["min", "max"]), *random.sample([self.whole(), rival], 2))
         if kind == "detour":
             return self.detour(self.whole())
         return Node(kind, self.whole(), Node("literal", random.choice(["3", "7", "-2"])))
@@ -99,8 +111,7 @@ class Generator:
             return Node(kind, *(self.condition(0) for _ in range(1 if kind == "not" else 2)))
         right = self.leaf()
         if random.random() < 0.15:  # These two may differ only in digits that aren't shown.
-            left = Node("binary", random.choice("+-"), twin(right),
-                        Node("binary", "*", Node("literal", "1e-12"), third()))
+            left = nudged(right)
         else:
             left = self.detour(twin(right)) if random.random() < 0.5 else self.expression(2)
         return Node("compare", random.choice(RELATIONS), left, right)
@@ -163,6 +174,7 @@ FORMS = {
     "literal": "{}", "number": "{}", "int": "{}", "xs": "xs", "len": "len(xs)", "element": "xs[{}]",
     "binary": "({1} {0} {2})", "-()": "-({})", "abs": "abs({})", "sqrt": "sqrt({})",
     "floor": "floor({})", "div": "div({}, {})", "mod": "mod({}, {})", "zeros": "zeros({})",
+    "min": "min({}, {})", "max": "max({}, {})",
     "compare": "{1} {0} {2}", "not": "not {}", "and": "{} and {}", "or": "{} or {}",
     "set": "{} {}= {}", "set_element": "xs[{}] {}= {}", "set_int": "{} = {}", "set_array": "xs = {}",
     "print": "print {}", "break": "break", "return": "return {}",

@@ -56,7 +56,8 @@ expect_text out '12.090146129…'
 # An operation on one long shadow takes time in proportion to its length, whichever it is. Here x
 # has 49,000 digits, and each run takes a fraction of a second.
 for statement in 'y = x + 0.7' 'y = 0.7 + x' 'y = x - 0.7' 'y = 0.7 - x' 'y = x * 0.7' \
-  'y = 0.7 * x' 'y = x / 0.7' 'y = 0.7 / x' 'y = abs(-x)' 'y = floor(x)' 'if x < 0.7 {}'; do
+  'y = 0.7 * x' 'y = x / 0.7' 'y = 0.7 / x' 'y = abs(-x)' 'y = floor(x)' 'if x < 0.7 {}' \
+  'y = max(x, 0.7)' 'y = min(0.7, x)'; do
   echo "x = 1.000001; for i in 0..13 { x *= x }; for i in 0..3000 { $statement }" > repeated
   timeout 15 "$PROGRAM" run repeated --shadow-limit 100000 > out ||
     { echo "$statement failed, or took too long"; exit 1; }
@@ -69,10 +70,15 @@ expect_text out 'Decisions: 200 agreed'
 echo 'x = 1.000001; for i in 0..17 { x *= x }; for i in 0..20 { print x * sqrt(2) }' > mixed
 expect_exit 0 timeout 60 "$PROGRAM" run mixed --bounds 10000 --shadow-limit 1000000
 expect_text out 'lost, in [1.6122'
+echo 'x = 1.000001; for i in 0..17 { x *= x }; print min(x, sqrt(2)), max(x, sqrt(2))' > mixed
+expect_exit 0 timeout 60 "$PROGRAM" run mixed --bounds 10000 --shadow-limit 1000000
+expect_text out '1.1400497'
+expect_text out 'lost, in [1.4142'
 
 # No operation, rating or note writes out a bound with a vast exponent.
 echo 'x = 1e-999999990; y = 1e999999990
 print x + y, x - y, x * y, x / 3, sqrt(x), sqrt(y), abs(-x), floor(x), y + 1 - y, y * 1e12
+print min(x, y), max(x, 1 / 3), max(0, x), min(y, y + 1), max(1 / 3 * 3 - 1, -x)
 if 1 / 3 * 3 - 1 + x < 0 {}; if x < 1 / 3 or y < x {}; if y / 3 * 3 < x + y - 1e999999980 {}' > vast
 expect_exit 0 timeout 15 "$PROGRAM" run vast
 expect_text out 'lost (unbounded at line 2)'
@@ -88,5 +94,8 @@ expect_text out '0.5      0.5     exact'
 
 # This takes each of the interpreter's recursions to its limit, on the real stack.
 echo 'fn f() { while 0 < 1 { if 1 + floor(f()) < 1 {} } }; f()' > endless
+expect_exit 1 "$PROGRAM" run endless
+expect_text err 'nested too deeply'
+echo 'fn f() { while 0 < 1 { if max(0.5, min(1, floor(f()))) < 1 {} } }; f()' > endless
 expect_exit 1 "$PROGRAM" run endless
 expect_text err 'nested too deeply'
