@@ -127,6 +127,12 @@ pub fn Bounds.abs(self) -> Bounds {
 }
 
 pub fn extreme(which: Extreme, a: Bounds, b: Bounds) -> Bounds {
+  claim every x: Ratio {
+    every y: Ratio {
+      if a.contains(x) and b.contains(y) { result.contains(ratios.extreme(which, x, y)) }
+    }
+  }
+
   match which {
     :min => Bounds { low: lesser(a.low, b.low), high: lesser(a.high, b.high) }
     :max => Bounds { low: greater(a.low, b.low), high: greater(a.high, b.high) }
@@ -135,11 +141,23 @@ pub fn extreme(which: Extreme, a: Bounds, b: Bounds) -> Bounds {
 
 // Whether no value within `other` would be chosen over any value within these.
 pub fn Bounds.always_wins(self, which: Extreme, other: Bounds) -> Bool {
+  claim every x: Ratio {
+    every y: Ratio {
+      if result and @contains(x) and other.contains(y) { ratios.extreme(which, x, y) == x }
+    }
+  }
+
   if which == :min { is_at_most(@high, other.low) } else { is_at_most(other.high, @low) }
 }
 
 // Whether these reach as far as `other` does, on the side that would be chosen.
 pub fn Bounds.reaches(self, which: Extreme, other: Bounds) -> Bool {
+  claim every x: Ratio {
+    every y: Ratio {
+      if result and @contains(x) and other.contains(y) { @contains(ratios.extreme(which, x, y)) }
+    }
+  }
+
   if which == :min { is_at_most(@low, other.low) } else { is_at_most(other.high, @high) }
 }
 

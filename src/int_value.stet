@@ -50,6 +50,10 @@ pub fn apply(operator: IntOperator, a: IntValue, b: IntValue) -> IntValue? {
 // Gives the `min` or the `max`, and on a tie the first. It's lost if either is, since exact
 // arithmetic might have chosen the lost one.
 pub fn extreme(which: Extreme, a: IntValue, b: IntValue) -> IntValue {
+  claim result.int == if which == :min { min(a.int, b.int) } else { max(a.int, b.int) }
+  claim (result.loss is none) == (a.loss is none and b.loss is none)
+  claim result.loss == a.loss or result.loss == b.loss
+
   takes_second = if which == :min { b.int < a.int } else { b.int > a.int }
   if takes_second { pair(b.int, b.loss else a.loss) } else { pair(a.int, a.loss else b.loss) }
 }

@@ -1,7 +1,7 @@
 // Any rational number, for claims about every value that lies within some bounds. Nothing here
 // runs.
 import big { power }
-import ./arithmetic { Operator }
+import ./arithmetic { Extreme, Operator }
 import ./fraction { Fraction }
 import ./rounding { Scaled }
 
@@ -51,6 +51,14 @@ pub spec fn apply(operator: Operator, a: Ratio, b: Ratio) -> Ratio {
     :subtract => a.plus(b.negated())
     :multiply => a.times(b)
     :divide => a.times(b.inverse())
+  }
+}
+
+// On a tie, this is `a`.
+pub spec fn extreme(which: Extreme, a: Ratio, b: Ratio) -> Ratio {
+  match which {
+    :min => if a.at_most(b) { a } else { b }
+    :max => if b.at_most(a) { a } else { b }
   }
 }
 

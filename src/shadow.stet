@@ -299,13 +299,56 @@ pub fn Shadow.abs(self) -> Shadow {
   }
 }
 
+fn exact_extreme(which: Extreme, a: Fraction, b: Fraction) -> Fraction {
+  spec first = ratios.of_fraction(a)
+  spec second = ratios.of_fraction(b)
+  claim every x: Ratio {
+    every y: Ratio {
+      if x.equals(first) and y.equals(second) {
+        ratios.extreme(which, x, y).equals(ratios.of_fraction(result))
+      }
+    }
+  }
+
+  prove every x: Ratio {
+    every y: Ratio {
+      if x.equals(first) and y.equals(second) { x.order(y) == first.order(second) }
+    }
+  } by {
+    ratios.order_only_rises(x, y, first, second)
+    ratios.order_only_rises(first, second, x, y)
+  }
+
+  if which.prefers(b.compare(a)) { b } else { a }
+}
+
 // Returns the shadow of a `min` or a `max`, given that of the operand which the rounded numbers
 // chose. That one stands, unless the exact result might be something that it doesn't allow.
 pub fn extreme(which: Extreme, chosen: Shadow, other: Shadow, limit: Limit) -> Shadow {
+  // Whatever the operands really are, an exact shadow is the exact result, and bounds contain it.
+  claim every x: Ratio {
+    every y: Ratio {
+      if chosen.allows(x) and other.allows(y) { result.allows(ratios.extreme(which, x, y)) }
+    }
+  }
+
+  // Nothing is given up without cause, and the loss that's named is an operand's.
+  claim match (chosen, other) {
+    (:lost(_), _) => result == chosen
+    (_, :lost(_)) => result == other
+    (:exact(x), :exact(y)) => {
+      (mine, theirs) = (ratios.of_fraction(x), ratios.of_fraction(y))
+      result == if ratios.extreme(which, mine, theirs) == mine { chosen } else { other }
+    }
+    else => result == chosen
+      or result == other
+      or (result is :bounded(named, _) and named == (chosen.loss() else other.loss()))
+  }
+
   loss = match (chosen, other) {
     (:lost(inherited), _) | (_, :lost(inherited)) => return :lost(inherited)
     (:bounded(inherited, _), _) | (_, :bounded(inherited, _)) => inherited
-    (:exact(x), :exact(y)) => return if which.prefers(y.compare(x)) { other } else { chosen }
+    (:exact(x), :exact(y)) => return :exact(exact_extreme(which, x, y))
   }
 
   (some(mine), some(theirs)) =

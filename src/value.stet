@@ -4,7 +4,7 @@ import ./arithmetic { Extreme, Operator }
 import ./bounds { Bounds, in_units_of }
 import ./fraction { Fraction }
 import ./int_value { IntValue }
-import ./ratios
+import ./ratios { Ratio }
 import ./rounding {
   Format, RelativeError, Rounding, Scaled, append_zeros, estimate_exponent, relative_error,
 }
@@ -135,6 +135,25 @@ pub fn Value.abs(self) -> Value {
 
 // Gives the `min` or the `max`, and on a tie the first. The rounded numbers choose.
 pub fn extreme(which: Extreme, a: Value, b: Value, setup: Setup) -> Value {
+  spec order = arithmetic.exact_order(a.rounded, b.rounded)
+  spec takes_first = if which == :min { order <= 0 } else { order >= 0 }
+  claim result.rounded == if takes_first { a.rounded } else { b.rounded }
+  claim result.shadow
+    == if takes_first {
+      shadow.extreme(which, a.shadow, b.shadow, setup.limit)
+    } else {
+      shadow.extreme(which, b.shadow, a.shadow, setup.limit)
+    }
+
+  // Even if the rounded numbers choose wrongly, the shadow doesn't vouch for a wrong result.
+  claim every x: Ratio {
+    every y: Ratio {
+      if a.shadow.allows(x) and b.shadow.allows(y) {
+        result.shadow.allows(ratios.extreme(which, x, y))
+      }
+    }
+  }
+
   if which.prefers(arithmetic.compare(b.rounded, a.rounded)) {
     pair(b.rounded, shadow.extreme(which, b.shadow, a.shadow, setup.limit))
   } else {
