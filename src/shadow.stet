@@ -316,7 +316,7 @@ fn exact_extreme(which: Extreme, a: Fraction, b: Fraction) -> Fraction {
     }
   } by {
     ratios.order_only_rises(x, y, first, second)
-    ratios.order_only_rises(first, second, x, y)
+    ratios.order_only_rises(first, second, x, y)  // This goes both ways, so the orders match.
   }
 
   if which.prefers(b.compare(a)) { b } else { a }
