@@ -87,6 +87,10 @@ stopped early, 2 for a wrong option or an unreadable file, and 3 if output was l
 
 - **Numbers** have `+ - * /` and `sqrt`, which each round once, and `abs` and negation, which are
   exact. A literal is rounded too. `x = …` makes a number, even of an int.
+- **`min(a, b)` and `max(a, b)`** give the smaller and the larger rounded number, and on a tie the
+  first. Both operands are worked out, from left to right. Two ints give an int, as with `+`. They
+  round nothing, earn no blame, and aren't counted as operations or as decisions. The names aren't
+  reserved: a variable may have either, and a routine that does takes the calls in it and below it.
 - **Ints** are exact, so that counting works at any precision. They come from `int n = …`, a `for`
   loop's counter, `len`, `floor`, `div` and `mod`. `+ - *` on ints gives an int, and there a literal
   such as `2` is an int too. An int is rounded when it meets a number or a `/`. A number can stand
@@ -111,11 +115,15 @@ stopped early, 2 for a wrong option or an unreadable file, and 3 if output was l
   always decide. So a shadow is the exact result of the steps that the rounded program took, and
   after a disagreement an exact program might have given something else. If the note on a
   comparison cuts a shadow short with `…`, and the two are unequal, it ends with their difference.
+- **`min` and `max`** keep the chosen operand's shadow, unless exact arithmetic might give something
+  that it doesn't allow. Then the shadow is the exact `min` or `max`, or bounds on it, so a wrong
+  choice shows as lost digits. At 7 digits, `max(0, 1 + 1e-9 - 1)` is 0, with a shadow of 1e-9.
 - A value has a **caution** if it was printed after a decision that disagreed, or else after one
   that was unchecked, whether or not it depends on that decision. It names the line of the first.
   The column is there only if some value has one.
 - A shadow is **lost** if it's too large, an irrational root, or undefined, as when only the exact
-  divisor is 0. All that's computed from it is lost too, except an int from a checked decision.
+  divisor is 0. All that's computed from it is lost too, except an int from a checked decision,
+  and an exact operand of `min` or `max` that's sure to be the exact choice, as in `max(sqrt(2), 3)`.
 - One that's too large or irrational keeps **bounds**, and reads `lost, in [L, H]`. They're kept to
   the digits of `--bounds`, and shown to four more than the precision, always rounded outward.
   - Its correct digits are those of the worst value within them, and never `exact`. They're marked,
@@ -147,7 +155,8 @@ and that the reports lay out what those gave, is only tested.
    shadow, its bounds or anything that's recorded of one, or compares them with `==`. That a whole
    program takes the same path at any shadow limit and any `--bounds` is tested.
 3. **Shadows.**
-   - A shadow is a fraction only if its operands' are, and is then the exact result.
+   - A shadow is a fraction only if its operands' are, and is then the exact result. For `min` and
+     `max`, see 11.
    - An int from an unchecked decision is lost, and so are the ints and numbers that are computed
      from it. That it's marked when it's printed is only tested.
    - It's lost only for the cause that's named: its reduced fraction is over the limit, it's
@@ -189,8 +198,15 @@ and that the reports lay out what those gave, is only tested.
     error to the result's least, which is 0 if its bounds include the rounded number. It's only
     tested that those measures are the true extremes, that a decision is checked whenever its bounds
     settle it, and that the right ratings are marked `≥`.
+11. **`min` and `max`.** The rounded result is the smaller or the larger rounded operand, unchanged,
+    and on a tie the first. Whichever that is, an exact shadow is the exact `min` or `max`, and
+    bounds contain it, for all the values that the operands' shadows or bounds allow. Two exact
+    operands give an exact shadow, and the result is lost with no bounds just if an operand is. Two
+    ints give the smaller or the larger, which is lost just if either is. It's only tested that
+    the chosen operand's shadow stands beside bounds whenever it can, that new bounds are no wider
+    than they need be, and that nothing is counted or blamed.
 
-In 9 and 10, the claims go through every fraction within the bounds, and a root is placed by its
+In 9 to 11, the claims go through every fraction within the bounds, and a root is placed by its
 square. That they hold for the irrational values in between follows by continuity, outside the
 proof.
 
@@ -203,6 +219,6 @@ need python3. It's compared with the tool on 1,000 random programs with arrays, 
 loops, each run at three shadow limits and swept over six precisions, and on another 1,000 with
 bounds of 1 to 100 digits. The values, bounds, stops, correct digits, cautions, decisions, losses,
 cancellations, blame, ranking and verdicts all have to match, and so do the numbers in each note on
-a disagreement. A value's bounds at one shadow limit also have to contain its exact shadow at
-another. Recursion, unbracketed chains of operators and mistakes in source are left to the other
-tests.
+a disagreement. A value's exact shadow at one shadow limit also has to equal its shadow, or lie
+within its bounds, at another. Recursion, unbracketed chains of operators and mistakes in source are
+left to the other tests.
