@@ -157,11 +157,13 @@ and that the reports lay out what those gave, is only tested.
 3. **Shadows.**
    - A shadow is a fraction only if its operands' are, and is then the exact result. For `min` and
      `max`, see 11.
-   - An int from an unchecked decision is lost, and so are the ints and numbers that are computed
-     from it. That it's marked when it's printed is only tested.
-   - It's lost only for the cause that's named: its reduced fraction is over the limit, it's
+   - A shadow is lost only for the cause that's named: its reduced fraction is over the limit, it's
      undefined, or it's the root of a fraction whose parts aren't both squares. That reducing a
      fraction goes all the way to lowest terms, and when a result is `unbounded`, are only tested.
+   - An int from an unchecked decision is lost, and so is the result of any arithmetic on it. That
+     it's marked when it's printed is only tested. An index, a length or the far end of a loop
+     doesn't pass the loss on, so `xs[k]` can be `exact` though `k` is lost. Only the caution warns
+     of that.
    - A shadow that's written in decimal without `…` is the whole of it, and a lost one is written as
      lost. The digits before a `…`, and the text of `--fractions`, are only tested.
    - A value is rated `exact` only if it equals its shadow, and `unknown` just when its shadow is
@@ -171,20 +173,21 @@ and that the reports lay out what those gave, is only tested.
    gets its rounded numbers' true answer. It's counted at its place as agreed, disagreed or
    unchecked, as its shadows warrant (for bounds, see 10), and the totals are the sums over all the
    places. The difference of two shadows is worked out exactly. Which notes give it is only tested.
-5. **Blame.** A rounding has an error just when it changed the exact result. Magnification is
-   charged only if the result's measured error is above each operand's and the rounding's, and is
-   then charged in full, unless it's under a trillionth of that error. An operation's charges go to
-   its own line alone, and the ranking has every charged line, worst first. The sizes of the
-   measured errors, and which operation is shown as a line's worst, are only tested.
-6. **Sweeps.** A value survives a trial only if that run finished, no decision at any place
-   disagreed or was unchecked, and the value was printed, each time and in each element with the
-   correct digits that were asked for. A verdict's range has only such trials, with no precision
-   left out. That a value which deserves to survive does so is only tested.
-7. **Cautions.** The caution starts as none, and only the first disagreement, or a first unchecked
-   decision before that, sets it, to that decision's line. While there's none, no decision at any
-   place has disagreed or been unchecked. Printing gives a value the caution of that moment, and
-   leaves the earlier values alone. A value's row has a caution just if the value does. Its wording,
-   the column's heading, and that an item is printed after its own decisions are only tested.
+5. **Blame.** A rounding has an error just when it changed the exact result. Magnification is what
+   the result's measured error has beyond the worse operand's and the rounding's together. It's
+   charged in full, unless it's under a trillionth of the result's error, or a shadow is lost with
+   no bounds. An operation's charges go to its own line alone, and the ranking has every charged
+   line, worst first. The sizes of the measured errors, and which operation is shown as a line's
+   worst, are only tested.
+6. **Sweeps.** A number survives a precision only if that run finished, no decision disagreed or was
+   unchecked, and the number was printed. It has to have the correct digits that were asked for,
+   each time and in each element. It survives every precision in its verdict's range. That a number
+   which deserves to survive does so is only tested. Ints get no verdict.
+7. **Cautions.** If a value has no caution, no decision before it disagreed or was unchecked. A
+   caution names the line of the first disagreement so far, or else of the first unchecked decision.
+   A value keeps the caution that it was printed with, and its row has one just if it does. The
+   wording, the column's heading, and that an item is printed after its own decisions are only
+   tested. A choice by `min` or `max` isn't a decision, so even a wrong one gives no caution.
 8. **Line ends.** No carriage return reaches the parser. That each kind of line end counts as one
    line feed, and so gives the same report, is only tested.
 9. **Bounds.** Those of a literal or a fraction contain it. Those of `+ - * /`, `sqrt`, negation and
@@ -198,13 +201,15 @@ and that the reports lay out what those gave, is only tested.
     error to the result's least, which is 0 if its bounds include the rounded number. It's only
     tested that those measures are the true extremes, that a decision is checked whenever its bounds
     settle it, and that the right ratings are marked `≥`.
-11. **`min` and `max`.** The rounded result is the smaller or the larger rounded operand, unchanged,
-    and on a tie the first. Whichever that is, an exact shadow is the exact `min` or `max`, and
-    bounds contain it, for all the values that the operands' shadows or bounds allow. Two exact
-    operands give an exact shadow, and the result is lost with no bounds just if an operand is. Two
-    ints give the smaller or the larger, which is lost just if either is. It's only tested that
-    the chosen operand's shadow stands beside bounds whenever it can, that new bounds are no wider
-    than they need be, and that nothing is counted or blamed.
+11. **`min` and `max`.**
+    - The rounded result is the smaller or the larger rounded operand, unchanged, and on a tie the
+      first. That nothing is counted or blamed is only tested.
+    - The result's shadow is the exact `min` or `max`, or its bounds contain that, even if the
+      rounded numbers chose the wrong operand. Two exact shadows give an exact one, and the result
+      is lost with no bounds just if an operand is. Where an operand has bounds, it's only tested
+      that the chosen one's shadow is kept whenever it can be, and that new bounds are no wider than
+      they need be.
+    - Two ints give the smaller or the larger, which is lost just if either is.
 
 In 9 to 11, the claims go through every fraction within the bounds, and a root is placed by its
 square. That they hold for the irrational values in between follows by continuity, outside the
