@@ -71,3 +71,64 @@ These follow README.md and NOTES.md, but could hurt a user.
    200,000 times, is ranked above `x = 1.0001234 - 1.0001`, which leaves `x` 1.7 correct digits.
 7. **A wrong choice by `min` or `max` isn't reported as one.** `max(0, 1 + 1e-9 - 1)` has 0.0
    correct digits, but no caution and no decision. This is the first open question in NOTES.md.
+
+## 2027-01-09, a second review, at 8dd1317
+
+One very small bug: an update that's split over lines is blamed on the wrong one. I found no wrong
+number, rating or verdict, and no panic. The code hasn't changed since the review above, so its bug
+is still there.
+
+### What I tried
+- Real routines: elimination with pivoting, the heat equation, an orbit, a quicksort and a pairwise
+  sum of 200,000 numbers, Newton's method, and adaptive Simpson. None took over 7 seconds.
+- Blame, decisions, cautions and sweeps, on 3,000 new random programs against test/model.py, with
+  more extreme literals and bounds of up to 300 digits. All matched, once the model's roots had
+  enough digits for such bounds.
+- The same programs with mixed line ends and comments that look like code, which gave the same
+  reports, and with line breaks inside brackets, which found the bug below.
+- 3,000 shapes of endless recursion, through blocks, conditions, indexes and arguments. Each stopped
+  cleanly. One array passed twice, and an array replaced by a call in the middle of an assignment.
+- Four programs against the build from before `min` and `max`. Reports and times were the same.
+- 100,000 routines, branches, decisions or ranked lines, and a literal of 100,000 digits. The
+  slowest, at 8 seconds, had 100,000 variables and as many blocks.
+- A folder, a pipe, an empty file, a name that isn't UTF-8, closed input and output, and odd options.
+
+### Bugs
+1. **An element's update is charged to the line of the array's name, and not of its operator.**
+
+       grid = [1, 1, 1, 1]
+       int n = 2; int i = 1; int j = 1
+       grid[i * n +
+            j] /= 3
+
+   The ranking should name line 4. Line 3 has only exact ints, and rule 5 blames a line only for
+   error that it introduced. `x = grid[i * n +` followed by `j] / 3` does name line 4. But `run`
+   ranks line 3, and quotes `grid[i * n +` above `worst: 1 / 3 = 0.3333333`. With `/= 0`, the stop
+   names line 3 too. The amounts are right, and it's the right statement.
+
+### For the owner to decide
+These are in addition to the seven above. None gives a false answer, but each could hurt a user.
+
+1. **One harmless tie fails a sweep at every precision.** Solving the 4 by 4 Hilbert system with
+   partial pivoting meets two pivots that are both exactly 1/12. Rounding breaks the tie, so the
+   solution is "not shown to survive, even at 24", though it has 19.8 correct digits there, and
+   either pivot gives the same exact answer. So is `x`, with 16.0 correct digits at 16, in
+   `x = 1; old = 0; while x != old { old = x; x = (x + 2 / x) / 2 }; print x`. The sweep doesn't say
+   which decision disagreed. Should a user be able to mark one as harmless?
+2. **The norm of a residual that's really 0 has no bounds, once a root is involved.** For
+   `x = sqrt(2); r = x * x - 2; print 1 + sqrt(r * r)`, the bounds of `r * r` go below 0. So the
+   value is `unknown` and never survives, even with `--bounds 10000`, while `abs(r)` is within
+   [0, 3e-99]. This is the usual way to check a solution.
+3. **A stalled loop that prints can use up the memory.** Every value is kept until the run ends.
+   `u = zeros(20); t = 0; while t < 2000 { t += 0.1; u[0] = t / 3; print u }` takes 170 MB at 7
+   digits. At 4 it stalls, and took 2.3 GB with `--max-passes 200000`. So I estimate 12 GB, and a
+   report of 20 million rows, with the default.
+4. **A formula in a loop's counter can stop the run, where numbers would do.**
+   `s = 0; for i in 1..100001 { s += 1 / (i * i * i * i) }; print s` stops with "an int outgrew 64
+   bits". `1.0 * i * i * i * i` works, but the message doesn't suggest it.
+5. **An index that rounding spoils isn't shown as a decision.** `xs[1 / 3 * 3]` stops with
+   "0.9999999 can't be made an int". The report has no Decisions section, and doesn't say that the
+   shadow is exactly 1. README.md's proved rule 4 says that each number that's used as an int is
+   counted, but the claim leaves out one that stops the run.
+6. **With `--fractions`, one long shadow pads every row of values to its width.** A shadow of 98,000
+   digits beside 2,000 zeros gave a report of 394 MB, nearly all spaces, and took 1.2 GB.
