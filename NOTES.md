@@ -1,21 +1,15 @@
 # Notes
 
 ## Open questions about the spec
-- **What's the shadow of `min` or `max` if exact arithmetic might choose the other operand?** The
-  ticket gives the chosen operand "as it stands", and counts no decision. But then
-  `max(0, 1 + 1e-9 - 1)`, a tie at 7 digits, would be an `exact` 0 with no caution and would survive
-  a sweep, though it's really 1e-9. That breaks rules 3, 6 and 9, so I kept the rules: on just such
-  inputs the shadow is the exact `min` or `max`, as that of `abs` is the exact `abs`. The rounded
-  number is always the ticket's. The other way would be to report those choices as decisions.
-- **Is a choice that bounds settle "a decision that its bounds have checked", in rule 3?** I took it
-  that it is, though it isn't counted as one. So `max(sqrt(2), 3)` is an exact 3.
+None.
 
 ## Rules that must always hold
 1. Each basic operation gives its exact result rounded once, to my digits and by my rule.
 2. Neither a shadow nor its bounds ever change what my rounded program computes, which way it goes,
    or where it stops.
 3. What I'm shown as exact is exact. A shadow that outgrows the limit is marked lost, and so is all
-   that's computed from it, except by way of a decision that its bounds have checked.
+   that's computed from it, except by way of a decision that its bounds have checked, or a choice by
+   `min` or `max` that they settle.
 4. Every comparison that the shadow would have decided otherwise is reported, and one that couldn't
    be checked is never counted as agreeing.
 5. A line is blamed only for error that it introduced or magnified, and the worst line comes first.
@@ -28,7 +22,7 @@
 10. No correct digit, magnification, checked decision or survival is reported unless it's true for
     every value within the bounds.
 11. The rounded result of `min` or `max` is always one of its two rounded operands, under every
-    rounding rule.
+    rounding rule. Its shadow is the exact `min` or `max`, or bounds on it.
 
 ## Other rules that a user would notice
 - Digits are decimal, so 7 digits is like a 32-bit float, but doesn't make the same errors. Ints are
