@@ -301,3 +301,72 @@ test "by any route, a value has a shadow just if the one that it came from did" 
   expect run(parsed, setup(limit: 100)).printed[0].item is :number(kept)
     and kept.value.shadow() is :exact(_)
 }
+
+const stuck = "this loop is stuck, as its rounded values repeat"
+
+// Each place where a loop could keep its progress, with the code that reads it and that sets it.
+table Store   | reading: Str    | setting: Str {
+  number      | "x"             | "x = next"
+  int         | "n"             | "n = next"
+  element     | "xs[39]"        | "xs[39] = next"
+  by_routine  | "xs[0]"         | "put(xs, next)"
+  by_loop     | "xs[20]"        | "int j = 0; while j < 2 \{ j += 1; xs[20] = next }"
+  by_copy     | "xs[7]"         | "copied = xs; copied[7] = next; xs = copied"
+  whole_array | "ys[1]"         | "ys = [0, next]"
+  length      | "(len(ys) - 2)" | "ys = zeros(next + 2)"
+}
+
+// None of these leaves a rounded value different. `ones` has 1 in both of its spellings.
+table Distraction | code: Str {
+  shadow_moves    | "ones[3] += 1e-20"
+  spelling_moves  | "t = ones[0]; for i in 0..4 \{ ones[i] = ones[i + 1] }; ones[4] = t"
+  undone          | "xs[5] = 9; xs[5] = 0"
+  rewritten       | "for i in 0..len(xs) \{ xs[i] = xs[i] }"
+  resized         | "held = xs; xs = [1]; xs[0] = 2; xs = held"
+}
+
+// The progress goes up by 1 on each pass. After `lead + cycle` passes, it's back at `lead`.
+type Loop {
+  store: Store,
+  lead: Lead,
+  cycle: Cycle,
+  distractions: Set<Distraction>,
+  is_in_routine: Bool,
+}
+
+type Lead = Int where 0 <= it <= 2100
+type Cycle = Int where 1 <= it <= 2100
+
+// Runs the loop on line 3 until its progress reaches `goal`, and prints once on each pass.
+fn Loop.run_to(self, goal: Int) -> Run {
+  body = [
+    "int next = {@store.reading} + 1",
+    "if next == {@lead + @cycle} \{ next = {@lead} }",
+    "{@store.setting}",
+    "print next",
+  ] + @distractions.map(distraction => "{distraction.code}")
+  routines = `fn put(xs[], x) { xs[0] = x }`
+  variables = "x = 0; int n = 0; xs = zeros(40); ys = [0, 0]; ones = [1, 1, 0.99999999, 1, 1]"
+  repeating = "while {@store.reading} < {goal} \{ {body.join("; ")} }"
+  source = if @is_in_routine {
+    "{routines}\n{variables}\nfn f(x, int n, xs[], ys[], ones[], also_xs[]) \{ {repeating} }\n"
+      + "f(x, n, xs, ys, ones, xs)"
+  } else {
+    "{routines}\n{variables}\n{repeating}"
+  }
+
+  run(parser.parse(source), setup(digits: 7, limit: 30), max_passes: 20_000)
+}
+
+test "a loop that repeats is stopped in time, and no sooner than it repeats" (drawn: Loop) {
+  first_repeat = drawn.lead + drawn.cycle
+  outcome = drawn.run_to(first_repeat)
+  expect outcome.stop == Stop { line: 3, message: stuck }
+  expect first_repeat <= outcome.printed.size <= max(2000, 3 * first_repeat)
+}
+
+test "a loop that ends is never called stuck, wherever it keeps its progress" (drawn: Loop) {
+  goal = drawn.lead + drawn.cycle - 1
+  outcome = drawn.run_to(goal)
+  expect outcome.stop is none and outcome.printed.size == goal
+}

@@ -21,8 +21,8 @@ from programs import random_program, source_of
 RULES = ["half_even", "half_up", "half_down", "up", "down", "ceiling", "floor"]
 
 
-def shadow_command(command, source, options):
-    arguments = [os.environ["PROGRAM"], command, "-", f"--max-passes={MAX_PASSES}", *options.split()]
+def shadow_command(command, source, options, max_passes=MAX_PASSES):
+    arguments = [os.environ["PROGRAM"], command, "-", f"--max-passes={max_passes}", *options.split()]
     return subprocess.run(arguments, input=source, capture_output=True, encoding="utf-8")
 
 

@@ -3,6 +3,7 @@
 It's written from README.md and NOTES.md, and no shadow has any say in it.
 """
 import bisect
+import contextlib
 import decimal
 import itertools
 import math
@@ -147,14 +148,15 @@ class Run:
     `printed` pairs each print statement with an item, and `cautions` has a text or None for each of
     those. `verdicts` has a list for each decision, and `charges` one for each line that added
     error. `history` has every Decision, in the order of time. `choices` has the kinds of shadow that
-    min and max gave.
+    min and max gave. A stuck loop is stopped at its first repeat, though the tool may take longer.
     """
 
-    def __init__(self, program, digits, rule, limit, bound_digits):
+    def __init__(self, program, digits, rule, limit, bound_digits, max_passes=MAX_PASSES):
         self.digits, self.rule, self.ceiling = digits, rule, 10**limit
         self.bound_digits, self.with_bounds, self.cancellations = bound_digits, 0, {}
         self.variables, self.literals = {"xs": []}, {}
         self.printed, self.verdicts, self.stop_line = [], defaultdict(list), None
+        self.max_passes, self.is_stuck = max_passes, False
         self.cautions, self.history, self.choices = [], [], set()
         self.charges, self.losses, self.operations, self.without_shadow = {}, Counter(), 0, 0
         try:
@@ -416,8 +418,19 @@ class Run:
         return self.decide(node, RELATIONS[symbol], *map(self.number, sides))
 
     def block(self, body):
-        for statement in body:
-            self.execute(statement)
+        with self.scope():
+            for statement in body:
+                self.execute(statement)
+
+    @contextlib.contextmanager
+    def scope(self):
+        """Ends the variables that are introduced inside it."""
+        variables, outer_names = self.variables, set(self.variables)
+        try:
+            yield
+        finally:
+            for name in set(variables) - outer_names:
+                del variables[name]
 
     def execute(self, node):
         kind, parts, line, variables = node.kind, node.parts, node.line, self.variables
@@ -455,16 +468,29 @@ class Run:
     def count(self, counter, is_reversed, end, body):
         end = self.whole(end)
         for count in range(end.int)[::-1 if is_reversed else 1]:
-            self.variables[counter] = Whole(count, end.shadow if is_reversed else None)
-            self.block(body)
+            with self.scope():
+                self.variables[counter] = Whole(count, end.shadow if is_reversed else None)
+                self.block(body)
 
     def repeat(self, condition, body, line):
-        passes = 0
-        while self.holds(condition):
-            if passes == MAX_PASSES:
+        earlier = set()
+        for passes in itertools.count():
+            state = frozenset((name, rounded_part(item)) for name, item in self.variables.items())
+            if state in earlier:
+                self.is_stuck = True
                 raise Stop(line)
-            passes += 1
+            earlier.add(state)
+            if not self.holds(condition):
+                return
+            if passes == self.max_passes:
+                raise Stop(line)
             self.block(body)
+
+
+def rounded_part(item):
+    if isinstance(item, list):
+        return tuple(map(rounded_part, item))
+    return item.int if isinstance(item, Whole) else item.rounded
 
 
 def floor(number):

@@ -156,7 +156,7 @@ class Generator:
         return [Node("set", clock, "", Node("literal", "0")), Node(kind, goal, body)]
 
 
-def random_program():
+def random_program(is_endless=False):
     """Returns the top level's statements, which begin with the routines."""
     routines = []
     for name in ["f", "g"][:random.randrange(3)]:
@@ -167,6 +167,9 @@ def random_program():
     body = [Node("set", name, "", Node("literal", random.choice(LITERALS[1:12]))) for name in NAMES]
     body.append(Node("set_int", "int n", Node("literal", random.choice(["1", "3", "1234"]))))
     body.append(Node("set_array", top.array()))
+    if is_endless:
+        always = Node("compare", "<", Node("literal", "0"), Node("literal", "1"))
+        return routines + body + [Node("while", always, top.block(1))]
     return routines + body + [each for _ in range(5) for each in top.statements(2)]
 
 
