@@ -23,6 +23,8 @@ None.
     every value within the bounds.
 11. The rounded result of `min` or `max` is always one of its two rounded operands, under every
     rounding rule. Its shadow is the exact `min` or `max`, or bounds on it.
+12. A loop that would have ended is never called stuck, and runs about as fast as it would unwatched,
+    even beside large arrays.
 
 ## Other rules that a user would notice
 - Digits are decimal, so 7 digits is like a 32-bit float, but doesn't make the same errors. Ints are
@@ -74,6 +76,8 @@ None.
 - `div` and `floor` round down, and `mod` has the sign of its divisor.
 - A `for` loop reads its bounds once, and its counter can't be assigned. `else` goes on the line of
   the `}` before it.
+- A stuck loop is noticed no sooner than pass 1,001, so a lower `--max-passes` stops it first. If
+  both would stop it at the same test, it's called stuck.
 - `zeros` makes at most 100,000,000 elements. Source can nest 100 deep, and calls up to 2,000 deep,
   or less if they're inside blocks and expressions.
 - Correct digits are rounded down to a tenth, and are never more than the precision.

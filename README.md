@@ -99,6 +99,10 @@ stopped early, 2 for a wrong option or an unreadable file, and 3 if output was l
   but a routine works on its caller's array.
 - **Control** is by `if`, `else if`, `else`, `while`, `for`, `break` and `return`. A range leaves
   out its end. Conditions have `< <= > >= == !=`, `and`, `or` and `not`.
+- A `while` loop is **stuck** if it reaches its test with every variable that it can see at the same
+  rounded value as at an earlier test since it was entered. That stops the run, by pass 2,000, or by
+  three times the passes to the first repeat if that's more. A loop that keeps counting its passes,
+  as with `steps += 1`, never repeats, so only `--max-passes` stops it.
 - A variable lasts to the end of its block. A routine sees only its parameters, itself and the
   routines above it. A statement ends at `;`, or at a line break outside `( )` and `[ ]`.
 - A line ends with a line feed, a carriage return, or the two together, and they may be mixed.

@@ -201,6 +201,26 @@ pub fn compare(a: Scaled, b: Scaled) -> Int {
   add(a, negated(b), Format { digits: 1, rule: :down }).number.coefficient.sign()
 }
 
+// This is quicker than `compare`.
+pub fn are_equal(a: Scaled, b: Scaled) -> Bool {
+  claim result == (exact_order(a, b) == 0)
+
+  if a.exponent >= b.exponent { equals_lower(a, b) } else { equals_lower(b, a) }
+}
+
+fn equals_lower(high: Scaled, low: Scaled) -> Bool {
+  require high.exponent >= low.exponent
+  claim result == (coefficient_at(high, low.exponent) == low.coefficient.value())
+
+  (gap, bits) = (high.exponent - low.exponent, low.coefficient.magnitude.bit_length())
+  if gap == 0 { return high.coefficient.compare(low.coefficient) == 0 }
+  if gap > bits {
+    return high.coefficient.is_zero() and low.coefficient.is_zero()
+  }
+
+  append_zeros(high.coefficient, gap).compare(low.coefficient) == 0
+}
+
 pub spec fn exact_order(a: Scaled, b: Scaled) -> Int {
   low = min(a.exponent, b.exponent)
   (coefficient_at(a, low) - coefficient_at(b, low)).sign()

@@ -4,13 +4,16 @@ import ./blame { Blame }
 import ./decisions { Caution, Decisions }
 import ./int_value { IntValue }
 import ./losses { Losses }
+import ./marked_array { Array }
 import ./notation
 import ./operation { Operation }
 import ./program {
   Argument, ArrayExpr, Branch, Call, Condition, Constant, Element, Expr, ForLoop, IntExpr,
-  IntOperator, Program, Routine, Site, Slot, Statement,
+  IntOperator, Program, Routine, Site, Slot, Statement, WhileLoop,
 }
 import ./value { Number, Setup, Step }
+
+part checkpoints
 
 // `stop` is none if the program ran to its end.
 pub data Run {
@@ -35,7 +38,7 @@ const max_zeros = 100_000_000
 const max_stack_depth = 2000
 
 // An `alias` is an array parameter, and holds the position of the cell with the caller's array.
-type Cell = unset | number(Number) | int(IntValue) | array(List<Number>) | alias(Size)
+type Cell = unset | number(Number) | int(IntValue) | array(Array) | alias(Size)
 
 // How a statement ended.
 type Flow = carry_on | leave_loop | leave_routine(Number?)
@@ -53,8 +56,8 @@ type Machine {
   losses: Losses,
 }
 
-// In low precision, a `while` loop may never reach its goal. One that wants to go around more than
-// `max_passes` times stops the run, so that there's still a report.
+// In low precision, a `while` loop may never reach its goal. One that's stuck, or that wants to go
+// around more than `max_passes` times, stops the run, so that there's still a report.
 pub fn run(program: Program, setup: Setup, max_passes: Size = default_max_passes) -> Run {
   var machine = Machine {
     setup,
@@ -97,11 +100,7 @@ fn Machine.execute(edit self, statement: Statement) -> Flow {
   match statement {
     :set_number(slot, expr) => @set(slot, :number(@evaluate(expr)))
     :set_int(slot, expr) => @set(slot, :int(@evaluate_int(expr)))
-    :set_array(slot, expr) => {
-      items = @evaluate_array(expr)
-      position = @array_position(slot)
-      @cells[position] = :array(items)
-    }
+    :set_array(slot, expr) => @set_array(slot, @evaluate_array(expr))
     :set_element(element, operator, expr) => @set_element(element, operator, expr)
     :print_number(site, expr) => @print(site, :number(@evaluate(expr)))
     :print_int(site, expr) => @print(site, :int(@evaluate_int(expr)))
@@ -109,7 +108,7 @@ fn Machine.execute(edit self, statement: Statement) -> Flow {
       @print(site, :number(number), index)
     }
     :choose(branches, otherwise) => return @choose(branches, otherwise)
-    :while_loop(branch, line) => return @while_loop(branch, line)
+    :while_loop(repeating) => return @while_loop(repeating)
     :for_loop(counting) => return @for_loop(counting)
     :call(call) => _ = @call(call)
     :leave_loop => return :leave_loop
@@ -137,18 +136,35 @@ fn Machine.choose(edit self, branches: [Branch], otherwise: [Statement]) -> Flow
   @execute_block(otherwise)
 }
 
-fn Machine.while_loop(edit self, branch: Branch, line: Int) -> Flow {
-  var passes = 0
-  while @holds(branch.condition) {
+fn Machine.while_loop(edit self, repeating: WhileLoop) -> Flow {
+  WhileLoop { condition, body, outer_slots, line } = repeating
+  var passes = 0, next_checkpoint = first_checkpoint, ending = Flow.carry_on
+  var checkpoint: Checkpoint? = none
+  while @holds(condition) {
     if passes == @max_passes {
       fail Stop { line, message: "this loop didn't end in {passes.with_noun("pass", "passes")}" }
     }
 
     passes += 1
-    if @pass(branch.body) is some(flow) { return flow }
+    if @pass(body) is some(flow) {
+      ending = flow
+      break
+    }
+
+    // This comes before the test, since a call in the test may change an array.
+    if edit checkpoint is some(latest) and @is_back_at(edit latest) {
+      fail Stop { line, message: "this loop is stuck, as its rounded values repeat" }
+    }
+
+    if passes == next_checkpoint {
+      @drop_checkpoint(checkpoint)
+      checkpoint = @take_checkpoint(outer_slots)
+      next_checkpoint *= 2
+    }
   }
 
-  :carry_on
+  @drop_checkpoint(checkpoint)
+  ending
 }
 
 fn Machine.for_loop(edit self, counting: ForLoop) -> Flow {
@@ -195,7 +211,7 @@ fn Machine.cell_for(edit self, argument: Argument) -> Cell {
     :number(expr) => :number(@evaluate(expr))
     :int(expr) => :int(@evaluate_int(expr))
     :array(:variable(slot)) => :alias(@array_position(slot))
-    :array(expr) => :array(@evaluate_array(expr))
+    :array(expr) => :array(Array(@evaluate_array(expr)))
   }
 }
 
@@ -233,9 +249,16 @@ fn Machine.array_position(self, slot: Slot) -> Size {
   if @cells[@base + slot] is :alias(position) { position } else { @base + slot }
 }
 
-fn Machine.array_in(self, slot: Slot) -> [Number] {
-  :array(items) = @cells[@array_position(slot)] else panic("the parser let an unset array be read")
-  items
+fn Machine.array_in(self, slot: Slot) -> [Number] { @array_at(@array_position(slot)).items }
+
+fn Machine.array_at(self, position: Size) -> edit Array {
+  :array(array) = edit @cells[position] else panic("the parser let an unset array be used")
+  array
+}
+
+fn Machine.set_array(edit self, slot: Slot, take items: List<Number>) {
+  edit cell = @cells[@array_position(slot)]
+  if edit cell is :array(array) { array.set_all(items) } else { cell = :array(Array(items)) }
 }
 
 fn Machine.element_at(self, element: Element, index: Int) -> Number {
@@ -251,10 +274,9 @@ fn Machine.set_element(edit self, element: Element, update: Operator?, expr: Exp
     @evaluate(expr)
   }
 
-  position = @array_position(element.array)
-  :array(items) = edit @cells[position] else panic("the parser let an unset array be changed")
-  if not (0 <= index < items.size) { fail outside(index, items.size, element.line) }
-  items[index] = number
+  edit array = @array_at(@array_position(element.array))
+  if not (0 <= index < array.items.size) { fail outside(index, array.items.size, element.line) }
+  array.set(index, number)
 }
 
 fn outside(index: Int, size: Size, line: Int) -> Stop {

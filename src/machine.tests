@@ -370,3 +370,51 @@ test "a loop that ends is never called stuck, wherever it keeps its progress" (d
   outcome = drawn.run_to(goal)
   expect outcome.stop is none and outcome.printed.size == goal
 }
+
+// Returns how many passes the loop on line 1 printed, and why the run stopped.
+fn passes_and_stop(source: Str, max_passes: Size = 20_000) -> (Int, Text?) {
+  outcome = run(parser.parse(source), setup(digits: 7), max_passes)
+  (outcome.printed.size, outcome.stop?.message)
+}
+
+test "a stuck loop is stopped in time, even if its cycle just misses a checkpoint" {
+  (lead, cycle) = (each(0, 1000, 1001, 2001), each(1, 666, 1000, 1001, 2001))
+  outcome =
+    Loop { store: :int, lead, cycle, distractions: Set(), is_in_routine: false }.run_to(9999)
+  expect outcome.stop?.message == stuck
+  expect lead + cycle <= outcome.printed.size <= max(2000, 3 * (lead + cycle))
+}
+
+test "a loop is stuck if it sees no variables, or if only its own ones move" {
+  body = each("", "t = 1; t += 1", "for i in 0..2 \{ us = [i] }")
+  expect passes_and_stop("while 0 < 1 \{ {body} }", max_passes: 2000).1 == stuck
+  expect passes_and_stop("if 1 < 0 \{ t = 1 }; while 0 < 1 \{ {body} }").1 == stuck
+}
+
+test "a loop isn't stuck while its test moves an array on, even if its body moves it back" {
+  step = `fn step(xs[]) { xs[0] += 1; return xs[0] }; xs = [0]; `
+  expect passes_and_stop(step + `while step(xs) <= 3000 { print 1 }`) == (3000, none)
+  expect passes_and_stop(step + `while step(xs) <= 3000 { xs[0] -= 1 }`).1 == stuck
+}
+
+test "a loop's values may repeat from one entry to the next" {
+  ending = each("", "if xs[0] == 1200 \{ break }", "if xs[0] == 1200 \{ return }")
+  source = """
+    fn count(xs[]) \{ xs[0] = 0; while xs[0] < 1500 \{ xs[0] += 1; {ending} } }
+    xs = [0]; for i in 0..3 \{ count(xs); print i }
+    """
+  expect passes_and_stop(source) == (3, none)
+}
+
+test "an outer loop sees what a long inner one did, and no more" {
+  // The inner loop is long only on the outer one's pass 1,100, which is after its checkpoint.
+  inner = "if xs[0] == 1100 \{ int k = 0; while k < 1500 \{ k += 1; xs[20] = k; LEAVE } }".replace(
+    "LEAVE",
+    each("", "if k == 1200 \{ break }"),
+  )
+  source = "xs = zeros(21); while xs[20] < 1 \{ xs[0] += 1; {inner}; print 1 }"
+  expect passes_and_stop(source) == (1100, none)
+
+  cycling = "xs = zeros(21); while 0 < 1 \{ xs[0] = mod(xs[0] + 1, 1700); {inner}; xs[20] = 0 }"
+  expect passes_and_stop(cycling, max_passes: 3 * 1700).1 == stuck
+}

@@ -5,7 +5,7 @@ import ./ints
 import ./notation
 import ./program {
   Argument, ArrayExpr, Branch, Call, Choices, Condition, Constant, Element, Expr, ForLoop, IntExpr,
-  IntLink, IntOperator, Link, Program, Relation, Routine, Site, Slot, Statement,
+  IntLink, IntOperator, Link, Program, Relation, Routine, Site, Slot, Statement, WhileLoop,
 }
 import ./rounding { Digits }
 import ./tokens { Token, Tokens }
@@ -113,8 +113,7 @@ fn Parser.statement(edit self, edit body: List<Statement>) {
   } else if @tokens.eat("if") {
     body.push(@choice())
   } else if @tokens.eat("while") {
-    condition = @condition()
-    body.push(:while_loop(Branch { condition, body: @loop_body() }, first.line))
+    body.push(@while_loop(first.line))
   } else if @tokens.eat("for") {
     body.push(@for_loop())
   } else if @tokens.eat("break") {
@@ -140,6 +139,11 @@ fn Parser.choice(edit self) -> Statement {
     if not @tokens.eat("else") { return :choose(branches, []) }
     if not @tokens.eat("if") { return :choose(branches, @block()) }
   }
+}
+
+fn Parser.while_loop(edit self, line: Int) -> Statement {
+  (condition, outer_slots) = (@condition(), @scope.slot_count)
+  :while_loop(WhileLoop { condition, body: @loop_body(), outer_slots, line })
 }
 
 fn Parser.for_loop(edit self) -> Statement {

@@ -34,13 +34,17 @@ pub type Statement =
   | print_int(Site, IntExpr)
   | print_array(Site, ArrayExpr)
   | choose(List<Branch>, otherwise: List<Statement>)
-  | while_loop(Branch, line: Int)
+  | while_loop(WhileLoop)
   | for_loop(ForLoop)
   | call(Call)
   | leave_loop
   | leave_routine(Expr?)
 
 pub data Branch { condition: Condition, body: List<Statement> }
+
+// The variables that the test can see are all in the first `outer_slots` slots. Any others there
+// ended before the loop, so it can't change them.
+pub data WhileLoop { condition: Condition, body: List<Statement>, outer_slots: Size, line: Int }
 
 // The counter takes each value from `start` up to `end`, but not `end` itself.
 pub data ForLoop {

@@ -86,7 +86,21 @@ expect_text out 'as they differ by at least 1e-999999990'
 
 echo 'x = 0; while x < 5000 { x += 1 }' > stalled
 expect_exit 1 "$PROGRAM" run stalled --digits 3
+expect_text err 'this loop is stuck'
+echo 'x = 0; int steps = 0; while x < 5000 { x += 1; steps += 1 }' > stalled
+expect_exit 1 "$PROGRAM" run stalled --digits 3
 expect_text err "didn't end in 1,000,000 passes"
+
+# Watching for a stuck loop doesn't go through a large array, on each pass or on each entry. Each
+# of these takes a second or so.
+for loop in 'while xs[99999999] < 300000 { xs[99999999] += 1 }' \
+  'for i in 0..2000 { int k = 0; while k < 2500 { k += 1; xs[99999999] = 1 } }'; do
+  echo "xs = zeros(100000000); $loop" > beside
+  expect_exit 0 timeout 30 "$PROGRAM" run beside
+done
+echo 'xs = zeros(100000000); while 0 < 1 { xs[99999999] = 1 - xs[99999999] }' > beside
+expect_exit 1 timeout 30 "$PROGRAM" run beside
+expect_text err 'this loop is stuck'
 
 echo 'xs = zeros(100000000); xs[99999999] = 0.5; print xs[len(xs) - 1]' > long
 expect_exit 0 "$PROGRAM" run long --digits 100 --shadow-limit 1000000

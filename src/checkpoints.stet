@@ -1,0 +1,60 @@
+// Notices a `while` loop whose variables are back to the rounded values that they had at an earlier
+// test. Nothing else steers a run, so such a loop would never end.
+part of machine
+
+// A loop takes a checkpoint after this many passes, and a new one each time that they double. Each
+// test is compared with the latest. That finds a cycle by twice this pass, or else by three times
+// the passes to its first repeat, and a shorter loop pays nothing.
+const first_checkpoint = 1000
+
+type Checkpoint {
+  variables: List<Kept>,  // by slot
+  suspect: Slot = 0,      // the variable that differed last, and so is compared first
+}
+
+// An array keeps its own mark, and this is the position of its cell.
+type Kept = unset | number(Number) | int(Int) | array(Size)
+
+fn Machine.take_checkpoint(edit self, slot_count: Size) -> Checkpoint {
+  Checkpoint { variables: List.filled_by(slot_count, slot => @keep(slot)) }
+}
+
+fn Machine.keep(edit self, slot: Slot) -> Kept {
+  match @cells[@base + slot] {
+    :unset => :unset
+    :number(number) => :number(number)
+    :int(whole) => :int(whole.int)
+    :array(_) | :alias(_) => {
+      position = @array_position(slot)
+      @array_at(position).mark()
+      :array(position)
+    }
+  }
+}
+
+fn Machine.drop_checkpoint(edit self, take checkpoint: Checkpoint?) {
+  some(Checkpoint { variables, .. }) = checkpoint else return
+  for kept in variables {
+    if kept is :array(position) { @array_at(position).unmark() }
+  }
+}
+
+fn Machine.is_back_at(edit self, edit checkpoint: Checkpoint) -> Bool {
+  count = checkpoint.variables.size
+  for _ in 0..count {
+    slot = checkpoint.suspect
+    if not @is_as_kept(slot, checkpoint.variables[slot]) { return false }
+    checkpoint.suspect = (slot + 1) % count
+  }
+
+  true
+}
+
+fn Machine.is_as_kept(edit self, slot: Slot, kept: Kept) -> Bool {
+  match kept {
+    :unset => true
+    :number(number) => arithmetic.are_equal(number.rounded, @number_in(slot).rounded)
+    :int(int) => int == @int_in(slot).int
+    :array(position) => @array_at(position).is_as_marked()
+  }
+}
