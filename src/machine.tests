@@ -418,3 +418,48 @@ test "an outer loop sees what a long inner one did, and no more" {
   cycling = "xs = zeros(21); while 0 < 1 \{ xs[0] = mod(xs[0] + 1, 1700); {inner}; xs[20] = 0 }"
   expect passes_and_stop(cycling, max_passes: 3 * 1700).1 == stuck
 }
+
+// Each way to wrap an expression, which stands for the `?`, without calling a routine.
+table Wrapper | code: Str {
+  negation    | "-?"
+  brackets    | "( ? )"
+  difference  | "( ? - r )"
+  product     | "( ? * 3 )"
+  quotient    | "( ? / 3 )"
+  smaller     | "min ( ? , 1 )"
+  indexed     | "( xs [ floor ( 0.5 + 0 * ? ) ] + ? )"
+}
+
+type Wrappers = List<Wrapper> where it.size <= 4
+
+// Returns the bounds of a value that's made from `r`, whose own are on both sides of 0.
+fn bounds_of(code: Str) -> (Text, Text) {
+  source = "x = sqrt(2); r = x * x - 2; xs = [r]; fn same(a) \{ return a }\n{code}"
+  :number(printed) =
+    run(parser.parse(source), setup(bounds: 9)).printed[0].item else panic("an int was printed")
+  :bounded(_, kept) = printed.value.shadow() else panic("there were no bounds")
+  (notation.show(kept.low), notation.show(kept.high))
+}
+
+test "a product of sides that are written alike starts at 0, and no other product changes" (
+  wrappers: Wrappers,
+) {
+  var side = "r"
+  for wrapper in wrappers { side = wrapper.code.replace("?", side) }
+  (low, high) = bounds_of("a = {side}; b = a; print a * b")
+  expect low.starts_with("-")
+
+  expect bounds_of("print {side} * {side.replace(" ", "")}") == ("0", high)
+  expect bounds_of("print 0 + ({side} # A note.\n* {side} * 1)") == ("0", high)
+  for other in [
+    "print 1 * {side} * {side}",
+    "print ({side}) * {side}",
+    "print same({side}) * same({side})",
+    "print (0 + same({side})) * (0 + same({side}))",
+    "fn max(a, b) \{ return a }; print max({side}, -1) * max({side}, -1)",
+    "a = {side}; a *= a; print a",
+    "xs[0] = {side}; xs[0] *= xs[0]; print xs[0]",
+  ] {
+    expect bounds_of(other) == (low, high)
+  }
+}

@@ -4,4 +4,4 @@ import random
 
 from against_python import check_programs
 
-check_programs(lambda: random.choice([1, 2, 4, 8, 20, 100]), kinds_of_case=46)
+check_programs(lambda: random.choice([1, 2, 4, 8, 20, 100]), kinds_of_case=47)

@@ -142,13 +142,20 @@ def operands(node):
     return [part for part in node.parts if not isinstance(part, str)]
 
 
+def are_alike_without_calls(a, b):
+    if isinstance(a, str) or isinstance(b, str):
+        return a == b
+    return a.kind == b.kind != "call" and all(map(are_alike_without_calls, a.parts, b.parts))
+
+
 class Run:
     """One run of a program, and all that its report should say.
 
     `printed` pairs each print statement with an item, and `cautions` has a text or None for each of
     those. `verdicts` has a list for each decision, and `charges` one for each line that added
     error. `history` has every Decision, in the order of time. `choices` has the kinds of shadow that
-    min and max gave. A stuck loop is stopped at its first repeat, though the tool may take longer.
+    min and max gave, and says if a square's lower bound was raised. A stuck loop is stopped at its
+    first repeat, though the tool may take longer.
     """
 
     def __init__(self, program, digits, rule, limit, bound_digits, max_passes=MAX_PASSES):
@@ -226,12 +233,16 @@ class Run:
         shadow = self.carry_on(self.keep(Fraction(text), line), line, lambda: [+Decimal(text)])
         return self.operation(lambda: +Decimal(text), shadow, line)
 
-    def apply(self, symbol, a, b, line):
+    def apply(self, symbol, a, b, line, is_square=False):
         def results():
             left, right = self.bounds_of(a.shadow), self.bounds_of(b.shadow)
             if symbol == "/" and right[0] <= 0 <= right[1]:
                 return None
-            return [OPERATORS[symbol](x, y) for x in left for y in right]
+            corners = [OPERATORS[symbol](x, y) for x in left for y in right]
+            if is_square and min(corners) < 0:
+                self.choices.add("square raised to 0")
+                return [max(corner, Decimal(0)) for corner in corners]
+            return corners
 
         if symbol == "/" and b.rounded == 0:
             raise Stop(line)
@@ -341,7 +352,9 @@ class Run:
             index = self.whole(parts[0]).int
             return self.variables["xs"][self.checked_index(index, line)]
         if kind == "binary":
-            return self.apply(parts[0], self.number(parts[1]), self.number(parts[2]), line)
+            symbol, left, right = parts
+            is_square = symbol == "*" and are_alike_without_calls(left, right)
+            return self.apply(symbol, self.number(left), self.number(right), line, is_square)
         if kind == "call":
             return self.call(*parts)
         if kind in EXTREMES:
