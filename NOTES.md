@@ -30,7 +30,10 @@ None.
 - Digits are decimal, so 7 digits is like a 32-bit float, but doesn't make the same errors. Ints are
   exact, at any precision.
 - Bounds come from an operation's operands, even if both are exact and it's only the result that's
-  too large. They don't know that two operands are the same number, so `x - x` isn't bounded by 0.
+  too large. Except in a square, they don't know that two operands are the same number, so `x - x`
+  isn't bounded by 0.
+- Brackets and the spelling of a literal count in how a square's sides are written, so `(r) * r`
+  isn't one. Its lower bound is raised to 0 before that bound's exponent is checked.
 - In a comparison with a bounded side, the exact side is rounded outward too. So with `--bounds 1`,
   `sqrt(2) < 2.5` compares [1, 2] with [2, 3], and is unchecked.
 - A bound's exponent is that of its first digit, so 9e1000000000 has bounds and 1e1000000001

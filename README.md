@@ -139,6 +139,10 @@ stopped early, 2 for a wrong option or an unreadable file, and 3 if output was l
 - **Bounds widen in long loops,** often much faster than the real error grows, until they say
   nothing. More `--bounds` helps. But they seldom confirm a tie or an exact 0, however many digits
   they have: `sqrt(2) * sqrt(2) == 2` is always unchecked.
+- A **square** has no lower bound below 0, so `sqrt(r * r)` keeps its bounds. That's a `*` whose two
+  sides are written alike, spacing aside, and call none of your routines, as in `xs[i] * xs[i]` or
+  `(a - b) * (a - b)`. No other product counts: not `2 * r * r`, whose left side is `2 * r`, nor
+  `r *= r`, nor `f(x) * f(x)`. `abs` gets round that, as in `sqrt(abs(2 * r * r))`.
 - A result is **unbounded** if its divisor's bounds include 0, its root's operand may be negative,
   or a bound's exponent passes a billion either way. It has no bounds, and nor has an undefined
   shadow, an int from an unchecked decision, or anything that's computed from those. Their correct

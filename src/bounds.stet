@@ -221,6 +221,17 @@ fn multiply(a: Bounds, b: Bounds, digits: Precision) -> Bounds {
   both.rounded_outward(digits)
 }
 
+pub fn Bounds.squared(self, digits: Precision) -> Bounds {
+  claim every x: Ratio {
+    if @contains(x) { result.contains(x.times(x)) }
+  }
+
+  claim result.low.coefficient.value() >= 0
+
+  wide = multiply(self, self, digits)
+  if is_negative(wide.low) { Bounds { ..wide, low: arithmetic.whole(0) } } else { wide }
+}
+
 // This doesn't round.
 fn Bounds.times(self, factor: Scaled) -> Bounds {
   spec scale = ratios.of_scaled(factor)

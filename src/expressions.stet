@@ -12,10 +12,18 @@ fn Parser.expression(edit self) -> Expr {
 }
 
 fn Parser.product(edit self) -> Expr {
+  (start, earlier_calls) = (@tokens.position, @call_count)
   first = @factor()
   var links = List<Link>()
   while @eat_operator([:multiply, :divide]) is some((operator, line)) {
-    links.push(Link { operator, operand: @factor(), line })
+    middle = @tokens.position - 1
+    operand = @factor()
+
+    // A routine may change an array, and so give a different value each time.
+    is_square = operator == :multiply
+      and @call_count == earlier_calls
+      and @tokens.are_alike_around(start, middle)
+    links.push(Link { operator, operand, line, is_square })
   }
 
   ints.chain(first, links)

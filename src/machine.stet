@@ -321,7 +321,12 @@ fn Machine.evaluate(edit self, expr: Expr) -> Number {
     :chain(first, links) => {
       var total = @evaluate(first)
       for link in links {
-        total = @apply(link.operator, total, @evaluate(link.operand), link.line)
+        operand = @evaluate(link.operand)
+        total = if link.is_square {
+          @square(operand, link.line)
+        } else {
+          @apply(link.operator, total, operand, link.line)
+        }
       }
 
       total
@@ -400,6 +405,11 @@ fn Machine.apply(
 ) -> Number {
   step = at_line(line, () => value.apply(operator, a.value, b.value, @setup, line))
   @record(:binary(operator, a, b), step, line)
+}
+
+fn Machine.square(edit self, take operand: Number, line: Int) -> Number {
+  step = at_line(line, () => operand.value.squared(@setup, line))
+  @record(:binary(:multiply, operand, operand), step, line)
 }
 
 fn Machine.sqrt(edit self, take operand: Number, line: Int) -> Number {

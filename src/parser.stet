@@ -17,6 +17,7 @@ type Parser {
   signatures: Map<Text, Signature> = Map(),
   scope: Scope = Scope { is_routine: false },
   last_id: Int = 0,
+  call_count: Int = 0,  // of the program's own routines
 }
 
 // What's known inside one routine, or at the top level.

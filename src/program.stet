@@ -76,7 +76,10 @@ pub type Expr =
   | chain(Expr, List<Link>)  // It's worked from left to right, so a long sum isn't a deep tree.
 
 pub data Constant { id: Int, number: Scaled, as_int: Int?, line: Int }
-pub data Link { operator: Operator, operand: Expr, line: Int }
+
+// In a square, the operand is sure to have the value that it multiplies. Both are still worked out,
+// so that each one's operations are counted and blamed.
+pub data Link { operator: Operator, operand: Expr, line: Int, is_square: Bool = false }
 
 // An expression whose result is an int, which is never rounded.
 pub type IntExpr =

@@ -40,6 +40,7 @@ fn Parser.call(edit self, name: Token) -> Call {
     else fail @tokens.error_at(name, "no routine named `{name.text}` is defined above")
 
   arguments = @arguments(name, signature.parameters)
+  @call_count += 1
   Call { routine: signature.position, arguments, line: name.line }
 }
 

@@ -228,6 +228,27 @@ pub fn apply(operator: Operator, a: Shadow, b: Shadow, limit: Limit, line: Int) 
   })
 }
 
+// Multiplies a shadow by itself. Unlike `apply`, this knows that both operands are the same value.
+pub fn Shadow.squared(self, limit: Limit, line: Int) -> Shadow {
+  claim match self {
+    :bounded(first, _) => result.is_lost_by(first, limit, line)
+    else => result == apply(:multiply, self, self, limit, line)
+  }
+
+  claim if result is :bounded(_, kept) {
+    every x: Ratio {
+      if @allows(x) { kept.value.contains(x.times(x)) }
+    }
+  }
+
+  claim if self is :bounded(_, _) and result is :bounded(_, kept) {
+    kept.low.coefficient.value() >= 0
+  }
+
+  :bounded(loss, kept) = self else return apply(:multiply, self, self, limit, line)
+  limit.carry_on(loss, line, digits => kept.value.squared(digits))
+}
+
 pub fn Shadow.sqrt(self, limit: Limit, line: Int) -> Shadow {
   claim match (self, result) {
     (:exact(square), :exact(root)) => root.top() >= 0 and square.is_square_of(root)

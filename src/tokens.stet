@@ -103,6 +103,12 @@ pub fn Tokens.text_since(self, start: Size) -> Text {
   text
 }
 
+// Whether the tokens from `start` up to `middle` are written as those after it are, up to here.
+pub fn Tokens.are_alike_around(self, start: Size, middle: Size) -> Bool {
+  (left, right) = (@tokens[start..middle], @tokens[middle + 1..@position])
+  left.size == right.size and every at in 0..left.size { left[at].text == right[at].text }
+}
+
 pub fn Tokens.error_at(self, token: Token, message: Str) -> ParseError {
   scan.new(@source).error_at(token.offset, message)
 }

@@ -105,6 +105,19 @@ pub fn apply(operator: Operator, a: Value, b: Value, setup: Setup, line: Int) ->
   finish(outcome, shadow.apply(operator, a.shadow, b.shadow, setup.limit, line))
 }
 
+pub fn Value.squared(self, setup: Setup, line: Int) -> Step {
+  claim match arithmetic.apply(:multiply, @rounded, @rounded, setup.format) {
+    some(alone) if is_in_range(alone) => succeeds and result.has_outcome(alone)
+    else => fails
+  }
+
+  claim if succeeds { result.value.shadow == @shadow.squared(setup.limit, line) }
+
+  outcome = arithmetic.apply(:multiply, @rounded, @rounded, setup.format)
+    else panic("a product had no result")
+  finish(outcome, @shadow.squared(setup.limit, line))
+}
+
 pub fn Value.sqrt(self, setup: Setup, line: Int) -> Step {
   claim match arithmetic.sqrt(@rounded, setup.format) {
     some(alone) if is_in_range(alone) => succeeds and result.has_outcome(alone)

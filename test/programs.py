@@ -54,6 +54,8 @@ class Generator:
         if kind in "+-*/":
             return Node("binary", kind, inner, self.expression(random.randrange(depth)))
         if kind == "root":  # This one keeps its shadow.
+            if random.random() < 0.3:  # A residual's bounds are on both sides of 0.
+                inner = Node("binary", "-", inner, self.detour(twin(inner)))
             return Node("sqrt", Node("binary", "*", inner, twin(inner)))
         if kind == "pole":  # Only the shadow divides by 0.
             almost_one = Node("binary", "*", third(), Node("literal", "3"))
