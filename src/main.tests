@@ -1313,3 +1313,32 @@ test "a check of a residual's norm can survive a sweep" with scenarios {
     }
   })
 }
+
+test "a routine can be called beside an array of the same name" with scenarios {
+  source = """
+    fn mean(xs[]) \{ return (xs[0] + xs[1]) / 2 }
+    mean = [0, 4]
+    y = mean([1, 2])
+    int n = min(3, 5)
+    print y, mean(mean), mean, n
+
+    """
+  with_program(source, () => {
+    expect run_command("run p") == CommandResult {
+      stdout: """
+        7 digits, rounding half_even, shadows of up to 1,000 digits
+
+        Values
+          line  value       rounded  shadow  correct digits
+             5  y           1.5      1.5     exact
+             5  mean(mean)  2        2       exact
+             5  mean[0]     0        0       exact
+             5  mean[1]     4        4       exact
+             5  n           3
+
+        No operation had to round.
+
+        """,
+    }
+  })
+}
