@@ -463,3 +463,26 @@ test "a product of sides that are written alike starts at 0, and no other produc
     expect bounds_of(other) == (low, high)
   }
 }
+
+// Each place where a number can stand, as the `?` does.
+const places: List<Text> = [
+  "print ?",
+  "print 1, ?, 2",
+  "print ? + 1, 1 * ?, -?, (?), abs(?), sqrt(?), floor(?), div(?, ?), mod(7, ?), min(?, ?)",
+  "y = ?; print y",
+  "y = ? * 3; y += ?; y = ?; print y",
+  "int n = ?; n += ?; print n",
+  "ys = [?, ?, 1]; ys[?] = ?; ys[?] /= ?; print ys, ys[?], [?], zeros(?)",
+  "if ? == ? and (? < 3) \{ print 1 }; while ? < 1 \{}",
+  "for i in ?..? + 1 \{ print i }",
+  "fn g(x, int n, ys[]) \{ print x, n }; g(?, ?, [?])",
+  "fn g() \{ DECLARATION; y = ?; print ?; return ? }; print g()",
+]
+
+test "a variable with a routine's name changes no call, wherever it stands" {
+  (place, call) = (each(places), each("f([1, 2])", "f(zeros(2))", "f([f([0]), (1)])"))
+  declaration = each("f = [5]", "f = 5", "int f = 5")
+  source = "fn f(xs[]) \{ return len(xs) }; DECLARATION; " + place.replace("?", call)
+  expect output(source.replace("DECLARATION", declaration))
+    == output(source.replace("DECLARATION", "other = 5"))
+}
