@@ -104,7 +104,8 @@ stopped early, 2 for a wrong option or an unreadable file, and 3 if output was l
   three times the passes to the first repeat if that's more. A loop that keeps counting its passes,
   as with `steps += 1`, never repeats, so only `--max-passes` stops it.
 - A variable lasts to the end of its block. A routine sees only its parameters, itself and the
-  routines above it. A statement ends at `;`, or at a line break outside `( )` and `[ ]`.
+  routines above it, and a variable may have its name. A statement ends at `;`, or at a line break
+  outside `( )` and `[ ]`.
 - A line ends with a line feed, a carriage return, or the two together, and they may be mixed.
 
 ## Reading the report

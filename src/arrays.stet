@@ -6,7 +6,9 @@ fn Parser.is_at_array(self) -> Bool {
   (first, second) = (@tokens.peek().text, @tokens.peek(1).text)
 
   // This is a call, even if an array has the same name.
-  if second == "(" and Extreme.from_name(first) is not none { return false }
+  if second == "(" and (@signatures.has(first) or Extreme.from_name(first) is not none) {
+    return false
+  }
 
   first is "[" | "zeros" or (@scope.variables.get(first)?.kind == :array and second != "[")
 }
