@@ -1342,3 +1342,27 @@ test "a routine can be called beside an array of the same name" with scenarios {
     }
   })
 }
+
+test "with --fractions, a long shadow doesn't pad the other rows" with scenarios {
+  source = """
+    print 1e80, 1 / 8
+    print 25
+
+    """
+  with_program(source, () => {
+    expect run_command("run p --fractions") == CommandResult {
+      stdout: """
+        7 digits, rounding half_even, shadows of up to 1,000 digits
+
+        Values
+          line  value  rounded  shadow  correct digits
+             1  1e80   1e80     100000000000000000000000000000000000000000000000000000000000000000000000000000000  exact
+             1  1 / 8  0.125    1/8     exact
+             2  25     25       25      exact
+
+        No operation had to round.
+
+        """,
+    }
+  })
+}
