@@ -1366,3 +1366,56 @@ test "with --fractions, a long shadow doesn't pad the other rows" with scenarios
     }
   })
 }
+
+// A number is a power of ten whose shadow has this many digits.
+type Row = number(ShadowLength) | int
+type ShadowLength = Int where 1 <= it <= 160
+type Rows = List<Row> where it.size <= 6
+
+// Checks the values' table from its column of shadows onward. Every row has a caution.
+fn check_shadow_column(rows: [Row]) {
+  var source = `if 1 / 3 * 3 < 1 {}; int n = 1; print 0`
+  var cells: List<(Text, Text)> = [("0", "exact")]
+  for row in rows {
+    if row is :number(length) {
+      source.add(", 1e{length - 1}")
+      cells.push(("1" + "0".repeat(length - 1), "exact"))
+    } else {
+      source.add(", n")
+      cells.push(("", ""))
+    }
+  }
+
+  var width = "shadow".size
+  for (cell, _) in cells {
+    if cell.size <= 80 { width = max(width, cell.size) }
+  }
+
+  with_program(source, () => {
+    report = run_command("run p --fractions").stdout
+    lines = report.lines()[3..]
+    start = lines[0].find_bytes("shadow") else panic("there was no column of shadows")
+    expect lines[0][start..] == "{"shadow".pad_end(width)}  correct digits  caution"
+    for index, (cell, rating) in cells {
+      expect lines[index + 1][start..]
+        == "{cell.pad_end(width)}  {rating.pad_end(14)}  after a disagreement at line 1"
+    }
+  })
+}
+
+test "with --fractions, only shadows of up to 80 characters set their column's width" (rows: Rows)
+    with scenarios {
+  check_shadow_column(rows)
+}
+
+test "a shadow of 80 characters widens its column, and one of 81 doesn't" with scenarios {
+  check_shadow_column([:number(each(79, 80, 81)), :int, :number(each(7, 81, 160))])
+}
+
+test "long bounds stick out too, but only with --fractions" with scenarios {
+  with_program("print sqrt(2), 1", () => {
+    report = run_command("run p --fractions").stdout
+    expect report.contains("1573]  6.5\n") and report.contains("  1       exact\n")
+    expect run_command("run p -d 50").stdout.contains("  1{" ".repeat(124)}exact\n")
+  })
+}
