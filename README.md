@@ -50,7 +50,7 @@ Build it with `stet build -o shadow`.
 | `--bounds` | both | significant digits in a lost shadow's bounds, up to 10,000, or 0 for none | 100 |
 | `--max-passes` | both | most times that a `while` loop may go around | 1,000,000 |
 | `--top` | run | how many lines to rank | 10 |
-| `--fractions` | run | show shadows and bounds in full | |
+| `--fractions` | run | show shadows and bounds in full; a value's doesn't widen its column if it's over 80 characters | |
 | `--from`, `--to` | sweep | the precisions to try | 2 and 16 |
 | `-k`, `--keep` | sweep | the correct digits that a value has to keep | 3 |
 

@@ -22,8 +22,12 @@ pub data Report {
 // A shadow is shown with this many more digits than the rounded number beside it.
 const extra_digits = 4
 
-// An int's row may stop short of this position in the table of values.
+// An int's row may stop short of these positions in the table of values.
+const shadow_column = 3
 const caution_column = 5
+
+// A shadow that's written in full widens its column only if it has at most this many characters.
+const max_shadow_width = 80
 
 pub fn Report.text(self) -> Text {
   [@heading(), @values(), @ranking(), @decisions(), @losses(), @cancellations()]
@@ -47,7 +51,44 @@ fn Report.values(self) -> Text {
   var rows: List<List<Text>> = [["line", "value", "rounded", "shadow", "correct digits"]]
   if @run.printed.any(printed => printed.caution.doubt() is not none) { rows[0].push("caution") }
   for printed in @run.printed { rows.push(@value_row(printed)) }
-  "Values\n" + indented(unicode.format_table(rows, [:right]))
+  layout = if @shows_fractions {
+    table_with_long_shadows(rows)
+  } else {
+    unicode.format_table(rows, [:right])
+  }
+
+  "Values\n" + indented(layout)
+}
+
+// Lays out the values without their long shadows, and then puts each in place of its blank cell.
+// With --fractions, all that comes before a rating is ASCII, so every row's cells are at the same
+// offsets as the heading's.
+fn table_with_long_shadows(take rows: List<List<Text>>) -> Text {
+  var long_shadows = Map<Int, Text>()
+  for index, edit row in rows {
+    if edit row.get(shadow_column) is some(cell) and cell.size > max_shadow_width {
+      long_shadows[index] = replace(edit cell, "")
+    }
+  }
+
+  layout = unicode.format_table(rows, [:right])
+  (some(start), some(end)) = (
+    layout.find_bytes(rows[0][shadow_column]),
+    layout.find_bytes(rows[0][shadow_column + 1]),
+  ) else panic("a column had no heading")
+
+  var text = ""
+  for index, line in layout.lines() {
+    text.add(
+      if long_shadows.get(index) is some(cell) {
+        "{line[..start]}{cell}  {line[end..]}\n"
+      } else {
+        "{line}\n"
+      }
+    )
+  }
+
+  text
 }
 
 fn Report.value_row(self, printed: Printed) -> List<Text> {
