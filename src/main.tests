@@ -1419,3 +1419,31 @@ test "long bounds stick out too, but only with --fractions" with scenarios {
     expect run_command("run p -d 50").stdout.contains("  1{" ".repeat(124)}exact\n")
   })
 }
+
+test "an element's update is blamed, and stops, at its operator's line" with scenarios {
+  source = """
+    grid = [1, 1, 1, 1]
+    int n = 2; int i = 1; int j = 1
+    grid[i * n +
+         j] /= 3
+    grid[i *
+         j] /= 0
+
+    """
+  with_program(source, () => {
+    expect run_command("run p") == CommandResult {
+      exit_code: 1,
+      stdout: """
+        7 digits, rounding half_even, shadows of up to 1,000 digits
+        Stopped early at line 6: division by zero
+
+        Lines that added relative error, worst first
+          line  introduced  magnified  source
+             4  1e-7        0          j] /= 3
+                  worst: 1 / 3 = 0.3333333, shadow 0.33333333333…, correct digits exact → 7.0
+
+        """,
+      stderr: "shadow: p:6: division by zero\n",
+    }
+  })
+}
