@@ -1447,3 +1447,53 @@ test "an element's update is blamed, and stops, at its operator's line" with sce
     }
   })
 }
+
+// Each place where an operator can stand. `@` is the operator, and `?` is its right operand.
+table Placing    | code: Str {
+  number_update  | "x @= ( ? )"
+  element_update | "xs [ n * 1 + 0 ] @= ( ? )"
+  nested_update  | "xs [ floor ( xs [ n ] ) ] @= abs ( ? )"
+  after_element  | "x = xs [ n + 0 ] @ ( ? )"
+  in_brackets    | "xs [ n ] = ( 1 * x @ ? )"
+  in_array       | "xs = [ 0 , x @ ? ]"
+  in_argument    | "x = max ( x @ ? , -9 )"
+  in_condition   | "if ( 9 > x @ ? ) \{}"
+}
+
+// What an operator can do to a 1, and what comes just before its line's number in the report.
+table Mishap   | symbol: Str | operand: Str | heading: Str {
+  blame        | "/"         | "3"          | "magnified source"
+  loss         | "+"         | "999"        | "why source"
+  cancellation | "-"         | "1.0001"     | "digits cancelled source"
+  stop         | "/"         | "0"          | "Stopped early at line"
+}
+
+test "whatever an operator does is put down to its own line, however its statement is split" (
+  placing: Placing,
+  mishap: Mishap,
+  breaks: [Bool; 16],
+) with scenarios {
+  var source = "x = 1; xs = [1, 1]; int n = 1\n"
+  var line = 2, operator_line = 0, depth = 0
+  for index, word in placing.code.split(' ').list() {
+    if word.starts_with("@") { operator_line = line }
+    if word is "(" | "[" { depth += 1 }
+    if word is ")" | "]" { depth -= 1 }
+    is_split = depth > 0 and breaks[index]
+    source.add(word.replace("@", mishap.symbol).replace("?", mishap.operand))
+    source.add(if is_split { "\n" } else { " " })
+    if is_split { line += 1 }
+  }
+
+  with_program(source, () => {
+    report = run_command("run p --shadow-limit 3 --bounds 0").stdout
+    words = report.replace(":", " ").words().list().join(" ")
+    expect words.contains("{mishap.heading} {operator_line} ")
+  })
+}
+
+test "a bad index in an update names the line of the array's name" with scenarios {
+  with_program("xs = [1]\nxs[0 +\n1] /= 0", () => {
+    expect run_command("run p").stderr == "shadow: p:2: index 1 is outside an array of length 1\n"
+  })
+}
