@@ -71,6 +71,8 @@ None.
   1e-300.
 - A minus sign directly before a literal is rounded with it. A literal is rounded, and blamed, once
   in a run, however often its line is reached.
+- An operation belongs to its operator's line, even an update such as `/=` after an index that's
+  split over lines. A bad index names the line of the array's name.
 - A literal with a point or an exponent is never an int, so `n * 1.0` is a number.
 - An int from a checked decision isn't lost, even if that disagreed. One from an unchecked decision
   is, and passes the loss on through arithmetic, and to a counter that starts from it. As an index,

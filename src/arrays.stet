@@ -55,6 +55,6 @@ fn Parser.array_assignment(edit self, array: Slot, line: Int) -> Statement {
   if @tokens.eat("=") { return :set_array(array, @array_expression()) }
 
   element = @element(array, line)
-  operator = @assignment_operator()
-  :set_element(element, operator, @expression())
+  update = @assignment_operator()
+  :set_element(element, update, @expression())
 }

@@ -101,7 +101,7 @@ fn Machine.execute(edit self, statement: Statement) -> Flow {
     :set_number(slot, expr) => @set(slot, :number(@evaluate(expr)))
     :set_int(slot, expr) => @set(slot, :int(@evaluate_int(expr)))
     :set_array(slot, expr) => @set_array(slot, @evaluate_array(expr))
-    :set_element(element, operator, expr) => @set_element(element, operator, expr)
+    :set_element(element, update, expr) => @set_element(element, update, expr)
     :print_number(site, expr) => @print(site, :number(@evaluate(expr)))
     :print_int(site, expr) => @print(site, :int(@evaluate_int(expr)))
     :print_array(site, expr) => for index, number in @evaluate_array(expr) {
@@ -266,10 +266,10 @@ fn Machine.element_at(self, element: Element, index: Int) -> Number {
   items.get(index) else fail outside(index, items.size, element.line)
 }
 
-fn Machine.set_element(edit self, element: Element, update: Operator?, expr: Expr) {
+fn Machine.set_element(edit self, element: Element, update: (Operator, Int)?, expr: Expr) {
   index = @evaluate_int(element.index).int
-  number = if update is some(operator) {
-    @apply(operator, @element_at(element, index), @evaluate(expr), element.line)
+  number = if update is some((operator, line)) {
+    @apply(operator, @element_at(element, index), @evaluate(expr), line)
   } else {
     @evaluate(expr)
   }

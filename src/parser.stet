@@ -194,9 +194,9 @@ fn Parser.assignment(edit self) -> Statement {
 
   Variable { slot, kind } = @variable(name)
   match kind {
-    :number => :set_number(slot, @new_value(:variable(slot), name.line))
+    :number => :set_number(slot, @new_value(:variable(slot)))
     :int => {
-      expr = @new_value(:from_int(:variable(slot), name.line), name.line)
+      expr = @new_value(:from_int(:variable(slot), name.line))
       :set_int(slot, @to_int(expr, start))
     }
     :counter => fail @tokens.error_at(name, "a `for` loop's counter can't be changed")
@@ -215,15 +215,16 @@ fn Parser.first_assignment(edit self, name: Token) -> Statement {
 }
 
 // Parses `= x` or an update such as `+= x`, and returns what it makes of `current`.
-fn Parser.new_value(edit self, take current: Expr, line: Int) -> Expr {
-  operator = @assignment_operator() else return @expression()
+fn Parser.new_value(edit self, take current: Expr) -> Expr {
+  (operator, line) = @assignment_operator() else return @expression()
   ints.chain(current, [Link { operator, operand: @expression(), line }])
 }
 
-// Reads `=`, which has no operator, or a symbol such as `+=`.
-fn Parser.assignment_operator(edit self) -> Operator? {
+// Reads `=`, which has no operator, or a symbol such as `+=`. Returns the operator with its line.
+fn Parser.assignment_operator(edit self) -> (Operator, Int)? {
+  line = @tokens.peek().line
   for operator in Operator.all {
-    if @tokens.eat("{operator.symbol}=") { return operator }
+    if @tokens.eat("{operator.symbol}=") { return (operator, line) }
   }
 
   @tokens.expect_text("=")

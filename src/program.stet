@@ -29,7 +29,7 @@ pub type Statement =
   | set_number(Slot, Expr)
   | set_int(Slot, IntExpr)
   | set_array(Slot, ArrayExpr)
-  | set_element(Element, Operator?, Expr)  // The operator is that of an update, such as +=.
+  | set_element(Element, (Operator, Int)?, Expr)  // An update, such as +=, has its operator's line.
   | print_number(Site, Expr)
   | print_int(Site, IntExpr)
   | print_array(Site, ArrayExpr)
