@@ -20,5 +20,6 @@ limits src/main.stet
   // Nor can it make a decision that isn't counted. src/value compares only for `min` and `max`.
   only src/decisions may use src/arithmetic.floor, src/arithmetic.to_int
   only src/bounds, src/decisions, src/value may use src/arithmetic.compare
-  only src/machine, src/marked_array may use src/arithmetic.are_equal
   only src/accuracy, src/decisions, src/report, src/shadow, src/value may use src/bounds.stet
+  // This is only for noticing a stuck loop.
+  only src/machine, src/marked_array may use src/arithmetic.are_equal

@@ -215,6 +215,7 @@ fn equals_lower(high: Scaled, low: Scaled) -> Bool {
   (gap, bits) = (high.exponent - low.exponent, low.coefficient.magnitude.bit_length())
   if gap == 0 { return high.coefficient.compare(low.coefficient) == 0 }
   if gap > bits {
+    proof bits_bound_digits(bits, gap)
     return high.coefficient.is_zero() and low.coefficient.is_zero()
   }
 
