@@ -110,7 +110,6 @@ fn Mark.save_all(edit self, items: [Number]) {
   claim @recalls(items) and identical(@marked, old @marked) and @has_every_page
 
   for page in 0..@size.ceil_div(page_size) {
-    invariant @recalls(items) and identical(@marked, old @marked) and not @has_every_page
     invariant every earlier in 0..page { @pages.has(earlier) }
 
     @save(page, items)
@@ -152,11 +151,7 @@ proof fn either_will_do(a: Number, b: Number, other: Number) {
   require round_alike(a, b)
   claim round_alike(a, other) == round_alike(b, other)
 
-  (x, y, z) =
-    (ratios.of_scaled(a.rounded), ratios.of_scaled(b.rounded), ratios.of_scaled(other.rounded))
   ratios.order_of_scaled(a.rounded, b.rounded)
   ratios.order_of_scaled(a.rounded, other.rounded)
   ratios.order_of_scaled(b.rounded, other.rounded)
-  ratios.order_only_rises(x, z, y, z)
-  ratios.order_only_rises(y, z, x, z)
 }
