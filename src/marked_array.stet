@@ -8,13 +8,17 @@ import ./value { Number }
 pub type Array { pub readonly items: List<Number>, marks: List<Mark> = [] }
   claim every mark in @marks { mark.recalls(@items) }
 
-// A page of elements is saved just before it's written to. The others are still in the array.
+// A page of elements is saved just before it's written to.
 type Mark {
   marked: ProofOnly<List<Number>>,
   size: Size,
   pages: Map<Size, List<Number>> = Map(),
-  has_every_page: Bool = false,
+  rest: Rest = :in_array,
 }
+
+// Where the pages that aren't saved are. A list that was replaced is split up only if it's
+// compared.
+type Rest = in_array | in_replaced(Frozen<List<Number>>) | all_saved
 
 // Longer pages slow a loop that writes here and there, and shorter ones a loop that writes in
 // order.
@@ -24,15 +28,23 @@ spec fn round_alike(a: Number, b: Number) -> Bool {
   arithmetic.exact_order(a.rounded, b.rounded) == 0
 }
 
-// Whether the saved pages, and `items` for the rest, give the rounded values that were marked.
+// Whether the saved pages, and the rest, give the rounded values that were marked.
 spec fn Mark.recalls(self, items: [Number]) -> Bool {
   @marked.size == @size
-    and (@has_every_page or items.size == @size)
+    and match @rest {
+      :in_array => items.size == @size
+      :in_replaced(replaced) => replaced.value.size == @size
+      :all_saved => true
+    }
     and (every page, saved in @pages { saved.size == min(page_size, @size - page * page_size) })
     and every at in 0..@size {
       match @pages.get(at / page_size) {
         some(saved) => round_alike(@marked[at], saved[at % page_size])
-        none => not @has_every_page and round_alike(@marked[at], items[at])
+        none => match @rest {
+          :in_array => round_alike(@marked[at], items[at])
+          :in_replaced(replaced) => round_alike(@marked[at], replaced.value[at])
+          :all_saved => false
+        }
       }
     }
 }
@@ -51,7 +63,7 @@ pub fn Array.set(edit self, index: Size, take number: Number) {
   claim @shares_marks(old self, (old @marks).size)
 
   for edit mark in @marks {
-    if not mark.has_every_page { mark.save(index / page_size, @items) }
+    if mark.rest is :in_array { mark.save(index / page_size, @items) }
   }
 
   @items[index] = number
@@ -60,11 +72,10 @@ pub fn Array.set(edit self, index: Size, take number: Number) {
 pub fn Array.set_all(edit self, take items: List<Number>) {
   claim @shares_marks(old self, (old @marks).size)
 
+  replaced = Frozen.of(replace(edit @items, items))
   for edit mark in @marks {
-    if not mark.has_every_page { mark.save_all(@items) }
+    if mark.rest is :in_array { mark.rest = :in_replaced(replaced) }
   }
-
-  @items = items
 }
 
 pub fn Array.mark(edit self) {
@@ -96,8 +107,8 @@ pub fn Array.is_as_marked(edit self) -> Bool {
 }
 
 fn Mark.save(edit self, page: Size, items: [Number]) {
-  proved require @recalls(items), not @has_every_page, page * page_size < @size
-  claim @recalls(items) and identical(@marked, old @marked) and not @has_every_page
+  proved require @recalls(items), @rest is :in_array, page * page_size < @size
+  claim @recalls(items) and identical(@marked, old @marked) and @rest is :in_array
   claim every other: Size {
     @pages.has(other) == (other == page or (old @pages).has(other))
   }
@@ -106,8 +117,8 @@ fn Mark.save(edit self, page: Size, items: [Number]) {
 }
 
 fn Mark.save_all(edit self, items: [Number]) {
-  proved require @recalls(items), not @has_every_page
-  claim @recalls(items) and identical(@marked, old @marked) and @has_every_page
+  proved require @recalls(items), @rest is :in_array
+  claim @recalls(items) and identical(@marked, old @marked) and @rest is :all_saved
 
   for page in 0..@size.ceil_div(page_size) {
     invariant every earlier in 0..page { @pages.has(earlier) }
@@ -115,7 +126,7 @@ fn Mark.save_all(edit self, items: [Number]) {
     @save(page, items)
   }
 
-  @has_every_page = true
+  @rest = :all_saved
 }
 
 // A page that matches is dropped, so it isn't compared again until it's written to. One that
@@ -128,8 +139,13 @@ fn Mark.matches(edit self, items: [Number]) -> Bool {
 
   if items.size != @size { return false }
 
+  if copy @rest is :in_replaced(replaced) {
+    @rest = :in_array
+    @save_all(replaced.value)
+  }
+
   while not @pages.is_empty() {
-    invariant @recalls(items) and identical(@marked, old @marked)
+    invariant @recalls(items) and identical(@marked, old @marked) and @rest is not :in_replaced(_)
 
     page = @pages.key_at(0)
     start = page * page_size
@@ -141,7 +157,7 @@ fn Mark.matches(edit self, items: [Number]) -> Bool {
     }
 
     @pages.swap_remove(page)
-    @has_every_page = false
+    @rest = :in_array
   }
 
   true
