@@ -57,7 +57,9 @@ Build it with `stet build -o shadow`.
 A high `--shadow-limit` can be slow. An operation on one long shadow takes time roughly in
 proportion to its length, but one on two long shadows can take its square. Bounds take time too:
 a run that loses its shadows can take about 15 times as long as with `--bounds 0`, and far longer
-with thousands of digits.
+with thousands of digits. The cost of watching for a stuck loop goes by what the loop writes, and not
+by the arrays beside it. It's slight beside any arithmetic on numbers, but a long loop that only
+scatters stores over an array, as a sieve does, can take about twice as long.
 
 The file `-` is standard input. The exit code is 1 for a mistake in the program or a `run` that
 stopped early, 2 for a wrong option or an unreadable file, and 3 if output was lost.
@@ -201,9 +203,10 @@ and that the reports lay out what those gave, is only tested.
    line feed, and so gives the same report, is only tested.
 9. **Bounds.** Those of a literal or a fraction contain it. Those of `+ - * /`, `sqrt`, negation and
    `abs` contain the exact result for all the values that the operands' shadows or bounds allow.
-   Rounding them to be shown only widens them, and a shadow with bounds is written as lost and never
-   rated `exact`. That they're no wider than they need be, and that L and H are put in their places,
-   are only tested.
+   Those of a square contain each such value times itself, and if its operand had bounds, they don't
+   go below 0. Rounding them to be shown only widens them, and a shadow with bounds is written as
+   lost and never rated `exact`. Which products are squares, that bounds are no wider than they need
+   be, and that L and H are put in their places, are only tested.
 10. **What's drawn from bounds.** A whole correct digit, and so a survival, holds against every
     value within them. So does a decision that's counted as agreed or as disagreed, and a note's gap
     is never more than the real one. Magnification is charged from the operands' greatest measured
@@ -219,6 +222,10 @@ and that the reports lay out what those gave, is only tested.
       that the chosen one's shadow is kept whenever it can be, and that new bounds are no wider than
       they need be.
     - Two ints give the smaller or the larger, which is lost just if either is.
+12. **Stuck loops.** Two rounded numbers count as the same just if their values are equal. An array
+    counts as back at a checkpoint just if its length and every rounded element are, whatever was
+    written in between. That a loop compares all the variables that it can see and no others, how
+    soon a stuck one is stopped, and the speed of the rest, are only tested.
 
 In 9 to 11, the claims go through every fraction within the bounds, and a root is placed by its
 square. That they hold for the irrational values in between follows by continuity, outside the
@@ -234,5 +241,5 @@ loops, each run at three shadow limits and swept over six precisions, and on ano
 bounds of 1 to 100 digits. The values, bounds, stops, correct digits, cautions, decisions, losses,
 cancellations, blame, ranking and verdicts all have to match, and so do the numbers in each note on
 a disagreement. A value's exact shadow at one shadow limit also has to equal its shadow, or lie
-within its bounds, at another. Recursion, unbracketed chains of operators and mistakes in source are
-left to the other tests.
+within its bounds, at another. It also has to agree on which of 200 endless loops are stuck.
+Recursion, unbracketed chains of operators and mistakes in source are left to the other tests.
