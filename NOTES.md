@@ -23,8 +23,8 @@ None.
     every value within the bounds.
 11. The rounded result of `min` or `max` is always one of its two rounded operands, under every
     rounding rule. Its shadow is the exact `min` or `max`, or bounds on it.
-12. A loop that would have ended is never called stuck, and runs about as fast as it would unwatched,
-    even beside large arrays.
+12. A loop that would have ended is never called stuck, and runs about as fast as it would
+    unwatched, even beside large arrays.
 
 ## Other rules that a user would notice
 - Digits are decimal, so 7 digits is like a 32-bit float, but doesn't make the same errors. Ints are

@@ -55,10 +55,10 @@ Build it with `stet build -o shadow`.
 | `-k`, `--keep` | sweep | the correct digits that a value has to keep | 3 |
 
 A high `--shadow-limit` can be slow. An operation on one long shadow takes time roughly in
-proportion to its length, but one on two long shadows can take its square. Bounds take time too:
-a run that loses its shadows can take about 15 times as long as with `--bounds 0`, and far longer
-with thousands of digits. The cost of watching for a stuck loop goes by what the loop writes, and not
-by the arrays beside it. It's slight beside any arithmetic on numbers, but a long loop that only
+proportion to its length, but one on two long shadows can take its square. Bounds take time too: a
+run that loses its shadows can take about 15 times as long as with `--bounds 0`, and far longer with
+thousands of digits. The cost of watching for a stuck loop goes by what the loop writes, and not by
+the arrays beside it. It's slight beside any arithmetic on numbers, but a long loop that only
 scatters stores over an array, as a sieve does, can take about twice as long.
 
 The file `-` is standard input. The exit code is 1 for a mistake in the program or a `run` that
