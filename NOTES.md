@@ -1,7 +1,9 @@
 # Notes
 
 ## Open questions about the spec
-None.
+- Should a square name the loss of its left side, as any other product does? Today it names its
+  right side's. That shows only if the square is split over lines and each side loses its own
+  shadow, as in `(sqrt(2)` followed by `* sqrt(2))`.
 
 ## Rules that must always hold
 1. Each basic operation gives its exact result rounded once, to my digits and by my rule.
@@ -27,68 +29,60 @@ None.
     unwatched, even beside large arrays.
 
 ## Other rules that a user would notice
-- Digits are decimal, so 7 digits is like a 32-bit float, but doesn't make the same errors. Ints are
-  exact, at any precision.
-- Bounds come from an operation's operands, even if both are exact and it's only the result that's
-  too large. Except in a square, they don't know that two operands are the same number, so `x - x`
-  isn't bounded by 0.
-- Brackets and the spelling of a literal count in how a square's sides are written, so `(r) * r`
-  isn't one. Its lower bound is raised to 0 before that bound's exponent is checked.
-- In a comparison with a bounded side, the exact side is rounded outward too. So with `--bounds 1`,
-  `sqrt(2) < 2.5` compares [1, 2] with [2, 3], and is unchecked.
-- A bound's exponent is that of its first digit, so 9e1000000000 has bounds and 1e1000000001
-  doesn't.
-- A bounded shadow that's divided by an exact 0 is `unbounded`, and so is the root of one that's
-  certainly negative. Only exact operands give `undefined`.
-- A result names the loss of its first operand that has no bounds, or else of its first lost one.
-  For `min` and `max`, the chosen operand counts as the first.
-- `min` and `max` keep the chosen operand's shadow or bounds whenever those are sure to hold the
-  exact result, even if narrower bounds would do. Failing that, they take the other operand's if
-  it's sure to be the exact choice, or else the `min` or `max` of the lower bounds and of the upper.
-- If either operand of `min` or `max` is lost with no bounds, so is the result, even an int.
-- `max(2, 101)` is an int only where `2 + 101` would be. The built-in `min` and `max` can't stand
-  alone as a statement.
-- The rounded number would be rated `exact` if it were the shadow. So its rating is marked `≥`
-  whenever it lies within its bounds, even if they're equal.
-- The worst of several ratings is the lowest, and on a tie the unmarked one.
-- A note's least gap comes from the bounds as they're kept, and not as they're shown.
-- Without bounds, nothing that's computed from a lost shadow survives a sweep, and a cancellation
-  after it isn't ranked, or even listed if it takes under half the digits.
-- An undefined shadow is no decision, so it gives no caution by itself.
-- A shadow follows the steps that the rounded program took. After `y = floor(1 / 3 * 3)`, y is 0 and
-  is rated exact, and it's the caution that warns of it.
-- A value's caution names the line of the run's first disagreement, by time, if that came before the
-  value was printed. Otherwise it names the first unchecked decision, if that did. This goes for
-  numbers, ints and elements, whether or not they depend on the decision.
-- The items of a `print` are taken from left to right, and each comes after the decisions in its own
-  expression. An array is one item, so its elements all get the same caution.
-- Lines are ranked by their total error. So a harmless line in a long loop can outrank one
-  cancellation that ruins the answer.
-- A number's exponent can go to about a billion either way. Beyond that the run stops, and there are
-  no infinities or subnormals. It also stops at a rounded division by zero, the root of a rounded
-  negative number, a bad index, and an int that outgrows 64 bits. The report is still printed.
-- Digits stop at 100 because errors are measured in 64-bit floats. An error below 1e-300 counts as
-  1e-300.
+README.md gives the rest.
+
+### The language
 - A minus sign directly before a literal is rounded with it. A literal is rounded, and blamed, once
-  in a run, however often its line is reached.
-- An operation belongs to its operator's line, even an update such as `/=` after an index that's
-  split over lines. A bad index names the line of the array's name.
-- A literal with a point or an exponent is never an int, so `n * 1.0` is a number.
-- An int from a checked decision isn't lost, even if that disagreed. One from an unchecked decision
-  is, and passes the loss on through arithmetic, and to a counter that starts from it. As an index,
-  a length, the far end of a loop or a side of a comparison of ints, it only chooses the steps, and
-  the one unchecked decision is the one that made it. What's printed afterwards gets the caution.
+  in a run, however often its line is reached. One with a point or an exponent is never an int, so
+  `n * 1.0` is a number.
 - `div` and `floor` round down, and `mod` has the sign of its divisor.
 - A `for` loop reads its bounds once, and its counter can't be assigned. `else` goes on the line of
   the `}` before it.
+- The built-in `min` and `max` can't stand alone as a statement, and `max(2, 101)` is an int only
+  where `2 + 101` would be.
+
+### Stops and limits
+- A run stops at a rounded division by zero, the root of a rounded negative number, a bad index, an
+  int that outgrows 64 bits, and a number whose exponent goes beyond about a billion either way.
+  There are no infinities or subnormals. The report is still printed, and nothing is printed until
+  the run ends.
 - A stuck loop is noticed no sooner than pass 1,001, so a lower `--max-passes` stops it first. If
   both would stop it at the same test, it's called stuck.
 - `zeros` makes at most 100,000,000 elements. Source can nest 100 deep, and calls up to 2,000 deep,
   or less if they're inside blocks and expressions.
-- Correct digits are rounded down to a tenth, and are never more than the precision.
-- Growth that's under a trillionth of a result's error isn't blamed, as it may be the floats' own.
+- Digits are decimal, so 7 digits is like a 32-bit float, but doesn't make the same errors.
+- Digits stop at 100 because errors are measured in 64-bit floats. An error below 1e-300 counts as
+  1e-300.
+
+### Lost shadows and bounds
+- A result names the loss of its first operand that has no bounds, or else of its first lost one.
+  For `min` and `max`, the chosen operand counts as the first.
+- Bounds come from an operation's operands, even if both are exact and it's only the result that's
+  too large. Except in a square, they don't know that two operands are the same number, so `x - x`
+  isn't bounded by 0. Brackets and the spelling of a literal count in how a square's sides are
+  written, so `(r) * r` isn't one.
+- A bound's exponent is that of its first digit, so 9e1000000000 has bounds and 1e1000000001
+  doesn't. A square's lower bound is raised to 0 before its exponent is checked.
+- A bounded shadow that's divided by an exact 0 is `unbounded`, and so is the root of one that's
+  certainly negative. Only exact operands give `undefined`. That's no decision, so it gives no
+  caution by itself.
+- In a comparison with a bounded side, the exact side is rounded outward too. So with `--bounds 1`,
+  `sqrt(2) < 2.5` compares [1, 2] with [2, 3], and is unchecked. A note's least gap comes from the
+  bounds as they're kept, and not as they're shown.
+- `min` and `max` keep the chosen operand's shadow or bounds whenever those are sure to hold the
+  exact result, even if narrower bounds would do. Failing that, they take the other operand's if
+  it's sure to be the exact choice, or else the `min` or `max` of the lower bounds and of the upper.
+- An int from a checked decision isn't lost, even if that disagreed. One from an unchecked decision
+  passes its loss on to a counter that starts from it. As a side of a comparison of ints, as with an
+  index, it only chooses the steps, and makes no further unchecked decision.
+
+### The report
+- Correct digits are rounded down to a tenth, and are never more than the precision. A rating is
+  marked `≥` whenever the rounded number lies within its bounds, even if they're equal, since it
+  would be `exact` if it were the shadow. The worst of several ratings is the lowest, and on a tie
+  the unmarked one.
+- An operation belongs to its operator's line, even an update such as `/=` after an index that's
+  split over lines. A bad index names the line of the array's name.
 - Lines that tie in the ranking are in the order of the source.
-- In a sweep, a stop or a doubtful decision anywhere fails every value at that precision, and so
-  does not being printed. A value survives only from where it passes every higher precision tried.
-  It's judged by the worst that it was printed as, and an array by its worst element.
-- Nothing is printed until the run ends.
+- The items of a `print` are taken from left to right, and each comes after the decisions in its own
+  expression. An array is one item, so its elements all get the same caution.
