@@ -6,6 +6,13 @@ fn with_program(source: Str, scene: fn()) {
   scenarios.run(main, autostart: false, files: [("p", source)], scene)
 }
 
+// Runs one command on a machine with no files, with this source as its standard input.
+fn run_piped(arguments: Str, source: Str = "") -> CommandResult {
+  var outcome = CommandResult {}
+  scenarios.run(main, autostart: false, () => { outcome = run_command(arguments, input: source) })
+  outcome
+}
+
 test "values are shown both ways, and a lost shadow is marked" with scenarios {
   with_program("x = 2 / 3\nprint x, 0.5\nprint 1e30 * x", () => {
     expect run_command("run p -d 3 -r down --shadow-limit 20 --bounds 0").stdout.starts_with("""
@@ -23,10 +30,8 @@ test "values are shown both ways, and a lost shadow is marked" with scenarios {
 }
 
 test "a mistake in the program exits with 1, and nothing runs" with scenarios {
-  with_program("", () => {
-    expect run_command("run -", input: "print 1\nprint y")
-      == CommandResult { exit_code: 1, stderr: "shadow: -:2:7: `y` isn't defined here\n" }
-  })
+  expect run_piped("run -", "print 1\nprint y")
+    == CommandResult { exit_code: 1, stderr: "shadow: -:2:7: `y` isn't defined here\n" }
 }
 
 test "a program that stops early still gets its report" with scenarios {
@@ -38,13 +43,11 @@ test "a program that stops early still gets its report" with scenarios {
 }
 
 test "a wrong option or a missing file exits with 2" with scenarios {
-  with_program("", () => {
-    expect run_command("run x")
-      == CommandResult { exit_code: 2, stderr: "shadow: \"x\": no such file or folder\n" }
-    for option in ["-d 0", "-d 101", "-r sideways", "--shadow-limit -1"] {
-      expect run_command("run p {option}").exit_code == 2
-    }
-  })
+  expect run_piped("run x")
+    == CommandResult { exit_code: 2, stderr: "shadow: \"x\": no such file or folder\n" }
+  for option in ["-d 0", "-d 101", "-r sideways", "--shadow-limit -1"] {
+    expect run_piped("run - {option}").exit_code == 2
+  }
 }
 
 test "lines are ranked, each with its worst operation" with scenarios {
@@ -169,11 +172,9 @@ test "an int that's made of a lost shadow doesn't pass for exact" with scenarios
 }
 
 test "the help for --top doesn't offer a value that's refused" with scenarios {
-  with_program("", () => {
-    expect run_command("run p --top 0").exit_code == 2
-    expect run_command("run - --top {Int.max_value()}", input: "x = 1 / 3").exit_code == 0
-    expect run_command("run --help").stdout.contains("how many lines to rank (at least 1)")
-  })
+  expect run_piped("run - --top 0").exit_code == 2
+  expect run_piped("run - --top {Int.max_value()}", "x = 1 / 3").exit_code == 0
+  expect run_piped("run --help").stdout.contains("how many lines to rank (at least 1)")
 }
 
 test "a value that's printed after a disagreement has a caution, and an earlier one has none"
@@ -406,26 +407,22 @@ test "with --fractions, a disagreement needs no difference" with scenarios {
 
 // Returns what the note on a program's one disagreement says of the shadows, at 3 digits.
 fn note_on(source: Str, options: Str = "") -> Text {
-  report = run_command("run - -d 3 {options}", input: source).stdout
+  report = run_piped("run - -d 3 {options}", source).stdout
   report.cut_text(", but ").1?.lines().first() else panic("nothing disagreed")
 }
 
 test "a difference has no sign, and is written whatever the shadow limit" with scenarios {
-  with_program("", () => {
-    expect note_on(`if 1 / 997 > 1 / 997.1 {}`, "--shadow-limit 4")
-      == "0.001003009… > 0.001002908… is true, as they differ by 1.005926…e-7"
-    expect note_on(`if -1 / 997 < -1 / 997.1 {}`, "--shadow-limit 4")
-      == "-0.001003009… < -0.001002908… is true, as they differ by 1.005926…e-7"
-  })
+  expect note_on(`if 1 / 997 > 1 / 997.1 {}`, "--shadow-limit 4")
+    == "0.001003009… > 0.001002908… is true, as they differ by 1.005926…e-7"
+  expect note_on(`if -1 / 997 < -1 / 997.1 {}`, "--shadow-limit 4")
+    == "-0.001003009… < -0.001002908… is true, as they differ by 1.005926…e-7"
 }
 
 test "equal shadows, whole ones and other decisions get no difference" with scenarios {
-  with_program("", () => {
-    expect note_on(`if 1 / 3 * 2 == 2 / 3 {}`) == "0.6666666… == 0.6666666… is true"
-    expect note_on(`if 1 < 1.0001 {}`) == "1 < 1.0001 is true"
-    expect note_on("x = floor(1 - 1e-9)") == "the shadow is 0.9999999…"
-    expect note_on("int n = 1 + 1e-9") == "the shadow is 1.000000…"
-  })
+  expect note_on(`if 1 / 3 * 2 == 2 / 3 {}`) == "0.6666666… == 0.6666666… is true"
+  expect note_on(`if 1 < 1.0001 {}`) == "1 < 1.0001 is true"
+  expect note_on("x = floor(1 - 1e-9)") == "the shadow is 0.9999999…"
+  expect note_on("int n = 1 + 1e-9") == "the shadow is 1.000000…"
 }
 
 test "a carriage return alone ends a line, and so a comment" with scenarios {
@@ -452,11 +449,9 @@ test "a carriage return alone ends a line, and so a comment" with scenarios {
 }
 
 test "a mistake is placed as it would be with line feeds" with scenarios {
-  with_program("", () => {
-    expect run_command("run -", input: "# A slip.\rx = 1\rprint y\r")
-      == CommandResult { exit_code: 1, stderr: "shadow: -:3:7: `y` isn't defined here\n" }
-    expect run_command("run -", input: "x = 1 +\r\n2").stderr.starts_with("shadow: -:1:8: ")
-  })
+  expect run_piped("run -", "# A slip.\rx = 1\rprint y\r")
+    == CommandResult { exit_code: 1, stderr: "shadow: -:3:7: `y` isn't defined here\n" }
+  expect run_piped("run -", "x = 1 +\r\n2").stderr.starts_with("shadow: -:1:8: ")
 }
 
 table LineEnd | text: Str {
@@ -490,11 +485,9 @@ test "a program gives the same outcome, whichever line ends it has" (lines: Line
     mixed.add("{end.text}{line.code}")
   }
 
-  with_program("", () => {
-    for command in ["run -", "sweep - --to 3"] {
-      expect run_command(command, input: mixed) == run_command(command, input: plain)
-    }
-  })
+  for command in ["run -", "sweep - --to 3"] {
+    expect run_piped(command, mixed) == run_piped(command, plain)
+  }
 }
 
 test "both commands take from 0 to 10,000 digits of bounds" with scenarios {
@@ -888,26 +881,22 @@ test "a sweep shows and judges by the digits that bounds guarantee" with scenari
 
 test "a note gives the least gap that bounds allow, unless that's 0 or they're in full"
     with scenarios {
-  with_program("", () => {
-    expect note_on(`if sqrt(2) > 1.411 {}`, "--bounds 5")
-      == "[1.4142, 1.4143] > 1.411 is true, as they differ by at least 0.0032"
-    expect note_on(`if sqrt(2) == sqrt(2.001) {}`)
-      == "[1.414213, 1.414214] == [1.414567, 1.414568] is false, as they differ by at least 0.0003535092"
-    expect note_on(`if 4.24 / 3 < sqrt(2) {}`)
-      == "1.413333… < [1.414213, 1.414214] is true, as they differ by at least 0.000880229"
-    expect note_on(`if sqrt(2) > 1.411 {}`, "--bounds 5 --fractions")
-      == "[1.4142, 1.4143] > 1411/1000 is true"
-    expect note_on(`if 1 / 3 * 3 + 1e-2000 < 1 {}`) == "[1, 1.000001] < 1 is false"
-  })
+  expect note_on(`if sqrt(2) > 1.411 {}`, "--bounds 5")
+    == "[1.4142, 1.4143] > 1.411 is true, as they differ by at least 0.0032"
+  expect note_on(`if sqrt(2) == sqrt(2.001) {}`)
+    == "[1.414213, 1.414214] == [1.414567, 1.414568] is false, as they differ by at least 0.0003535092"
+  expect note_on(`if 4.24 / 3 < sqrt(2) {}`)
+    == "1.413333… < [1.414213, 1.414214] is true, as they differ by at least 0.000880229"
+  expect note_on(`if sqrt(2) > 1.411 {}`, "--bounds 5 --fractions")
+    == "[1.4142, 1.4143] > 1411/1000 is true"
+  expect note_on(`if 1 / 3 * 3 + 1e-2000 < 1 {}`) == "[1, 1.000001] < 1 is false"
 }
 
 test "a number that bounds show not to be whole disagrees, and its int isn't lost" with scenarios {
-  with_program("", () => {
-    source = "int n = 1 + sqrt(2e-10)\nprint n / 4"
-    expect note_on(source) == "the shadow is lost, in [1.000014, 1.000015]"
-    expect run_command("run - -d 3", input: source).stdout
-      .contains(" 0.25     0.25    exact           after a disagreement at line 1\n")
-  })
+  source = "int n = 1 + sqrt(2e-10)\nprint n / 4"
+  expect note_on(source) == "the shadow is lost, in [1.000014, 1.000015]"
+  expect run_piped("run - -d 3", source).stdout
+    .contains(" 0.25     0.25    exact           after a disagreement at line 1\n")
 }
 
 test "min and max round nothing, and earn no blame" with scenarios {
@@ -1095,12 +1084,10 @@ test "min and max work in a sweep" with scenarios {
 }
 
 test "a third operand or a whole array is a mistake in min or max" with scenarios {
-  with_program("", () => {
-    expect run_command("run -", input: "print max(1, 2, 3)\n")
-      == CommandResult { exit_code: 1, stderr: "shadow: -:1:7: `max` takes 2 arguments\n" }
-    expect run_command("run -", input: "xs = [1, 2]\nprint min(xs, 1)\n")
-      == CommandResult { exit_code: 1, stderr: "shadow: -:2:13: expected `[`, but found `,`\n" }
-  })
+  expect run_piped("run -", "print max(1, 2, 3)\n")
+    == CommandResult { exit_code: 1, stderr: "shadow: -:1:7: `max` takes 2 arguments\n" }
+  expect run_piped("run -", "xs = [1, 2]\nprint min(xs, 1)\n")
+    == CommandResult { exit_code: 1, stderr: "shadow: -:2:13: expected `[`, but found `,`\n" }
 }
 
 test "a wrong choice by min or max is never rated exact, and doesn't survive" with scenarios {
