@@ -1,13 +1,15 @@
-// These tests run the real main on a simulated machine.
+// These tests run the real main on a simulated machine, and try its options and exit codes. Those
+// in command_tests/ use the same helpers to try its reports, with a file for each subject.
 import server/scenarios { CommandResult, run_command }
+import ./command_tests/decisions { note_on }
 
 // Runs a test's commands on a machine where the file `p` holds this source.
-fn with_program(source: Str, scene: fn()) {
+pub fn with_program(source: Str, scene: fn()) {
   scenarios.run(main, autostart: false, files: [("p", source)], scene)
 }
 
 // Runs one command on a machine with no files, with this source as its standard input.
-fn run_piped(arguments: Str, source: Str = "") -> CommandResult {
+pub fn run_piped(arguments: Str, source: Str = "") -> CommandResult {
   var outcome = CommandResult {}
   scenarios.run(main, autostart: false, () => { outcome = run_command(arguments, input: source) })
   outcome
@@ -65,20 +67,6 @@ test "lines are ranked, each with its worst operation" with scenarios {
 
       """
     expect run_command("run -", input: "x = 1 / 4").stdout.ends_with("No operation had to round.\n")
-  })
-}
-
-test "comparisons that disagreed or couldn't be checked are shown" with scenarios {
-  with_program(`x = 0; while x < 1 { x += 1 / 3 }; if x < 1e9 or x > 0 {}; if x > 0 {}`, () => {
-    expect run_command("run p -d 3 --shadow-limit 5 --bounds 0").stdout.contains("""
-      Decisions: 5 agreed with the shadow, 1 disagreed, 1 unchecked
-        line  disagreed  unchecked  of  decision
-           1  1          0          5   x < 1
-                first on visit 4: 0.999 < 1 was true, but 1 < 1 is false
-           1  0          1          1   x < 1e9
-                a shadow that it needed was lost
-
-      """)
   })
 }
 
@@ -177,213 +165,6 @@ test "the help for --top doesn't offer a value that's refused" with scenarios {
   expect run_piped("run --help").stdout.contains("how many lines to rank (at least 1)")
 }
 
-test "a value that's printed after a disagreement has a caution, and an earlier one has none"
-    with scenarios {
-  source = """
-    digits 4
-    t = 0
-    dose = 0
-    int steps = 0
-    print dose
-    while t < 1 \{
-      t += 1 / 3
-      dose += 2.5
-      steps += 1
-    }
-    print dose, steps
-
-    """
-  with_program(source, () => {
-    expect run_command("run p") == CommandResult {
-      stdout: """
-        4 digits, rounding half_even, shadows of up to 1,000 digits
-
-        Values
-          line  value  rounded  shadow  correct digits  caution
-             5  dose   0        0       exact
-            11  dose   10       10      exact           after a disagreement at line 6
-            11  steps  4                                after a disagreement at line 6
-
-        Lines that added relative error, worst first
-          line  introduced  magnified  source
-             7  0.00055     0          t += 1 / 3
-                  worst: 0.9999 + 0.3333 = 1.333, shadow 1.3333333…, correct digits 4.0 → 3.6
-
-        Decisions: 4 agreed with the shadow, 1 disagreed, 0 unchecked
-          line  disagreed  unchecked  of  decision
-             6  1          0          5   t < 1
-                  first on visit 4: 0.9999 < 1 was true, but 1 < 1 is false
-
-        """,
-    }
-  })
-}
-
-test "each item of a print comes after the decisions in its own expression" with scenarios {
-  with_program("print 1 / 4, floor(1 / 3 * 3), 0.5\n", () => {
-    expect run_command("run p") == CommandResult {
-      stdout: """
-        7 digits, rounding half_even, shadows of up to 1,000 digits
-
-        Values
-          line  value             rounded  shadow  correct digits  caution
-             1  1 / 4             0.25     0.25    exact
-             1  floor(1 / 3 * 3)  0                                after a disagreement at line 1
-             1  0.5               0.5      0.5     exact           after a disagreement at line 1
-
-        Lines that added relative error, worst first
-          line  introduced  magnified  source
-             1  1e-7        0          print 1 / 4, floor(1 / 3 * 3), 0.5
-                  worst: 1 / 3 = 0.3333333, shadow 0.33333333333…, correct digits exact → 7.0
-
-        Decisions: 0 agreed with the shadow, 1 disagreed, 0 unchecked
-          line  disagreed  unchecked  of  decision
-             1  1          0          1   floor(1 / 3 * 3)
-                  first on visit 1: floor(0.9999999) was 0, but the shadow is 1
-
-        """,
-    }
-  })
-}
-
-test "a caution names the first disagreement, or until then the first unchecked decision"
-    with scenarios {
-  source = """
-    rates = [10, 20]
-    y = rates[floor(sqrt(2))]
-    print y
-    if 1 / 3 * 3 < 1 \{ y = 5 }
-    if 2 / 3 * 3 > 2 or 1 / 9 * 9 < 1 \{ y = 6 }
-    print y, rates
-
-    """
-  with_program(source, () => {
-    expect run_command("run p --bounds 0") == CommandResult {
-      stdout: """
-        7 digits, rounding half_even, shadows of up to 1,000 digits
-
-        Values
-          line  value     rounded  shadow  correct digits  caution
-             3  y         20       20      exact           after an unchecked decision at line 2
-             6  y         6        6       exact           after a disagreement at line 4
-             6  rates[0]  10       10      exact           after a disagreement at line 4
-             6  rates[1]  20       20      exact           after a disagreement at line 4
-
-        Lines that added relative error, worst first
-          line  introduced  magnified  source
-             2  3.1e-7      0          y = rates[floor(sqrt(2))]
-                  worst: sqrt(2) = 1.414214, shadow lost (irrational at line 2), correct digits exact → unknown
-             5  2e-7        0          if 2 / 3 * 3 > 2 or 1 / 9 * 9 < 1 \{ y = 6 }
-                  worst: 1 / 9 = 0.1111111, shadow 0.11111111111…, correct digits exact → 7.0
-             4  1e-7        0          if 1 / 3 * 3 < 1 \{ y = 5 }
-                  worst: 1 / 3 = 0.3333333, shadow 0.33333333333…, correct digits exact → 7.0
-
-        Decisions: 1 agreed with the shadow, 2 disagreed, 1 unchecked
-          line  disagreed  unchecked  of  decision
-             2  0          1          1   floor(sqrt(2))
-                  a shadow that it needed was lost
-             4  1          0          1   1 / 3 * 3 < 1
-                  first on visit 1: 0.9999999 < 1 was true, but 1 < 1 is false
-             5  1          0          1   1 / 9 * 9 < 1
-                  first on visit 1: 0.9999999 < 1 was true, but 1 < 1 is false
-
-        Lost shadows: 1 of 24 operations had none, so magnification there wasn't measured
-          line  times  why         source
-             2  1      irrational  y = rates[floor(sqrt(2))]
-
-        """,
-    }
-  })
-}
-
-test "a caution goes by time, reaches a whole array, and outlasts a stop" with scenarios {
-  source = """
-    fn late() \{ return floor(1 / 9 * 9) }
-    print [0.5,
-      floor(1 / 3 * 3)]
-    print late(), 1 / 0
-    """
-  with_program(source, () => {
-    outcome = run_command("run p")
-    expect outcome.exit_code == 1
-    expect outcome.stdout.contains("""
-      Values
-        line  value                       rounded  shadow  correct digits  caution
-           2  [0.5, floor(1 / 3 * 3)][0]  0.5      0.5     exact           after a disagreement at line 3
-           2  [0.5, floor(1 / 3 * 3)][1]  0        0       exact           after a disagreement at line 3
-           4  late()                      0        0       exact           after a disagreement at line 3
-
-      """)
-  })
-}
-
-test "there's no column of cautions if every doubt comes after the last value" with scenarios {
-  with_program("print 1\nx = floor(sqrt(2)) + floor(1 / 3 * 3)", () => {
-    expect run_command("run p").stdout.contains("""
-      Values
-        line  value  rounded  shadow  correct digits
-           1  1      1        1       exact
-
-      """)
-  })
-}
-
-test "a disagreement between shadows that look alike says how far apart they are" with scenarios {
-  source = """
-    x = 1
-    last = 0
-    while x != last \{
-      last = x
-      x = (x + 2 / x) / 2
-    }
-    print x
-
-    """
-  with_program(source, () => {
-    expect run_command("run p") == CommandResult {
-      stdout: """
-        7 digits, rounding half_even, shadows of up to 1,000 digits
-
-        Values
-          line  value  rounded   shadow         correct digits  caution
-             7  x      1.414214  1.4142135623…  6.5             after a disagreement at line 3
-
-        Lines that added relative error, worst first
-          line  introduced  magnified  source
-             5  2.1e-6      0          x = (x + 2 / x) / 2
-                  worst: 2.828427 / 2 = 1.414214, shadow 1.4142135623…, correct digits 7.0 → 6.5
-
-        Decisions: 5 agreed with the shadow, 1 disagreed, 0 unchecked
-          line  disagreed  unchecked  of  decision
-             3  1          0          6   x != last
-                  first on visit 6: 1.414214 != 1.414214 was false, but 1.4142135623… != 1.4142135623… is true, as they differ by 1.5948618246…e-12
-
-        """,
-    }
-  })
-}
-
-test "the difference is given even if only one shadow is cut short" with scenarios {
-  with_program("x = 1 + 1e-30\nif 1 < x \{ x = 2 }\n", () => {
-    expect run_command("run p") == CommandResult {
-      stdout: """
-        7 digits, rounding half_even, shadows of up to 1,000 digits
-
-        Lines that added relative error, worst first
-          line  introduced  magnified  source
-             1  1e-30       0          x = 1 + 1e-30
-                  worst: 1 + 1e-30 = 1, shadow 1.0000000000…, correct digits exact → 7.0
-
-        Decisions: 0 agreed with the shadow, 1 disagreed, 0 unchecked
-          line  disagreed  unchecked  of  decision
-             2  1          0          1   1 < x
-                  first on visit 1: 1 < 1 was false, but 1 < 1.0000000000… is true, as they differ by 1e-30
-
-        """,
-    }
-  })
-}
-
 test "with --fractions, a disagreement needs no difference" with scenarios {
   with_program("x = 1 + 1e-30\nif 1 < x \{ x = 2 }\n", () => {
     expect run_command("run p --fractions") == CommandResult {
@@ -403,26 +184,6 @@ test "with --fractions, a disagreement needs no difference" with scenarios {
         """,
     }
   })
-}
-
-// Returns what the note on a program's one disagreement says of the shadows, at 3 digits.
-fn note_on(source: Str, options: Str = "") -> Text {
-  report = run_piped("run - -d 3 {options}", source).stdout
-  report.cut_text(", but ").1?.lines().first() else panic("nothing disagreed")
-}
-
-test "a difference has no sign, and is written whatever the shadow limit" with scenarios {
-  expect note_on(`if 1 / 997 > 1 / 997.1 {}`, "--shadow-limit 4")
-    == "0.001003009… > 0.001002908… is true, as they differ by 1.005926…e-7"
-  expect note_on(`if -1 / 997 < -1 / 997.1 {}`, "--shadow-limit 4")
-    == "-0.001003009… < -0.001002908… is true, as they differ by 1.005926…e-7"
-}
-
-test "equal shadows, whole ones and other decisions get no difference" with scenarios {
-  expect note_on(`if 1 / 3 * 2 == 2 / 3 {}`) == "0.6666666… == 0.6666666… is true"
-  expect note_on(`if 1 < 1.0001 {}`) == "1 < 1.0001 is true"
-  expect note_on("x = floor(1 - 1e-9)") == "the shadow is 0.9999999…"
-  expect note_on("int n = 1 + 1e-9") == "the shadow is 1.000000…"
 }
 
 test "a carriage return alone ends a line, and so a comment" with scenarios {
@@ -795,53 +556,6 @@ test "bounds check decisions, and only an unchecked one loses its int" with scen
         Lost shadows: 7 of 16 operations had none, but 4 of those had bounds of 100 digits
           line  times  why         source
              1  1      irrational  s = sqrt(2)
-
-        """,
-    }
-  })
-}
-
-test "a floor that bounds confirm gives no caution" with scenarios {
-  source = """
-    rates = [10, 20]
-    y = rates[floor(sqrt(2))]
-    print y
-    if 1 / 3 * 3 < 1 \{ y = 5 }
-    if 2 / 3 * 3 > 2 or 1 / 9 * 9 < 1 \{ y = 6 }
-    print y, rates
-
-    """
-  with_program(source, () => {
-    expect run_command("run p") == CommandResult {
-      stdout: """
-        7 digits, rounding half_even, shadows of up to 1,000 digits
-
-        Values
-          line  value     rounded  shadow  correct digits  caution
-             3  y         20       20      exact
-             6  y         6        6       exact           after a disagreement at line 4
-             6  rates[0]  10       10      exact           after a disagreement at line 4
-             6  rates[1]  20       20      exact           after a disagreement at line 4
-
-        Lines that added relative error, worst first
-          line  introduced  magnified  source
-             2  3.1e-7      0          y = rates[floor(sqrt(2))]
-                  worst: sqrt(2) = 1.414214, shadow lost, in [1.4142135623, 1.4142135624], correct digits exact → 6.5
-             5  2e-7        0          if 2 / 3 * 3 > 2 or 1 / 9 * 9 < 1 \{ y = 6 }
-                  worst: 1 / 9 = 0.1111111, shadow 0.11111111111…, correct digits exact → 7.0
-             4  1e-7        0          if 1 / 3 * 3 < 1 \{ y = 5 }
-                  worst: 1 / 3 = 0.3333333, shadow 0.33333333333…, correct digits exact → 7.0
-
-        Decisions: 2 agreed with the shadow, 2 disagreed, 0 unchecked
-          line  disagreed  unchecked  of  decision
-             4  1          0          1   1 / 3 * 3 < 1
-                  first on visit 1: 0.9999999 < 1 was true, but 1 < 1 is false
-             5  1          0          1   1 / 9 * 9 < 1
-                  first on visit 1: 0.9999999 < 1 was true, but 1 < 1 is false
-
-        Lost shadows: 1 of 24 operations had none, but 1 of those had bounds of 100 digits
-          line  times  why         source
-             2  1      irrational  y = rates[floor(sqrt(2))]
 
         """,
     }
