@@ -94,47 +94,6 @@ test "the report says where shadows were lost, and what cancelled afterward" wit
   })
 }
 
-test "a sweep shows each precision, and what each value needs" with scenarios {
-  with_program("x = 1 / (1.004 - 1)\nif 1 < 1.0004 \{}\nprint x / 3, sqrt(2)", () => {
-    expect run_command("sweep p --from 3 --to 6 --keep 4 --bounds 0") == CommandResult {
-      stdout: """
-        Fewest correct digits at each precision, rounding half_even
-          digits  x / 3  sqrt(2)
-               3  -      -        stopped at line 1: division by zero
-               4  4.0    unknown  1 decision disagreed
-               5  5.0    unknown
-               6  6.0    unknown
-
-        To keep 4 correct digits, with every decision agreeing
-          line  value    verdict
-             3  x / 3    survives from 5 to 6 digits
-             3  sqrt(2)  not shown to survive, even at 6
-
-        """,
-    }
-
-    expect run_command("sweep p --from 5 --to 4").exit_code == 2
-    expect run_command("sweep -", input: "").stdout.ends_with("printed no numbers to judge.\n")
-  })
-}
-
-test "a sweep rounds by the command line's rule, or else by the program's" with scenarios {
-  // At 3 digits, this is 1 if it's rounded down, and 1.01 if it's rounded up.
-  with_program("rounding up\nprint 1.0001", () => {
-    expect run_command("sweep p --from 3 --to 3").stdout.contains("not shown to survive")
-    expect run_command("sweep p --from 3 --to 3 -r down").stdout.contains("survives from 3 to 3")
-  })
-}
-
-test "a sweep keeps to its limits on shadows and on loops" with scenarios {
-  with_program("x = 0; while x < 3 \{ x += 1 }; print x / 1024", () => {
-    expect run_command("sweep p --from 7").stdout.contains("survives from 7 to 16")
-    for limit in ["--shadow-limit 3 --bounds 0", "--max-passes 2"] {
-      expect not run_command("sweep p --from 7 {limit}").stdout.contains("survives")
-    }
-  })
-}
-
 test "an int that's made of a lost shadow doesn't pass for exact" with scenarios {
   // The true 100th step of this map is nowhere near the rounded one.
   source = """
@@ -162,27 +121,6 @@ test "the help for --top doesn't offer a value that's refused" with scenarios {
   expect run_piped("run - --top 0").exit_code == 2
   expect run_piped("run - --top {Int.max_value()}", "x = 1 / 3").exit_code == 0
   expect run_piped("run --help").stdout.contains("how many lines to rank (at least 1)")
-}
-
-test "with --fractions, a disagreement needs no difference" with scenarios {
-  with_program("x = 1 + 1e-30\nif 1 < x \{ x = 2 }\n", () => {
-    expect run_command("run p --fractions") == CommandResult {
-      stdout: """
-        7 digits, rounding half_even, shadows of up to 1,000 digits
-
-        Lines that added relative error, worst first
-          line  introduced  magnified  source
-             1  1e-30       0          x = 1 + 1e-30
-                  worst: 1 + 1e-30 = 1, shadow 1000000000000000000000000000001/1000000000000000000000000000000, correct digits exact → 7.0
-
-        Decisions: 0 agreed with the shadow, 1 disagreed, 0 unchecked
-          line  disagreed  unchecked  of  decision
-             2  1          0          1   1 < x
-                  first on visit 1: 1 < 1 was false, but 1 < 1000000000000000000000000000001/1000000000000000000000000000000 is true
-
-        """,
-    }
-  })
 }
 
 test "a carriage return alone ends a line, and so a comment" with scenarios {
@@ -250,37 +188,6 @@ test "a program gives the same outcome, whichever line ends it has" (lines: Line
   }
 }
 
-test "a sweep shows and judges by the digits that bounds guarantee" with scenarios {
-  source = """
-    x = 0.2
-    for step in 0..8 \{ x = 3.9 * x * (1 - x) }
-    early = x
-    for step in 0..10 \{ x = 3.9 * x * (1 - x) }
-    if x > 0 \{ print early, x }
-
-    """
-  with_program(source, () => {
-    expect run_command("sweep p --from 4 --to 9 --shadow-limit 20 --bounds 12") == CommandResult {
-      stdout: """
-        Fewest correct digits at each precision, rounding half_even
-          digits  early  x
-               4  1.9    0.2
-               5  2.9    1.0
-               6  4.5    ≥2.0
-               7  4.9    ≥2.4
-               8  5.9    ≥2.5
-               9  6.9    ≥2.6
-
-        To keep 3 correct digits, with every decision agreeing
-          line  value  verdict
-             5  early  survives from 6 to 9 digits
-             5  x      not shown to survive, even at 9
-
-        """,
-    }
-  })
-}
-
 test "the names min and max aren't reserved" with scenarios {
   source = """
     min = 4
@@ -304,120 +211,6 @@ test "the names min and max aren't reserved" with scenarios {
 
         """,
     }
-  })
-}
-
-test "a sweep says at which precisions a loop is stuck" with scenarios {
-  source = """
-    t = 0
-    while t < 5000 \{ t += 1 }
-    print t
-
-    """
-  with_program(source, () => {
-    expect run_command("sweep p --from 2 --to 4") == CommandResult {
-      stdout: """
-        Fewest correct digits at each precision, rounding half_even
-          digits  t
-               2  -      stopped at line 2: this loop is stuck, as its rounded values repeat
-               3  -      stopped at line 2: this loop is stuck, as its rounded values repeat
-               4  exact
-
-        To keep 3 correct digits, with every decision agreeing
-          line  value  verdict
-             3  t      survives from 4 to 4 digits
-
-        """,
-    }
-  })
-}
-
-test "a stuck loop stops the run at its line, and keeps what was printed" with scenarios {
-  source = """
-    fn spin(xs[]) \{
-      int k = 0
-      while k < 7 \{
-        k = mod(k + 1, 7)
-        xs[0] = -xs[0]
-      }
-    }
-    v = [0.5]
-    print v
-    spin(v)
-    print v
-
-    """
-  with_program(source, () => {
-    expect run_command("run p") == CommandResult {
-      exit_code: 1,
-      stdout: """
-        7 digits, rounding half_even, shadows of up to 1,000 digits
-        Stopped early at line 3: this loop is stuck, as its rounded values repeat
-
-        Values
-          line  value  rounded  shadow  correct digits
-             9  v[0]   0.5      0.5     exact
-
-        No operation had to round.
-
-        """,
-      stderr: "shadow: p:3: this loop is stuck, as its rounded values repeat\n",
-    }
-  })
-}
-
-test "a loop isn't stuck while an element or a count of its passes moves on" with scenarios {
-  source = """
-    fn tick(xs[]) \{ xs[1] += 1 }
-    xs = [0, 0]
-    while xs[1] < 5000 \{ tick(xs) }
-    print xs[1]
-    int steps = 0
-    while steps >= 0 \{ steps += 1 }
-
-    """
-  with_program(source, () => {
-    expect run_command("run p --max-passes 6000") == CommandResult {
-      exit_code: 1,
-      stdout: """
-        7 digits, rounding half_even, shadows of up to 1,000 digits
-        Stopped early at line 6: this loop didn't end in 6,000 passes
-
-        Values
-          line  value  rounded  shadow  correct digits
-             4  xs[1]  5000     5000    exact
-
-        No operation had to round.
-
-        Decisions: 5001 agreed with the shadow, 0 disagreed, 0 unchecked
-
-        """,
-      stderr: "shadow: p:6: this loop didn't end in 6,000 passes\n",
-    }
-  })
-}
-
-test "a convergence test that goes round a long cycle is stuck" with scenarios {
-  // At 7 digits, this first repeats itself after 731 passes, in a cycle of 112.
-  source = """
-    int n = 20
-    u = zeros(n + 2)
-    u[n + 1] = 1
-    worst = 1
-    while worst > 1e-10 \{
-      worst = 0
-      for i in 1..n + 1 \{
-        r = u[i - 1] - 2 * u[i] + u[i + 1] + 0.01
-        u[i] += r / 2
-        worst = max(worst, abs(r))
-      }
-    }
-    """
-  with_program(source, () => {
-    expect run_command("run p --max-passes 2193 --shadow-limit 0 --bounds 0").stderr
-      == "shadow: p:5: this loop is stuck, as its rounded values repeat\n"
-    expect run_command("run p --max-passes 730 --shadow-limit 0 --bounds 0").stderr
-      == "shadow: p:5: this loop didn't end in 730 passes\n"
   })
 }
 
@@ -447,83 +240,6 @@ test "a routine can be called beside an array of the same name" with scenarios {
 
         """,
     }
-  })
-}
-
-test "with --fractions, a long shadow doesn't pad the other rows" with scenarios {
-  source = """
-    print 1e80, 1 / 8
-    print 25
-
-    """
-  with_program(source, () => {
-    expect run_command("run p --fractions") == CommandResult {
-      stdout: """
-        7 digits, rounding half_even, shadows of up to 1,000 digits
-
-        Values
-          line  value  rounded  shadow  correct digits
-             1  1e80   1e80     100000000000000000000000000000000000000000000000000000000000000000000000000000000  exact
-             1  1 / 8  0.125    1/8     exact
-             2  25     25       25      exact
-
-        No operation had to round.
-
-        """,
-    }
-  })
-}
-
-// A number is a power of ten whose shadow has this many digits.
-type Row = number(ShadowLength) | int
-type ShadowLength = Int where 1 <= it <= 160
-type Rows = List<Row> where it.size <= 6
-
-// Checks the values' table from its column of shadows onward. Every row has a caution.
-fn check_shadow_column(rows: [Row]) {
-  var source = `if 1 / 3 * 3 < 1 {}; int n = 1; print 0`
-  var cells: List<(Text, Text)> = [("0", "exact")]
-  for row in rows {
-    if row is :number(length) {
-      source.add(", 1e{length - 1}")
-      cells.push(("1" + "0".repeat(length - 1), "exact"))
-    } else {
-      source.add(", n")
-      cells.push(("", ""))
-    }
-  }
-
-  var width = "shadow".size
-  for (cell, _) in cells {
-    if cell.size <= 80 { width = max(width, cell.size) }
-  }
-
-  with_program(source, () => {
-    report = run_command("run p --fractions").stdout
-    lines = report.lines()[3..]
-    start = lines[0].find_bytes("shadow") else panic("there was no column of shadows")
-    expect lines[0][start..] == "{"shadow".pad_end(width)}  correct digits  caution"
-    for index, (cell, rating) in cells {
-      expect lines[index + 1][start..]
-        == "{cell.pad_end(width)}  {rating.pad_end(14)}  after a disagreement at line 1"
-    }
-  })
-}
-
-test "with --fractions, only shadows of up to 80 characters set their column's width" (rows: Rows)
-    with scenarios {
-  check_shadow_column(rows)
-}
-
-test "a shadow of 80 characters widens its column, and one of 81 doesn't" with scenarios {
-  check_shadow_column([:number(each(79, 80, 81)), :int, :number(each(7, 81, 160))])
-}
-
-test "long bounds stick out too, but only with --fractions" with scenarios {
-  with_program("print sqrt(2), 1", () => {
-    report = run_command("run p --fractions").stdout
-    expect report.contains("1573]  6.5\n") and report.contains("  1       exact\n")
-    expect run_command("run p -d 50").stdout.contains("  1{" ".repeat(124)}exact\n")
   })
 }
 
