@@ -42,17 +42,19 @@ test "the lost shadows say how many had bounds, if any did" with scenarios {
   })
 }
 
-test "bounds let a cancellation after a root be rated and ranked" with scenarios {
-  source = """
-    digits 6
-    b = 200
-    root = sqrt(b * b - 4)
-    school = (b - root) / 2
-    stable = 2 / (b + root)
-    print school, stable
+// Both formulas give the small root of x^2 - 200x + 1, and the first has a cancellation.
+const quadratic = """
+  digits 6
+  b = 200
+  root = sqrt(b * b - 4)
+  school = (b - root) / 2
+  stable = 2 / (b + root)
+  print school, stable
 
-    """
-  with_program(source, () => {
+  """
+
+test "bounds let a cancellation after a root be rated and ranked" with scenarios {
+  with_program(quadratic, () => {
     expect run_command("run p") == CommandResult {
       stdout: """
         6 digits, rounding half_even, shadows of up to 1,000 digits
@@ -81,16 +83,7 @@ test "bounds let a cancellation after a root be rated and ranked" with scenarios
 }
 
 test "with --bounds 0, a lost shadow has none" with scenarios {
-  source = """
-    digits 6
-    b = 200
-    root = sqrt(b * b - 4)
-    school = (b - root) / 2
-    stable = 2 / (b + root)
-    print school, stable
-
-    """
-  with_program(source, () => {
+  with_program(quadratic, () => {
     expect run_command("run p --bounds 0") == CommandResult {
       stdout: """
         6 digits, rounding half_even, shadows of up to 1,000 digits

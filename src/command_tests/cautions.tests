@@ -71,18 +71,20 @@ test "each item of a print comes after the decisions in its own expression" with
   })
 }
 
+// Only bounds can check line 2's decision. Lines 4 and 5 each have one that disagrees.
+const indexed_by_a_root = """
+  rates = [10, 20]
+  y = rates[floor(sqrt(2))]
+  print y
+  if 1 / 3 * 3 < 1 \{ y = 5 }
+  if 2 / 3 * 3 > 2 or 1 / 9 * 9 < 1 \{ y = 6 }
+  print y, rates
+
+  """
+
 test "a caution names the first disagreement, or until then the first unchecked decision"
     with scenarios {
-  source = """
-    rates = [10, 20]
-    y = rates[floor(sqrt(2))]
-    print y
-    if 1 / 3 * 3 < 1 \{ y = 5 }
-    if 2 / 3 * 3 > 2 or 1 / 9 * 9 < 1 \{ y = 6 }
-    print y, rates
-
-    """
-  with_program(source, () => {
+  with_program(indexed_by_a_root, () => {
     expect run_command("run p --bounds 0") == CommandResult {
       stdout: """
         7 digits, rounding half_even, shadows of up to 1,000 digits
@@ -122,16 +124,7 @@ test "a caution names the first disagreement, or until then the first unchecked 
 }
 
 test "a floor that bounds confirm gives no caution" with scenarios {
-  source = """
-    rates = [10, 20]
-    y = rates[floor(sqrt(2))]
-    print y
-    if 1 / 3 * 3 < 1 \{ y = 5 }
-    if 2 / 3 * 3 > 2 or 1 / 9 * 9 < 1 \{ y = 6 }
-    print y, rates
-
-    """
-  with_program(source, () => {
+  with_program(indexed_by_a_root, () => {
     expect run_command("run p") == CommandResult {
       stdout: """
         7 digits, rounding half_even, shadows of up to 1,000 digits

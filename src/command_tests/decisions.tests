@@ -51,8 +51,11 @@ test "a disagreement between shadows that look alike says how far apart they are
   })
 }
 
+// The rounded numbers tie, and the shadows differ only in their 31st digit.
+pub const near_tie = "x = 1 + 1e-30\nif 1 < x \{ x = 2 }\n"
+
 test "the difference is given even if only one shadow is cut short" with scenarios {
-  with_program("x = 1 + 1e-30\nif 1 < x \{ x = 2 }\n", () => {
+  with_program(near_tie, () => {
     expect run_command("run p") == CommandResult {
       stdout: """
         7 digits, rounding half_even, shadows of up to 1,000 digits

@@ -1,9 +1,10 @@
 // What --fractions changes in a report.
 import server/scenarios { CommandResult, run_command }
 import /src/main { with_program }
+import ./decisions { near_tie }
 
 test "with --fractions, a disagreement needs no difference" with scenarios {
-  with_program("x = 1 + 1e-30\nif 1 < x \{ x = 2 }\n", () => {
+  with_program(near_tie, () => {
     expect run_command("run p --fractions") == CommandResult {
       stdout: """
         7 digits, rounding half_even, shadows of up to 1,000 digits

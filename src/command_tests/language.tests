@@ -33,8 +33,7 @@ test "a routine can be called beside an array of the same name" with scenarios {
     fn mean(xs[]) \{ return (xs[0] + xs[1]) / 2 }
     mean = [0, 4]
     y = mean([1, 2])
-    int n = min(3, 5)
-    print y, mean(mean), mean, n
+    print y, mean(mean), mean
 
     """
   with_program(source, () => {
@@ -44,11 +43,10 @@ test "a routine can be called beside an array of the same name" with scenarios {
 
         Values
           line  value       rounded  shadow  correct digits
-             5  y           1.5      1.5     exact
-             5  mean(mean)  2        2       exact
-             5  mean[0]     0        0       exact
-             5  mean[1]     4        4       exact
-             5  n           3
+             4  y           1.5      1.5     exact
+             4  mean(mean)  2        2       exact
+             4  mean[0]     0        0       exact
+             4  mean[1]     4        4       exact
 
         No operation had to round.
 

@@ -103,6 +103,21 @@ test "min and max of two ints are ints, and an int beside a number is rounded" w
   })
 }
 
+test "the min of two literals is an int where one is needed" with scenarios {
+  expect run_piped("run -", "int n = min(3, 5)\nprint n") == CommandResult {
+    stdout: """
+      7 digits, rounding half_even, shadows of up to 1,000 digits
+
+      Values
+        line  value  rounded  shadow  correct digits
+           2  n      3
+
+      No operation had to round.
+
+      """,
+  }
+}
+
 test "min and max keep bounds, and aren't counted as operations" with scenarios {
   source = """
     s = sqrt(2)
