@@ -1,5 +1,4 @@
-import ./notation
-import ./samples { computed, number, scaled, setup }
+import ./samples { between, computed, number, scaled, setup }
 
 test "correct digits are counted from the relative error" {
   expect "{of(number("0.125"), 3)}" == "exact"
@@ -17,8 +16,7 @@ test "without a shadow, even a right answer is unknown" {
 
 // Rates a literal that's stored at 3 digits.
 fn rating(literal: Str, rule: Round) -> Text {
-  parsed = notation.parse(literal) else panic("a bad literal")
-  "{of(value.convert(parsed, setup(rule: rule, limit: 100), 1).value, 3)}"
+  "{of(value.convert(scaled(literal), setup(rule: rule, limit: 100), 1).value, 3)}"
 }
 
 test "an error that's just above a power of ten costs that digit" {
@@ -44,7 +42,7 @@ test "an operation's operands are rated by the worse one" {
 
 // Rates a number at 3 digits, against these bounds.
 fn rating_within(low: Str, rounded: Str, high: Str) -> Text {
-  "{within(Bounds { low: scaled(low), high: scaled(high) }, scaled(rounded), 3)}"
+  "{within(between(low, high), scaled(rounded), 3)}"
 }
 
 test "bounds are rated by their worst value, and marked if another would rate higher" {

@@ -1,4 +1,5 @@
-fn scaled(coefficient: Int, exponent: Int) -> Scaled {
+// Returns coefficient * 10^exponent, in just that spelling.
+fn from_parts(coefficient: Int, exponent: Int) -> Scaled {
   Scaled { coefficient: Integer.from_int(coefficient), exponent }
 }
 
@@ -10,19 +11,21 @@ fn spelled(outcome: Rounding?) -> Text {
 const three_digits = Format { digits: 3, rule: :half_even }
 
 test "the four operations round their exact results" {
-  expect spelled(apply(:add, scaled(100, 0), scaled(15, -1), three_digits)) == "102e0"
-  expect spelled(apply(:subtract, scaled(100, 0), scaled(999, -1), three_digits)) == "100e-3"
-  expect spelled(apply(:multiply, scaled(-123, 0), scaled(456, 2), three_digits)) == "-561e4"
-  expect spelled(apply(:divide, scaled(2, 0), scaled(-3, 0), three_digits)) == "-667e-3"
-  expect spelled(apply(:divide, scaled(2, 0), scaled(0, 0), three_digits)) == "none"
+  expect spelled(apply(:add, from_parts(100, 0), from_parts(15, -1), three_digits)) == "102e0"
+  expect spelled(apply(:subtract, from_parts(100, 0), from_parts(999, -1), three_digits))
+    == "100e-3"
+  expect spelled(apply(:multiply, from_parts(-123, 0), from_parts(456, 2), three_digits))
+    == "-561e4"
+  expect spelled(apply(:divide, from_parts(2, 0), from_parts(-3, 0), three_digits)) == "-667e-3"
+  expect spelled(apply(:divide, from_parts(2, 0), from_parts(0, 0), three_digits)) == "none"
 }
 
 test "an addend that's a billion places down still steers a directed rule" {
-  (one, speck) = (scaled(1, 0), scaled(1, -1_000_000_000))
+  (one, speck) = (from_parts(1, 0), from_parts(1, -1_000_000_000))
   expect spelled(apply(:add, one, speck, three_digits)) == "100e-2"
   expect spelled(apply(:add, speck, one, Format { digits: 3, rule: :up })) == "101e-2"
   expect spelled(apply(:subtract, one, speck, Format { digits: 3, rule: :down })) == "999e-3"
-  expect spelled(apply(:add, scaled(0, 0), speck, three_digits)) == "100e-1000000002"
+  expect spelled(apply(:add, from_parts(0, 0), speck, three_digits)) == "100e-1000000002"
 }
 
 test "a far sum and its error match the sum written out in full" (
@@ -32,23 +35,23 @@ test "a far sum and its error match the sum written out in full" (
 ) {
   format = Format { digits: 3, rule }
   in_full = append_zeros(Integer.from_int(high), 400).add_int(low)
-  expect add(scaled(high, 400), scaled(low, 0), format)
+  expect add(from_parts(high, 400), from_parts(low, 0), format)
     == convert(Scaled { coefficient: in_full, exponent: 0 }, format)
 }
 
 test "a square root is rounded once" {
-  expect spelled(sqrt(scaled(2, 0), three_digits)) == "141e-2"
-  expect spelled(sqrt(scaled(2, -1), three_digits)) == "447e-3"
-  expect spelled(sqrt(scaled(0, 0), three_digits)) == "0e0"
-  expect spelled(sqrt(scaled(-1, 0), three_digits)) == "none"
+  expect spelled(sqrt(from_parts(2, 0), three_digits)) == "141e-2"
+  expect spelled(sqrt(from_parts(2, -1), three_digits)) == "447e-3"
+  expect spelled(sqrt(from_parts(0, 0), three_digits)) == "0e0"
+  expect spelled(sqrt(from_parts(-1, 0), three_digits)) == "none"
 
   // The root of 1.5625 is exactly 1.25, which is a tie.
-  expect spelled(sqrt(scaled(15_625, -4), Format { digits: 2, rule: :half_even })) == "12e-1"
-  expect spelled(sqrt(scaled(15_626, -4), Format { digits: 2, rule: :half_even })) == "13e-1"
+  expect spelled(sqrt(from_parts(15_625, -4), Format { digits: 2, rule: :half_even })) == "12e-1"
+  expect spelled(sqrt(from_parts(15_626, -4), Format { digits: 2, rule: :half_even })) == "13e-1"
 }
 
 test "a root rounded down and up brackets the true one" (coefficient: u32, exponent: i8) {
-  number = scaled(coefficient, exponent)
+  number = from_parts(coefficient, exponent)
   below = (sqrt(number, Format { digits: 3, rule: :down }) else panic("no root")).number
   above = (sqrt(number, Format { digits: 3, rule: :up }) else panic("no root")).number
   expect compare(squared(below), number) <= 0
@@ -61,24 +64,24 @@ fn squared(number: Scaled) -> Scaled {
 }
 
 test "numbers are compared by value" {
-  expect compare(scaled(1000, 0), scaled(100, 1)) == 0
-  expect compare(scaled(-1, 999_999), scaled(1, -999_999)) == -1
-  expect compare(scaled(1, -999_999), scaled(0, 0)) == 1
+  expect compare(from_parts(1000, 0), from_parts(100, 1)) == 0
+  expect compare(from_parts(-1, 999_999), from_parts(1, -999_999)) == -1
+  expect compare(from_parts(1, -999_999), from_parts(0, 0)) == 1
 }
 
 test "floor goes down, and knows what doesn't fit" {
-  expect floor(scaled(-25, -1)) == -3
-  expect floor(scaled(25, 2)) == 2500
-  expect floor(scaled(999, -999_999)) == 0
-  expect floor(scaled(-1, -999_999)) == -1
-  expect floor(scaled(9, 18)) == 9_000_000_000_000_000_000
-  expect floor(scaled(1, each(19, 999_999))) is none
+  expect floor(from_parts(-25, -1)) == -3
+  expect floor(from_parts(25, 2)) == 2500
+  expect floor(from_parts(999, -999_999)) == 0
+  expect floor(from_parts(-1, -999_999)) == -1
+  expect floor(from_parts(9, 18)) == 9_000_000_000_000_000_000
+  expect floor(from_parts(1, each(19, 999_999))) is none
 }
 
 test "a root that's barely off a tie or a digit goes to the right side" {
   // These are the squares of 1.25 and 1.2, with a 1 added or taken away in the 60th place.
   nudge = each(-1, 1)
-  (tie, digit) = (scaled(15_625, -4), scaled(14_400, -4))
+  (tie, digit) = (from_parts(15_625, -4), from_parts(14_400, -4))
   nearest = Format { digits: 2, rule: each(:half_even, :half_up, :half_down) }
   expect spelled(sqrt(nudged(tie, nudge), nearest)) == if nudge < 0 { "12e-1" } else { "13e-1" }
   expect spelled(sqrt(nudged(digit, nudge), Format { digits: 2, rule: :up }))

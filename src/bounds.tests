@@ -1,8 +1,6 @@
 import big { Integer }
 import ./notation
-import ./samples { scaled }
-
-fn between(low: Str, high: Str) -> Bounds { Bounds { low: scaled(low), high: scaled(high) } }
+import ./samples { between, scaled }
 
 fn spelled(found: Bounds?) -> Text {
   some(bounds) = found else return "none"

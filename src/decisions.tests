@@ -1,4 +1,4 @@
-import ./samples { number, scaled, setup }
+import ./samples { between, number, setup }
 
 const site = Site { id: 1, line: 1, text: "a < b" }
 
@@ -67,8 +67,6 @@ test "each place keeps its own counts, and the totals have them all" {
     Counts { disagreed: 1 },
   ]
 }
-
-fn between(low: Str, high: Str) -> Bounds { Bounds { low: scaled(low), high: scaled(high) } }
 
 test "bounds settle a comparison just if all the values within them give one answer" {
   (relation, answer) = (each(Relation.all), each(false, true))

@@ -1,5 +1,6 @@
 // Helpers that several modules' tests share.
 import ./arithmetic { Operator }
+import ./bounds { Bounds }
 import ./notation
 import ./rounding { Digits, Format, Precision, Scaled }
 import ./shadow { Limit }
@@ -20,10 +21,10 @@ pub fn scaled(text: Str) -> Scaled {
   if text.starts_with("-") { arithmetic.negated(size) } else { size }
 }
 
-// These work at 3 digits, with shadows of up to 20.
-pub fn number(literal: Str) -> Value {
-  value.convert(notation.parse(literal) else panic("a bad literal"), setup(), 1).value
-}
+pub fn between(low: Str, high: Str) -> Bounds { Bounds { low: scaled(low), high: scaled(high) } }
+
+// These work at 3 digits, with shadows of up to 20 and no bounds.
+pub fn number(literal: Str) -> Value { value.convert(scaled(literal), setup(), 1).value }
 
 pub fn computed(a: Value, operator: Operator, b: Value) -> Value {
   value.apply(operator, a, b, setup(), 1).value

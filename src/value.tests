@@ -1,5 +1,5 @@
 import ./notation
-import ./samples { computed, number, scaled, setup }
+import ./samples { between, computed, number, scaled, setup }
 
 test "a value is computed both ways" {
   third = computed(number("1"), :divide, number("3"))
@@ -35,7 +35,7 @@ test "the error of wildly different numbers is 1" {
 }
 
 test "an error is at its extremes at the bounds, or is 0 between them" {
-  kept = Bounds { low: scaled("8e900"), high: scaled("10e900") }
+  kept = between("8e900", "10e900")
   expect error_within(kept, scaled("4e900")) == ErrorRange { least: 0.5, greatest: 0.6 }
   expect error_within(kept, scaled("16e900")) == ErrorRange { least: 0.375, greatest: 0.5 }
   expect error_within(kept, scaled("9.6e900")) == ErrorRange { least: 0.0, greatest: 1.0 / 6.0 }
