@@ -20,6 +20,22 @@ from programs import random_program, source_of
 
 RULES = ["half_even", "half_up", "half_down", "up", "down", "ceiling", "floor"]
 
+DECISION_CASES = {f"{kind} {verdict}" for kind in ["compare", "floor", "int"]
+                  for verdict in ["agreed", "disagreed", "unchecked"]}
+
+# The random programs have to reach each of these, or the comparison would show little.
+CASES_WITHOUT_BOUNDS = DECISION_CASES | {
+    "finished", "stopped",
+    "too large", "irrational", "undefined",
+    "no caution", "after a disagreement", "after an unchecked decision",
+    "magnified", "cancellation",
+    "note with 1 numbers", "note with 2 numbers", "note with 3 numbers",
+    "exact extreme from chosen", "exact extreme from other",
+    "lost extreme from chosen", "lost extreme from other",
+    "always survives", "later survives", "never survives",
+}
+LEAST_TIMES_REACHED = 20
+
 
 def shadow_command(command, source, options, max_passes=MAX_PASSES):
     arguments = [os.environ["PROGRAM"], command, "-", f"--max-passes={max_passes}", *options.split()]
@@ -195,7 +211,7 @@ def check_runs(program, source, choose_bounds, seen):
         if any(charge.magnified and first_loss(charge.result)
                for each in run.charges.values() for charge in each):
             kinds.add("bounded and magnified")
-        seen.update(kinds | run.choices)
+        seen.update(kinds | run.shadow_cases)
 
     for items in zip(*printed):
         check_enclosure(items, source, seen)
@@ -258,7 +274,7 @@ def check_sweep(program, source, bound_digits, seen):
                  for _, verdict in verdicts})
 
 
-def check_programs(choose_bounds, kinds_of_case):
+def check_programs(choose_bounds, expected_cases):
     random.seed(1)
     seen = Counter()
     for _ in range(1000):
@@ -266,8 +282,10 @@ def check_programs(choose_bounds, kinds_of_case):
         source = source_of(program)
         check_runs(program, source, choose_bounds, seen)
         check_sweep(program, source, choose_bounds(), seen)
-    assert len(seen) == kinds_of_case and min(seen.values()) >= 20, f"the programs were too tame: {seen}"
+    assert set(seen) <= expected_cases, f"these cases weren't expected: {set(seen) - expected_cases}"
+    rare = {case: seen[case] for case in expected_cases if seen[case] < LEAST_TIMES_REACHED}
+    assert not rare, f"the programs were too tame: {rare}"
 
 
 if __name__ == "__main__":
-    check_programs(lambda: 0, kinds_of_case=29)
+    check_programs(lambda: 0, CASES_WITHOUT_BOUNDS)

@@ -33,4 +33,4 @@ def check_loop(program, source):
 random.seed(1)
 programs = [random_program(is_endless=True) for _ in range(200)]
 seen = Counter(check_loop(program, source_of(program)) for program in programs)
-assert len(seen) == 3 and min(seen.values()) >= 10, f"the programs were too tame: {seen}"
+assert all(seen[kind] >= 10 for kind in ["stuck", "moving on", "stopped"]), f"too tame: {seen}"

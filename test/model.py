@@ -153,9 +153,9 @@ class Run:
 
     `printed` pairs each print statement with an item, and `cautions` has a text or None for each of
     those. `verdicts` has a list for each decision, and `charges` one for each line that added
-    error. `history` has every Decision, in the order of time. `choices` has the kinds of shadow that
-    min and max gave, and says if a square's lower bound was raised. A stuck loop is stopped at its
-    first repeat, though the tool may take longer.
+    error. `history` has every Decision, in the order of time. `shadow_cases` names the rules for
+    the shadows of min, max and squares that the run reached, so that a script can check that each
+    was tried. A stuck loop is stopped at its first repeat, though the tool may take longer.
     """
 
     def __init__(self, program, digits, rule, limit, bound_digits, max_passes=MAX_PASSES):
@@ -164,7 +164,7 @@ class Run:
         self.variables, self.literals = {"xs": []}, {}
         self.printed, self.verdicts, self.stop_line = [], defaultdict(list), None
         self.max_passes, self.is_stuck = max_passes, False
-        self.cautions, self.history, self.choices = [], [], set()
+        self.cautions, self.history, self.shadow_cases = [], [], set()
         self.charges, self.losses, self.operations, self.without_shadow = {}, Counter(), 0, 0
         try:
             self.block(program)
@@ -240,7 +240,7 @@ class Run:
                 return None
             corners = [OPERATORS[symbol](x, y) for x in left for y in right]
             if is_square and min(corners) < 0:
-                self.choices.add("square raised to 0")
+                self.shadow_cases.add("square raised to 0")
                 return [max(corner, Decimal(0)) for corner in corners]
             return corners
 
@@ -307,7 +307,7 @@ class Run:
 
         kind = "lost" if is_unknown(a, b) else "bounded" if first_loss(a, b) else "exact"
         source = "chosen" if shadow is chosen.shadow else "other" if shadow is other.shadow else "both"
-        self.choices.add(f"{kind} extreme from {source}")
+        self.shadow_cases.add(f"{kind} extreme from {source}")
         return Value(chosen.rounded, shadow)
 
     def candidates(self, values):
