@@ -49,3 +49,32 @@ test "the help for --top doesn't offer a value that's refused" with scenarios {
   expect run_piped("run - --top {Int.max_value()}", "x = 1 / 3").exit_code == 0
   expect run_piped("run --help").stdout.contains("how many lines to rank (at least 1)")
 }
+
+test "the help lists each command's options in order" with scenarios {
+  expect run_piped("run --help").stdout == """
+    usage: shadow run [options] FILE
+    run it once, and show where its digits went
+      -d, --digits N       significant decimal digits, in place of the program's own or 7
+      -r, --rounding RULE  half_even (the usual), half_up, half_down, up, down, ceiling or floor
+      --shadow-limit N     most digits in a shadow's numerator or denominator (1000 by default)
+      --bounds B           significant digits in a lost shadow's bounds, or 0 for none (100 by default)
+      --max-passes N       most times that a while loop may go around (at least 0) (1000000 by default)
+      --top N              how many lines to rank (at least 1) (10 by default)
+      --fractions          show shadows and bounds in full
+      -h, --help
+
+    """
+  expect run_piped("sweep --help").stdout == """
+    usage: shadow sweep [options] FILE
+    find how few digits each printed value needs
+      --from N             the lowest precision to try (2 by default)
+      --to N               the highest precision to try (16 by default)
+      -k, --keep N         the correct digits that a value has to keep (3 by default)
+      -r, --rounding RULE  half_even (the usual), half_up, half_down, up, down, ceiling or floor
+      --shadow-limit N     most digits in a shadow's numerator or denominator (1000 by default)
+      --bounds B           significant digits in a lost shadow's bounds, or 0 for none (100 by default)
+      --max-passes N       most times that a while loop may go around (at least 0) (1000000 by default)
+      -h, --help
+
+    """
+}

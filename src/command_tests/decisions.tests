@@ -94,3 +94,33 @@ test "equal shadows, whole ones and other decisions get no difference" with scen
   expect note_on("x = floor(1 - 1e-9)") == "the shadow is 0.9999999…"
   expect note_on("int n = 1 + 1e-9") == "the shadow is 1.000000…"
 }
+
+test "a number that's used as an int is counted as a decision, unless it stops the run"
+    with scenarios {
+  source = """
+    xs = [1, 2]
+    if xs[0] < 2 \{ print xs[2 / 2] }
+    print xs[1 / 3 * 3]
+
+    """
+  expect run_piped("run -", source) == CommandResult {
+    exit_code: 1,
+    stdout: """
+      7 digits, rounding half_even, shadows of up to 1,000 digits
+      Stopped early at line 3: 0.9999999 can't be made an int
+
+      Values
+        line  value      rounded  shadow  correct digits
+           2  xs[2 / 2]  2        2       exact
+
+      Lines that added relative error, worst first
+        line  introduced  magnified  source
+           3  1e-7        0          print xs[1 / 3 * 3]
+                worst: 1 / 3 = 0.3333333, shadow 0.33333333333…, correct digits exact → 7.0
+
+      Decisions: 2 agreed with the shadow, 0 disagreed, 0 unchecked
+
+      """,
+    stderr: "shadow: -:3: 0.9999999 can't be made an int\n",
+  }
+}

@@ -1,6 +1,6 @@
 // What --fractions changes in a report.
 import server/scenarios { CommandResult, run_command }
-import /src/main { with_program }
+import /src/main { run_piped, with_program }
 import ./decisions { near_tie }
 
 test "with --fractions, a disagreement needs no difference" with scenarios {
@@ -99,4 +99,45 @@ test "long bounds stick out too, but only with --fractions" with scenarios {
     expect report.contains("1573]  6.5\n") and report.contains("  1       exact\n")
     expect run_command("run p -d 50").stdout.contains("  1{" ".repeat(124)}exact\n")
   })
+}
+
+test "long shadows stick out of their column beside ints and cautions" with scenarios {
+  source = """
+    int n = 7
+    print 1e80, n
+    int k = floor(1 / 3 * 3)
+    print k, 1e81, sqrt(2), 2 / 3
+
+    """
+  expect run_piped("run - --fractions --bounds 5", source) == CommandResult {
+    stdout: """
+      7 digits, rounding half_even, shadows of up to 1,000 digits
+
+      Values
+        line  value    rounded    shadow                     correct digits  caution
+           2  1e80     1e80       100000000000000000000000000000000000000000000000000000000000000000000000000000000  exact
+           2  n        7
+           4  k        0                                                     after a disagreement at line 3
+           4  1e81     1e81       1000000000000000000000000000000000000000000000000000000000000000000000000000000000  exact           after a disagreement at line 3
+           4  sqrt(2)  1.414214   lost, in [1.4142, 1.4143]  ≥4.2            after a disagreement at line 3
+           4  2 / 3    0.6666667  2/3                        7.0             after a disagreement at line 3
+
+      Lines that added relative error, worst first
+        line  introduced  magnified  source
+           4  3.6e-7      0          print k, 1e81, sqrt(2), 2 / 3
+                worst: sqrt(2) = 1.414214, shadow lost, in [1.4142, 1.4143], correct digits exact → ≥4.2
+           3  1e-7        0          int k = floor(1 / 3 * 3)
+                worst: 1 / 3 = 0.3333333, shadow 1/3, correct digits exact → 7.0
+
+      Decisions: 0 agreed with the shadow, 1 disagreed, 0 unchecked
+        line  disagreed  unchecked  of  decision
+           3  1          0          1   floor(1 / 3 * 3)
+                first on visit 1: floor(0.9999999) was 0, but the shadow is 1
+
+      Lost shadows: 1 of 12 operations had none, but 1 of those had bounds of 5 digits
+        line  times  why         source
+           4  1      irrational  print k, 1e81, sqrt(2), 2 / 3
+
+      """,
+  }
 }

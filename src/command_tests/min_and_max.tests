@@ -207,3 +207,40 @@ test "a third operand or a whole array is a mistake in min or max" with scenario
   expect run_piped("run -", "xs = [1, 2]\nprint min(xs, 1)\n")
     == CommandResult { exit_code: 1, stderr: "shadow: -:2:13: expected `[`, but found `,`\n" }
 }
+
+test "a wrong choice and a choice between bounds both show in the shadow" with scenarios {
+  source = """
+    print max(0, 1 + 1e-9 - 1)
+    s = sqrt(2)
+    print max(s, 3), min(2, s * s)
+    int n = min(3, 5)
+    print n
+
+    """
+  expect run_piped("run -", source) == CommandResult {
+    stdout: """
+      7 digits, rounding half_even, shadows of up to 1,000 digits
+
+      Values
+        line  value                 rounded  shadow                      correct digits
+           1  max(0, 1 + 1e-9 - 1)  0        1e-9                        0.0
+           3  max(s, 3)             3        3                           exact
+           3  min(2, s * s)         2        lost, in [1.9999999999, 2]  ≥7.0
+           5  n                     3
+
+      Lines that added relative error, worst first
+        line  introduced  magnified  source
+           1  1e-9        1          print max(0, 1 + 1e-9 - 1)
+                worst: 1 - 1 = 0, shadow 1e-9, correct digits 7.0 → 0.0
+           2  3.1e-7      0          s = sqrt(2)
+                worst: sqrt(2) = 1.414214, shadow lost, in [1.4142135623, 1.4142135624], correct digits exact → 6.5
+           3  1.2e-7      7.2e-8     print max(s, 3), min(2, s * s)
+                worst: 1.414214 * 1.414214 = 2.000001, shadow lost, in [1.9999999999, 2.0000000001], correct digits 6.5 → 6.3
+
+      Lost shadows: 2 of 11 operations had none, but 2 of those had bounds of 100 digits
+        line  times  why         source
+           2  1      irrational  s = sqrt(2)
+
+      """,
+  }
+}

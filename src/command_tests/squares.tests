@@ -1,6 +1,6 @@
 // The bounds of a product whose sides are written alike.
 import server/scenarios { CommandResult, run_command }
-import /src/main { with_program }
+import /src/main { run_piped, with_program }
 
 test "the bounds of a square don't go below 0, though those of other products may" with scenarios {
   source = """
@@ -71,4 +71,42 @@ test "a check of a residual's norm can survive a sweep" with scenarios {
         """,
     }
   })
+}
+
+test "elements make a square, but unlike brackets, calls and updates don't" with scenarios {
+  source = """
+    fn same(a) \{ return a }
+    x = sqrt(2)
+    r = x * x - 2
+    xs = [r]
+    print xs[0] * xs[0], (r) * r, same(r) * same(r), abs(2 * r * r)
+    r *= r
+    print r
+
+    """
+  expect run_piped("run - --bounds 10", source) == CommandResult {
+    stdout: """
+      7 digits, rounding half_even, shadows of up to 1,000 digits
+
+      Values
+        line  value              rounded  shadow                    correct digits
+           5  xs[0] * xs[0]      1e-12    lost, in [0, 4e-18]       0.0
+           5  (r) * r            1e-12    lost, in [-4e-18, 4e-18]  0.0
+           5  same(r) * same(r)  1e-12    lost, in [-4e-18, 4e-18]  0.0
+           5  abs(2 * r * r)     2e-12    lost, in [0, 8e-18]       0.0
+           7  r                  1e-12    lost, in [-4e-18, 4e-18]  0.0
+
+      Lines that added relative error, worst first
+        line  introduced  magnified  source
+           3  1.2e-7      1          r = x * x - 2
+                worst: 2.000001 - 2 = 1e-6, shadow lost, in [-2e-9, 2e-9], correct digits 6.3 → 0.0
+           2  3.1e-7      0          x = sqrt(2)
+                worst: sqrt(2) = 1.414214, shadow lost, in [1.414213562, 1.414213563], correct digits exact → 6.5
+
+      Lost shadows: 9 of 12 operations had none, but 9 of those had bounds of 10 digits
+        line  times  why         source
+           2  1      irrational  x = sqrt(2)
+
+      """,
+  }
 }

@@ -1,6 +1,6 @@
 // How the commands stop a loop whose rounded values repeat.
 import server/scenarios { CommandResult, run_command }
-import /src/main { with_program }
+import /src/main { run_piped, with_program }
 
 test "a stuck loop stops the run at its line, and keeps what was printed" with scenarios {
   source = """
@@ -114,4 +114,31 @@ test "a sweep says at which precisions a loop is stuck" with scenarios {
         """,
     }
   })
+}
+
+test "a loop is called stuck if --max-passes would stop it at the same test" with scenarios {
+  source = """
+    x = 0
+    while x < 5000 \{
+      x += 1
+    }
+    print x
+
+    """
+  expect run_piped("run - -d 3 --max-passes 1001", source) == CommandResult {
+    exit_code: 1,
+    stdout: """
+      3 digits, rounding half_even, shadows of up to 1,000 digits
+      Stopped early at line 2: this loop is stuck, as its rounded values repeat
+
+      Lines that added relative error, worst first
+        line  introduced  magnified  source
+           3  0.001       0          x += 1
+                worst: 1000 + 1 = 1000, shadow 1001, correct digits exact → 3.0
+
+      Decisions: 1001 agreed with the shadow, 0 disagreed, 0 unchecked
+
+      """,
+    stderr: "shadow: -:2: this loop is stuck, as its rounded values repeat\n",
+  }
 }

@@ -1,6 +1,6 @@
 // The report on a sweep.
 import server/scenarios { CommandResult, run_command }
-import /src/main { with_program }
+import /src/main { run_piped, with_program }
 
 test "a sweep shows each precision, and what each value needs" with scenarios {
   with_program("x = 1 / (1.004 - 1)\nif 1 < 1.0004 \{}\nprint x / 3, sqrt(2)", () => {
@@ -72,4 +72,39 @@ test "a sweep shows and judges by the digits that bounds guarantee" with scenari
         """,
     }
   })
+}
+
+test "a sweep takes all of its options together" with scenarios {
+  source = """
+    rounding up
+    print 1 / 22 * 22
+    xs = [0.5, 1000 + 2 / 3 - 1000]
+    print xs, sqrt(2)
+    int n = 0
+    t = 0
+    while t < 20 \{ t += 1; n += 1 }
+    print n
+
+    """
+  command = "sweep - --from 1 --to 7 -k 2 -r half_down --shadow-limit 50 --bounds 0 --max-passes 50"
+  expect run_piped(command, source) == CommandResult {
+    stdout: """
+      Fewest correct digits at each precision, rounding half_down
+        digits  1 / 22 * 22  xs   sqrt(2)
+             1  exact        0.0  unknown  31 decisions disagreed, stopped at line 7: this loop didn't end in 50 passes
+             2  2.0          0.0  unknown
+             3  exact        0.0  unknown
+             4  4.0          0.4  unknown
+             5  exact        1.3  unknown
+             6  6.0          2.3  unknown
+             7  exact        3.3  unknown
+
+      To keep 2 correct digits, with every decision agreeing
+        line  value        verdict
+           2  1 / 22 * 22  survives from 2 to 7 digits
+           4  xs           survives from 6 to 7 digits
+           4  sqrt(2)      not shown to survive, even at 7
+
+      """,
+  }
 }
