@@ -12,30 +12,29 @@ type Checkpoint {
   suspect: Slot = 0,      // the variable that differed last, and so is compared first
 }
 
-// An array keeps its own mark, and this is the position of its cell.
-type Kept = unset | number(Number) | int(Int) | array(Size)
+// An array keeps its own mark.
+type Kept = unset | number(Number) | int(Int) | array
 
 fn Machine.take_checkpoint(edit self, slot_count: Size) -> Checkpoint {
   Checkpoint { variables: List.filled_by(slot_count, slot => @keep(slot)) }
 }
 
 fn Machine.keep(edit self, slot: Slot) -> Kept {
-  match @cells[@base + slot] {
+  match @variables.cell(slot) {
     :unset => :unset
     :number(number) => :number(number)
     :int(whole) => :int(whole.int)
     :array(_) | :alias(_) => {
-      position = @array_position(slot)
-      @array_at(position).mark()
-      :array(position)
+      @variables.array(slot).mark()
+      :array
     }
   }
 }
 
 fn Machine.drop_checkpoint(edit self, take checkpoint: Checkpoint?) {
   some(Checkpoint { variables, .. }) = checkpoint else return
-  for kept in variables {
-    if kept is :array(position) { @array_at(position).unmark() }
+  for slot, kept in variables {
+    if kept is :array { @variables.array(slot).unmark() }
   }
 }
 
@@ -53,8 +52,8 @@ fn Machine.is_back_at(edit self, edit checkpoint: Checkpoint) -> Bool {
 fn Machine.is_as_kept(edit self, slot: Slot, kept: Kept) -> Bool {
   match kept {
     :unset => true
-    :number(number) => arithmetic.are_equal(number.rounded, @number_in(slot).rounded)
-    :int(int) => int == @int_in(slot).int
-    :array(position) => @array_at(position).is_as_marked()
+    :number(number) => arithmetic.are_equal(number.rounded, @variables.number(slot).rounded)
+    :int(int) => int == @variables.int(slot).int
+    :array => @variables.array(slot).is_as_marked()
   }
 }

@@ -12,6 +12,7 @@ import ./program {
   IntOperator, Program, Routine, Site, Slot, Statement, WhileLoop,
 }
 import ./value { Number, Setup, Step }
+import ./variables { Cell, Variables }
 
 part checkpoints
 
@@ -37,9 +38,6 @@ const max_zeros = 100_000_000
 // Each of the interpreter's recursions may go this deep, which the stack has room for.
 const max_stack_depth = 2000
 
-// An `alias` is an array parameter, and holds the position of the cell with the caller's array.
-type Cell = unset | number(Number) | int(IntValue) | array(Array) | alias(Size)
-
 // How a statement ended.
 type Flow = carry_on | leave_loop | leave_routine(Number?)
 
@@ -47,8 +45,7 @@ type Machine {
   setup: Setup,
   max_passes: Size,
   routines: [Routine],
-  cells: List<Cell>,                    // the variables of every call that's under way
-  base: Size = 0,                       // where the current call's variables start
+  variables: Variables,
   constants: Map<Int, Number> = Map(),  // Each is converted once, and kept by its id.
   printed: List<Printed> = [],
   blame: Blame,
@@ -63,7 +60,7 @@ pub fn run(program: Program, setup: Setup, max_passes: Size = default_max_passes
     setup,
     max_passes,
     routines: program.routines,
-    cells: List.filled(program.main.slot_count, Cell.unset),
+    variables: Variables(program.main.slot_count),
     blame: Blame.new(),
     decisions: Decisions.new(),
     losses: Losses.new(),
@@ -98,9 +95,9 @@ fn Machine.execute_block(edit self, body: [Statement]) -> Flow {
 
 fn Machine.execute(edit self, statement: Statement) -> Flow {
   match statement {
-    :set_number(slot, expr) => @set(slot, :number(@evaluate(expr)))
-    :set_int(slot, expr) => @set(slot, :int(@evaluate_int(expr)))
-    :set_array(slot, expr) => @set_array(slot, @evaluate_array(expr))
+    :set_number(slot, expr) => @variables.set(slot, :number(@evaluate(expr)))
+    :set_int(slot, expr) => @variables.set(slot, :int(@evaluate_int(expr)))
+    :set_array(slot, expr) => @variables.set_array(slot, @evaluate_array(expr))
     :set_element(element, update, expr) => @set_element(element, update, expr)
     :print_number(site, expr) => @print(site, :number(@evaluate(expr)))
     :print_int(site, expr) => @print(site, :int(@evaluate_int(expr)))
@@ -173,7 +170,7 @@ fn Machine.for_loop(edit self, counting: ForLoop) -> Flow {
     // `start + end` may not fit in an Int.
     mirrored = Int(i128(start.int) + end.int - 1 - count)
     counter = if counting.is_reversed { end.counted_to(mirrored) } else { start.counted_to(count) }
-    @set(counting.counter, :int(counter))
+    @variables.set(counting.counter, :int(counter))
     if @pass(counting.body) is some(flow) { return flow }
   }
 
@@ -192,17 +189,13 @@ fn Machine.pass(edit self, body: [Statement]) -> Flow? {
 fn Machine.call(edit self, call: Call) -> Number? {
   routines = @routines
   routine = routines[call.routine]
-  frame = call.arguments.map(argument => @cell_for(argument))
-  caller_base = replace(edit @base, @cells.size)
-  @cells.append(frame)
-  @cells.grow_to(@base + routine.slot_count, :unset)
-
+  arguments = call.arguments.map(argument => @cell_for(argument))
+  caller_base = @variables.enter_call(arguments, routine.slot_count)
   flow = @execute_block(routine.body) catch TooDeep(_) {
     fail Stop { line: call.line, message: "calls are nested too deeply" }
   }
 
-  @cells.truncate(@base)
-  @base = caller_base
+  @variables.leave_call(caller_base)
   if flow is :leave_routine(returned) { returned } else { none }
 }
 
@@ -210,7 +203,7 @@ fn Machine.cell_for(edit self, argument: Argument) -> Cell {
   match argument {
     :number(expr) => :number(@evaluate(expr))
     :int(expr) => :int(@evaluate_int(expr))
-    :array(:variable(slot)) => :alias(@array_position(slot))
+    :array(:variable(slot)) => @variables.alias_of(slot)
     :array(expr) => :array(Array(@evaluate_array(expr)))
   }
 }
@@ -233,36 +226,8 @@ fn Machine.holds(edit self, condition: Condition) -> Bool {
   }
 }
 
-fn Machine.set(edit self, slot: Slot, take cell: Cell) { @cells[@base + slot] = cell }
-
-fn Machine.number_in(self, slot: Slot) -> Number {
-  :number(number) = @cells[@base + slot] else panic("the parser let an unset number be read")
-  number
-}
-
-fn Machine.int_in(self, slot: Slot) -> IntValue {
-  :int(int) = @cells[@base + slot] else panic("the parser let an unset int be read")
-  int
-}
-
-fn Machine.array_position(self, slot: Slot) -> Size {
-  if @cells[@base + slot] is :alias(position) { position } else { @base + slot }
-}
-
-fn Machine.array_in(self, slot: Slot) -> [Number] { @array_at(@array_position(slot)).items }
-
-fn Machine.array_at(self, position: Size) -> edit Array {
-  :array(array) = edit @cells[position] else panic("the parser let an unset array be used")
-  array
-}
-
-fn Machine.set_array(edit self, slot: Slot, take items: List<Number>) {
-  edit cell = @cells[@array_position(slot)]
-  if edit cell is :array(array) { array.set_all(items) } else { cell = :array(Array(items)) }
-}
-
 fn Machine.element_at(self, element: Element, index: Int) -> Number {
-  items = @array_in(element.array)
+  items = @variables.array(element.array).items
   items.get(index) else fail outside(index, items.size, element.line)
 }
 
@@ -274,7 +239,7 @@ fn Machine.set_element(edit self, element: Element, update: (Operator, Int)?, ex
     @evaluate(expr)
   }
 
-  edit array = @array_at(@array_position(element.array))
+  edit array = @variables.array(element.array)
   if not (0 <= index < array.items.size) { fail outside(index, array.items.size, element.line) }
   array.set(index, number)
 }
@@ -286,7 +251,7 @@ fn outside(index: Int, size: Size, line: Int) -> Stop {
 fn Machine.evaluate_array(edit self, expr: ArrayExpr) -> List<Number> {
   match expr {
     :items(items) => items.map(item => @evaluate(item))
-    :variable(slot) => copy @array_in(slot)
+    :variable(slot) => copy @variables.array(slot).items
     :zeros(size_expr, line) => {
       size = @evaluate_int(size_expr).int
       if not (0 <= size <= max_zeros) {
@@ -306,7 +271,7 @@ fn Machine.evaluate(edit self, expr: Expr) -> Number {
 
   match expr {
     :constant(constant) => @constant(constant)
-    :variable(slot) => @number_in(slot)
+    :variable(slot) => @variables.number(slot)
     :element(element) => @element_at(element, @evaluate_int(element.index).int)
     :call(call) => @call(call)
       else fail Stop { line: call.line, message: "this call returned no value" }
@@ -339,8 +304,8 @@ fn Machine.evaluate_int(edit self, expr: IntExpr) -> IntValue {
 
   match expr {
     :constant(int) => int_value.exact(int)
-    :variable(slot) => @int_in(slot)
-    :length(array) => int_value.exact(@array_in(array).size)
+    :variable(slot) => @variables.int(slot)
+    :length(array) => int_value.exact(@variables.array(array).items.size)
     :floor(site, operand) => {
       number = @evaluate(operand)
       @decisions.floor(site, number) else fail not_an_int(number, site)
