@@ -22,4 +22,4 @@ limits src/main.stet
   only src/bounds, src/decisions, src/value may use src/arithmetic.compare
   only src/accuracy, src/decisions, src/report, src/shadow, src/value may use src/bounds.stet
   // This is only for noticing a stuck loop.
-  only src/machine, src/marked_array may use src/arithmetic.are_equal
+  only src/checkpoints, src/marked_array may use src/arithmetic.are_equal

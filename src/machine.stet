@@ -1,6 +1,7 @@
 // Runs a program. This module passes shadows along inside their values, and can't read them.
 import ./arithmetic { Operator }
 import ./blame { Blame }
+import ./checkpoints { Watch }
 import ./decisions { Caution, Decisions }
 import ./int_value { IntValue }
 import ./losses { Losses }
@@ -13,8 +14,6 @@ import ./program {
 }
 import ./value { Number, Setup, Step }
 import ./variables { Cell, Variables }
-
-part checkpoints
 
 // `stop` is none if the program ran to its end.
 pub data Run {
@@ -135,8 +134,7 @@ fn Machine.choose(edit self, branches: [Branch], otherwise: [Statement]) -> Flow
 
 fn Machine.while_loop(edit self, repeating: WhileLoop) -> Flow {
   WhileLoop { condition, body, outer_slots, line } = repeating
-  var passes = 0, next_checkpoint = first_checkpoint, ending = Flow.carry_on
-  var checkpoint: Checkpoint? = none
+  var passes = 0, watch = Watch(outer_slots), ending = Flow.carry_on
   while @holds(condition) {
     if passes == @max_passes {
       fail Stop { line, message: "this loop didn't end in {passes.with_noun("pass", "passes")}" }
@@ -149,18 +147,12 @@ fn Machine.while_loop(edit self, repeating: WhileLoop) -> Flow {
     }
 
     // This comes before the test, since a call in the test may change an array.
-    if edit checkpoint is some(latest) and @is_back_at(edit latest) {
+    if watch.is_stuck_after(passes, edit @variables) {
       fail Stop { line, message: "this loop is stuck, as its rounded values repeat" }
-    }
-
-    if passes == next_checkpoint {
-      @drop_checkpoint(checkpoint)
-      checkpoint = @take_checkpoint(outer_slots)
-      next_checkpoint *= 2
     }
   }
 
-  @drop_checkpoint(checkpoint)
+  watch.drop_checkpoint(edit @variables)
   ending
 }
 
