@@ -1,18 +1,18 @@
 // Runs a program. This module passes shadows along inside their values, and can't read them.
 import ./arithmetic { Operator }
 import ./blame { Blame }
+import ./calculator { Calculator }
 import ./checkpoints { Watch }
 import ./decisions { Caution, Decisions }
 import ./int_value { IntValue }
 import ./losses { Losses }
 import ./marked_array { Array }
 import ./notation
-import ./operation { Operation }
 import ./program {
-  Argument, ArrayExpr, Branch, Call, Condition, Constant, Element, Expr, ForLoop, IntExpr,
-  IntOperator, Program, Routine, Site, Slot, Statement, WhileLoop,
+  Argument, ArrayExpr, Branch, Call, Condition, Element, Expr, ForLoop, IntExpr, IntOperator,
+  Program, Routine, Site, Slot, Statement, WhileLoop,
 }
-import ./value { Number, Setup, Step }
+import ./value { Number, Setup }
 import ./variables { Cell, Variables }
 
 // `stop` is none if the program ran to its end.
@@ -41,32 +41,28 @@ const max_stack_depth = 2000
 type Flow = carry_on | leave_loop | leave_routine(Number?)
 
 type Machine {
-  setup: Setup,
   max_passes: Size,
   routines: [Routine],
   variables: Variables,
-  constants: Map<Int, Number> = Map(),  // Each is converted once, and kept by its id.
-  printed: List<Printed> = [],
-  blame: Blame,
+  calculator: Calculator,
   decisions: Decisions,
-  losses: Losses,
+  printed: List<Printed> = [],
 }
 
 // In low precision, a `while` loop may never reach its goal. One that's stuck, or that wants to go
 // around more than `max_passes` times, stops the run, so that there's still a report.
 pub fn run(program: Program, setup: Setup, max_passes: Size = default_max_passes) -> Run {
   var machine = Machine {
-    setup,
     max_passes,
     routines: program.routines,
     variables: Variables(program.main.slot_count),
-    blame: Blame.new(),
+    calculator: Calculator(setup),
     decisions: Decisions.new(),
-    losses: Losses.new(),
   }
 
   stop = machine.run_to_end(program.main.body)
-  Machine { printed, blame, decisions, losses, .. } = take machine
+  Machine { printed, calculator, decisions, .. } = take machine
+  Calculator { blame, losses, .. } = take calculator
   Run { printed, blame, decisions, losses, stop }
 }
 
@@ -206,7 +202,7 @@ fn Machine.holds(edit self, condition: Condition) -> Bool {
   match condition {
     :compare_numbers(site, left, relation, right) => {
       (a, b) = (@evaluate(left), @evaluate(right))
-      @decisions.compare(site, a, relation, b, @setup.limit)
+      @decisions.compare(site, a, relation, b, @calculator.setup.limit)
     }
     :compare_ints(left, relation, right) => {
       (a, b) = (@evaluate_int(left).int, @evaluate_int(right).int)
@@ -226,7 +222,7 @@ fn Machine.element_at(self, element: Element, index: Int) -> Number {
 fn Machine.set_element(edit self, element: Element, update: (Operator, Int)?, expr: Expr) {
   index = @evaluate_int(element.index).int
   number = if update is some((operator, line)) {
-    @apply(operator, @element_at(element, index), @evaluate(expr), line)
+    @calculator.apply(operator, @element_at(element, index), @evaluate(expr), line)
   } else {
     @evaluate(expr)
   }
@@ -253,7 +249,7 @@ fn Machine.evaluate_array(edit self, expr: ArrayExpr) -> List<Number> {
         }
       }
 
-      List.filled(size, @from_int(int_value.exact(0), line))
+      List.filled(size, @calculator.from_int(int_value.exact(0), line))
     }
   }
 }
@@ -262,27 +258,27 @@ fn Machine.evaluate(edit self, expr: Expr) -> Number {
   max_depth max_stack_depth
 
   match expr {
-    :constant(constant) => @constant(constant)
+    :constant(constant) => @calculator.constant(constant)
     :variable(slot) => @variables.number(slot)
     :element(element) => @element_at(element, @evaluate_int(element.index).int)
     :call(call) => @call(call)
       else fail Stop { line: call.line, message: "this call returned no value" }
-    :from_int(int, line) => @from_int(@evaluate_int(int), line)
+    :from_int(int, line) => @calculator.from_int(@evaluate_int(int), line)
     :negate(operand, _) => Frozen.of(@evaluate(operand).value.negated())
     :abs(operand, _) => Frozen.of(@evaluate(operand).value.abs())
-    :sqrt(operand, line) => @sqrt(@evaluate(operand), line)
+    :sqrt(operand, line) => @calculator.sqrt(@evaluate(operand), line)
     :extreme(which, first, second) => {
       (a, b) = (@evaluate(first), @evaluate(second))
-      Frozen.of(value.extreme(which, a.value, b.value, @setup))
+      Frozen.of(value.extreme(which, a.value, b.value, @calculator.setup))
     }
     :chain(first, links) => {
       var total = @evaluate(first)
       for link in links {
         operand = @evaluate(link.operand)
         total = if link.is_square {
-          @square(operand, link.line)
+          @calculator.square(operand, link.line)
         } else {
-          @apply(link.operator, total, operand, link.line)
+          @calculator.apply(link.operator, total, operand, link.line)
         }
       }
 
@@ -337,51 +333,4 @@ fn apply_to_ints(operator: IntOperator, a: IntValue, b: IntValue, line: Int) -> 
     line,
     message: if b.int == 0 { "division by zero" } else { "an int outgrew 64 bits" },
   }
-}
-
-fn Machine.constant(edit self, constant: Constant) -> Number {
-  if @constants.get(constant.id) is some(number) { return number }
-
-  step = at_line(constant.line, () => value.convert(constant.number, @setup, constant.line))
-  number = @record(:literal, step, constant.line)
-  @constants[constant.id] = number
-  number
-}
-
-fn Machine.from_int(edit self, int: IntValue, line: Int) -> Number {
-  step = at_line(line, () => value.from_int(int, @setup, line))
-  @record(:from_int(int), step, line)
-}
-
-fn Machine.apply(
-  edit self,
-  operator: Operator,
-  take a: Number,
-  take b: Number,
-  line: Int,
-) -> Number {
-  step = at_line(line, () => value.apply(operator, a.value, b.value, @setup, line))
-  @record(:binary(operator, a, b), step, line)
-}
-
-fn Machine.square(edit self, take operand: Number, line: Int) -> Number {
-  step = at_line(line, () => operand.value.squared(@setup, line))
-  @record(:binary(:multiply, operand, operand), step, line)
-}
-
-fn Machine.sqrt(edit self, take operand: Number, line: Int) -> Number {
-  step = at_line(line, () => operand.value.sqrt(@setup, line))
-  @record(:sqrt(operand), step, line)
-}
-
-fn Machine.record(edit self, take kind: operation.Kind, take step: Step, line: Int) -> Number {
-  Step { value: computed, rounding_error } = take step
-  done = Operation { kind, result: Frozen.of(computed), rounding_error, line }
-  @blame.note(done)
-  @losses.note(done, @setup.format.digits)
-  done.result
-}
-
-fn at_line(line: Int, compute: fn() -> Step fails value.Fault) -> Step {
-  compute() catch fault { fail Stop { line, message: fault.message } }
 }
