@@ -1,4 +1,5 @@
-// Runs a program. This module passes shadows along inside their values, and can't read them.
+// Runs a program's statements and calls. This module passes shadows along inside their values, and
+// can't read them.
 import ./arithmetic { Operator }
 import ./blame { Blame }
 import ./calculator { Calculator }
@@ -15,6 +16,8 @@ import ./program {
 import ./value { Number, Setup }
 import ./variables { Cell, Variables }
 
+part evaluation
+
 // `stop` is none if the program ran to its end.
 pub data Run {
   printed: List<Printed>,
@@ -30,9 +33,6 @@ pub type Item = number(Number) | int(IntValue)
 pub data Stop { line: Int, message: Text }
 
 pub const default_max_passes = 1_000_000
-
-// A length that has gone astray should stop the run, and not exhaust the memory.
-const max_zeros = 100_000_000
 
 // Each of the interpreter's recursions may go this deep, which the stack has room for.
 const max_stack_depth = 2000
@@ -109,6 +109,19 @@ fn Machine.execute(edit self, statement: Statement) -> Flow {
   }
 
   :carry_on
+}
+
+fn Machine.set_element(edit self, element: Element, update: (Operator, Int)?, expr: Expr) {
+  index = @evaluate_int(element.index).int
+  number = if update is some((operator, line)) {
+    @calculator.apply(operator, @element_at(element, index), @evaluate(expr), line)
+  } else {
+    @evaluate(expr)
+  }
+
+  edit array = @variables.array(element.array)
+  if not (0 <= index < array.items.size) { fail outside(index, array.items.size, element.line) }
+  array.set(index, number)
 }
 
 fn Machine.print(edit self, site: Site, take item: Item, index: Int? = none) {
@@ -193,144 +206,5 @@ fn Machine.cell_for(edit self, argument: Argument) -> Cell {
     :int(expr) => :int(@evaluate_int(expr))
     :array(:variable(slot)) => @variables.alias_of(slot)
     :array(expr) => :array(Array(@evaluate_array(expr)))
-  }
-}
-
-fn Machine.holds(edit self, condition: Condition) -> Bool {
-  max_depth max_stack_depth
-
-  match condition {
-    :compare_numbers(site, left, relation, right) => {
-      (a, b) = (@evaluate(left), @evaluate(right))
-      @decisions.compare(site, a, relation, b, @calculator.setup.limit)
-    }
-    :compare_ints(left, relation, right) => {
-      (a, b) = (@evaluate_int(left).int, @evaluate_int(right).int)
-      relation.accepts(if a < b { -1 } else if a == b { 0 } else { 1 })
-    }
-    :opposite(inner) => not @holds(inner)
-    :all_of(parts) => parts.all(part => @holds(part))
-    :any_of(choices) => choices.any(choice => @holds(choice))
-  }
-}
-
-fn Machine.element_at(self, element: Element, index: Int) -> Number {
-  items = @variables.array(element.array).items
-  items.get(index) else fail outside(index, items.size, element.line)
-}
-
-fn Machine.set_element(edit self, element: Element, update: (Operator, Int)?, expr: Expr) {
-  index = @evaluate_int(element.index).int
-  number = if update is some((operator, line)) {
-    @calculator.apply(operator, @element_at(element, index), @evaluate(expr), line)
-  } else {
-    @evaluate(expr)
-  }
-
-  edit array = @variables.array(element.array)
-  if not (0 <= index < array.items.size) { fail outside(index, array.items.size, element.line) }
-  array.set(index, number)
-}
-
-fn outside(index: Int, size: Size, line: Int) -> Stop {
-  Stop { line, message: "index {index} is outside an array of length {size}" }
-}
-
-fn Machine.evaluate_array(edit self, expr: ArrayExpr) -> List<Number> {
-  match expr {
-    :items(items) => items.map(item => @evaluate(item))
-    :variable(slot) => copy @variables.array(slot).items
-    :zeros(size_expr, line) => {
-      size = @evaluate_int(size_expr).int
-      if not (0 <= size <= max_zeros) {
-        fail Stop {
-          line,
-          message: "zeros takes a length from 0 to {max_zeros.with_commas()}, not {size}",
-        }
-      }
-
-      List.filled(size, @calculator.from_int(int_value.exact(0), line))
-    }
-  }
-}
-
-fn Machine.evaluate(edit self, expr: Expr) -> Number {
-  max_depth max_stack_depth
-
-  match expr {
-    :constant(constant) => @calculator.constant(constant)
-    :variable(slot) => @variables.number(slot)
-    :element(element) => @element_at(element, @evaluate_int(element.index).int)
-    :call(call) => @call(call)
-      else fail Stop { line: call.line, message: "this call returned no value" }
-    :from_int(int, line) => @calculator.from_int(@evaluate_int(int), line)
-    :negate(operand, _) => Frozen.of(@evaluate(operand).value.negated())
-    :abs(operand, _) => Frozen.of(@evaluate(operand).value.abs())
-    :sqrt(operand, line) => @calculator.sqrt(@evaluate(operand), line)
-    :extreme(which, first, second) => {
-      (a, b) = (@evaluate(first), @evaluate(second))
-      Frozen.of(value.extreme(which, a.value, b.value, @calculator.setup))
-    }
-    :chain(first, links) => {
-      var total = @evaluate(first)
-      for link in links {
-        operand = @evaluate(link.operand)
-        total = if link.is_square {
-          @calculator.square(operand, link.line)
-        } else {
-          @calculator.apply(link.operator, total, operand, link.line)
-        }
-      }
-
-      total
-    }
-  }
-}
-
-fn Machine.evaluate_int(edit self, expr: IntExpr) -> IntValue {
-  max_depth max_stack_depth
-
-  match expr {
-    :constant(int) => int_value.exact(int)
-    :variable(slot) => @variables.int(slot)
-    :length(array) => int_value.exact(@variables.array(array).items.size)
-    :floor(site, operand) => {
-      number = @evaluate(operand)
-      @decisions.floor(site, number) else fail not_an_int(number, site)
-    }
-    :from_number(site, operand) => {
-      number = @evaluate(operand)
-      @decisions.whole(site, number) else fail not_an_int(number, site)
-    }
-    :negate(operand, line) => negate_int(@evaluate_int(operand), line)
-    :abs(operand, line) => {
-      signed = @evaluate_int(operand)
-      if signed.int < 0 { negate_int(signed, line) } else { signed }
-    }
-    :extreme(which, first, second) =>
-      int_value.extreme(which, @evaluate_int(first), @evaluate_int(second))
-    :chain(first, links) => {
-      var total = @evaluate_int(first)
-      for link in links {
-        total = apply_to_ints(link.operator, total, @evaluate_int(link.operand), link.line)
-      }
-
-      total
-    }
-  }
-}
-
-fn not_an_int(number: Number, site: Site) -> Stop {
-  Stop { line: site.line, message: "{notation.show(number.rounded)} can't be made an int" }
-}
-
-fn negate_int(operand: IntValue, line: Int) -> IntValue {
-  apply_to_ints(:subtract, int_value.exact(0), operand, line)
-}
-
-fn apply_to_ints(operator: IntOperator, a: IntValue, b: IntValue, line: Int) -> IntValue {
-  int_value.apply(operator, a, b) else fail Stop {
-    line,
-    message: if b.int == 0 { "division by zero" } else { "an int outgrew 64 bits" },
   }
 }
