@@ -49,6 +49,15 @@ spec fn Mark.recalls(self, items: [Number]) -> Bool {
     }
 }
 
+// Whether `items` is the list that has the pages which aren't saved.
+spec fn Mark.has_rest_in(self, items: [Number]) -> Bool {
+  match @rest {
+    :in_array => true
+    :in_replaced(replaced) => identical(replaced.value[..], items)
+    :all_saved => false
+  }
+}
+
 // Whether the first `count` marks stand for the same elements in both.
 spec fn Array.shares_marks(self, other: Array, count: Int) -> Bool {
   @marks.size == count
@@ -107,8 +116,8 @@ pub fn Array.is_as_marked(edit self) -> Bool {
 }
 
 fn Mark.save(edit self, page: Size, items: [Number]) {
-  proved require @recalls(items), @rest is :in_array, page * page_size < @size
-  claim @recalls(items) and identical(@marked, old @marked) and @rest is :in_array
+  proved require @recalls(items), @has_rest_in(items), page * page_size < @size
+  claim @recalls(items) and identical(@marked, old @marked) and identical(@rest, old @rest)
   claim every other: Size {
     @pages.has(other) == (other == page or (old @pages).has(other))
   }
@@ -117,7 +126,7 @@ fn Mark.save(edit self, page: Size, items: [Number]) {
 }
 
 fn Mark.save_all(edit self, items: [Number]) {
-  proved require @recalls(items), @rest is :in_array
+  proved require @recalls(items), @has_rest_in(items)
   claim @recalls(items) and identical(@marked, old @marked) and @rest is :all_saved
 
   for page in 0..@size.ceil_div(page_size) {
@@ -139,10 +148,7 @@ fn Mark.matches(edit self, items: [Number]) -> Bool {
 
   if items.size != @size { return false }
 
-  if copy @rest is :in_replaced(replaced) {
-    @rest = :in_array
-    @save_all(replaced.value)
-  }
+  if copy @rest is :in_replaced(replaced) { @save_all(replaced.value) }
 
   while not @pages.is_empty() {
     invariant @recalls(items) and identical(@marked, old @marked) and @rest is not :in_replaced(_)
@@ -156,6 +162,7 @@ fn Mark.matches(edit self, items: [Number]) -> Bool {
       if not arithmetic.are_equal(saved.rounded, items[start + offset].rounded) { return false }
     }
 
+    // From now on only the array has this page, so the next write to it has to save it again.
     @pages.swap_remove(page)
     @rest = :in_array
   }
