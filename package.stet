@@ -15,8 +15,8 @@ limits src/main.stet
   only src/report may use src/losses.stet except src/losses.Losses.new, src/losses.Losses.note
   only src/report, src/sweep may use src/decisions.stet except src/decisions.Decisions.new, src/decisions.Decisions.compare, src/decisions.Decisions.floor, src/decisions.Decisions.whole, src/decisions.Decisions.caution
   only src/losses, src/report, src/sweep may use src/accuracy.stet
-  only src/main, src/sweep_report may use src/report.stet, src/sweep.stet
-  only src/main may use src/sweep_report.stet
+  only src/main, src/sweep_report may use src/sweep.stet
+  only src/main may use src/report.stet, src/sweep_report.stet
   // Nor can it make a decision that isn't counted. src/value compares only for `min` and `max`.
   only src/decisions may use src/arithmetic.floor, src/arithmetic.to_int
   only src/bounds, src/decisions, src/value may use src/arithmetic.compare

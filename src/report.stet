@@ -1,9 +1,9 @@
 // Writes the report on one run.
-import unicode
 import ./accuracy { Accuracy }
 import ./bounds { Bounds }
 import ./decisions { Disagreement, Doubt }
 import ./fraction { Fraction }
+import ./layout { plain_table, table_with_notes, table_with_overflow }
 import ./machine { Printed, Run }
 import ./notation { show, show_error, show_fraction }
 import ./operation { Operation }
@@ -22,9 +22,14 @@ pub data Report {
 // A shadow is shown with this many more digits than the rounded number beside it.
 const extra_digits = 4
 
-// An int's row may stop short of these positions in the table of values.
-const shadow_column = 3
-const caution_column = 5
+table ValueColumn | heading: Str {
+  line            | "line"
+  value           | "value"
+  rounded         | "rounded"
+  shadow          | "shadow"
+  rating          | "correct digits"
+  caution         | "caution"
+}
 
 // A shadow that's written in full widens its column only if it has at most this many characters.
 const max_shadow_width = 80
@@ -48,74 +53,52 @@ fn Report.heading(self) -> Text {
 fn Report.values(self) -> Text {
   if @run.printed.is_empty() { return "" }
 
-  var rows: List<List<Text>> = [["line", "value", "rounded", "shadow", "correct digits"]]
-  if @run.printed.any(printed => printed.caution.doubt() is not none) { rows[0].push("caution") }
+  has_caution = @run.printed.any(printed => printed.caution.doubt() is not none)
+  columns = ValueColumn.all.filter(column => column != :caution or has_caution)
+  var rows: List<List<Text>> = [columns.map(column => "{column.heading}")]
   for printed in @run.printed { rows.push(@value_row(printed)) }
-  layout = if @shows_fractions {
-    table_with_long_shadows(rows)
-  } else {
-    unicode.format_table(rows, [:right])
-  }
-
-  "Values\n" + indented(layout)
+  "Values\n" + table_with_overflow(rows, columns.map(column => @max_width(column)))
 }
 
-// Lays out the values without their long shadows, and then puts each in place of its blank cell.
-// With --fractions, all that comes before a rating is ASCII, so every row's cells are at the same
-// offsets as the heading's.
-fn table_with_long_shadows(take rows: List<List<Text>>) -> Text {
-  var long_shadows = Map<Int, Text>()
-  for index, edit row in rows {
-    if edit row.get(shadow_column) is some(cell) and cell.size > max_shadow_width {
-      long_shadows[index] = replace(edit cell, "")
-    }
-  }
-
-  layout = unicode.format_table(rows, [:right])
-  (some(start), some(end)) = (
-    layout.find_bytes(rows[0][shadow_column]),
-    layout.find_bytes(rows[0][shadow_column + 1]),
-  ) else panic("a column had no heading")
-
-  var text = ""
-  for index, line in layout.lines() {
-    text.add(
-      if long_shadows.get(index) is some(cell) {
-        "{line[..start]}{cell}  {line[end..]}\n"
-      } else {
-        "{line}\n"
-      }
-    )
-  }
-
-  text
+fn Report.max_width(self, column: ValueColumn) -> Int? {
+  if column == :shadow and @shows_fractions { max_shadow_width } else { none }
 }
 
+// A row ends at its last cell that isn't blank.
 fn Report.value_row(self, printed: Printed) -> List<Text> {
+  spec caution_column = Int(ValueColumn.caution)
   claim match printed.caution.doubt() {
     some(doubt) => result.size == caution_column + 1 and result.last() == caution_text(doubt)
     none => result.size <= caution_column
   }
 
-  subscript = if printed.index is some(index) { "[{index}]" } else { "" }
-  place: List<Text> = ["{printed.site.line}", printed.site.text + subscript]
-  var row = match printed.item {
-    :int(whole) => match whole.loss() {
-      none => place + ["{whole.int}"]
-      some(loss) => place + ["{whole.int}", marked_lost(loss), "{Accuracy.unknown}"]
-    }
-    :number(number) => {
-      correct = accuracy.of(number.value, @setup.format.digits)
-      place + [show(number.rounded), @shadow(number.value), "{correct}"]
-    }
+  last: ValueColumn = if printed.caution.doubt() is not none {
+    :caution
+  } else if printed.item is :int(whole) and whole.loss() is none {
+    :rounded
+  } else {
+    :rating
   }
 
-  if printed.caution.doubt() is some(doubt) {
-    row.grow_to(caution_column, "")
-    row.push(caution_text(doubt))
-  }
+  ValueColumn.all.first_items(Int(last) + 1).map(column => @value_cell(printed, column))
+}
 
-  row
+fn Report.value_cell(self, printed: Printed, column: ValueColumn) -> Text {
+  match (column, printed.item) {
+    (:line, _) => "{printed.site.line}"
+    (:value, _) => if printed.index is some(index) {
+      "{printed.site.text}[{index}]"
+    } else {
+      printed.site.text
+    }
+    (:rounded, :number(number)) => show(number.rounded)
+    (:rounded, :int(whole)) => "{whole.int}"
+    (:shadow, :number(number)) => @shadow(number.value)
+    (:shadow, :int(whole)) => if whole.loss() is some(loss) { marked_lost(loss) } else { "" }
+    (:rating, :number(number)) => "{accuracy.of(number.value, @setup.format.digits)}"
+    (:rating, :int(whole)) => if whole.loss() is none { "" } else { "{Accuracy.unknown}" }
+    (:caution, _) => if printed.caution.doubt() is some(doubt) { caution_text(doubt) } else { "" }
+  }
 }
 
 fn caution_text(doubt: Doubt) -> Text {
@@ -246,7 +229,7 @@ fn Report.losses(self) -> Text {
     "so magnification there wasn't measured"
   }
 
-  "Lost shadows: {share} had none, {outcome}\n" + indented(unicode.format_table(rows, [:right]))
+  "Lost shadows: {share} had none, {outcome}\n" + plain_table(rows)
 }
 
 fn Report.cancellations(self) -> Text {
@@ -299,17 +282,3 @@ fn Report.fraction(self, exact: Fraction) -> Text {
 }
 
 fn marked_lost(loss: Loss) -> Text { "lost ({loss.cause.description} at line {loss.line})" }
-
-// Lays out a table whose first row is its heading, with a note under each of the others.
-fn table_with_notes(rows: [List<Text>], notes: [Text]) -> Text {
-  layout = unicode.format_table(rows, [:right])
-  var text = ""
-  for index, line in layout.lines() {
-    text.add("  {line}\n")
-    if index > 0 { text.add("          {notes[index - 1]}\n") }
-  }
-
-  text
-}
-
-pub fn indented(text: Str) -> Text { text.lines().map(line => "  {line}\n").join("") }

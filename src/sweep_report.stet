@@ -1,7 +1,6 @@
 // Writes the report on a sweep.
-import unicode
+import ./layout { plain_table }
 import ./program { Site }
-import ./report { indented }
 import ./rounding { Digits }
 import ./sweep { Sweep, Trial }
 
@@ -21,7 +20,7 @@ fn grid(sweep: Sweep) -> Text {
     rows.push(row("{trial.digits}", cells, trouble(trial)))
   }
 
-  indented(unicode.format_table(rows, [:right]))
+  plain_table(rows)
 }
 
 fn row(first: Str, take cells: List<Text>, last: Str) -> List<Text> {
@@ -54,7 +53,7 @@ fn verdicts(sweep: Sweep, wanted: Digits) -> Text {
   }
 
   goal = wanted.with_noun("correct digit", "correct digits")
-  "To keep {goal}, with every decision agreeing\n" + indented(unicode.format_table(rows, [:right]))
+  "To keep {goal}, with every decision agreeing\n" + plain_table(rows)
 }
 
 fn verdict(sweep: Sweep, formula: Site, wanted: Digits) -> Text {
