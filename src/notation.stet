@@ -86,12 +86,19 @@ pub fn show(number: Scaled) -> Text {
   signed(number.coefficient.sign() < 0, size)
 }
 
+// A number's text, and whether it has "…" where digits were left out.
+pub data Written { text: Text, is_cut_short: Bool = false }
+
 // Writes at most `max_digits` digits of a fraction, and then "…" if it has more that aren't 0.
-pub fn show_fraction(fraction: Fraction, max_digits: Size) -> Text {
-  claim result.contains("…") or spells(result, fraction.top(), fraction.bottom(), 0)
+pub fn show_fraction(fraction: Fraction, max_digits: Size) -> Written {
+  claim if result.is_cut_short {
+    result.text.contains("…")
+  } else {
+    spells(result.text, fraction.top(), fraction.bottom(), 0)
+  }
 
   proof spells_whole("0")
-  if fraction.numerator.is_zero() { return "0" }
+  if fraction.numerator.is_zero() { return Written { text: "0" } }
 
   // This gives the quotient more than `max_digits` digits.
   size = estimate_exponent(fraction.numerator) - estimate_exponent(fraction.denominator)
@@ -104,13 +111,14 @@ pub fn show_fraction(fraction: Fraction, max_digits: Size) -> Text {
   is_negative = fraction.numerator.sign() < 0
   significant = without_last_zeros(digits)
   if not division.remainder.is_zero() or significant.size > max_digits {
-    return signed(is_negative, lay_out(digits[..max_digits], exponent, "…"))
+    text = signed(is_negative, lay_out(digits[..max_digits], exponent, "…"))
+    return Written { text, is_cut_short: true }
   }
 
   in_full = lay_out(significant, exponent, "")
   proof spells_every_digit(spelled(in_full), division.quotient.value(), significant, -places)
   proof spells_quotient(spelled(in_full), division.quotient.value(), fraction, places)
-  signed(is_negative, in_full)
+  Written { text: signed(is_negative, in_full) }
 }
 
 fn without_last_zeros(digits: Str) -> Str {

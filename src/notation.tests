@@ -1,7 +1,7 @@
 fn respelled(literal: Str) -> Text { show(parse(literal) else return "none") }
 
 fn expansion(top: Int, bottom: Int, max_digits: Size) -> Text {
-  show_fraction(Fraction.ratio(Integer.from_int(top), Integer.from_int(bottom)), max_digits)
+  show_fraction(Fraction.ratio(Integer.from_int(top), Integer.from_int(bottom)), max_digits).text
 }
 
 test "everyday sizes are written plainly, and others with an exponent" {
@@ -49,7 +49,7 @@ test "a fraction is cut short only if it has more digits, and those that are sho
   divisor = append_zeros(Integer.from_int(Int(bottom) + 1), down)
   truncated = rounding.round(dividend, divisor, 0, rounding.Format { digits: 5, rule: :down })
 
-  text = show_fraction(Fraction.ratio(dividend, divisor), 5)
-  expect text.contains("…") == (truncated.error != 0.0)
+  Written { text, is_cut_short } = show_fraction(Fraction.ratio(dividend, divisor), 5)
+  expect is_cut_short == (truncated.error != 0.0) and text.contains("…") == is_cut_short
   expect respelled(text.replace("…", "")) == show(truncated.number)
 }

@@ -5,7 +5,7 @@ import ./decisions { Disagreement, Doubt }
 import ./fraction { Fraction }
 import ./layout { plain_table, table_with_notes, table_with_overflow }
 import ./machine { Printed, Run }
-import ./notation { show, show_error, show_fraction }
+import ./notation { Written, show, show_error, show_fraction }
 import ./operation { Operation }
 import ./ratios { Ratio }
 import ./shadow { Loss, Shadow }
@@ -178,13 +178,17 @@ fn Report.explain(self, disagreement: Disagreement) -> Text {
   contrast = match disagreement.question {
     :comparison(a, relation, b, answer) => {
       rounded = "{show(a.rounded)} {relation.symbol} {show(b.rounded)} was {answer}"
-      exact = "{@side(a.value)} {relation.symbol} {@side(b.value)} is {not answer}"
+      (left, right) = (@side(a.value), @side(b.value))
       gap = match (a.value.shadow(), b.value.shadow()) {
-        (:exact(x), :exact(y)) => if exact.contains("…") { @difference(x, y) } else { "" }
+        (:exact(x), :exact(y)) => if left.is_cut_short or right.is_cut_short {
+          @difference(x, y)
+        } else {
+          ""
+        }
         (x, y) => if @shows_fractions { "" } else { @least_difference(x, y) }
       }
 
-      "{rounded}, but {exact}{gap}"
+      "{rounded}, but {left.text} {relation.symbol} {right.text} is {not answer}{gap}"
     }
     :floor(number, answer) =>
       "floor({show(number.rounded)}) was {answer}, but the shadow is {@shadow(number.value)}"
@@ -195,14 +199,19 @@ fn Report.explain(self, disagreement: Disagreement) -> Text {
   "first on visit {disagreement.occasion}: {contrast}"
 }
 
-fn Report.side(self, number: Value) -> Text {
-  if number.shadow() is :bounded(_, kept) { @bounds(kept.value) } else { @shadow(number) }
+// Writes one side of a comparison that disagreed.
+fn Report.side(self, number: Value) -> Written {
+  match number.shadow() {
+    :exact(fraction) => @fraction(fraction)
+    :bounded(_, kept) => Written { text: @bounds(kept.value) }
+    :lost(_) => panic("a shadow without bounds disagreed")
+  }
 }
 
 // Ends a note on two shadows whose digits may not show that they're unequal.
 fn Report.difference(self, x: Fraction, y: Fraction) -> Text {
   distance = x.distance_to(y)
-  if distance.numerator.is_zero() { "" } else { ", as they differ by {@fraction(distance)}" }
+  if distance.numerator.is_zero() { "" } else { ", as they differ by {@fraction(distance).text}" }
 }
 
 // Ends a note on a comparison that bounds settled.
@@ -256,7 +265,7 @@ fn Report.shadow(self, number: Value) -> Text {
   }
 
   match number.shadow() {
-    :exact(fraction) => @fraction(fraction)
+    :exact(fraction) => @fraction(fraction).text
     :bounded(_, kept) => "lost, in {@bounds(kept.value)}"
     :lost(loss) => marked_lost(loss)
   }
@@ -277,8 +286,8 @@ fn Report.shown_bounds(self, kept: Bounds) -> Bounds {
 
 fn Report.shown_digits(self) -> Int { @setup.format.digits + extra_digits }
 
-fn Report.fraction(self, exact: Fraction) -> Text {
-  if @shows_fractions { "{exact}" } else { show_fraction(exact, @shown_digits()) }
+fn Report.fraction(self, exact: Fraction) -> Written {
+  if @shows_fractions { Written { text: "{exact}" } } else { show_fraction(exact, @shown_digits()) }
 }
 
 fn marked_lost(loss: Loss) -> Text { "lost ({loss.cause.description} at line {loss.line})" }
