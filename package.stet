@@ -5,7 +5,7 @@ limits src/main.stet
   may read args
   // The interpreter can't steer by a shadow. Of the modules that know anything about one, it may
   // call only what follows `except`, which tells it nothing or is proved not to depend on a shadow.
-  only src/accuracy, src/blame, src/decisions, src/losses, src/operation, src/report may use src/value.stet except src/value.convert, src/value.from_int, src/value.apply, src/value.Value.squared, src/value.Value.sqrt, src/value.Value.negated, src/value.Value.abs, src/value.extreme
+  only src/accuracy, src/blame, src/decisions, src/losses, src/operation, src/report may use src/value.stet except src/value.convert, src/value.from_int, src/value.apply, src/value.Value.sqrt, src/value.Value.negated, src/value.Value.abs, src/value.extreme
   only src/accuracy, src/decisions, src/losses, src/report may use src/value.Value.shadow
   only src/accuracy, src/blame, src/operation may use src/value.Value.error
   only src/accuracy, src/losses, src/operation, src/report, src/value may use src/int_value.IntValue.loss

@@ -1,12 +1,11 @@
 // Does each operation that rounds, and records it for the report. A fault stops the run at the
 // operation's line.
-import ./arithmetic { Operator }
 import ./blame { Blame }
 import ./int_value { IntValue }
 import ./losses { Losses }
 import ./machine { Stop }
 import ./operation { Operation }
-import ./program { Constant }
+import ./program { Binary, Constant }
 import ./value { Number, Setup, Step }
 
 pub type Calculator {
@@ -36,18 +35,13 @@ pub fn Calculator.from_int(edit self, int: IntValue, line: Int) -> Number {
 
 pub fn Calculator.apply(
   edit self,
-  operator: Operator,
+  binary: Binary,
   take a: Number,
   take b: Number,
   line: Int,
 ) -> Number {
-  step = at_line(line, () => value.apply(operator, a.value, b.value, @setup, line))
-  @record(:binary(operator, a, b), step, line)
-}
-
-pub fn Calculator.square(edit self, take operand: Number, line: Int) -> Number {
-  step = at_line(line, () => operand.value.squared(@setup, line))
-  @record(:binary(:multiply, operand, operand), step, line)
+  step = at_line(line, () => value.apply(binary, a.value, b.value, @setup, line))
+  @record(:binary(binary.operator(), a, b), step, line)
 }
 
 pub fn Calculator.sqrt(edit self, take operand: Number, line: Int) -> Number {

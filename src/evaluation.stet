@@ -42,12 +42,7 @@ fn Machine.evaluate(edit self, expr: Expr) -> Number {
     :chain(first, links) => {
       var total = @evaluate(first)
       for link in links {
-        operand = @evaluate(link.operand)
-        total = if link.is_square {
-          @calculator.square(operand, link.line)
-        } else {
-          @calculator.apply(link.operator, total, operand, link.line)
-        }
+        total = @calculator.apply(link.binary, total, @evaluate(link.operand), link.line)
       }
 
       total

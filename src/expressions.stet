@@ -5,7 +5,7 @@ fn Parser.expression(edit self) -> Expr {
   first = @product()
   var links = List<Link>()
   while @eat_operator([:add, :subtract]) is some((operator, line)) {
-    links.push(Link { operator, operand: @product(), line })
+    links.push(Link { binary: :plain(operator), operand: @product(), line })
   }
 
   ints.chain(first, links)
@@ -23,7 +23,7 @@ fn Parser.product(edit self) -> Expr {
     is_square = operator == :multiply
       and @call_count == earlier_calls
       and @tokens.are_alike_around(start, middle)
-    links.push(Link { operator, operand, line, is_square })
+    links.push(Link { binary: if is_square { :square } else { :plain(operator) }, operand, line })
   }
 
   ints.chain(first, links)

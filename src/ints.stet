@@ -59,7 +59,7 @@ pub fn extreme(which: Extreme, take first: Expr, take second: Expr, line: Int) -
 fn leading_int_links(links: [Link]) -> List<IntLink> {
   var int_links = List<IntLink>()
   for link in links {
-    operator = for_ints(link.operator) else break
+    operator = for_ints(link.binary.operator()) else break
     operand = form_of(link.operand) else break
     int_links.push(IntLink { operator, operand, line: link.line })
   }

@@ -114,7 +114,7 @@ fn Machine.execute(edit self, statement: Statement) -> Flow {
 fn Machine.set_element(edit self, element: Element, update: (Operator, Int)?, expr: Expr) {
   index = @evaluate_int(element.index).int
   number = if update is some((operator, line)) {
-    @calculator.apply(operator, @element_at(element, index), @evaluate(expr), line)
+    @calculator.apply(:plain(operator), @element_at(element, index), @evaluate(expr), line)
   } else {
     @evaluate(expr)
   }

@@ -217,7 +217,7 @@ fn Parser.first_assignment(edit self, name: Token) -> Statement {
 // Parses `= x` or an update such as `+= x`, and returns what it makes of `current`.
 fn Parser.new_value(edit self, take current: Expr) -> Expr {
   (operator, line) = @assignment_operator() else return @expression()
-  ints.chain(current, [Link { operator, operand: @expression(), line }])
+  ints.chain(current, [Link { binary: :plain(operator), operand: @expression(), line }])
 }
 
 // Reads `=`, which has no operator, or a symbol such as `+=`. Returns the operator with its line.

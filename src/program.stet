@@ -77,9 +77,18 @@ pub type Expr =
 
 pub data Constant { id: Int, number: Scaled, as_int: Int?, line: Int }
 
-// In a square, the operand is sure to have the value that it multiplies. Both are still worked out,
-// so that each one's operations are counted and blamed.
-pub data Link { operator: Operator, operand: Expr, line: Int, is_square: Bool = false }
+pub data Link { binary: Binary, operand: Expr, line: Int }
+
+// What's done with two operands. A `square` multiplies two that are sure to have the same value.
+// Both are still worked out, so that each one's operations are counted and blamed.
+pub type Binary = plain(Operator) | square
+
+pub fn Binary.operator(self) -> Operator {
+  match self {
+    :plain(operator) => operator
+    :square => :multiply
+  }
+}
 
 // An expression whose result is an int, which is never rounded.
 pub type IntExpr =

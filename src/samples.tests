@@ -27,5 +27,5 @@ pub fn between(low: Str, high: Str) -> Bounds { Bounds { low: scaled(low), high:
 pub fn number(literal: Str) -> Value { value.convert(scaled(literal), setup(), 1).value }
 
 pub fn computed(a: Value, operator: Operator, b: Value) -> Value {
-  value.apply(operator, a, b, setup(), 1).value
+  value.apply(:plain(operator), a, b, setup(), 1).value
 }

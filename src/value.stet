@@ -4,6 +4,7 @@ import ./arithmetic { Extreme, Operator }
 import ./bounds { Bounds, in_units_of }
 import ./fraction { Fraction }
 import ./int_value { IntValue }
+import ./program { Binary }
 import ./ratios { Ratio }
 import ./rounding {
   Format, RelativeError, Rounding, Scaled, append_zeros, estimate_exponent, relative_error,
@@ -90,32 +91,28 @@ pub fn from_int(source: IntValue, setup: Setup, line: Int) -> Step {
   finish(arithmetic.convert(whole, setup.format), :lost(loss))
 }
 
-pub fn apply(operator: Operator, a: Value, b: Value, setup: Setup, line: Int) -> Step {
+pub fn apply(binary: Binary, a: Value, b: Value, setup: Setup, line: Int) -> Step {
+  spec operator = if binary is :plain(plain) { plain } else { Operator.multiply }
   claim match arithmetic.apply(operator, a.rounded, b.rounded, setup.format) {
     some(alone) if is_in_range(alone) => succeeds and result.has_outcome(alone)
     else => fails
   }
 
   claim if succeeds {
-    result.value.shadow == shadow.apply(operator, a.shadow, b.shadow, setup.limit, line)
+    result.value.shadow == match binary {
+      :plain(_) => shadow.apply(operator, a.shadow, b.shadow, setup.limit, line)
+      :square => b.shadow.squared(setup.limit, line)
+    }
   }
 
-  outcome =
-    arithmetic.apply(operator, a.rounded, b.rounded, setup.format) else fail Fault.division_by_zero
-  finish(outcome, shadow.apply(operator, a.shadow, b.shadow, setup.limit, line))
-}
-
-pub fn Value.squared(self, setup: Setup, line: Int) -> Step {
-  claim match arithmetic.apply(:multiply, @rounded, @rounded, setup.format) {
-    some(alone) if is_in_range(alone) => succeeds and result.has_outcome(alone)
-    else => fails
+  outcome = arithmetic.apply(binary.operator(), a.rounded, b.rounded, setup.format)
+    else fail Fault.division_by_zero
+  exact = match binary {
+    :plain(plain) => shadow.apply(plain, a.shadow, b.shadow, setup.limit, line)
+    :square => b.shadow.squared(setup.limit, line)
   }
 
-  claim if succeeds { result.value.shadow == @shadow.squared(setup.limit, line) }
-
-  outcome = arithmetic.apply(:multiply, @rounded, @rounded, setup.format)
-    else panic("a product had no result")
-  finish(outcome, @shadow.squared(setup.limit, line))
+  finish(outcome, exact)
 }
 
 pub fn Value.sqrt(self, setup: Setup, line: Int) -> Step {

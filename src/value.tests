@@ -3,7 +3,7 @@ import ./samples { between, computed, number, scaled, setup }
 
 test "a value is computed both ways" {
   third = computed(number("1"), :divide, number("3"))
-  step = apply(:multiply, third, number("3"), setup(), 1)
+  step = apply(:plain(:multiply), third, number("3"), setup(), 1)
   expect notation.show(step.value.rounded) == "0.999"
   expect step.value.shadow == :exact(Fraction.whole(1))
   expect step.value.error == ErrorRange { least: 0.001, greatest: 0.001 }

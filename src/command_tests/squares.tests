@@ -110,3 +110,8 @@ test "elements make a square, but unlike brackets, calls and updates don't" with
       """,
   }
 }
+
+test "a square that's split over lines names the loss of its right side" with scenarios {
+  expect run_piped("run - --bounds 0", "print (sqrt(2)\n* sqrt(2))").stdout
+    .contains("2.000001  lost (irrational at line 2)  unknown\n")
+}
