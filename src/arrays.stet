@@ -55,6 +55,8 @@ fn Parser.array_assignment(edit self, array: Slot, line: Int) -> Statement {
   if @tokens.eat("=") { return :set_array(array, @array_expression()) }
 
   element = @element(array, line)
-  update = @assignment_operator()
-  :set_element(element, update, @expression())
+  if @update() is some(link) { return :update_element(element, link) }
+
+  @tokens.expect_text("=")
+  :set_element(element, @expression())
 }

@@ -4,7 +4,7 @@ part of parser
 fn Parser.expression(edit self) -> Expr {
   first = @product()
   var links = List<Link>()
-  while @eat_operator([:add, :subtract]) is some((operator, line)) {
+  while @eat_operator([:add, :subtract]) is some(OperatorToken { operator, line }) {
     links.push(Link { binary: :plain(operator), operand: @product(), line })
   }
 
@@ -15,7 +15,7 @@ fn Parser.product(edit self) -> Expr {
   (start, earlier_calls) = (@tokens.position, @call_count)
   first = @factor()
   var links = List<Link>()
-  while @eat_operator([:multiply, :divide]) is some((operator, line)) {
+  while @eat_operator([:multiply, :divide]) is some(OperatorToken { operator, line }) {
     middle = @tokens.position - 1
     operand = @factor()
 
@@ -29,14 +29,15 @@ fn Parser.product(edit self) -> Expr {
   ints.chain(first, links)
 }
 
-// Returns the operator with its line.
-fn Parser.eat_operator(edit self, choices: [Operator]) -> (Operator, Int)? {
-  line = @tokens.peek().line
-  for operator in choices {
-    if @tokens.eat(operator.symbol) { return (operator, line) }
-  }
+type OperatorToken { operator: Operator, line: Int }
 
-  none
+// Reads the next token if it's the symbol of one of these, followed by `suffix`.
+fn Parser.eat_operator(edit self, choices: [Operator], suffix: Str = "") -> OperatorToken? {
+  token = @tokens.peek()
+  symbol = try token.text.strip_suffix(suffix)
+  operator = try choices.first_where(choice => choice.symbol == symbol)
+  _ = @tokens.next()
+  OperatorToken { operator, line: token.line }
 }
 
 fn Parser.factor(edit self) -> Expr {

@@ -1,6 +1,5 @@
 // Runs a program's statements and calls. This module passes shadows along inside their values, and
 // can't read them.
-import ./arithmetic { Operator }
 import ./blame { Blame }
 import ./calculator { Calculator }
 import ./checkpoints { Watch }
@@ -10,7 +9,7 @@ import ./losses { Losses }
 import ./marked_array { Array }
 import ./notation
 import ./program {
-  Argument, ArrayExpr, Branch, Call, Condition, Element, Expr, ForLoop, IntExpr, IntOperator,
+  Argument, ArrayExpr, Branch, Call, Condition, Element, Expr, ForLoop, IntExpr, IntOperator, Link,
   Program, Routine, Site, Slot, Statement, WhileLoop,
 }
 import ./value { Number, Setup }
@@ -93,7 +92,8 @@ fn Machine.execute(edit self, statement: Statement) -> Flow {
     :set_number(slot, expr) => @variables.set(slot, :number(@evaluate(expr)))
     :set_int(slot, expr) => @variables.set(slot, :int(@evaluate_int(expr)))
     :set_array(slot, expr) => @variables.set_array(slot, @evaluate_array(expr))
-    :set_element(element, update, expr) => @set_element(element, update, expr)
+    :set_element(element, expr) => @set_element(element, expr)
+    :update_element(element, link) => @update_element(element, link)
     :print_number(site, expr) => @print(site, :number(@evaluate(expr)))
     :print_int(site, expr) => @print(site, :int(@evaluate_int(expr)))
     :print_array(site, expr) => for index, number in @evaluate_array(expr) {
@@ -111,14 +111,19 @@ fn Machine.execute(edit self, statement: Statement) -> Flow {
   :carry_on
 }
 
-fn Machine.set_element(edit self, element: Element, update: (Operator, Int)?, expr: Expr) {
+fn Machine.set_element(edit self, element: Element, expr: Expr) {
   index = @evaluate_int(element.index).int
-  number = if update is some((operator, line)) {
-    @calculator.apply(:plain(operator), @element_at(element, index), @evaluate(expr), line)
-  } else {
-    @evaluate(expr)
-  }
+  @store(element, index, @evaluate(expr))
+}
 
+fn Machine.update_element(edit self, element: Element, link: Link) {
+  index = @evaluate_int(element.index).int
+  before = @element_at(element, index)
+  @store(element, index, @calculator.apply(link.binary, before, @evaluate(link.operand), link.line))
+}
+
+// The index is checked last, since a call in the new value may have shortened the array.
+fn Machine.store(edit self, element: Element, index: Int, take number: Number) {
   edit array = @variables.array(element.array)
   if not (0 <= index < array.items.size) { fail outside(index, array.items.size, element.line) }
   array.set(index, number)

@@ -216,19 +216,16 @@ fn Parser.first_assignment(edit self, name: Token) -> Statement {
 
 // Parses `= x` or an update such as `+= x`, and returns what it makes of `current`.
 fn Parser.new_value(edit self, take current: Expr) -> Expr {
-  (operator, line) = @assignment_operator() else return @expression()
-  ints.chain(current, [Link { binary: :plain(operator), operand: @expression(), line }])
-}
-
-// Reads `=`, which has no operator, or a symbol such as `+=`. Returns the operator with its line.
-fn Parser.assignment_operator(edit self) -> (Operator, Int)? {
-  line = @tokens.peek().line
-  for operator in Operator.all {
-    if @tokens.eat("{operator.symbol}=") { return (operator, line) }
-  }
+  if @update() is some(link) { return ints.chain(current, [link]) }
 
   @tokens.expect_text("=")
-  none
+  @expression()
+}
+
+// Parses an update such as `+= x`, if one comes next.
+fn Parser.update(edit self) -> Link? {
+  OperatorToken { operator, line } = try @eat_operator(Operator.all, suffix: "=")
+  Link { binary: :plain(operator), operand: @expression(), line }
 }
 
 fn Parser.name(edit self) -> Token {

@@ -29,7 +29,8 @@ pub type Statement =
   | set_number(Slot, Expr)
   | set_int(Slot, IntExpr)
   | set_array(Slot, ArrayExpr)
-  | set_element(Element, (Operator, Int)?, Expr)  // An update, such as +=, has its operator's line.
+  | set_element(Element, Expr)
+  | update_element(Element, Link)  // as with +=
   | print_number(Site, Expr)
   | print_int(Site, IntExpr)
   | print_array(Site, ArrayExpr)
