@@ -3,13 +3,9 @@ part of parser
 
 // Whether what comes next is a whole array, and not a single value.
 fn Parser.is_at_array(self) -> Bool {
+  if @next_callee() is some(:routine(_) | :extreme(_)) { return false }
+
   (first, second) = (@tokens.peek().text, @tokens.peek(1).text)
-
-  // This is a call, even if an array has the same name.
-  if second == "(" and (@signatures.has(first) or Extreme.from_name(first) is not none) {
-    return false
-  }
-
   first is "[" | "zeros" or (@scope.variables.get(first)?.kind == :array and second != "[")
 }
 

@@ -49,7 +49,7 @@ fn Parser.factor(edit self) -> Expr {
   if token.text == "(" { return @parenthesized() }
   if token.kind != :word and token.text != "-" { fail @tokens.unexpected("a value") }
 
-  line = token.line
+  (line, callee) = (token.line, @next_callee())
   _ = @tokens.next()
   match token.text {
     // A literal's sign is rounded with it, which matters to the rules floor and ceiling.
@@ -72,20 +72,9 @@ fn Parser.factor(edit self) -> Expr {
       @tokens.expect_text(")")
       :from_int(:length(array), line)
     }
-    _ if @tokens.peek().text == "(" => @called_value(token)
+    _ if callee is some(called) => @called_value(token, called)
     else => @named_value(token)
   }
-}
-
-// `min` and `max` aren't reserved, and give way to a routine of the same name.
-fn Parser.called_value(edit self, name: Token) -> Expr {
-  if Extreme.from_name(name.text) is some(which) and not @signatures.has(name.text) {
-    [:number(first), :number(second)] =
-      @arguments(name, [:number, :number]) else panic("the arguments didn't match their parameters")
-    return ints.extreme(which, first, second, name.line)
-  }
-
-  :call(@call(name))
 }
 
 fn Parser.named_value(edit self, name: Token) -> Expr {

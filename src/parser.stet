@@ -122,9 +122,9 @@ fn Parser.statement(edit self, edit body: List<Statement>) {
     body.push(:leave_loop)
   } else if @tokens.eat("return") {
     body.push(@return_statement(first))
-  } else if @tokens.peek(1).text == "(" {
+  } else if @next_callee() is some(callee) {
     name = @name()
-    body.push(:call(@call(name)))
+    body.push(:call(@routine_call(name, callee)))
   } else if first.text is "digits" | "rounding" and @tokens.peek(1).kind is :word | :number {
     fail @tokens.error_at(first, "`{first.text}` can be chosen only once, at the top")
   } else {

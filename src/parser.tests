@@ -59,6 +59,9 @@ test "arrays and numbers can't be mixed up" {
 test "mistakes in routines and calls" {
   expect mistake(`fn f(x) {}; ` + each("f()", "f(1, 2)")) == "1:13: `f` takes 1 argument"
   expect mistake(`f(); fn f() {}`) == "1:1: no routine named `f` is defined above"
+  expect mistake("max(1, 2)") == "1:1: no routine named `max` is defined above"
+  expect mistake("xs = [1]; print 1 + xs(0)") == "1:21: no routine named `xs` is defined above"
+  expect mistake("xs = [1]; print xs(0)") == "1:19: expected the end of the line, but found `(`"
   expect mistake(`fn f(xs[]) {}; f(1)`) == "1:18: expected an array, but found `1`"
   expect mistake(`fn f() {}; fn f() {}`) == "1:15: `f` is already defined"
   expect mistake(`fn f(x, x) {}`) == "1:9: `x` is already defined"

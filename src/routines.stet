@@ -2,6 +2,7 @@
 part of parser
 
 type Signature { position: Size, parameters: List<Kind> }
+type Callee = routine(Signature) | extreme(Extreme) | undefined
 
 // Parses what follows `fn`. A routine sees only its parameters, itself and the routines above it.
 fn Parser.routine(edit self) -> Routine {
@@ -34,10 +35,29 @@ fn Parser.parameter(edit self) -> Kind {
   kind
 }
 
-// Parses the arguments that follow a routine's name.
-fn Parser.call(edit self, name: Token) -> Call {
-  signature = @signatures.get(name.text)
-    else fail @tokens.error_at(name, "no routine named `{name.text}` is defined above")
+// Returns what's called, if the next tokens are a name and `(`. A variable of that name makes no
+// difference. `min` and `max` aren't reserved, and give way to a routine of the same name.
+fn Parser.next_callee(self) -> Callee? {
+  if @tokens.peek(1).text != "(" { return none }
+
+  name = @tokens.peek()
+  if name.kind != :word { return none }
+  if @signatures.get(name.text) is some(signature) { return :routine(signature) }
+  if Extreme.from_name(name.text) is some(which) { :extreme(which) } else { :undefined }
+}
+
+// Parses the arguments that follow a callee's name, where a value is wanted.
+fn Parser.called_value(edit self, name: Token, callee: Callee) -> Expr {
+  :extreme(which) = callee else return :call(@routine_call(name, callee))
+  [:number(first), :number(second)] =
+    @arguments(name, [:number, :number]) else panic("the arguments didn't match their parameters")
+  ints.extreme(which, first, second, name.line)
+}
+
+// Parses the arguments that follow a callee's name, where only a routine will do.
+fn Parser.routine_call(edit self, name: Token, callee: Callee) -> Call {
+  :routine(signature) =
+    callee else fail @tokens.error_at(name, "no routine named `{name.text}` is defined above")
 
   arguments = @arguments(name, signature.parameters)
   @call_count += 1
