@@ -24,7 +24,7 @@ pub spec fn has_correct_digits(number: Value, wanted: Int) -> Bool {
   match number.shadow() {
     :exact(fraction) => is_close_to(number.rounded, ratios.of_fraction(fraction), wanted)
     :bounded(_, kept) => is_close_to_all(number.rounded, kept.value, wanted)
-    :lost(_) => false
+    :unknown(_) => false
   }
 }
 
@@ -44,7 +44,7 @@ pub spec fn are_close(a: Int, b: Int, wanted: Int) -> Bool {
 }
 
 pub fn of(number: Value, digits: Digits) -> Accuracy {
-  claim (result == :unknown) == (number.shadow() is :lost(_))
+  claim (result == :unknown) == (number.shadow() is :unknown(_))
   claim if result == :exact {
     number.shadow() is :exact(fraction) and are_equal(number.rounded, fraction)
   }

@@ -130,7 +130,7 @@ pub fn Decisions.compare(
   claim if a.value.shadow() is :exact(x) and b.value.shadow() is :exact(y) {
     exact_answer = is_true(x.top() * y.bottom(), relation, y.top() * x.bottom())
     @adds_one(old self, site, true, result == exact_answer)
-  } else if a.value.shadow() is :lost(_) or b.value.shadow() is :lost(_) {
+  } else if a.value.shadow() is :unknown(_) or b.value.shadow() is :unknown(_) {
     @adds_one(old self, site, false, false)
   } else {
     // With bounds, a verdict holds for every value that each side could have.
@@ -177,7 +177,7 @@ pub fn Decisions.floor(edit self, site: Site, number: Number) -> IntValue? {
         if is_checked and kept.value.contains(x) { agrees == has_floor(x, below) }
       }
     }
-    (some(_), :lost(_)) => @adds_one(old self, site, false, false)
+    (some(_), :unknown(_)) => @adds_one(old self, site, false, false)
     (none, _) => identical(self, old self)
   }
 
@@ -206,7 +206,7 @@ pub fn Decisions.whole(edit self, site: Site, number: Number) -> IntValue? {
         if is_checked and kept.value.contains(x) { agrees == (x.top == int * x.bottom) }
       }
     }
-    (some(_), :lost(_)) => @adds_one(old self, site, false, false)
+    (some(_), :unknown(_)) => @adds_one(old self, site, false, false)
     (none, _) => identical(self, old self)
   }
 
@@ -228,7 +228,7 @@ fn verdict_on(
   match number.value.shadow() {
     :exact(exact) => if agrees(exact) { :agreed } else { :disagreed }
     :bounded(_, kept) => judge(kept.value)
-    :lost(_) => :unchecked
+    :unknown(_) => :unchecked
   }
 }
 

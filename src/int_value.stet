@@ -17,7 +17,7 @@ pub spec fn IntValue.inherits(self, source: Shadow, is_checked: Bool) -> Bool {
   match source {
     :exact(_) => @loss is none
     :bounded(loss, _) => if is_checked { @loss is none } else { @loss == loss }
-    :lost(loss) => @loss == loss
+    :unknown(loss) => @loss == loss
   }
 }
 

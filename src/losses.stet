@@ -40,22 +40,27 @@ pub fn Losses.note(edit self, operation: Operation, precision: Digits) {
   }
 }
 
-// Whether less is known of the result than of any operand.
-fn is_new_loss(operation: Operation) -> Bool {
-  worst_operand = match operation.kind {
-    :literal => 0
-    :from_int(int) => if int.loss() is none { 0 } else { 2 }
-    :sqrt(operand) => extent_of_loss(operand.value.shadow())
-    :binary(_, a, b) => max(extent_of_loss(a.value.shadow()), extent_of_loss(b.value.shadow()))
-  }
+// What a shadow says of the exact result, from the most to the least.
+type Knowledge = exact | bounded | unknown
 
-  extent_of_loss(operation.result.value.shadow()) > worst_operand
+table knowledge_of(shadow: Shadow) -> Knowledge {
+  :exact(_)      => :exact
+  :bounded(_, _) => :bounded
+  :unknown(_)    => :unknown
 }
 
-table extent_of_loss(shadow: Shadow) -> Int {
-  :exact(_)      => 0
-  :bounded(_, _) => 1
-  :lost(_)       => 2
+fn Knowledge.is_less_than(self, other: Knowledge) -> Bool { Int(self) > Int(other) }
+
+// Whether less is known of the result than of any operand.
+fn is_new_loss(operation: Operation) -> Bool {
+  known = knowledge_of(operation.result.value.shadow())
+  match operation.kind {
+    :literal => known.is_less_than(:exact)
+    :from_int(int) => known.is_less_than(if int.loss() is none { :exact } else { :unknown })
+    :sqrt(operand) => known.is_less_than(knowledge_of(operand.value.shadow()))
+    :binary(_, a, b) => known.is_less_than(knowledge_of(a.value.shadow()))
+      and known.is_less_than(knowledge_of(b.value.shadow()))
+  }
 }
 
 // Returns how many leading digits vanished in a sum or a difference.

@@ -297,7 +297,7 @@ test "by any route, a value has a shadow just if the one that it came from did" 
   parsed = parser.parse("x = 2.00000000001\n{route_routines}\nprint 1.0 * {code}")
 
   expect run(parsed, setup(limit: 10)).printed[0].item is :number(without)
-    and without.value.shadow() == :lost(Loss { cause: :too_large, line: 1 })
+    and without.value.shadow() == :unknown(Loss { cause: :too_large, line: 1 })
   expect run(parsed, setup(limit: 100)).printed[0].item is :number(kept)
     and kept.value.shadow() is :exact(_)
 }

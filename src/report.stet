@@ -204,7 +204,7 @@ fn Report.side(self, number: Value) -> Written {
   match number.shadow() {
     :exact(fraction) => @fraction(fraction)
     :bounded(_, kept) => Written { text: @bounds(kept.value) }
-    :lost(_) => panic("a shadow without bounds disagreed")
+    :unknown(_) => panic("a shadow without bounds disagreed")
   }
 }
 
@@ -261,13 +261,13 @@ fn Report.shadow(self, number: Value) -> Text {
       or result.contains("…")
       or notation.spells(result, fraction.top(), fraction.bottom(), 0)
     :bounded(_, _) => result.starts_with("lost, in [")
-    :lost(_) => result.starts_with("lost (")
+    :unknown(_) => result.starts_with("lost (")
   }
 
   match number.shadow() {
     :exact(fraction) => @fraction(fraction).text
     :bounded(_, kept) => "lost, in {@bounds(kept.value)}"
-    :lost(loss) => marked_lost(loss)
+    :unknown(loss) => marked_lost(loss)
   }
 }
 

@@ -9,9 +9,9 @@ import ./rounding { Precision, Scaled, append_zeros }
 
 part proofs/far_literals
 
-// A `bounded` shadow is lost too, and a `lost` one has no bounds. Bounds are kept behind a pointer,
-// so that they don't make every exact shadow larger.
-pub type Shadow = exact(Fraction) | bounded(Loss, Frozen<Bounds>) | lost(Loss)
+// A shadow that isn't `exact` is lost. It's `bounded` while it has bounds, and `unknown` once it
+// has none. Bounds are kept behind a pointer, so that they don't make every exact shadow larger.
+pub type Shadow = exact(Fraction) | bounded(Loss, Frozen<Bounds>) | unknown(Loss)
 
 pub data Loss { cause: Cause, line: Int }
 
@@ -43,11 +43,11 @@ pub spec fn Limit.admits(self, fraction: Fraction) -> Bool {
 
 pub fn Limit.keep(self, take fraction: Fraction, line: Int) -> Shadow {
   claim result
-    == if @admits(fraction) { :exact(fraction) } else { :lost(Loss { cause: :too_large, line }) }
+    == if @admits(fraction) { :exact(fraction) } else { :unknown(Loss { cause: :too_large, line }) }
 
   fits = fraction.numerator.magnitude.compare(@ceiling.magnitude) < 0
     and fraction.denominator.compare(@ceiling) < 0
-  if fits { :exact(fraction) } else { :lost(Loss { cause: :too_large, line }) }
+  if fits { :exact(fraction) } else { :unknown(Loss { cause: :too_large, line }) }
 }
 
 pub spec fn are_equal(number: Scaled, fraction: Fraction) -> Bool {
@@ -62,7 +62,7 @@ pub spec fn Shadow.allows(self, value: Ratio) -> Bool {
   match self {
     :exact(fraction) => value.equals(ratios.of_fraction(fraction))
     :bounded(_, kept) => kept.value.contains(value)
-    :lost(_) => true
+    :unknown(_) => true
   }
 }
 
@@ -70,14 +70,14 @@ pub spec fn Shadow.allows(self, value: Ratio) -> Bool {
 pub fn Shadow.loss(self) -> Loss? {
   match self {
     :exact(_) => none
-    :bounded(loss, _) | :lost(loss) => loss
+    :bounded(loss, _) | :unknown(loss) => loss
   }
 }
 
 // Returns a lost shadow's bounds, if it has any, or an exact one rounded outward.
 pub fn Shadow.bounds(self, limit: Limit) -> Frozen<Bounds>? {
   claim if result is some(found) {
-    self is not :lost(_) and every x: Ratio {
+    self is not :unknown(_) and every x: Ratio {
       if @allows(x) { found.value.contains(x) }
     }
   }
@@ -85,7 +85,7 @@ pub fn Shadow.bounds(self, limit: Limit) -> Frozen<Bounds>? {
   match self {
     :exact(fraction) => Frozen.of(bounds.of_fraction(fraction, try limit.bound_digits))
     :bounded(_, kept) => kept
-    :lost(_) => none
+    :unknown(_) => none
   }
 }
 
@@ -94,17 +94,17 @@ pub spec fn Shadow.is_lost_by(self, loss: Loss, limit: Limit, line: Int) -> Bool
   match self {
     :exact(_) => false
     :bounded(named, _) => limit.bound_digits is not none and named == loss
-    :lost(named) => named
+    :unknown(named) => named
       == if limit.bound_digits is none { loss } else { Loss { cause: :unbounded, line } }
   }
 }
 
 // Gives a lost shadow the bounds that `find` works out to the limit's digits, if bounds are kept.
 fn Limit.carry_on(self, loss: Loss, line: Int, find: fn(Precision) -> Bounds?) -> Shadow {
-  digits = @bound_digits else return :lost(loss)
+  digits = @bound_digits else return :unknown(loss)
   match take find(digits) {
     some(found) if found.is_in_range() => :bounded(loss, Frozen.of(found))
-    else => :lost(Loss { cause: :unbounded, line })
+    else => :unknown(Loss { cause: :unbounded, line })
   }
 }
 
@@ -203,21 +203,21 @@ pub fn apply(operator: Operator, a: Shadow, b: Shadow, limit: Limit, line: Int) 
 
   // The cause and the line that are named are the real ones.
   claim match (a, b) {
-    (:lost(_), _) => result == a
-    (_, :lost(_)) => result == b
+    (:unknown(_), _) => result == a
+    (_, :unknown(_)) => result == b
     (:bounded(first, _), _) | (_, :bounded(first, _)) => result.is_lost_by(first, limit, line)
     (:exact(x), :exact(y)) => match exact_result(operator, x, y) {
       some(_) =>
         result is :exact(_) or result.is_lost_by(Loss { cause: :too_large, line }, limit, line)
-      none => result == :lost(Loss { cause: :undefined, line })
+      none => result == :unknown(Loss { cause: :undefined, line })
     }
   }
 
   loss = match (a, b) {
-    (:lost(inherited), _) | (_, :lost(inherited)) => return :lost(inherited)
+    (:unknown(inherited), _) | (_, :unknown(inherited)) => return :unknown(inherited)
     (:bounded(inherited, _), _) | (_, :bounded(inherited, _)) => inherited
     (:exact(x), :exact(y)) => {
-      fraction = exact_result(operator, x, y) else return :lost(Loss { cause: :undefined, line })
+      fraction = exact_result(operator, x, y) else return :unknown(Loss { cause: :undefined, line })
       kept = limit.keep(fraction, line)
       kept.loss() else return kept
     }
@@ -254,12 +254,12 @@ pub fn Shadow.sqrt(self, limit: Limit, line: Int) -> Shadow {
     (:exact(square), :exact(root)) => root.top() >= 0 and square.is_square_of(root)
     (:exact(square), _) => (every root: Fraction { not square.is_square_of(root) })
       and if square.top() < 0 {
-        result == :lost(Loss { cause: :undefined, line })
+        result == :unknown(Loss { cause: :undefined, line })
       } else {
         result.is_lost_by(Loss { cause: :irrational, line }, limit, line)
       }
     (:bounded(first, _), _) => result.is_lost_by(first, limit, line)
-    (:lost(_), _) => result == self
+    (:unknown(_), _) => result == self
   }
 
   claim if result is :bounded(_, kept) {
@@ -269,10 +269,10 @@ pub fn Shadow.sqrt(self, limit: Limit, line: Int) -> Shadow {
   }
 
   loss = match self {
-    :lost(_) => return self
+    :unknown(_) => return self
     :bounded(inherited, _) => inherited
     :exact(square) => {
-      if square.numerator.sign() < 0 { return :lost(Loss { cause: :undefined, line }) }
+      if square.numerator.sign() < 0 { return :unknown(Loss { cause: :undefined, line }) }
       if square.sqrt() is some(root) { return :exact(root) }
       Loss { cause: :irrational, line }
     }
@@ -286,7 +286,7 @@ pub fn Shadow.negated(self) -> Shadow {
     :exact(before) =>
       result is :exact(after) and after.top() == -before.top() and after.bottom() == before.bottom()
     :bounded(loss, _) => result is :bounded(same, _) and same == loss
-    :lost(_) => result == self
+    :unknown(_) => result == self
   }
 
   claim every x: Ratio {
@@ -296,7 +296,7 @@ pub fn Shadow.negated(self) -> Shadow {
   match self {
     :exact(fraction) => :exact(fraction.negated())
     :bounded(loss, kept) => :bounded(loss, Frozen.of(kept.value.negated()))
-    :lost(_) => self
+    :unknown(_) => self
   }
 }
 
@@ -306,7 +306,7 @@ pub fn Shadow.abs(self) -> Shadow {
       and after.top() == before.top().abs()
       and after.bottom() == before.bottom()
     :bounded(loss, _) => result is :bounded(same, _) and same == loss
-    :lost(_) => result == self
+    :unknown(_) => result == self
   }
 
   claim every x: Ratio {
@@ -316,7 +316,7 @@ pub fn Shadow.abs(self) -> Shadow {
   match self {
     :exact(fraction) => :exact(fraction.abs())
     :bounded(loss, kept) => :bounded(loss, Frozen.of(kept.value.abs()))
-    :lost(_) => self
+    :unknown(_) => self
   }
 }
 
@@ -355,8 +355,8 @@ pub fn extreme(which: Extreme, chosen: Shadow, other: Shadow, limit: Limit) -> S
 
   // Nothing is given up without cause, and the loss that's named is an operand's.
   claim match (chosen, other) {
-    (:lost(_), _) => result == chosen
-    (_, :lost(_)) => result == other
+    (:unknown(_), _) => result == chosen
+    (_, :unknown(_)) => result == other
     (:exact(x), :exact(y)) => {
       (mine, theirs) = (ratios.of_fraction(x), ratios.of_fraction(y))
       result == if ratios.extreme(which, mine, theirs) == mine { chosen } else { other }
@@ -367,7 +367,7 @@ pub fn extreme(which: Extreme, chosen: Shadow, other: Shadow, limit: Limit) -> S
   }
 
   loss = match (chosen, other) {
-    (:lost(inherited), _) | (_, :lost(inherited)) => return :lost(inherited)
+    (:unknown(inherited), _) | (_, :unknown(inherited)) => return :unknown(inherited)
     (:bounded(inherited, _), _) | (_, :bounded(inherited, _)) => inherited
     (:exact(x), :exact(y)) => return :exact(exact_extreme(which, x, y))
   }

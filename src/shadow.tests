@@ -15,7 +15,7 @@ fn spelled(shadow: Shadow) -> Text {
     :exact(fraction) => "{fraction}"
     :bounded(loss, kept) =>
       "{loss.cause.name} at {loss.line}, {notation.show(kept.low)} to {notation.show(kept.high)}"
-    :lost(loss) => "{loss.cause.name} at {loss.line}"
+    :unknown(loss) => "{loss.cause.name} at {loss.line}"
   }
 }
 
@@ -116,7 +116,7 @@ test "min and max have bounds that allow for both operands, if either could be t
 
 test "min and max have no bounds if an operand has none" {
   lost = literal("1000", limit: without_bounds())
-  undefined: Shadow = :lost(Loss { cause: :undefined, line: 2 })
+  undefined: Shadow = :unknown(Loss { cause: :undefined, line: 2 })
   expect larger(each(literal("5"), ranging(3, 5, 2)), lost) == "too_large at 1"
   expect larger(undefined, each(literal("5"), ranging(3, 5, 1), lost)) == "undefined at 2"
 }

@@ -27,7 +27,7 @@ pub type Value {
   error: ErrorRange?,
   no_equality: NoEquality<()>,
 }
-  claim (@error is none) == (@shadow is :lost(_))
+  claim (@error is none) == (@shadow is :unknown(_))
   claim if @shadow is :exact(fraction) and @error is some(range) {
     range.least == range.greatest and if range.greatest == 0.0 { are_equal(@rounded, fraction) }
   }
@@ -81,14 +81,14 @@ pub fn from_int(source: IntValue, setup: Setup, line: Int) -> Step {
 
   claim if succeeds {
     result.value.shadow == match source.loss() {
-      some(loss) => :lost(loss)
+      some(loss) => :unknown(loss)
       none => shadow.of_scaled(number, setup.limit, line)
     }
   }
 
   whole = arithmetic.whole(source.int)
   loss = source.loss() else return convert(whole, setup, line)
-  finish(arithmetic.convert(whole, setup.format), :lost(loss))
+  finish(arithmetic.convert(whole, setup.format), :unknown(loss))
 }
 
 pub fn apply(binary: Binary, a: Value, b: Value, setup: Setup, line: Int) -> Step {
@@ -187,7 +187,7 @@ fn pair(take rounded: Scaled, take exact: Shadow) -> Value {
       ErrorRange { least: known, greatest: known }
     }
     :bounded(_, kept) => error_within(kept.value, rounded)
-    :lost(_) => none
+    :unknown(_) => none
   }
 
   Value { rounded, shadow: exact, error, no_equality: NoEquality(()) }

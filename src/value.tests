@@ -18,7 +18,7 @@ test "only the rounded divisor can stop the program" {
   only_shadow_is_zero = computed(computed(third, :multiply, number("3")), :subtract, number("1"))
   quotient = computed(number("1"), :divide, only_shadow_is_zero)
   expect notation.show(quotient.rounded) == "-1000"
-  expect quotient.shadow == :lost(shadow.Loss { cause: :undefined, line: 1 })
+  expect quotient.shadow == :unknown(shadow.Loss { cause: :undefined, line: 1 })
   expect quotient.error is none
 }
 
