@@ -5,7 +5,7 @@ import ./fraction { Fraction }
 import ./operation { Operation }
 import ./ratios { Ratio }
 import ./rounding { Digits, RelativeError, Scaled, append_zeros }
-import ./shadow { are_equal }
+import ./shadow { equals_fraction }
 import ./value { Value, error_of }
 
 part proofs/close_bounds
@@ -46,7 +46,7 @@ pub spec fn are_close(a: Int, b: Int, wanted: Int) -> Bool {
 pub fn of(number: Value, digits: Digits) -> Accuracy {
   claim (result == :unknown) == (number.shadow() is :unknown(_))
   claim if result == :exact {
-    number.shadow() is :exact(fraction) and are_equal(number.rounded, fraction)
+    number.shadow() is :exact(fraction) and equals_fraction(number.rounded, fraction)
   }
 
   // No number is credited with a digit that it doesn't have.
@@ -102,7 +102,7 @@ fn tenths_against(bound: Scaled, number: Scaled, digits: Digits) -> Size {
 }
 
 fn correct_tenths(number: Scaled, exact: Fraction, error: RelativeError, digits: Digits) -> Size {
-  proved require if error == 0.0 { are_equal(number, exact) }
+  proved require if error == 0.0 { equals_fraction(number, exact) }
   claim result <= 10 * digits
   claim every wanted in 1..=result / 10 { is_close_to(number, ratios.of_fraction(exact), wanted) }
 

@@ -201,7 +201,7 @@ pub fn compare(a: Scaled, b: Scaled) -> Int {
   add(a, negated(b), Format { digits: 1, rule: :down }).number.coefficient.sign()
 }
 
-// This is quicker than `compare`.
+// Whether two numbers have the same value, however they're spelled. This is quicker than `compare`.
 pub fn are_equal(a: Scaled, b: Scaled) -> Bool {
   claim result == (exact_order(a, b) == 0)
 

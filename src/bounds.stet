@@ -340,16 +340,16 @@ pub fn Bounds.sqrt(self, digits: Precision) -> Bounds? {
   root
 }
 
-const max_exponent = 1_000_000_000
+// Bounds end if the power of ten of either one's first digit goes past this, either way.
+const max_first_place = 1_000_000_000
 
-// Whether neither bound's exponent, as it's written, is past a billion either way.
 pub fn Bounds.is_in_range(self) -> Bool { has_usable_exponent(@low) and has_usable_exponent(@high) }
 
 fn has_usable_exponent(bound: Scaled) -> Bool {
   // Counting digits is slow, and there are no more of them than there are bits.
-  bound.exponent.abs() + bound.coefficient.magnitude.bit_length() <= max_exponent
+  bound.exponent.abs() + bound.coefficient.magnitude.bit_length() <= max_first_place
     or bound.coefficient.is_zero()
-    or first_place(bound).abs() <= max_exponent
+    or first_place(bound).abs() <= max_first_place
 }
 
 fn is_negative(number: Scaled) -> Bool { number.coefficient.negative }

@@ -21,7 +21,7 @@ test "a different order is no disagreement if the answer is the same" {
   expect decisions.totals() == Counts { agreed: 1 }
 }
 
-test "a comparison with a lost shadow is unchecked, however obvious" {
+test "a comparison with a lost shadow that has no bounds is unchecked, however obvious" {
   var decisions = Decisions.new()
   expect decisions.ask("1", :less, "1e30")
   expect decisions.ask("1e30", :equal, "1e30")

@@ -50,7 +50,7 @@ pub fn Limit.keep(self, take fraction: Fraction, line: Int) -> Shadow {
   if fits { :exact(fraction) } else { :unknown(Loss { cause: :too_large, line }) }
 }
 
-pub spec fn are_equal(number: Scaled, fraction: Fraction) -> Bool {
+pub spec fn equals_fraction(number: Scaled, fraction: Fraction) -> Bool {
   fraction.is_ratio(
     number.coefficient.value() * power(10, number.exponent),
     power(10, -number.exponent),
@@ -111,7 +111,7 @@ fn Limit.carry_on(self, loss: Loss, line: Int, find: fn(Precision) -> Bounds?) -
 // Returns the shadow of a literal or an int.
 pub fn of_scaled(number: Scaled, limit: Limit, line: Int) -> Shadow {
   claim match result {
-    :exact(fraction) => limit.admits(fraction) and are_equal(number, fraction)
+    :exact(fraction) => limit.admits(fraction) and equals_fraction(number, fraction)
     else => result.is_lost_by(Loss { cause: :too_large, line }, limit, line)
   }
 
@@ -137,7 +137,7 @@ pub fn of_scaled(number: Scaled, limit: Limit, line: Int) -> Shadow {
 }
 
 fn to_fraction(number: Scaled) -> Fraction {
-  claim are_equal(number, result)
+  claim equals_fraction(number, result)
   claim result.top().abs() <= number.coefficient.value().abs() * power(10, number.exponent)
   claim result.bottom() <= power(10, -number.exponent)
 

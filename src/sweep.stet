@@ -1,4 +1,5 @@
-// Runs a program at a range of precisions, to find the least that each printed value can bear.
+// Gathers the runs of a program at a range of precisions, and finds the least that each printed
+// value can bear.
 import ./accuracy { Accuracy, has_correct_digits, worse }
 import ./decisions { Counts }
 import ./machine { Printed, Run, Stop }

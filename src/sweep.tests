@@ -30,7 +30,7 @@ test "a lucky low precision doesn't count" {
   expect needs("print 1 / 22 * 22") == [3]
 }
 
-test "nothing survives a lost shadow, a stop or a doubtful decision" {
+test "nothing survives a lost shadow with no bounds, a stop or a doubtful decision" {
   expect needs("print sqrt(2)") == [0]
   expect needs("print 1; x = 1 / (1.0001 - 1)") == [5]
   expect needs(`print 1; if 1 < 1.0001 {}`) == [5]

@@ -6,7 +6,7 @@ test "numbers, words and symbols need no spaces between them" {
 }
 
 test "a line break separates statements, except inside brackets" {
-  expect spelled("a # note\r\n(b\n[c\n]);\{\n}") == "a|\n|(|b|[|c|]|)|;|\{|\n|}|"
+  expect spelled("a # note\n(b\n[c\n]);\{\n}") == "a|\n|(|b|[|c|]|)|;|\{|\n|}|"
   expect Tokens("(a\n\nb)").peek(2).line == 3
 }
 

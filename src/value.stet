@@ -9,7 +9,7 @@ import ./ratios { Ratio }
 import ./rounding {
   Format, RelativeError, Rounding, Scaled, append_zeros, estimate_exponent, relative_error,
 }
-import ./shadow { Limit, Shadow, are_equal }
+import ./shadow { Limit, Shadow, equals_fraction }
 
 pub data Setup { format: Format, limit: Limit }
 
@@ -29,7 +29,8 @@ pub type Value {
 }
   claim (@error is none) == (@shadow is :unknown(_))
   claim if @shadow is :exact(fraction) and @error is some(range) {
-    range.least == range.greatest and if range.greatest == 0.0 { are_equal(@rounded, fraction) }
+    range.least == range.greatest
+      and if range.greatest == 0.0 { equals_fraction(@rounded, fraction) }
   }
 
   // A number that may be right has no error that it could be blamed for.
@@ -55,7 +56,8 @@ pub table Fault    | message: Str {
   out_of_range     | "a number's exponent went beyond a billion"
 }
 
-const max_exponent = 1_000_000_000
+// A run stops if the power of ten of a rounded number's last digit goes past this, either way.
+const max_last_place = 1_000_000_000
 
 // package.stet keeps this and `error` from the interpreter.
 pub fn Value.shadow(self) -> read Shadow { @shadow }
@@ -172,7 +174,7 @@ pub fn extreme(which: Extreme, a: Value, b: Value, setup: Setup) -> Value {
 }
 
 fn is_in_range(outcome: Rounding) -> Bool {
-  -max_exponent <= outcome.number.exponent <= max_exponent
+  -max_last_place <= outcome.number.exponent <= max_last_place
 }
 
 fn finish(take outcome: Rounding, take exact: Shadow) -> Step {
@@ -208,7 +210,7 @@ fn error_against(bound: Scaled, number: Scaled) -> RelativeError {
 }
 
 pub fn error_of(number: Scaled, exact: Fraction) -> RelativeError {
-  claim if result == 0.0 { are_equal(number, exact) }
+  claim if result == 0.0 { equals_fraction(number, exact) }
 
   if number.coefficient.is_zero() {
     return if exact.numerator.is_zero() { 0.0 } else { 1.0 }

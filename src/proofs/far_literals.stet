@@ -9,7 +9,7 @@ proof fn too_far_to_admit(number: Scaled, limit: Limit, bits: Int) {
   claim size * power(10, number.exponent) >= power(10, limit.digits)
     or power(10, -number.exponent) >= power(10, limit.digits)
   claim every fraction: Fraction {
-    if are_equal(number, fraction) { not limit.admits(fraction) }
+    if equals_fraction(number, fraction) { not limit.admits(fraction) }
   }
 
   places = number.exponent.abs() - limit.digits
@@ -19,7 +19,7 @@ proof fn too_far_to_admit(number: Scaled, limit: Limit, bits: Int) {
   far = power(10, number.exponent.abs())
   prove far > size * ceiling
   prove every fraction: Fraction {
-    if are_equal(number, fraction) { not limit.admits(fraction) }
+    if equals_fraction(number, fraction) { not limit.admits(fraction) }
   } by {
     if number.exponent > 0 {
       prove fraction.top().abs() == size * far * fraction.bottom()
