@@ -1,13 +1,12 @@
 // The command line. This is the only module that reads or writes anything.
 import cli
 import io
-import scan
 import system
 import ./machine
 import ./parser
-import ./program { Choices }
+import ./program { Choices, Program }
 import ./report { Report }
-import ./rounding { Digits, Format, Precision }
+import ./rounding { Digits, Precision }
 import ./shadow { Limit }
 import ./sweep { Sweep }
 import ./sweep_report
@@ -19,31 +18,25 @@ type Command =
   | sweep(file: cli.FileOrDash, SweepOptions)  // find how few digits each printed value needs
 
 data RunOptions {
-  digits: Digits?,   // significant decimal digits, in place of the program's own or 7
-  rounding: Round?,  // half_even (the usual), half_up, half_down, up, down, ceiling or floor
-  // most digits in a shadow's numerator or denominator
-  shadow_limit: ShadowDigits = default_shadow_limit,
-  // significant digits in a lost shadow's bounds, or 0 for none
-  bounds: BoundDigits = default_bound_digits,
-  max_passes: Size = machine.default_max_passes,  // most times that a while loop may go around
-  top: Top = 10,                                  // how many lines to rank
-  fractions: Bool,                                // show shadows and bounds in full
+  digits: Digits?,  // significant decimal digits, in place of the program's own or 7
+  common: CommonOptions,
+  top: Top = 10,    // how many lines to rank
+  fractions: Bool,  // show shadows and bounds in full
 }
 
 data SweepOptions {
   lowest: Digits = 2,    // the lowest precision to try
   highest: Digits = 16,  // the highest precision to try
   keep: Digits = 3,      // the correct digits that a value has to keep
-  rounding: Round?,      // half_even (the usual), half_up, half_down, up, down, ceiling or floor
-  // most digits in a shadow's numerator or denominator
-  shadow_limit: ShadowDigits = default_shadow_limit,
-  // significant digits in a lost shadow's bounds, or 0 for none
-  bounds: BoundDigits = default_bound_digits,
-  max_passes: Size = machine.default_max_passes,  // most times that a while loop may go around
+  common: CommonOptions,
 } where lowest <= highest, "--from is above --to"
 
-const default_shadow_limit = 1000
-const default_bound_digits = 100
+data CommonOptions {
+  rounding: Round?,  // half_even (the usual), half_up, half_down, up, down, ceiling or floor
+  shadow_limit: ShadowDigits = 1000,  // most digits in a shadow's numerator or denominator
+  bounds: BoundDigits = 100,  // significant digits in a lost shadow's bounds, or 0 for none
+  max_passes: Size = machine.default_max_passes,  // most times that a while loop may go around
+}
 
 type Top = Int where it >= 1
 type ShadowDigits = Int where 0 <= it <= 1_000_000, "has to be from 0 to 1,000,000"
@@ -51,19 +44,13 @@ type BoundDigits = Int where 0 <= it <= 10_000, "has to be from 0 to 10,000"
 
 Command is cli.Cli
 
-RunOptions is cli.Cli {
-  digits as "-d --digits N",
-  rounding as "-r --rounding RULE",
-  shadow_limit as "--shadow-limit N",
-  bounds as "--bounds B",
-  max_passes as "--max-passes N",
-  top as "--top N"
-}
+RunOptions is cli.Cli { digits as "-d --digits N", top as "--top N" }
 
 SweepOptions is cli.Cli {
-  lowest as "--from N",
-  highest as "--to N",
-  keep as "-k --keep N",
+  lowest as "--from N", highest as "--to N", keep as "-k --keep N"
+}
+
+CommonOptions is cli.Cli {
   rounding as "-r --rounding RULE",
   shadow_limit as "--shadow-limit N",
   bounds as "--bounds B",
@@ -79,19 +66,14 @@ claim before parser.parse(source) { not source.bytes.has('\r') }
 fn run_once(file: cli.FileOrDash, options: RunOptions) {
   claim before machine.run(program, setup, _) {
     setup.format.digits == (options.digits else program.choices.digits else 7)
-      and setup.format.rule == (options.rounding else program.choices.rule else Round.half_even)
-      and setup.limit.digits == options.shadow_limit
-      and (setup.limit.bound_digits else 0) == options.bounds
+      and setup.format.rule
+        == (options.common.rounding else program.choices.rule else Round.half_even)
+      and setup.limit.digits == options.common.shadow_limit
+      and (setup.limit.bound_digits else 0) == options.common.bounds
   }
 
-  source = read_source(file)
-  program = parser.parse(source) catch e { fail mistake_in(file, e) }
-  setup = Setup {
-    format: program.format(Choices { digits: options.digits, rule: options.rounding }),
-    limit: Limit.new(options.shadow_limit, Precision.of(options.bounds)),
-  }
-
-  run = machine.run(program, setup, options.max_passes)
+  Job { source, program, setup } = prepare(file, options.digits, options.common)
+  run = machine.run(program, setup, options.common.max_passes)
   write(
     Report {
       run,
@@ -110,10 +92,10 @@ fn run_once(file: cli.FileOrDash, options: RunOptions) {
 fn run_sweep(file: cli.FileOrDash, options: SweepOptions) {
   // Each trial is of the arithmetic that was asked for, and is filed under its own precision.
   claim before machine.run(program, setup, max_passes) {
-    setup.format.rule == (options.rounding else program.choices.rule else Round.half_even)
-      and setup.limit.digits == options.shadow_limit
-      and (setup.limit.bound_digits else 0) == options.bounds
-      and max_passes == options.max_passes
+    setup.format.rule == (options.common.rounding else program.choices.rule else Round.half_even)
+      and setup.limit.digits == options.common.shadow_limit
+      and (setup.limit.bound_digits else 0) == options.common.bounds
+      and max_passes == options.common.max_passes
   }
 
   claim before Sweep.add(_, digits, added) {
@@ -124,17 +106,30 @@ fn run_sweep(file: cli.FileOrDash, options: SweepOptions) {
 
   claim before sweep_report.text(_, _, wanted) { wanted == options.keep }
 
-  source = read_source(file)
-  program = parser.parse(source) catch e { fail mistake_in(file, e) }
-  rule = program.format(Choices { rule: options.rounding }).rule
-  limit = Limit.new(options.shadow_limit, Precision.of(options.bounds))
-  var sweep = Sweep.new()
+  var job = prepare(file, options.lowest, options.common), sweep = Sweep.new()
   for digits in options.lowest..=options.highest {
-    setup = Setup { format: Format { digits, rule }, limit: copy limit }
-    sweep.add(digits, machine.run(program, setup, options.max_passes))
+    job.setup.format.digits = digits
+    sweep.add(digits, machine.run(job.program, job.setup, options.common.max_passes))
   }
 
-  write(sweep_report.text(sweep, rule, options.keep))
+  write(sweep_report.text(sweep, job.setup.format.rule, options.keep))
+}
+
+// A program that's ready to run.
+type Job { source: Text, program: Program, setup: Setup }
+
+fn prepare(file: cli.FileOrDash, digits: Digits?, options: CommonOptions) -> Job {
+  source = read_source(file)
+  program = parser.parse(source) catch e {
+    fail Failure.in_program("{file.text()}:{e.line}:{e.column}: {e.message}")
+  }
+
+  setup = Setup {
+    format: program.format(Choices { digits, rule: options.rounding }),
+    limit: Limit.new(options.shadow_limit, Precision.of(options.bounds)),
+  }
+
+  Job { source, program, setup }
 }
 
 // Returns the source with a line feed at each line's end, however it was saved.
@@ -142,10 +137,6 @@ fn read_source(file: cli.FileOrDash) -> Text {
   bytes = io.reader_or_stdin(file.path()).read_all() catch e { fail Failure.unreadable("{e}") }
   saved = bytes.into_text() else fail Failure.unreadable("{file.text()} isn't UTF-8 text")
   saved.replace("\r\n", "\n").replace("\r", "\n")
-}
-
-fn mistake_in(file: cli.FileOrDash, error: scan.ParseError) -> Failure {
-  :in_program("{file.text()}:{error.line}:{error.column}: {error.message}")
 }
 
 fn write(text: Str) {
