@@ -50,7 +50,6 @@ README.md gives the rest.
   both would stop it at the same test, it's called stuck.
 - `zeros` makes at most 100,000,000 elements. Source can nest 100 deep, and calls up to 2,000 deep,
   or less if they're inside blocks and expressions.
-- Digits are decimal, so 7 digits is like a 32-bit float, but doesn't make the same errors.
 - Digits stop at 100 because errors are measured in 64-bit floats. An error below 1e-300 counts as
   1e-300.
 
@@ -72,6 +71,7 @@ README.md gives the rest.
 - `min` and `max` keep the chosen operand's shadow or bounds whenever those are sure to hold the
   exact result, even if narrower bounds would do. Failing that, they take the other operand's if
   it's sure to be the exact choice, or else the `min` or `max` of the lower bounds and of the upper.
+  If either operand is lost with no bounds, so is the result, even an int.
 - An int from a checked decision isn't lost, even if that disagreed. One from an unchecked decision
   passes its loss on to a counter that starts from it. As a side of a comparison of ints, as with an
   index, it only chooses the steps, and makes no further unchecked decision.

@@ -1,13 +1,27 @@
 # shadow
 
-A small numerical language that computes every number twice: rounded to the significant digits
-that you choose, and as an exact fraction, its *shadow*. It ranks the lines that introduced or
-magnified error, and shows the comparisons that exact arithmetic would have decided the other way.
-A shadow that's too large or irrational is carried on as a lower and an upper bound.
-
-Build it with `stet build -o shadow`.
+`shadow` is for researchers who want to know which formulas in a simulation can survive cheaper
+arithmetic. You write a small routine in its language, and choose a number of significant digits and
+a rounding rule. It computes every number twice: once rounded, and once as an exact fraction, which
+is called the number's *shadow*. Then it tells you how many digits of each result are correct, which
+lines lost the others, and where rounding changed a decision.
 
 ## Running a program
+
+Build the command with `stet build -o shadow`. This program is examples/clock.shadow:
+
+    # Three steps of a third should reach 1. The rounded clock falls short, and takes a fourth.
+    digits 4
+
+    t = 0
+    int steps = 0
+    while t < 1 {
+      t += 1 / 3
+      steps += 1
+    }
+    print steps, t
+
+Run it to get its report:
 
     $ ./shadow run examples/clock.shadow
     4 digits, rounding half_even, shadows of up to 1,000 digits
@@ -27,20 +41,106 @@ Build it with `stet build -o shadow`.
          6  1          0          5   t < 1
               first on visit 4: 0.9999 < 1 was true, but 1 < 1 is false
 
-`sweep` runs a program at each precision, and says how few digits each printed value needs:
+The report tells you three things.
 
-    $ ./shadow sweep examples/variance.shadow --from 9 --to 12
+- **How good the results are.** `t` came out as 1.333, and exact arithmetic on the same steps gives
+  1.3333333…, so it has 3.6 correct digits.
+- **Where the error came from.** All of it was introduced by rounding on line 7. A line can also
+  magnify the error that it's given, as when it subtracts two nearly equal numbers.
+- **Whether the program took the right path.** It didn't. Three rounded thirds make 0.9999, so the
+  loop took a fourth step that an exact program wouldn't have taken. Both values have a *caution*
+  for that reason, and the fix belongs in the test on line 6.
+
+## Finding how few digits you need
+
+`sweep` runs a program at a range of precisions. This one is examples/quadratic.shadow:
+
+    # The small root of x^2 - 200x + 1. The square root is no fraction, so its shadow is lost, but its
+    # bounds still show what the cancellation in the school formula costs.
+    digits 6
+
+    b = 200
+    root = sqrt(b * b - 4)
+    school = (b - root) / 2
+    stable = 2 / (b + root)
+    print school, stable
+
+The sweep shows that the stable formula keeps three correct digits with only three to work in, while
+the school formula needs five:
+
+    $ ./shadow sweep examples/quadratic.shadow --from 3 --to 7
     Fewest correct digits at each precision, rounding half_even
-      digits  textbook(pressures)  two_pass(pressures)
-           9  1.1                  8.3
-          10  1.9                  9.3
-          11  3.9                  10.3
-          12  4.6                  11.3
+      digits  school  stable
+           3  0.0     3.0
+           4  0.0     4.0
+           5  4.6     5.0
+           6  4.6     6.0
+           7  4.6     7.0
 
     To keep 3 correct digits, with every decision agreeing
-      line  value                verdict
-        24  textbook(pressures)  survives from 11 to 12 digits
-        24  two_pass(pressures)  survives from 9 to 12 digits
+      line  value   verdict
+         9  school  survives from 5 to 7 digits
+         9  stable  survives from 3 to 7 digits
+
+A shadow that's irrational, like this root's, or too large to keep is marked *lost*. It's carried on
+as a lower and an upper *bound*, and the report says only what those bounds guarantee. A decision
+that they can't settle is called *unchecked*.
+
+## What's proved, and what's only tested
+
+The proofs cover single steps, such as one operation or one decision, for every input on which the
+step finishes. These things are proved:
+
+- Each of `+ - * /` and `sqrt`, and storing a literal or an int, gives the exact result rounded
+  once, to your digits and by your rule.
+- A step's rounded result, failure or decision comes from its rounded operands alone. The build
+  refuses an interpreter that reads a shadow.
+- A shadow that's a fraction is the exact result, and a decimal without `…` is the whole of it. A
+  shadow is lost only for the cause that's named, and is then written as lost.
+- Bounds contain the exact result, both as they're kept and as they're shown.
+- A value is rated `exact` only if it equals its shadow. Each whole correct digit holds against the
+  shadow, or against every value within the bounds.
+- Each comparison of numbers, `floor` and number that's used as an int is counted as a decision. It
+  agrees or disagrees only if that's so for every value that its shadows allow. A number that can't
+  be made an int, as in `xs[1 / 3 * 3]`, stops the run and isn't counted.
+- If a value has no caution, every decision before it was checked and agreed. A caution names the
+  first disagreement so far, or else the first unchecked decision.
+- A line is charged for its own roundings, and for the growth in measured error that neither those
+  nor its operands explain. The ranking has every charged line, worst first.
+- A number survives a precision only if that run finished with every decision agreeing, and printed
+  it with enough correct digits each time.
+- `min` and `max` give the smaller or the larger rounded operand. The shadow is the exact `min` or
+  `max`, or bounds on it, unless an operand has neither a shadow nor bounds.
+- In the search for a stuck loop, a number or an array counts as unchanged just if its rounded
+  values are.
+
+That the parser and the interpreter take the right steps, and that the reports word and lay out the
+results correctly, is only tested. So are these:
+
+- A whole program takes the same path whatever is kept of its shadows, and gives the same report
+  whichever line ends it has.
+- The arithmetic of ints, a literal's minus sign and the exponent at which a run stops are right.
+- The tool gives up no sooner than it has to. Fractions reach lowest terms, bounds are no wider than
+  they need be and end only when they must, and no rating, decision or verdict is too cautious.
+- The measured errors, the tenths of a correct digit, the mark `≥`, the digits before a `…` and the
+  text of `--fractions` are right.
+- The right products count as squares, and `min` and `max` are neither counted nor blamed.
+- A loop compares the right variables, is stopped in time if it's stuck, and otherwise stays fast.
+
+The proofs about bounds go through every fraction within them, and place a root by its square. The
+irrational values in between follow by continuity, which is outside the proof.
+
+The library's greatest common divisor and whole square root aren't proved. Every call checks that
+the first really divides and that the second is right, and panics if not. Each measure of error is
+checked to be from 0 to 1 in the same way. It isn't proved that nothing panics.
+
+`stet prove` checks the proofs, and `stet test --scripts` runs the tests. Those need python3, as
+they compare the command with a plain interpreter in test/model.py. The two have to agree on the
+reports and sweeps of 1,000 random programs without bounds and 1,000 with them, and on which of 200
+endless loops are stuck. Recursion, unbracketed chains of operators and mistakes in source are left
+to the tests in src/.
+
+## Options
 
 | Option | For | Meaning | Default |
 |-|-|-|-|
@@ -54,12 +154,7 @@ Build it with `stet build -o shadow`.
 | `--from`, `--to` | sweep | the precisions to try | 2 and 16 |
 | `-k`, `--keep` | sweep | the correct digits that a value has to keep | 3 |
 
-A high `--shadow-limit` can be slow. An operation on one long shadow takes time roughly in
-proportion to its length, but one on two long shadows can take its square. Bounds take time too: a
-run that loses its shadows can take about 15 times as long as with `--bounds 0`, and far longer with
-thousands of digits. The cost of watching for a stuck loop goes by what the loop writes, and not by
-the arrays beside it. It's slight beside any arithmetic on numbers, but a long loop that only
-scatters stores over an array, as a sieve does, can take about twice as long.
+The digits are decimal, so 7 of them are like a 32-bit float, but don't make the same errors.
 
 The file `-` is standard input. The exit code is 1 for a mistake in the program or a `run` that
 stopped early, 2 for a wrong option or an unreadable file, and 3 if output was lost.
@@ -89,157 +184,83 @@ stopped early, 2 for a wrong option or an unreadable file, and 3 if output was l
 
 - **Numbers** have `+ - * /` and `sqrt`, which each round once, and `abs` and negation, which are
   exact. A literal is rounded too. `x = …` makes a number, even of an int.
-- **`min(a, b)` and `max(a, b)`** give the smaller and the larger rounded number, and on a tie the
-  first. Both operands are worked out, from left to right. Two ints give an int, as with `+`. They
-  round nothing, earn no blame, and aren't counted as operations or as decisions. The names aren't
-  reserved: a variable may have either, and a routine that does takes the calls in it and below it.
 - **Ints** are exact, so that counting works at any precision. They come from `int n = …`, a `for`
   loop's counter, `len`, `floor`, `div` and `mod`. `+ - *` on ints gives an int, and there a literal
   such as `2` is an int too. An int is rounded when it meets a number or a `/`. A number can stand
   where an int is needed if it's whole.
+- **`min(a, b)` and `max(a, b)`** work out both operands from left to right, and give the smaller
+  and the larger, or on a tie the first. Two ints give an int. They round nothing, earn no blame,
+  and aren't counted as operations or as decisions. A variable may have either name, and a routine
+  that does takes the calls in it and below it.
 - **Arrays** hold numbers, count from 0, and come from `[…]` or `zeros(n)`. `ys = xs` copies one,
   but a routine works on its caller's array.
 - **Control** is by `if`, `else if`, `else`, `while`, `for`, `break` and `return`. A range leaves
   out its end. Conditions have `< <= > >= == !=`, `and`, `or` and `not`.
 - A `while` loop is **stuck** if it reaches its test with every variable that it can see at the same
-  rounded value as at an earlier test since it was entered. That stops the run, by pass 2,000, or by
-  three times the passes to the first repeat if that's more. A loop that keeps counting its passes,
-  as with `steps += 1`, never repeats, so only `--max-passes` stops it.
+  rounded value as at an earlier test since it was entered. That stops the run by pass 2,000, or by
+  three times the passes to the first repeat if that's more.
 - A variable lasts to the end of its block. A routine sees only its parameters, itself and the
-  routines above it, and a variable may have its name. A statement ends at `;`, or at a line break
-  outside `( )` and `[ ]`.
-- A line ends with a line feed, a carriage return, or the two together, and they may be mixed.
+  routines above it, and a variable may have its name.
+- A statement ends at `;`, or at a line break outside `( )` and `[ ]`. A line may end with a line
+  feed, a carriage return or both.
 
 ## Reading the report
 
 - **Relative error** is |rounded − shadow| / max(|rounded|, |shadow|), and at most 1. **Correct
   digits** is its logarithm, negated.
 - **Introduced** adds up the relative errors of a line's own roundings. **Magnified** adds up what
-  its results' errors grew beyond that and the worse operand's, as in a cancellation. Lines are
-  ranked by the sum. Error that's later corrected still counts, as in Kahan's summation, so see the
-  printed values for what it came to.
-- **Decisions** are comparisons of numbers, `floor`, and numbers used as ints. The rounded numbers
-  always decide. So a shadow is the exact result of the steps that the rounded program took, and
-  after a disagreement an exact program might have given something else. If the note on a
-  comparison cuts a shadow short with `…`, and the two are unequal, it ends with their difference.
-- **`min` and `max`** keep the chosen operand's shadow, unless exact arithmetic might give something
-  that it doesn't allow. Then the shadow is the exact `min` or `max`, or bounds on it, so a wrong
-  choice shows as lost digits. At 7 digits, `max(0, 1 + 1e-9 - 1)` is 0, with a shadow of 1e-9.
-- A value has a **caution** if it was printed after a decision that disagreed, or else after one
-  that was unchecked, whether or not it depends on that decision. It names the line of the first.
-  The column is there only if some value has one.
+  its results' errors grew beyond that and the worse operand's, unless that's under a trillionth of
+  the result's error. Lines are ranked by the sum.
+- **Decisions** are comparisons of numbers, `floor`, and numbers that are used as ints. The rounded
+  numbers always decide, so a shadow is the exact result of the steps that the rounded program took.
+  If the note on a comparison cuts a shadow short with `…`, and the two are unequal, it ends with
+  their difference.
+- Any value has a **caution** if it was printed after a decision that disagreed or was unchecked,
+  whether or not it depends on that decision. The column is there only if some value has one.
 - A shadow is **lost** if it's too large, an irrational root, or undefined, as when only the exact
-  divisor is 0. All that's computed from it is lost too, except an int from a checked decision,
-  and an exact operand of `min` or `max` that's sure to be the exact choice, as in `max(sqrt(2), 3)`.
+  divisor is 0. All that's computed from it is lost too, except an int from a checked decision, and
+  an exact operand of `min` or `max` that's sure to be the exact choice, as in `max(sqrt(2), 3)`.
 - One that's too large or irrational keeps **bounds**, and reads `lost, in [L, H]`. They're kept to
-  the digits of `--bounds`, and shown to four more than the precision, always rounded outward.
-  - Its correct digits are those of the worst value within them, and never `exact`. They're marked,
-    as in `≥4.6`, if another value would rate higher. A sweep judges by them, marked or not.
-  - Magnification is charged only as far as they guarantee it.
-  - A decision agrees if every value within them would give the rounded answer, and disagrees if
-    none would. Otherwise it's unchecked. The note on a comparison ends with the least gap that
-    they allow, unless that's 0 or they're shown in full.
-- **Bounds widen in long loops,** often much faster than the real error grows, until they say
-  nothing. More `--bounds` helps. But they seldom confirm a tie or an exact 0, however many digits
-  they have: `sqrt(2) * sqrt(2) == 2` is always unchecked.
-- A **square** has no lower bound below 0, so `sqrt(r * r)` keeps its bounds. That's a `*` whose two
-  sides are written alike, spacing aside, and call none of your routines, as in `xs[i] * xs[i]` or
-  `(a - b) * (a - b)`. No other product counts: not `2 * r * r`, whose left side is `2 * r`, nor
-  `r *= r`, nor `f(x) * f(x)`. `abs` gets round that, as in `sqrt(abs(2 * r * r))`.
+  the digits of `--bounds`, and shown to four more than the precision, always rounded outward. Its
+  correct digits are those of the worst value within them. They're marked, as in `≥4.6`, if another
+  value would rate higher. The note on a comparison ends with the least gap that they allow, unless
+  that's 0 or they're shown in full. A decision agrees if every value within them would give the
+  rounded answer, disagrees if none would, and is otherwise unchecked.
 - A result is **unbounded** if its divisor's bounds include 0, its root's operand may be negative,
   or a bound's exponent passes a billion either way. It has no bounds, and nor has an undefined
-  shadow, an int from an unchecked decision, or anything that's computed from those. Their correct
-  digits are `unknown`, and their decisions are unchecked, but rounding is still measured.
-- A cancellation of half the digits or more is listed if its result is `unknown` or marked `≥`.
+  shadow, an int from an unchecked decision, or anything that's computed from those. Such a value's
+  correct digits are `unknown` and its decisions are unchecked. Its rounding is still measured, but
+  its magnification isn't.
+- A **cancellation** of half the digits or more is listed if its result is `unknown` or marked `≥`.
+- A **sweep** judges a number by the worst that it was printed as, marked or not, and an array by
+  its worst element. A number fails a precision if it's `unknown` or isn't printed, or if the run
+  stops or has a doubtful decision anywhere. It survives only from where it passes every higher
+  precision that was tried. Ints get no verdict.
 
-## What's proved, and what's only tested
+## Limits
 
-The proofs are about single calls that return, such as one operation or one decision. They're
-numbered here by the rules in NOTES.md. That the parser and the interpreter make the right calls,
-and that the reports lay out what those gave, is only tested.
+- **Bounds widen in long loops,** often much faster than the real error grows, until they say
+  nothing. More `--bounds` helps. But they seldom confirm a tie or an exact 0, however many digits
+  they have, so `sqrt(2) * sqrt(2) == 2` is always unchecked.
+- **Only a plain square is known not to be negative,** so that `sqrt(r * r)` keeps its bounds.
+  That's a `*` whose two sides are written alike, spacing aside, and call none of your routines, as
+  in `xs[i] * xs[i]`. None of `2 * r * r`, `r *= r` and `f(x) * f(x)` is one. `abs` gets round that,
+  as in `sqrt(abs(2 * r * r))`.
+- **The ranking goes by total error.** A harmless line in a long loop can outrank one cancellation
+  that ruins the answer, and error that's later corrected still counts, as in Kahan's summation. The
+  printed values show what it came to.
+- **A value can be `exact` on the wrong path.** After `y = floor(1 / 3 * 3)`, y is an exact 0.
+  Likewise an index, a length or the far end of a loop doesn't pass a loss on, so `xs[k]` can be
+  `exact` though `k` is lost. Only the caution warns of these.
+- **A wrong choice by `min` or `max` gives no caution,** and shows only as lost digits. At 7 digits,
+  `max(0, 1 + 1e-9 - 1)` is 0, with a shadow of 1e-9.
+- **A stalled loop that counts its passes is never stuck,** since `steps += 1` keeps it from
+  repeating. Only `--max-passes` stops it.
+- **Long shadows and bounds are slow.** An operation on one long shadow takes time roughly in
+  proportion to its length, but one on two can take its square. A run that loses its shadows can
+  take about 15 times as long as with `--bounds 0`, and far longer with thousands of digits.
+- **Watching for a stuck loop takes some time.** The cost goes by what the loop writes, and not by
+  the arrays beside it. It's slight beside any arithmetic on numbers, but a long loop that only
+  scatters stores over an array, as a sieve does, can take about twice as long.
 
-1. **Rounding.** `+ - * /`, `sqrt`, and storing a literal or an int give the exact result rounded
-   once, by the digits and the rule that were chosen. A literal's digits are read exactly. Its minus
-   sign, the arithmetic of ints and the exponent at which a run stops are only tested.
-2. **The path.** The rounded result of each operation, whether it fails, and the answer to each
-   decision come from the rounded operands alone. The build refuses an interpreter that reads a
-   shadow, its bounds or anything that's recorded of one, or compares them with `==`. That a whole
-   program takes the same path at any shadow limit and any `--bounds` is tested.
-3. **Shadows.**
-   - A shadow is a fraction only if its operands' are, and is then the exact result. For `min` and
-     `max`, see 11.
-   - A shadow is lost only for the cause that's named: its reduced fraction is over the limit, it's
-     undefined, or it's the root of a fraction whose parts aren't both squares. That reducing a
-     fraction goes all the way to lowest terms, and when a result is `unbounded`, are only tested.
-   - An int from an unchecked decision is lost, and so is the result of any arithmetic on it. That
-     it's marked when it's printed is only tested. An index, a length or the far end of a loop
-     doesn't pass the loss on, so `xs[k]` can be `exact` though `k` is lost. Only the caution warns
-     of that.
-   - A shadow that's written in decimal without `…` is the whole of it, and a lost one is written as
-     lost. The digits before a `…`, and the text of `--fractions`, are only tested.
-   - A value is rated `exact` only if it equals its shadow, and `unknown` just when its shadow is
-     lost with no bounds. It's never credited with a whole digit that it doesn't have. The tenths,
-     and that no rating is too low, are only tested.
-4. **Decisions.** Each comparison of numbers, each `floor` and each number that's used as an int
-   gets its rounded numbers' true answer. It's counted at its place as agreed, disagreed or
-   unchecked, as its shadows warrant (for bounds, see 10), and the totals are the sums over all the
-   places. The difference of two shadows is worked out exactly. Which notes give it is only tested.
-5. **Blame.** A rounding has an error just when it changed the exact result. Magnification is what
-   the result's measured error has beyond the worse operand's and the rounding's together. It's
-   charged in full, unless it's under a trillionth of the result's error, or a shadow is lost with
-   no bounds. An operation's charges go to its own line alone, and the ranking has every charged
-   line, worst first. The sizes of the measured errors, and which operation is shown as a line's
-   worst, are only tested.
-6. **Sweeps.** A number survives a precision only if that run finished, no decision disagreed or was
-   unchecked, and the number was printed. It has to have the correct digits that were asked for,
-   each time and in each element. It survives every precision in its verdict's range. That a number
-   which deserves to survive does so is only tested. Ints get no verdict.
-7. **Cautions.** If a value has no caution, no decision before it disagreed or was unchecked. A
-   caution names the line of the first disagreement so far, or else of the first unchecked decision.
-   A value keeps the caution that it was printed with, and its row has one just if it does. The
-   wording, the column's heading, and that an item is printed after its own decisions are only
-   tested. A choice by `min` or `max` isn't a decision, so even a wrong one gives no caution.
-8. **Line ends.** No carriage return reaches the parser. That each kind of line end counts as one
-   line feed, and so gives the same report, is only tested.
-9. **Bounds.** Those of a literal or a fraction contain it. Those of `+ - * /`, `sqrt`, negation and
-   `abs` contain the exact result for all the values that the operands' shadows or bounds allow.
-   Those of a square contain each such value times itself, and if its operand had bounds, they don't
-   go below 0. Rounding them to be shown only widens them, and a shadow with bounds is written as
-   lost and never rated `exact`. Which products are squares, that bounds are no wider than they need
-   be, and that L and H are put in their places, are only tested.
-10. **What's drawn from bounds.** A whole correct digit, and so a survival, holds against every
-    value within them. So does a decision that's counted as agreed or as disagreed, and a note's gap
-    is never more than the real one. Magnification is charged from the operands' greatest measured
-    error to the result's least, which is 0 if its bounds include the rounded number. It's only
-    tested that those measures are the true extremes, that a decision is checked whenever its bounds
-    settle it, and that the right ratings are marked `≥`.
-11. **`min` and `max`.**
-    - The rounded result is the smaller or the larger rounded operand, unchanged, and on a tie the
-      first. That nothing is counted or blamed is only tested.
-    - The result's shadow is the exact `min` or `max`, or its bounds contain that, even if the
-      rounded numbers chose the wrong operand. Two exact shadows give an exact one, and the result
-      is lost with no bounds just if an operand is. Where an operand has bounds, it's only tested
-      that the chosen one's shadow is kept whenever it can be, and that new bounds are no wider than
-      they need be.
-    - Two ints give the smaller or the larger, which is lost just if either is.
-12. **Stuck loops.** Two rounded numbers count as the same just if their values are equal. An array
-    counts as back at a checkpoint just if its length and every rounded element are, whatever was
-    written in between. That a loop compares all the variables that it can see and no others, how
-    soon a stuck one is stopped, and the speed of the rest, are only tested.
-
-In 9 to 11, the claims go through every fraction within the bounds, and a root is placed by its
-square. That they hold for the irrational values in between follows by continuity, outside the
-proof.
-
-**Checked at run time.** The library's greatest common divisor and whole square root aren't proved.
-So each call checks that the first really divides and that the second is right, and panics if not.
-Each measure of error has to be from 0 to 1 in the same way. It isn't proved that nothing panics.
-
-**The tests** include a plain interpreter in Python, on `decimal` and `fractions`, so the scripts
-need python3. It's compared with the tool on 1,000 random programs with arrays, routines, ints and
-loops, each run at three shadow limits and swept over six precisions, and on another 1,000 with
-bounds of 1 to 100 digits. The values, bounds, stops, correct digits, cautions, decisions, losses,
-cancellations, blame, ranking and verdicts all have to match, and so do the numbers in each note on
-a disagreement. A value's exact shadow at one shadow limit also has to equal its shadow, or lie
-within its bounds, at another. It also has to agree on which of 200 endless loops are stuck.
-Recursion, unbracketed chains of operators and mistakes in source are left to the other tests.
+NOTES.md has the finer rules, such as when a run stops and how deep calls can go.
