@@ -202,7 +202,7 @@ stopped early, 2 for a wrong option or an unreadable file, and 3 if output was l
 - A variable lasts to the end of its block. A routine sees only its parameters, itself and the
   routines above it, and a variable may have its name.
 - A statement ends at `;`, or at a line break outside `( )` and `[ ]`. A line may end with a line
-  feed, a carriage return or both.
+  feed, a carriage return or both, and these may be mixed.
 
 ## Reading the report
 
@@ -210,7 +210,8 @@ stopped early, 2 for a wrong option or an unreadable file, and 3 if output was l
   digits** is its logarithm, negated.
 - **Introduced** adds up the relative errors of a line's own roundings. **Magnified** adds up what
   its results' errors grew beyond that and the worse operand's, unless that's under a trillionth of
-  the result's error. Lines are ranked by the sum.
+  the result's error. With bounds, it's charged only as far as they guarantee it. Lines are ranked
+  by the sum.
 - **Decisions** are comparisons of numbers, `floor`, and numbers that are used as ints. The rounded
   numbers always decide, so a shadow is the exact result of the steps that the rounded program took.
   If the note on a comparison cuts a shadow short with `…`, and the two are unequal, it ends with
@@ -222,10 +223,10 @@ stopped early, 2 for a wrong option or an unreadable file, and 3 if output was l
   an exact operand of `min` or `max` that's sure to be the exact choice, as in `max(sqrt(2), 3)`.
 - One that's too large or irrational keeps **bounds**, and reads `lost, in [L, H]`. They're kept to
   the digits of `--bounds`, and shown to four more than the precision, always rounded outward. Its
-  correct digits are those of the worst value within them. They're marked, as in `≥4.6`, if another
-  value would rate higher. The note on a comparison ends with the least gap that they allow, unless
-  that's 0 or they're shown in full. A decision agrees if every value within them would give the
-  rounded answer, disagrees if none would, and is otherwise unchecked.
+  correct digits are those of the worst value within them, and never `exact`. They're marked, as in
+  `≥4.6`, if another value would rate higher. The note on a comparison ends with the least gap that
+  they allow, unless that's 0 or they're shown in full. A decision agrees if every value within them
+  would give the rounded answer, disagrees if none would, and is otherwise unchecked.
 - A result is **unbounded** if its divisor's bounds include 0, its root's operand may be negative,
   or a bound's exponent passes a billion either way. It has no bounds, and nor has an undefined
   shadow, an int from an unchecked decision, or anything that's computed from those. Such a value's
